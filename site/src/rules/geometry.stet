@@ -1,0 +1,63 @@
+// Places on a floor plan, in whole centimeters. The west door is at the origin, x runs east to the
+// altar, and y runs south.
+
+pub data Point { x: Int, y: Int }
+
+pub fn Point.new(x: Int, y: Int) -> Point { Point { x, y } }
+
+pub fn Point.plus(self, other: Point) -> Point { Point(@x + other.x, @y + other.y) }
+
+pub fn Point.minus(self, other: Point) -> Point { Point(@x - other.x, @y - other.y) }
+
+pub fn squared_distance(a: Point, b: Point) -> Int {
+  claim result >= 0
+
+  (a.x - b.x) * (a.x - b.x) + (a.y - b.y) * (a.y - b.y)
+}
+
+// The distance is rounded down.
+pub fn distance(a: Point, b: Point) -> Int {
+  claim result >= 0
+  claim result * result <= squared_distance(a, b) < (result + 1) * (result + 1)
+
+  squared_distance(a, b).isqrt()
+}
+
+// Rounding a distance down doesn't change which circles of a whole radius a point is inside.
+pub proof fn inside_circle(center: Point, point: Point, radius: Int) {
+  require radius >= 0
+  claim (distance(center, point) < radius) == (squared_distance(center, point) < radius * radius)
+}
+
+pub data Rect { west: Int, north: Int, east: Int, south: Int }
+
+pub fn Rect.has(self, point: Point) -> Bool {
+  @west <= point.x <= @east and @north <= point.y <= @south
+}
+
+// A stretch of wall that echoes. It runs either along the nave or across it.
+pub data Wall { from: Point, to: Point } where from.x == to.x or from.y == to.y
+
+// Where the echo of a sound that's made at `source` seems to come from.
+pub fn Wall.mirror(self, source: Point) -> Point {
+  // An echo leaves each end of the wall just as the sound gets there.
+  claim squared_distance(result, @from) == squared_distance(source, @from)
+  claim squared_distance(result, @to) == squared_distance(source, @to)
+
+  if @from.y == @to.y {
+    Point(source.x, 2 * @from.y - source.y)
+  } else {
+    Point(2 * @from.x - source.x, source.y)
+  }
+}
+
+// Whether the straight line from `image` to `point` passes through the wall.
+pub fn Wall.is_between(self, image: Point, point: Point) -> Bool {
+  side(@from, @to, image) != side(@from, @to, point)
+    and side(image, point, @from) != side(image, point, @to)
+}
+
+// This is 1 on one side of the line from `a` to `b`, -1 on the other, and 0 on the line.
+fn side(a: Point, b: Point, point: Point) -> Int {
+  ((b.x - a.x) * (point.y - a.y) - (b.y - a.y) * (point.x - a.x)).sign()
+}

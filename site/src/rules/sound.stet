@@ -1,0 +1,62 @@
+// How sound spreads. A wave is described twice, once as an ear meets it and once as the ring that's
+// drawn, and `rings_show_what_is_heard` proves that the two agree. Times are in milliseconds.
+import ./geometry { Point, Wall, distance, squared_distance }
+
+// Sound crosses this cathedral at a jog: 2.5 meters a second.
+pub const ms_per_cm = 4
+
+// A wave sounds for `length` from `start`, and dies away `reach` centimeters from its center. An
+// echo is centered behind the wall that it comes off.
+pub data Wave { center: Point, start: Int, length: Int, reach: Int, off: Wall? = none }
+
+// A sound, followed by its echo off each wall. An echo doesn't echo again.
+pub fn Wave.with_echoes(self, walls: [Wall]) -> List<Wave> {
+  claim result.size == walls.size + 1 and result[0] == self
+  claim every wave in result { wave.start == @start }
+
+  [self] + walls.map(wall => Wave { ..self, center: wall.mirror(@center), off: wall })
+}
+
+// A wave is as loud as the distance that it has left to go.
+pub fn Wave.loudness_at(self, ear: Point) -> Int {
+  if is_in_view(@center, @off, ear) { max(@reach - distance(@center, ear), 0) } else { 0 }
+}
+
+pub fn Wave.arrival_at(self, ear: Point) -> Int { @start + distance(@center, ear) * ms_per_cm }
+
+pub fn Wave.is_washing_over(self, ear: Point, now: Int) -> Bool {
+  @loudness_at(ear) > 0 and @arrival_at(ear) <= now < @arrival_at(ear) + @length
+}
+
+fn is_in_view(center: Point, off: Wall?, point: Point) -> Bool {
+  wall = off else return true
+  wall.is_between(center, point)
+}
+
+// The floor between two circles. An echo's ring is cut down to the fan that its wall throws.
+pub data Ring { center: Point, inner: Int, outer: Int, reach: Int, off: Wall? }
+
+pub fn Ring.has(self, point: Point) -> Bool {
+  is_in_view(@center, @off, point)
+    and @inner * @inner <= squared_distance(@center, point) < @outer * @outer
+}
+
+// There's no ring before the wave starts, or once it has died away.
+pub fn Wave.ring_at(self, now: Int) -> Ring? {
+  inner = radius_after(now - @start - @length)
+  outer = min(radius_after(now - @start), @reach)
+  if inner >= outer { return none }
+  Ring { center: @center, inner, outer, reach: @reach, off: @off }
+}
+
+fn radius_after(elapsed: Int) -> Int {
+  if elapsed < 0 { 0 } else { elapsed / ms_per_cm + 1 }
+}
+
+pub proof fn rings_show_what_is_heard(wave: Wave, ear: Point, now: Int) {
+  claim wave.is_washing_over(ear, now) == (wave.ring_at(now) is some(ring) and ring.has(ear))
+
+  outer = min(radius_after(now - wave.start), wave.reach)
+  geometry.inside_circle(wave.center, ear, max(outer, 0))
+  geometry.inside_circle(wave.center, ear, radius_after(now - wave.start - wave.length))
+}
