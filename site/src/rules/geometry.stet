@@ -1,9 +1,12 @@
 // Places on a floor plan, in whole centimeters. The west door is at the origin, x runs east to the
 // altar, and y runs south.
 
-pub data Point { x: Int, y: Int }
+// A kilometer is far beyond any plan, and keeps the products below from overflowing.
+pub type Cm = Int where -100_000 <= it <= 100_000
 
-pub fn Point.new(x: Int, y: Int) -> Point { Point { x, y } }
+pub data Point { x: Cm, y: Cm }
+
+pub fn Point.new(x: Cm, y: Cm) -> Point { Point { x, y } }
 
 pub fn Point.plus(self, other: Point) -> Point { Point(@x + other.x, @y + other.y) }
 
@@ -17,7 +20,7 @@ pub fn squared_distance(a: Point, b: Point) -> Int {
 
 // The distance is rounded down.
 pub fn distance(a: Point, b: Point) -> Int {
-  claim result >= 0
+  claim 0 <= result <= 300_000
   claim result * result <= squared_distance(a, b) < (result + 1) * (result + 1)
 
   squared_distance(a, b).isqrt()

@@ -1,6 +1,6 @@
 // The sounds that can cover a squeak, and the warning that each one gives.
 import ./geometry { Point, Wall }
-import ./sound { Wave }
+import ./sound { Ms, Wave }
 
 pub const warning_ms = 2000
 
@@ -16,7 +16,7 @@ pub table Noise | label: Str        | omen: Str                 | outburst: Str 
 }
 
 // No sound is due so early in the service that its warning would be cut short.
-pub data Cue { noise: Noise, place: Point, at: Int } where at >= warning_ms
+pub data Cue { noise: Noise, place: Point, at: Ms } where at >= warning_ms
 
 // A cue's sound, or one of its echoes.
 pub data Cover { cue: Cue, wave: Wave }
@@ -36,14 +36,14 @@ pub fn covers_of(cues: [Cue], walls: [Wall]) -> List<Cover> {
   covers
 }
 
-pub fn warnings_at(cues: [Cue], now: Int) -> List<Cue> {
+pub fn warnings_at(cues: [Cue], now: Ms) -> List<Cue> {
   // There are no false alarms.
   claim every cue in result { cues.has(cue) and now < cue.at <= now + 2000 }
 
   cues.filter(cue => cue.at - warning_ms <= now < cue.at)
 }
 
-pub proof fn every_cover_gives_two_seconds_of_warning(cues: [Cue], walls: [Wall], now: Int) {
+pub proof fn every_cover_gives_two_seconds_of_warning(cues: [Cue], walls: [Wall], now: Ms) {
   claim every cover in covers_of(cues, walls) {
     if cover.wave.start - 2000 <= now < cover.wave.start { warnings_at(cues, now).has(cover.cue) }
   }

@@ -1,13 +1,17 @@
 // How sound spreads. A wave is described twice, once as an ear meets it and once as the ring that's
-// drawn, and `rings_show_what_is_heard` proves that the two agree. Times are in milliseconds.
-import ./geometry { Point, Wall, distance, squared_distance }
+// drawn, and `rings_show_what_is_heard` proves that the two agree.
+import ./geometry { Cm, Point, Wall, distance, squared_distance }
+
+// Milliseconds into the service, which lasts a minute or two.
+pub type Ms = Int where 0 <= it <= 100_000_000
 
 // Sound crosses this cathedral at a jog: 2.5 meters a second.
 pub const ms_per_cm = 4
 
 // A wave sounds for `length` from `start`, and dies away `reach` centimeters from its center. An
 // echo is centered behind the wall that it comes off.
-pub data Wave { center: Point, start: Int, length: Int, reach: Int, off: Wall? = none }
+pub data Wave { center: Point, start: Ms, length: Ms, reach: Cm, off: Wall? = none }
+  where length > 0
 
 // A sound, followed by its echo off each wall. An echo doesn't echo again.
 pub fn Wave.with_echoes(self, walls: [Wall]) -> List<Wave> {
@@ -22,9 +26,9 @@ pub fn Wave.loudness_at(self, ear: Point) -> Int {
   if is_in_view(@center, @off, ear) { max(@reach - distance(@center, ear), 0) } else { 0 }
 }
 
-pub fn Wave.arrival_at(self, ear: Point) -> Int { @start + distance(@center, ear) * ms_per_cm }
+pub fn Wave.arrival_at(self, ear: Point) -> Ms { @start + distance(@center, ear) * ms_per_cm }
 
-pub fn Wave.is_washing_over(self, ear: Point, now: Int) -> Bool {
+pub fn Wave.is_washing_over(self, ear: Point, now: Ms) -> Bool {
   @loudness_at(ear) > 0 and @arrival_at(ear) <= now < @arrival_at(ear) + @length
 }
 
@@ -34,7 +38,7 @@ fn is_in_view(center: Point, off: Wall?, point: Point) -> Bool {
 }
 
 // The floor between two circles. An echo's ring is cut down to the fan that its wall throws.
-pub data Ring { center: Point, inner: Int, outer: Int, reach: Int, off: Wall? }
+pub data Ring { center: Point, inner: Cm, outer: Cm, reach: Cm, off: Wall? }
 
 pub fn Ring.has(self, point: Point) -> Bool {
   is_in_view(@center, @off, point)
@@ -42,7 +46,7 @@ pub fn Ring.has(self, point: Point) -> Bool {
 }
 
 // There's no ring before the wave starts, or once it has died away.
-pub fn Wave.ring_at(self, now: Int) -> Ring? {
+pub fn Wave.ring_at(self, now: Ms) -> Ring? {
   inner = radius_after(now - @start - @length)
   outer = min(radius_after(now - @start), @reach)
   if inner >= outer { return none }
@@ -53,7 +57,7 @@ fn radius_after(elapsed: Int) -> Int {
   if elapsed < 0 { 0 } else { elapsed / ms_per_cm + 1 }
 }
 
-pub proof fn rings_show_what_is_heard(wave: Wave, ear: Point, now: Int) {
+pub proof fn rings_show_what_is_heard(wave: Wave, ear: Point, now: Ms) {
   claim wave.is_washing_over(ear, now) == (wave.ring_at(now) is some(ring) and ring.has(ear))
 
   outer = min(radius_after(now - wave.start), wave.reach)

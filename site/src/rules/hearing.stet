@@ -1,0 +1,95 @@
+// Who a squeak reaches, and whether they notice it.
+import ./geometry { Point }
+import ./noises { Cover }
+import ./seating { Listener }
+import ./sound { Ms, Wave }
+
+pub const min_stride = 35
+pub const max_stride = 150
+
+pub type Stride = Int where min_stride <= it <= max_stride
+
+// Once a squeak has faded to this, only an aunt can hear it.
+pub const faint = 300
+
+// A squeak is over in an instant, so its ring is a single centimeter wide.
+pub fn squeak(foot: Point, stride: Stride, now: Ms) -> Wave {
+  Wave { center: foot, start: now, length: sound.ms_per_cm, reach: faint + 110 + 2 * stride }
+}
+
+pub proof fn longer_strides_squeak_farther(foot: Point, short: Stride, long: Stride, now: Ms) {
+  claim if short < long {
+    squeak(foot, short, now).reach < squeak(foot, long, now).reach
+  }
+}
+
+// A squeak, or one of its echoes, at the moment when it gets to someone who could hear it.
+pub data Arrival { listener: Listener, wave: Wave, at: Ms, loudness: Int, is_noticed: Bool }
+
+pub fn can_hear(listener: Listener, wave: Wave) -> Bool {
+  wave.loudness_at(listener.ear) > if listener.role is :aunt(_) { 0 } else { faint }
+}
+
+pub fn is_drowned(covers: [Cover], ear: Point, loudness: Int, now: Ms) -> Bool {
+  covers.any(
+    cover => cover.wave.is_washing_over(ear, now) and cover.wave.loudness_at(ear) > loudness
+  )
+}
+
+// What the player can see: the ear is inside the ring that's drawn for this wave.
+spec fn is_under_ring(wave: Wave, ear: Point, now: Ms) -> Bool {
+  wave.ring_at(now) is some(ring) and ring.has(ear)
+}
+
+// The verdict is the one that the rings show. The squeak's ring is on the ear, and it's noticed
+// unless the ring of something louder is there too.
+spec fn is_as_shown(arrival: Arrival, covers: [Cover]) -> Bool {
+  ear = arrival.listener.ear
+  is_hidden = any cover in covers {
+    is_under_ring(cover.wave, ear, arrival.at)
+      and cover.wave.loudness_at(ear) > arrival.wave.loudness_at(ear)
+  }
+
+  is_under_ring(arrival.wave, ear, arrival.at) and arrival.is_noticed == not is_hidden
+}
+
+fn arrive(wave: Wave, listener: Listener, covers: [Cover]) -> Arrival {
+  proved require can_hear(listener, wave)
+  claim result.listener == listener and result.wave == wave
+  claim is_as_shown(result, covers)
+
+  at = wave.arrival_at(listener.ear)
+  loudness = wave.loudness_at(listener.ear)
+  proof sound.rings_show_what_is_heard(wave, listener.ear, at)
+  prove every cover in covers {
+    cover.wave.is_washing_over(listener.ear, at) == is_under_ring(cover.wave, listener.ear, at)
+  } by {
+    sound.rings_show_what_is_heard(cover.wave, listener.ear, at)
+  }
+
+  is_noticed = not is_drowned(covers, listener.ear, loudness, at)
+  Arrival { listener, wave, at, loudness, is_noticed }
+}
+
+// `waves` are a squeak and its echoes.
+pub fn arrivals(waves: [Wave], listeners: [Listener], covers: [Cover]) -> List<Arrival> {
+  claim every arrival in result { is_as_shown(arrival, covers) }
+  claim every arrival in result { waves.has(arrival.wave) and listeners.has(arrival.listener) }
+
+  // Nobody is overlooked, and nobody out of earshot is counted.
+  claim every wave in waves {
+    every listener in listeners {
+      can_hear(listener, wave)
+        == any arrival in result { arrival.wave == wave and arrival.listener == listener }
+    }
+  }
+
+  var found = List<Arrival>()
+  for wave in waves {
+    for listener in listeners {
+      if can_hear(listener, wave) { found.push(arrive(wave, listener, covers)) }
+    }
+  }
+
+  found
+}
