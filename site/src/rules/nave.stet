@@ -1,0 +1,56 @@
+// One level: a floor plan, its congregation and its order of service.
+import ./geometry { Point, Rect, Wall }
+import ./noises { Cue }
+import ./seating { Seating, aisle_half_width, row_x }
+import ./sound { Ms }
+
+pub const entrance = Point(150, 0)
+pub const side_aisle_width = 95
+
+pub type EastEnd = apse | square
+
+// A tower or a chapel, which is shut off from the nave and is only scenery.
+pub data Annex { name: Text, floor: Rect }
+
+// These lie in the aisle. They can be stepped over, but not on.
+pub table Hazard | label: Str {
+  grate          | "grate"
+  tomb           | "bishop"
+  dog            | "dog"
+}
+
+pub data Obstacle { hazard: Hazard, floor: Rect }
+
+// While objections are invited, any squeak that's noticed is taken for one.
+pub data Hush { from: Ms, until: Ms }
+
+pub data Nave {
+  title: Text,
+  brief: Text,
+  seating: Seating,
+  cues: List<Cue>,
+  vows_at: Ms,
+  hush: Hush? = none,
+  east_end: EastEnd = :apse,
+  annexes: List<Annex> = [],
+  walls: List<Wall> = [],
+  obstacles: List<Obstacle> = [],
+}
+
+pub fn Nave.half_width(self) -> Int { @seating.half_width + side_aisle_width }
+
+// A foot that lands here, beside the front pew, has got you to your seat.
+pub fn Nave.goal(self) -> Rect {
+  front = row_x(@seating.rows)
+  Rect { west: front - 45, north: -aisle_half_width, east: front + 45, south: aisle_half_width }
+}
+
+pub fn Nave.aisle(self) -> Rect { Rect { ..@goal(), west: 60 } }
+
+pub fn Nave.can_stand_on(self, place: Point) -> Bool {
+  @aisle().has(place) and not @obstacles.any(obstacle => obstacle.floor.has(place))
+}
+
+pub fn Nave.is_hushed(self, now: Ms) -> Bool {
+  @hush is some(hush) and hush.from <= now < hush.until
+}

@@ -1,0 +1,137 @@
+// One attempt at an aisle: the clock, the steps that have been taken, and how it ends.
+import ./geometry { Point, distance }
+import ./hearing { Arrival, Stride, max_stride, min_stride }
+import ./nave { Nave, entrance }
+import ./noises { Cover }
+import ./sound { Ms, Wave }
+
+// After a step, the other foot can't be lifted for a moment. It then stretches out while it's held.
+pub const recovery_ms = 450
+pub const stretch_ms_per_cm = 4
+pub const notes_allowed = 3
+
+pub type Outcome = silent | noted | too_late | shown_out | objected
+
+pub data Step { from: Point, to: Point, at: Ms, waves: List<Wave>, arrivals: List<Arrival> }
+
+// However many people notice a step, it's one mistake, and the first of them gets the credit.
+pub fn Step.mistake(self) -> Arrival? {
+  claim (result is none) == every arrival in @arrivals { not arrival.is_noticed }
+
+  @arrivals.filter(arrival => arrival.is_noticed).min_by(arrival => arrival.at)
+}
+
+pub type Walk {
+  pub readonly nave: Nave,
+  pub readonly covers: List<Cover>,
+  pub readonly now: Ms = 0,
+  pub readonly steps: List<Step> = [],
+  pub readonly outcome: Outcome? = none,
+  lifted_at: Ms? = none,
+}
+  claim every step in @steps { step.at <= @now and step.at < @nave.vows_at }
+
+pub fn Walk.new(take nave: Nave) -> Walk {
+  Walk { covers: noises.covers_of(nave.cues, nave.walls), nave }
+}
+
+pub fn Walk.foot(self) -> Point { @steps.last()?.to else entrance }
+
+pub fn Walk.is_seated(self) -> Bool { @nave.goal().has(@foot()) }
+
+pub fn Walk.is_under_way(self) -> Bool {
+  @outcome is none and @now < @nave.vows_at and not @is_seated()
+}
+
+pub fn Walk.is_lifted(self) -> Bool { @lifted_at is not none }
+
+pub fn Walk.lift(edit self) {
+  if @is_lifted() or not @is_under_way() { return }
+  ready_at = if @steps.last() is some(step) { step.at + recovery_ms } else { 0 }
+  @lifted_at = max(@now, ready_at)
+}
+
+pub fn Walk.lower(edit self) { @lifted_at = none }
+
+// How far the lifted foot can reach by now.
+pub fn Walk.stretch(self) -> Int {
+  claim 0 <= result <= max_stride
+
+  since = @lifted_at else return 0
+  ((@now - since) / stretch_ms_per_cm).clamp(0, max_stride)
+}
+
+pub fn Walk.can_step_to(self, place: Point) -> Bool {
+  @is_under_way()
+    and @nave.can_stand_on(place)
+    and min_stride <= distance(@foot(), place) <= @stretch()
+}
+
+// What would come of a step. The service runs to a timetable, so that's known from the start.
+pub fn Walk.imagine(self, from: Point, to: Point, at: Ms) -> Step {
+  claim result.to == to and result.at == at
+
+  stride = Stride.of(distance(from, to)) else panic("no leg makes that stride")
+  waves = hearing.squeak(to, stride, at).with_echoes(@nave.walls)
+  arrivals = hearing.arrivals(waves, @nave.seating.listeners, @covers)
+  Step { from, to, at, waves, arrivals }
+}
+
+// If the foot can't go there, it's put back where it was without a sound.
+pub fn Walk.step_to(edit self, place: Point) {
+  claim if old @can_step_to(place) {
+    @foot() == place and @steps.size == old @steps.size + 1
+  } else {
+    identical(@steps, old @steps)
+  }
+
+  if @can_step_to(place) { @steps.push(@imagine(@foot(), place, @now)) }
+  @lifted_at = none
+}
+
+// The mistakes that have been heard so far, in order.
+pub fn Walk.mistakes(self) -> List<Arrival> {
+  claim if is_unnoticed(@steps) { result.is_empty() }
+
+  var heard = List<Arrival>()
+  for step in @steps {
+    if step.mistake() is some(mistake) and mistake.at <= @now { heard.push(mistake) }
+  }
+
+  heard.sorted_by(mistake => mistake.at)
+}
+
+pub fn Walk.advance_to(edit self, now: Ms) {
+  claim if old @outcome is not none { @outcome == old @outcome }
+
+  @now = max(@now, now)
+  if @outcome is none { @outcome = @judge() }
+}
+
+spec fn is_unnoticed(steps: [Step]) -> Bool {
+  every step in steps {
+    every arrival in step.arrivals { not arrival.is_noticed }
+  }
+}
+
+fn Walk.judge(self) -> Outcome? {
+  claim if result == :silent { @is_seated() and is_unnoticed(@steps) }
+
+  // Nobody is thrown out unheard, or called late once they're in their seat.
+  claim if is_unnoticed(@steps) {
+    result != :shown_out and result != :objected and result != :noted
+  }
+
+  claim if result == :too_late { @now >= @nave.vows_at and not @is_seated() }
+
+  mistakes = @mistakes()
+  if mistakes.any(mistake => @nave.is_hushed(mistake.at)) { return :objected }
+  if mistakes.size > notes_allowed { return :shown_out }
+  if not @is_seated() {
+    return if @now >= @nave.vows_at { :too_late } else { none }
+  }
+
+  // Sitting down doesn't call back a squeak that's still on its way.
+  if @steps.any(step => step.arrivals.any(arrival => arrival.at > @now)) { return none }
+  if @steps.all(step => step.mistake() is none) { :silent } else { :noted }
+}

@@ -1,0 +1,73 @@
+import ./fixtures { chapel, stride }
+import ./geometry { Rect }
+import ./nave { Hush, Obstacle }
+import ./noises { Cue }
+
+// This is on the guest from 4000 until 6200.
+const bell = Cue { noise: :bell, place: Point(-120, -135), at: 2000 }
+
+test "a long stride has to be held for, and the next waits for the foot to recover" {
+  var walk = Walk(chapel())
+  stride(edit walk, 300, 599)
+  expect walk.steps.is_empty() and not walk.is_lifted()
+  stride(edit walk, 300, 1199)
+  expect walk.foot() == Point(300, 0)
+  walk.lift()
+  walk.advance_to(1199 + 450 + 200)
+  expect walk.stretch() == 50
+}
+
+test "a foot can't land in a pew or on a grate, but can pass over the grate" {
+  grate = Obstacle { hazard: :grate, floor: Rect { west: 180, north: -90, east: 260, south: 90 } }
+  var walk = Walk(Nave { ..chapel(), obstacles: [grate] })
+  walk.lift()
+  walk.advance_to(1000)
+  places = [Point(150, 91), Point(260, 0), Point(261, 0), Point(301, 0), Point(160, 0)]
+  expect places.map(place => walk.can_step_to(place)) == [false, false, true, false, false]
+}
+
+test "three steps under the bell are a silent walk" {
+  var walk = Walk(chapel([bell]))
+  stride(edit walk, 300, 3400)
+  stride(edit walk, 450, 4450)
+  stride(edit walk, 530, 5220)
+  walk.advance_to(9000)
+  expect walk.outcome == :silent
+}
+
+test "a squeak that's still on its way when you sit down counts, even after the vows" {
+  var walk = Walk(chapel([bell]))
+  stride(edit walk, 300, 3400)
+  stride(edit walk, 450, 4450)
+  stride(edit walk, 530, 19_999)
+  walk.advance_to(20_802)
+  expect walk.outcome is none and walk.mistakes().is_empty()
+  walk.advance_to(20_803)
+  expect walk.outcome == :noted and walk.mistakes().size == 1
+}
+
+test "the fourth mistake gets you shown out" {
+  var walk = Walk(chapel())
+  for i in 1..=4 {
+    stride(edit walk, 260 + 40 * i, 2000 * i)
+    expect walk.outcome is none
+  }
+
+  walk.advance_to(10_000)
+  expect walk.outcome == :shown_out
+}
+
+test "a squeak is an objection if it's heard in the hush, whenever it was made" {
+  (at, outcome) =
+    each((4375, Outcome.too_late), (4376, :objected), (7375, :objected), (7376, :too_late))
+  var walk = Walk(Nave { ..chapel(), hush: Hush { from: 5000, until: 8000 } })
+  stride(edit walk, 300, at)  // The guest is 156 cm away, and hears it 624 ms later.
+  walk.advance_to(20_000)
+  expect walk.outcome == outcome
+}
+
+test "no step can be taken once the vows begin" {
+  var walk = Walk(chapel())
+  stride(edit walk, 300, 20_000)
+  expect walk.steps.is_empty() and walk.outcome == :too_late
+}
