@@ -1,0 +1,110 @@
+// Finds a silent route down an aisle. The search only proposes one, and `is_silent` decides, by
+// walking it under the same rules as a player.
+import ./geometry { Point, distance }
+import ./hearing { Arrival, Stride }
+import ./nave { Nave, entrance }
+import ./noises { Cover }
+import ./sound { Ms }
+import ./walk { Walk, recovery_ms, stretch_ms_per_cm }
+
+// A route is for people, so each of its steps would still be silent this much sooner or later.
+pub const leeway_ms = 200
+
+const grid_spacing = 25
+const lanes = [0, -55, 55]
+
+pub data Move { to: Point, at: Ms }
+
+// Lets the clock run on to `now`, taking each of the route's steps as it comes due.
+pub fn follow(edit walk: Walk, route: [Move], now: Ms) {
+  for move in route[walk.steps.size..] {
+    walk.lift()
+    if move.at > now { break }
+    walk.advance_to(move.at)
+    walk.step_to(move.to)
+  }
+
+  walk.advance_to(now)
+}
+
+pub fn is_silent(nave: Nave, route: [Move]) -> Bool {
+  var walk = Walk(nave)
+  follow(edit walk, route, nave.vows_at - 1)
+  walk.outcome == :silent
+}
+
+// Standing still makes no sound, so the soonest way to each place is the only one worth keeping.
+pub fn find(nave: Nave, leeway: Int = leeway_ms) -> List<Move>? {
+  covers = noises.covers_of(nave.cues, nave.walls)
+  var routes: List<List<Move>> = [[]]
+  for place in footholds(nave) {
+    onward = routes.filter_map(route => extended(route, place, nave, covers, leeway))
+    if onward.min_by(finish) is some(soonest) { routes.push(soonest) }
+  }
+
+  routes.filter(route => nave.goal().has(last_place(route))).min_by(finish)
+}
+
+pub fn finish(route: List<Move>) -> Int { route.last()?.at else 0 }
+
+fn last_place(route: [Move]) -> Point { route.last()?.to else entrance }
+
+// These run from west to east.
+fn footholds(nave: Nave) -> List<Point> {
+  var places = List<Point>()
+  for x in entrance.x + grid_spacing..=nave.aisle().east by grid_spacing {
+    for y in lanes { places.push(Point(x, y)) }
+  }
+
+  places.filter(place => nave.can_stand_on(place))
+}
+
+// The route with one more step, which is taken as soon as it's safe.
+fn extended(route: [Move], to: Point, nave: Nave, covers: [Cover], leeway: Int) -> List<Move>? {
+  stride = try Stride.of(distance(last_place(route), to))
+  lifted_at = if route.last() is some(move) { move.at + recovery_ms } else { 0 }
+  var chances: List<Span> = [
+    Span { from: lifted_at + stride * stretch_ms_per_cm, until: nave.vows_at },
+  ]
+
+  waves = hearing.squeak(to, stride, 0).with_echoes(nave.walls)
+  for arrival in hearing.arrivals(waves, nave.seating.listeners, []) {
+    chances = overlaps(chances, chances_against(arrival, covers))
+  }
+
+  chance = try chances.first_where(span => span.until - span.from > 2 * leeway)
+  route + [Move { to, at: chance.from + leeway }]
+}
+
+data Span { from: Int, until: Int }
+
+// When a step could be taken without this listener noticing. `arrival` is from a step at time 0.
+fn chances_against(arrival: Arrival, covers: [Cover]) -> List<Span> {
+  var spans = List<Span>()
+  for cover in covers {
+    if cover.wave.loudness_at(arrival.listener.ear) <= arrival.loudness { continue }
+    from = Int(cover.wave.arrival_at(arrival.listener.ear)) - arrival.at
+    spans.push(Span { from, until: from + cover.wave.length })
+  }
+
+  joined(spans)
+}
+
+fn joined(spans: [Span]) -> List<Span> {
+  var whole = List<Span>()
+  for span in spans.sorted_by(span => span.from) {
+    if edit whole.last() is some(last) and span.from <= last.until {
+      last.until = max(last.until, span.until)
+    } else {
+      whole.push(span)
+    }
+  }
+
+  whole
+}
+
+fn overlaps(these: [Span], those: [Span]) -> List<Span> {
+  these
+    .flat_map(a => those.map(b => Span { from: max(a.from, b.from), until: min(a.until, b.until) }))
+    .filter(span => span.from < span.until)
+}
