@@ -1,0 +1,21 @@
+import ./route
+
+test "the search can't tiptoe down any aisle without cover" {
+  nave = Sheet.all[each(0..6)].nave()
+  expect route.find(Nave { ..nave, cues: [] }, leeway: 0) is none
+}
+
+test "every echoing wall is one of the nave's own walls" {
+  nave = Sheet.all[each(0..6)].nave()
+  expect nave.walls.all(wall => wall.from.y.abs() == nave.half_width())
+}
+
+test "nothing but the groom's stomach is in the air during the hush" {
+  nave = Sheet.cathedral.nave()
+  hush = nave.hush else panic("the last sheet has no hush")
+  for cover in noises.covers_of(nave.cues, nave.walls) {
+    for now in hush.from..hush.until by 100 {
+      expect cover.cue.noise == :stomach or cover.wave.ring_at(now) is none
+    }
+  }
+}
