@@ -13,11 +13,7 @@ pub type EastEnd = apse | square
 pub data Annex { name: Text, floor: Rect }
 
 // These lie in the aisle. They can be stepped over, but not on.
-pub table Hazard | label: Str {
-  grate          | "grate"
-  tomb           | "bishop"
-  dog            | "dog"
-}
+pub type Hazard = grate | tomb | dog
 
 pub data Obstacle { hazard: Hazard, floor: Rect }
 
@@ -38,6 +34,11 @@ pub data Nave {
 }
 
 pub fn Nave.half_width(self) -> Int { @seating.half_width + side_aisle_width }
+
+// The east end runs on from here for half the nave's width.
+pub fn Nave.chancel_x(self) -> Int { row_x(@seating.rows + 2) }
+
+pub fn Nave.seat(self) -> Point { Point(row_x(@seating.rows), seating.seat_y(-1)) }
 
 // A foot that lands here, beside the front pew, has got you to your seat.
 pub fn Nave.goal(self) -> Rect {

@@ -51,7 +51,7 @@ pub fn read_chart(chart: Str) -> Seating {
 }
 
 // Seats count outward from the aisle, and are negative on its north side.
-fn seat_y(seat: Int) -> Int { seat.sign() * (pew_end - seat_width / 2) + seat * seat_width }
+pub fn seat_y(seat: Int) -> Int { seat.sign() * (pew_end - seat_width / 2) + seat * seat_width }
 
 fn wedding_party(row: Int) -> List<Listener> {
   [

@@ -1,0 +1,53 @@
+// Fits a whole plan into the canvas, so that no warning is ever off the edge.
+import ../rules/geometry { Point, Rect }
+import ../rules/nave { Nave }
+
+// A place that needn't be a whole number, in centimeters on the plan or pixels on the screen.
+pub data Spot { x: F64, y: F64 }
+pub Spot is vector
+
+pub fn Spot.new(x: F64, y: F64) -> Spot { Spot { x, y } }
+
+pub fn Spot.of(point: Point) -> Spot { Spot(F64(point.x), F64(point.y)) }
+
+pub fn Spot.polar(angle: F64, length: F64) -> Spot { Spot(angle.cos(), angle.sin()) * length }
+
+pub fn Spot.angle(self) -> F64 { @y.atan2(@x) }
+
+pub fn Spot.length(self) -> F64 { @x.hypot(@y) }
+
+// A dragged pointer can be any distance off the plan.
+pub fn Spot.rounded(self) -> Point {
+  Point(@x.round().to_int_clamped(-20_000, 20_000), @y.round().to_int_clamped(-20_000, 20_000))
+}
+
+// On a tall screen the plan is turned, so that the altar is at the top.
+pub data Viewport { origin: Spot, scale: F64, is_turned: Bool, size: Spot }
+
+pub fn extent(nave: Nave) -> Rect {
+  half = nave.half_width() + 205
+  Rect { west: -280, north: -half, east: nave.chancel_x() + nave.half_width() + 120, south: half }
+}
+
+pub fn Viewport.new(nave: Nave, width: F64, height: F64) -> Viewport {
+  area = extent(nave)
+  is_turned = height > width
+  (long, short) = (max(width, height), min(width, height))
+  fit = min(long / F64(area.east - area.west), short / F64(area.south - area.north))
+  scale = max(fit, 0.01)
+
+  middle = F64(area.west + area.east) / 2.0 * scale
+  size = Spot(width, height)
+  shift = if is_turned { Spot(0.0, middle) } else { Spot(-middle, 0.0) }
+  Viewport { origin: size / 2.0 + shift, scale, is_turned, size }
+}
+
+pub fn Viewport.to_screen(self, place: Spot) -> Spot {
+  @origin + (if @is_turned { Spot(place.y, -place.x) } else { place }) * @scale
+}
+
+pub fn Viewport.to_plan(self, pixel: Spot) -> Spot { @direction_on_plan(pixel - @origin) / @scale }
+
+pub fn Viewport.direction_on_plan(self, on_screen: Spot) -> Spot {
+  if @is_turned { Spot(-on_screen.y, on_screen.x) } else { on_screen }
+}
