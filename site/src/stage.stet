@@ -1,7 +1,9 @@
 // The canvases that the game is drawn on.
 import browser
+import ./drawing/omens
 import ./drawing/pen { Pen }
 import ./drawing/plan
+import ./drawing/rings
 import ./drawing/viewport { Viewport }
 import ./play
 import ./rules/sheets { Sheet }
@@ -14,6 +16,8 @@ pub view Stage() {
       aria-label="A floor plan of {play.walk.nave.title}"
       on.mount={await keep_plan_drawn(element)}
     ></canvas>
+    <canvas id="rings" aria-hidden="true" on.mount={await animate(element, :rings)}></canvas>
+    <canvas id="figures" aria-hidden="true" on.mount={await animate(element, :figures)}></canvas>
   </div>
 }
 
@@ -34,3 +38,18 @@ fn keep_plan_drawn(canvas: HTMLCanvasElement) {
     _ = await Window.next_frame()
   }
 }
+
+type Layer = rings | figures
+
+fn animate(canvas: HTMLCanvasElement, layer: Layer) {
+  loop {
+    _ = await Window.next_frame()
+    pen = Pen.on_clean(canvas, viewport_of(canvas)) else return
+    match layer {
+      :rings => rings.draw(pen, play.walk)
+      :figures => draw_figures(pen)
+    }
+  }
+}
+
+fn draw_figures(pen: Pen) { omens.draw(pen, play.walk) }

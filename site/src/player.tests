@@ -1,0 +1,23 @@
+// What the page tests use to look at the plan and to point at it.
+import test_tabs { BrowserTab, TestColor, css, open_tab }
+import ./drawing/viewport { Spot, Viewport }
+import ./rules/geometry { Point }
+import ./rules/sheets { Sheet }
+
+pub data Player { tab: BrowserTab, viewport: Viewport }
+
+pub fn Player.new(sheet: Sheet, is_phone: Bool = false) -> Player {
+  tab = open_tab("/")
+  if is_phone { tab.resize(390, 800) }
+  tab.set_frame_rate(20)
+  tab.click("Sheet {sheet.number()}")
+  stage = tab.bounding_box(css("#stage"))
+  Player { tab, viewport: Viewport(sheet.nave(), stage.width, stage.height) }
+}
+
+pub fn Player.color_at(self, canvas: Str, place: Point) -> TestColor {
+  pixel = @viewport.to_screen(Spot.of(place))
+  @tab.color_at(css(canvas), pixel.x, pixel.y)
+}
+
+pub fn Player.sees_ring_at(self, x: Int, y: Int) -> Bool { @color_at("#rings", Point(x, y)).a > 0 }

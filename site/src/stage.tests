@@ -1,0 +1,61 @@
+import test_tabs { wait }
+import ./player { Player }
+import ./rules/geometry { Point }
+import ./rules/noises { covers_of }
+
+with test_tabs
+
+test "the first cough's band is three meters wide, and moves at 2.5 meters a second" {
+  player = Player(:chapel)
+
+  // It starts at (720, -460) at 2.2 s, so at 5 s it lies between y = -60 and y = 240.
+  wait(5s)
+  expect [-90, -30, 210, 270].map(y => player.sees_ring_at(720, y)) == [false, true, true, false]
+  expect player.color_at("#rings", Point(720, -30)).a > player.color_at("#rings", Point(720, 210)).a
+}
+
+test "the canvas is white just where something can be heard, echoes included" {
+  set_time_limit(120s)
+  (sheet, is_phone) = each((Sheet.minster, false), (Sheet.basilica, false), (Sheet.cathedral, true))
+  player = Player(sheet, is_phone: is_phone)
+  waves = covers_of(sheet.nave().cues, sheet.nave().walls).map(cover => cover.wave)
+
+  var only_echoed = 0, silent = 0
+  for now in 2000..=14_000 by 2000 {
+    wait(2s)
+    for listener in sheet.nave().seating.listeners {
+      ear = listener.ear
+      heard = [-90, 0, 90].map(slip => waves.filter(wave => wave.is_washing_over(ear, now + slip)))
+      if heard[0] != heard[2] { continue }  // An edge is within a frame of this ear.
+      expect player.sees_ring_at(ear.x, ear.y) == not heard[1].is_empty()
+      if heard[1].is_empty() {
+        silent += 1
+      } else if heard[1].all(wave => wave.off is not none) {
+        only_echoed += 1
+      }
+    }
+  }
+
+  expect only_echoed > 0 and silent > 0
+}
+
+fn sees_warning(player: Player, source: Point) -> Bool {
+  color = player.color_at("#figures", source.plus(Point(-58, 0)))
+  color.a > 80 and color.g > color.b and color.g > color.r
+}
+
+test "each source shows a green dial for two seconds before it first sounds" {
+  set_time_limit(120s)
+  sheet = each(Sheet.parish, :basilica)
+  player = Player(sheet)
+  cues = sheet.nave().cues
+  firsts = cues.filter(cue => cues.first_where(other => other.place == cue.place) == cue)
+
+  for now in 100..=13_000 by 100 {
+    wait(100ms)
+    for cue in firsts {
+      if cue.at - now is 1900 | 100 { expect sees_warning(player, cue.place) }
+      if cue.at - now is 2100 | -100 { expect not sees_warning(player, cue.place) }
+    }
+  }
+}
