@@ -81,6 +81,11 @@ h2, dt {
 .drawing { display: flex; flex-direction: column; margin: 0; padding: 0; }
 
 #stage {
+  cursor: crosshair;
+  outline: none;
+  touch-action: none;
+  -webkit-user-select: none;
+  user-select: none;
   position: relative;
   flex: 1;
   min-height: 0;
@@ -99,3 +104,12 @@ h2, dt {
 
 .brief { flex: 4; overflow-y: auto; }
 .brief p { margin: 4px 0 0; font: 16px/1.35 var(--script); }
+
+.invitation { flex: 5; display: grid; align-content: space-evenly; }
+.invitation p { margin: 0; font: 16px/1.35 var(--script); }
+.invitation strong { display: block; color: var(--yellow); }
+
+.readings { display: grid; align-content: space-evenly; gap: 0; grid-template-columns: none; width: 200px; }
+.readings div { display: flex; justify-content: space-between; align-items: baseline; gap: 8px; }
+.readings dd { margin: 0; font-size: 20px; line-height: 1.2; white-space: nowrap; }
+.readings .urgent { color: var(--red); }

@@ -3,6 +3,7 @@ import widgets/tabs
 import ./play
 import ./rules/sheets { Sheet }
 import ./stage { Stage }
+import ./title_block { TitleBlock }
 
 view Page() {
   <main class="dark">
@@ -20,12 +21,7 @@ view Page() {
     </header>
     <tabs.Panel id="sheets" class="drawing">
       <Stage/>
-      <footer>
-        <section class="brief">
-          <h2>{play.walk.nave.title}</h2>
-          <p>{play.walk.nave.brief}</p>
-        </section>
-      </footer>
+      <TitleBlock/>
     </tabs.Panel>
   </main>
 }

@@ -1,17 +1,39 @@
 // The state of the game on the page.
+import ./rules/aim
+import ./rules/geometry { Point }
+import ./rules/hearing { max_stride }
 import ./rules/sheets { Sheet }
-import ./rules/walk { Walk }
-
-pub var sheet = Sheet.chapel
-pub var walk = Walk(Sheet.chapel.nave())
-
-pub fn open(chosen: Sheet) {
-  @sheet = chosen
-  @walk = Walk(chosen.nave())
-}
+import ./rules/walk { Step, Walk }
 
 // A hidden tab gets no frames, so a longer gap than this counts as this much.
 const longest_frame_ms = 100
+
+// Until the player slips in, the service is rehearsed over and over for them to study.
+pub type Mode = rehearsing | playing
+
+// A mouse aims at a place on the plan. Keys and fingers aim from the foot, wherever that goes.
+type Aim = at(Point) | from_foot(Point)
+
+const straight_ahead = Aim.from_foot(Point(100, 0))
+
+pub var sheet = Sheet.chapel
+pub var walk = Walk(Sheet.chapel.nave())
+pub var mode = Mode.rehearsing
+var aiming = straight_ahead
+
+pub live can_walk = @mode == :playing and @walk.is_under_way()
+
+pub fn open(chosen: Sheet, as_mode: Mode = :rehearsing) {
+  @sheet = chosen
+  @walk = Walk(chosen.nave())
+  @mode = as_mode
+  @aiming = straight_ahead
+}
+
+pub fn begin() {
+  open(@sheet, as_mode: :playing)
+  Window.focus("stage")
+}
 
 task keep_time {
   var last_frame = await frame_time()
@@ -24,8 +46,54 @@ task keep_time {
 
 fn frame_time() -> Int { (await Window.next_frame()).round().to_int_clamped() }
 
-// The service is rehearsed over and over, for study.
 fn tick(elapsed: Int) {
   now = @walk.now + elapsed
-  if now < @walk.nave.vows_at { @walk.advance_to(now) } else { open(@sheet) }
+  match @mode {
+    :rehearsing if now >= @walk.nave.vows_at => open(@sheet)
+    :rehearsing | :playing => @walk.advance_to(now)
+  }
+}
+
+// Where the player is aiming, as measured from their foot.
+fn aim_offset() -> Point {
+  match @aiming {
+    :at(place) => place.minus(@walk.foot())
+    :from_foot(offset) => offset
+  }
+}
+
+pub fn aim_at(place: Point) { @aiming = :at(place) }
+
+pub fn nudge_aim(change: Point) {
+  @aiming = :from_foot(aim.within_stride(aim.within_stride(aim_offset()).plus(change)))
+}
+
+fn footprint(longest: Int) -> Point? {
+  aim.footprint(@walk.nave, @walk.foot(), @walk.foot().plus(aim_offset()), longest)
+}
+
+// Where the foot would land if it were let go now.
+pub fn landing() -> Point? { footprint(@walk.stretch()) }
+
+// The step that letting go would take, or else the one that holding would lead to.
+pub fn aimed_step() -> Step? {
+  if not @can_walk { return none }
+  place = landing() else try footprint(max_stride)
+  @walk.imagine(@walk.foot(), place, @walk.now)
+}
+
+pub fn hold() {
+  match @mode {
+    :rehearsing => begin()
+    :playing => @walk.lift()
+  }
+}
+
+pub fn release() {
+  if not @can_walk { return }
+  if landing() is some(place) { @walk.step_to(place) } else { @walk.lower() }
+}
+
+pub fn think_better_of_it() {
+  if @can_walk { @walk.lower() }
 }

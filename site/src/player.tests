@@ -1,5 +1,5 @@
 // What the page tests use to look at the plan and to point at it.
-import test_tabs { BrowserTab, TestColor, css, open_tab }
+import test_tabs { BrowserTab, TestColor, css, open_tab, wait }
 import ./drawing/viewport { Spot, Viewport }
 import ./rules/geometry { Point }
 import ./rules/sheets { Sheet }
@@ -21,3 +21,24 @@ pub fn Player.color_at(self, canvas: Str, place: Point) -> TestColor {
 }
 
 pub fn Player.sees_ring_at(self, x: Int, y: Int) -> Bool { @color_at("#rings", Point(x, y)).a > 0 }
+
+pub fn slip_into(sheet: Sheet, is_phone: Bool = false) -> Player {
+  player = Player(sheet, is_phone: is_phone)
+  player.tab.click("Slip in")
+  player
+}
+
+pub fn Player.point_at(self, place: Point) {
+  pixel = @viewport.to_screen(Spot.of(place))
+  @tab.point_at(css("#stage"), pixel.x, pixel.y)
+}
+
+// Holds a stride straight down the aisle, and lets it go.
+pub fn Player.stride(self, hold: Duration) {
+  @point_at(Point(1700, 0))
+  @tab.pointer_down()
+  wait(hold)
+  @tab.pointer_up()
+}
+
+pub fn Player.reading(self, selector: Str) -> Text { @tab.texts(css(selector)).join(" | ") }

@@ -1,15 +1,38 @@
-// The canvases that the game is drawn on.
+// The canvases that the game is drawn on, and the pointer and keys that play it.
 import browser
 import ./drawing/omens
 import ./drawing/pen { Pen }
+import ./drawing/people
 import ./drawing/plan
 import ./drawing/rings
-import ./drawing/viewport { Viewport }
+import ./drawing/shoes
+import ./drawing/viewport { Spot, Viewport }
 import ./play
 import ./rules/sheets { Sheet }
 
+const arrow_key_cm = 10.0
+
+// What's holding the foot up. Nothing else can put it down, so a second finger does no harm.
+type Grip = pointer(id: Int) | space_bar
+
+var grip: Grip? = none
+
 pub view Stage() {
-  <div id="stage">
+  <div
+    id="stage"
+    tabindex="0"
+    role="application"
+    aria-label="The aisle. Aim with the arrow keys, hold Space, and release it to step."
+    autofocus
+    on.pointerdown={press_pointer(event)}
+    on.pointermove={move_pointer(event)}
+    on.pointerup={let_go(:pointer(event.id))}
+    on.pointercancel={play.think_better_of_it()}
+    on.contextmenu.prevent={if event.button == 2 and not event.touch { play.think_better_of_it() }}
+    on.blur={play.think_better_of_it()}
+    on.keydown={press_key(event)}
+    on.keyup={if event.key == " " { let_go(:space_bar) }}
+  >
     <canvas
       id="plan"
       role="img"
@@ -19,6 +42,56 @@ pub view Stage() {
     <canvas id="rings" aria-hidden="true" on.mount={await animate(element, :rings)}></canvas>
     <canvas id="figures" aria-hidden="true" on.mount={await animate(element, :figures)}></canvas>
   </div>
+}
+
+fn take_hold(by: Grip) {
+  if play.walk.is_lifted() { return }
+  @grip = by
+  play.hold()
+}
+
+fn let_go(by: Grip) {
+  if @grip == by { play.release() }
+}
+
+fn press_pointer(event: PointerEvent) {
+  if event.button != 0 { return }
+  if not event.touch { move_pointer(event) }
+  take_hold(:pointer(event.id))
+}
+
+// A finger would hide what it pointed at, so it drags the footprint from anywhere on the plan.
+fn move_pointer(event: PointerEvent) {
+  fit = Viewport(play.walk.nave, event.width, event.height)
+  if not event.touch {
+    play.aim_at(fit.to_plan(Spot(event.x, event.y)).rounded())
+  } else if @grip == :pointer(event.id) {
+    // Rounding the two ends, and not the move, lets a slow drag add up.
+    from = fit.direction_on_plan(Spot(event.x - event.dx, event.y - event.dy)).rounded()
+    to = fit.direction_on_plan(Spot(event.x, event.y)).rounded()
+    play.nudge_aim(to.minus(from))
+  }
+}
+
+table arrow(key: Str) -> Spot? {
+  "ArrowLeft"  => Spot(-1.0, 0.0)
+  "ArrowRight" => Spot(1.0, 0.0)
+  "ArrowUp"    => Spot(0.0, -1.0)
+  "ArrowDown"  => Spot(0.0, 1.0)
+  else         => none
+}
+
+fn press_key(event: KeyEvent) {
+  if arrow(event.key) is some(direction) {
+    event.prevent_default()
+    fit = viewport_of(document.element("canvas#plan"))
+    play.nudge_aim(fit.direction_on_plan(direction * arrow_key_cm).rounded())
+  } else if event.key == " " {
+    event.prevent_default()
+    if not event.repeat { take_hold(:space_bar) }
+  } else if event.key == "Escape" {
+    play.think_better_of_it()
+  }
 }
 
 fn viewport_of(canvas: HTMLCanvasElement) -> Viewport {
@@ -52,4 +125,13 @@ fn animate(canvas: HTMLCanvasElement, layer: Layer) {
   }
 }
 
-fn draw_figures(pen: Pen) { omens.draw(pen, play.walk) }
+fn draw_figures(pen: Pen) {
+  people.draw(pen, play.walk)
+  shoes.draw(pen, play.walk)
+  if play.aimed_step() is some(step) {
+    shoes.draw_aim(pen, play.walk, step, play.landing() is not none)
+  }
+
+  // Warnings come last, so that nothing is drawn over one.
+  omens.draw(pen, play.walk)
+}

@@ -8,6 +8,7 @@ import ./viewport { Spot, Viewport }
 pub table Ink | rgb: Str {
   white       | "255 255 255"
   line        | "176 212 255"
+  mist        | "196 228 255"
   paper       | "14 52 112"
   yellow      | "255 217 102"
   red         | "255 138 122"

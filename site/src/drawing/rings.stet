@@ -55,8 +55,8 @@ fn band(pen: Pen, ring: Ring) {
   wash = pen.context.create_radial_gradient(
     center.x, center.y, ring.inner, center.x, center.y, ring.outer,
   )
-  wash.add_color_stop(0, Ink.white.color(brightness(ring.reach - ring.inner)))
-  wash.add_color_stop(1, Ink.white.color(brightness(ring.reach - ring.outer)))
+  wash.add_color_stop(0, Ink.mist.color(brightness(ring.reach - ring.inner)))
+  wash.add_color_stop(1, Ink.mist.color(brightness(ring.reach - ring.outer)))
 
   context = pen.circle(center, F64(ring.outer)).context
   context.arc(center.x, center.y, ring.inner, tau, 0, counterclockwise: true)

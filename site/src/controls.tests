@@ -1,0 +1,70 @@
+import test_tabs { TestColor, css, wait }
+import ./player { Player, slip_into }
+import ./rules/geometry { Point }
+
+with test_tabs
+
+// The chapel's aisle is 11.35 m long, and what's left of it is rounded up.
+test "the first press on the plan only slips in, and the second takes a stride" {
+  player = Player(:chapel)
+  wait(1500ms)
+  player.stride(700ms)
+  expect player.reading("#clock, #to-go") == "60 s | 11.4 m"
+  player.stride(700ms)
+  expect player.reading("#clock, #to-go") == "59 s | 9.9 m"
+}
+
+test "a stride stops at the pointer, a short hold falls short, and a click goes nowhere" {
+  player = slip_into(:chapel)
+  player.stride(50ms)
+  expect player.reading("#to-go") == "11.4 m"
+  player.stride(200ms)
+  expect player.reading("#to-go") == "10.9 m"
+  player.point_at(Point(280, 0))
+  player.tab.pointer_down()
+  wait(1500ms)
+  player.tab.pointer_up()
+  expect player.reading("#to-go") == "10.1 m"
+}
+
+test "a stride's squeak spreads from the new footprint" {
+  player = slip_into(:chapel)
+  player.stride(700ms)
+  wait(800ms)
+  expect [100, 200, 300].map(y => player.sees_ring_at(300, y)) == [false, true, false]
+  expect player.color_at("#figures", Point(312, 0)) is TestColor { r: 255, g: 217, b: 102, .. }
+}
+
+test "the arrows aim, Space steps, and Escape puts the foot back" {
+  player = slip_into(:chapel)
+  tab = player.tab
+  for key in ["right", "right", "right", "left"] { tab.press(key) }
+  tab.key_down("space")
+  wait(700ms)
+  tab.press("escape")
+  tab.key_repeat("space")
+  wait(700ms)
+  tab.key_up("space")
+  expect player.reading("#to-go") == "11.4 m"
+
+  tab.key_down("space")
+  wait(700ms)
+  tab.key_up("space")
+  expect player.reading("#to-go") == "10.2 m"
+}
+
+test "a finger drags the footprint, and neither a second finger nor a phone call takes the step" {
+  player = slip_into(:chapel, is_phone: true)
+  (tab, stage) = (player.tab, css("#stage"))
+  tab.finger_down(stage, 60.0, 300.0)
+  wait(700ms)
+  tab.cancel_touch()
+  tab.finger_down(stage, 60.0, 300.0)
+  tab.finger_move(stage, 60.0, 260.0)
+  wait(700ms)
+  tab.finger_down(stage, 250.0, 200.0, finger: 2)
+  tab.finger_up(finger: 2)
+  expect player.reading("#to-go") == "11.4 m"
+  tab.finger_up()
+  expect player.reading("#to-go") == "10.0 m"
+}

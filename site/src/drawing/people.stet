@@ -1,0 +1,55 @@
+// The congregation, from above. Every head that's drawn is a listener.
+import math { pi, tau }
+import ../rules/seating { Listener, Role }
+import ../rules/walk { Walk }
+import ./pen { Ink, Pen }
+import ./viewport { Spot }
+
+pub fn draw(pen: Pen, walk: Walk) {
+  for listener in walk.nave.seating.listeners {
+    place = Spot.of(listener.ear)
+    facing = if listener.role == :vicar { pi } else { 0.0 }
+    fidget = (F64(walk.now) / 1100.0 + place.x + place.y).sin() * 0.14
+    ink = if listener.role is :aunt(_) { Ink.lilac } else { Ink.white }
+    pen.at(place, facing, () => body(pen, listener.role, ink))
+    pen.at(place, facing + fidget, () => head(pen, listener.role, ink))
+  }
+
+  for listener in walk.nave.seating.listeners { name_tag(pen, listener) }
+}
+
+fn body(pen: Pen, role: Role, ink: Ink) {
+  if role == :bride {
+    pen.oval(-52.0, 0.0, 66.0, 30.0).solid(ink, opacity: 0.8)
+    for y in [-16, 0, 16] { pen.line(-15, 0, -102, y).stroke(ink, opacity: 0.5) }
+  }
+
+  pen.oval(-5.0, 0.0, 15.0, 28.0).solid(ink, opacity: 0.8)
+}
+
+fn head(pen: Pen, role: Role, ink: Ink) {
+  nose = if role is :aunt(_) { 38.0 } else { 27.0 }
+  pen.path([Spot(8.0, -10.0), Spot(nose, 0.0), Spot(8.0, 10.0)]).fill(ink)
+  if role is :aunt(_) {
+    hat(pen, ink)
+    return
+  }
+
+  for y in [-17.0, 17.0] { pen.oval(0.0, y, 4.5, 4.5).fill(ink) }
+  pen.oval(0.0, 0.0, 16.0, 15.0).solid(ink, width: 1.4)
+}
+
+fn hat(pen: Pen, ink: Ink) {
+  pen.oval(0.0, 0.0, 27.0, 27.0).solid(ink, width: 1.5)
+  for petal in 0..6 {
+    pen.circle(Spot.polar(F64(petal) * tau / 6.0, 11.0), 5.5).fill(ink)
+  }
+
+  pen.at(Spot(-24.0, 14.0), -0.6, () => pen.oval(0.0, 0.0, 24.0, 6.0).fill(ink, opacity: 0.8))
+}
+
+fn name_tag(pen: Pen, listener: Listener) {
+  :aunt(name) = listener.role else return
+  drop = (30.0 * pen.viewport.scale + 9.0) * F64(listener.ear.y.sign())
+  pen.letter(name.upper_ascii(), Spot.of(listener.ear), :lilac, drop: drop)
+}

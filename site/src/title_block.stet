@@ -1,0 +1,39 @@
+// The boxes along the foot of the sheet.
+import ./play
+
+pub view TitleBlock() {
+  <footer>
+    <section class="brief">
+      <h2>{play.walk.nave.title}</h2>
+      <p>{play.walk.nave.brief}</p>
+    </section>
+    if play.mode == :rehearsing { <Invitation/> }
+    <Readings/>
+  </footer>
+}
+
+view Invitation() {
+  <section class="invitation">
+    <p>
+      "You are late, and your seat is at the front. "
+      <strong>"Aim a footprint, hold, and release to step."</strong>
+    </p>
+    <div class="row">
+      <button class="primary" on.click={play.begin()}>"Slip in"</button>
+    </div>
+  </section>
+}
+
+view Readings() {
+  live seconds_left = max(play.walk.nave.vows_at - play.walk.now, 0).ceil_div(1000)
+  live decimeters_left = max(play.walk.nave.goal().west - play.walk.foot().x, 0).ceil_div(10)
+
+  <dl class="readings">
+    <div>
+      <dt>"Vows in"</dt><dd id="clock" class.urgent={@seconds_left <= 10}>"{@seconds_left} s"</dd>
+    </div>
+    <div>
+      <dt>"To go"</dt><dd id="to-go">"{@decimeters_left / 10}.{@decimeters_left % 10} m"</dd>
+    </div>
+  </dl>
+}
