@@ -109,6 +109,13 @@ h2, dt {
 .invitation p { margin: 0; font: 16px/1.35 var(--script); }
 .invitation strong { display: block; color: var(--yellow); }
 
+.notes { flex: 5; overflow-y: auto; }
+.notes p { margin: 4px 0 0; color: var(--line); font: italic 16px/1.35 var(--script); }
+.notes ol { margin: 2px 0 0; padding-left: 24px; font-size: 12px; }
+.notes li { margin: 0; line-height: 1.5; }
+.notes li::marker { color: var(--red); }
+.notes em { color: var(--red); font: italic 15px/1.2 var(--script); }
+
 .readings { display: grid; align-content: space-evenly; gap: 0; grid-template-columns: none; width: 200px; }
 .readings div { display: flex; justify-content: space-between; align-items: baseline; gap: 8px; }
 .readings dd { margin: 0; font-size: 20px; line-height: 1.2; white-space: nowrap; }

@@ -2,6 +2,7 @@
 import ./rules/aim
 import ./rules/geometry { Point }
 import ./rules/hearing { max_stride }
+import ./rules/notes { notes_on }
 import ./rules/sheets { Sheet }
 import ./rules/walk { Step, Walk }
 
@@ -21,6 +22,7 @@ pub var walk = Walk(Sheet.chapel.nave())
 pub var mode = Mode.rehearsing
 var aiming = straight_ahead
 
+pub live revisions = notes_on(@walk)
 pub live can_walk = @mode == :playing and @walk.is_under_way()
 
 pub fn open(chosen: Sheet, as_mode: Mode = :rehearsing) {

@@ -1,5 +1,6 @@
 // The boxes along the foot of the sheet.
 import ./play
+import ./rules/walk { notes_allowed }
 
 pub view TitleBlock() {
   <footer>
@@ -7,7 +8,7 @@ pub view TitleBlock() {
       <h2>{play.walk.nave.title}</h2>
       <p>{play.walk.nave.brief}</p>
     </section>
-    if play.mode == :rehearsing { <Invitation/> }
+    if play.mode == :rehearsing { <Invitation/> } else { <Notes/> }
     <Readings/>
   </footer>
 }
@@ -21,6 +22,20 @@ view Invitation() {
     <div class="row">
       <button class="primary" on.click={play.begin()}>"Slip in"</button>
     </div>
+  </section>
+}
+
+view Notes() {
+  <section class="notes">
+    <h2>"Draftsman's notes"</h2>
+    if play.revisions.is_empty() {
+      <p>"Nothing to report. After {notes_allowed} notes, the next gets you shown out."</p>
+    }
+    <ol aria-live="polite">
+      for note in play.revisions {
+        <li><span>{note.finding}</span>" "<em>{note.remark}</em></li>
+      }
+    </ol>
   </section>
 }
 

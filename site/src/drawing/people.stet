@@ -5,6 +5,9 @@ import ../rules/walk { Walk }
 import ./pen { Ink, Pen }
 import ./viewport { Spot }
 
+const stare_ms = 2800
+const swivel_ms = 260
+
 pub fn draw(pen: Pen, walk: Walk) {
   for listener in walk.nave.seating.listeners {
     place = Spot.of(listener.ear)
@@ -12,10 +15,34 @@ pub fn draw(pen: Pen, walk: Walk) {
     fidget = (F64(walk.now) / 1100.0 + place.x + place.y).sin() * 0.14
     ink = if listener.role is :aunt(_) { Ink.lilac } else { Ink.white }
     pen.at(place, facing, () => body(pen, listener.role, ink))
-    pen.at(place, facing + fidget, () => head(pen, listener.role, ink))
+    if swivel(walk, listener, facing) is some(turn) {
+      pen.at(place, facing + turn, () => {
+        for y in [-7, 7] { pen.line(24, y, 115, y).stroke(:red, dashes: [3.0, 3.0]) }
+        head(pen, listener.role, :red)
+      })
+    } else {
+      pen.at(place, facing + fidget, () => head(pen, listener.role, ink))
+    }
   }
 
   for listener in walk.nave.seating.listeners { name_tag(pen, listener) }
+}
+
+// When anyone notices a squeak, their whole row turns to look at you, and then turns back.
+fn swivel(walk: Walk, listener: Listener, facing: F64) -> F64? {
+  var interest = 0
+  for step in walk.steps {
+    for arrival in step.arrivals {
+      if not arrival.is_noticed or arrival.listener.row != listener.row { continue }
+      age = Int(walk.now) - arrival.at
+      interest = max(interest, min(age, stare_ms - age))
+    }
+  }
+
+  if interest == 0 { return none }
+  bearing = Spot.of(walk.foot().minus(listener.ear)).angle()
+  shortest_turn = (bearing - facing + pi).floor_mod(tau) - pi
+  shortest_turn * F64(min(interest, swivel_ms)) / F64(swivel_ms)
 }
 
 fn body(pen: Pen, role: Role, ink: Ink) {

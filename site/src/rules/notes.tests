@@ -1,0 +1,42 @@
+import ./fixtures { chapel, stride }
+import ./geometry { Point, Wall }
+import ./nave { Nave }
+import ./noises { Cue }
+
+// This is on the guest from 4000 until 5200. A step to x = 300 gets there 624 ms after it's taken.
+const cough = Cue { noise: :cough, place: Point(880, -135), at: 2000 }
+
+fn findings(nave: Nave, step_at: Int) -> List<Text> {
+  var walk = Walk(nave)
+  stride(edit walk, 300, step_at)
+  walk.advance_to(19_000)
+  notes_on(walk).map(note => note.finding)
+}
+
+test "a note says how far a step was from being covered" {
+  expect findings(chapel([cough]), 3076) == ["Row 1: 0.3 s ahead of the cough."]
+  expect findings(chapel([cough]), 3376).is_empty()
+  expect findings(chapel([cough]), 4576) == ["Row 1: 0.1 s behind the cough."]
+  expect findings(chapel([cough]), 9000) == ["Row 1: no cover at all."]
+}
+
+test "a note names the nearer of two sounds" {
+  cues = [cough, Cue { ..cough, noise: :bell, at: 4000 }]
+  expect findings(chapel(cues), 4700) == ["Row 1: 0.2 s behind the cough."]
+  expect findings(chapel(cues), 5200) == ["Row 1: 0.2 s ahead of the bell."]
+}
+
+test "a note says when the timing was right but the sound had faded" {
+  far_cough = Cue { ..cough, place: Point(1580, -135) }
+  expect findings(chapel([far_cough]), 6500) == ["Row 1: louder there than the cough."]
+}
+
+test "a note says when it was the echo that an aunt heard" {
+  nave = Nave {
+    ..chapel([cough]),
+    seating: seating.read_chart("M..\n===\n..."),
+    walls: [Wall { from: Point(200, 260), to: Point(400, 260) }],
+  }
+
+  expect findings(nave, 4500) == ["Aunt Maud, off the marble: no cover at all."]
+}
