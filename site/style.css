@@ -47,6 +47,11 @@ main > header {
   border-bottom: 1px solid var(--rule);
 }
 
+button:not([role="tab"]) { border: 1px solid var(--rule); background: none; color: white; box-shadow: none; }
+button:not([role="tab"]):hover { background: rgb(176 212 255 / 0.16); }
+button.primary { border-color: var(--yellow); background: var(--yellow); color: var(--floor); font-weight: 700; }
+button.primary:hover { background: #ffe699; }
+
 h1 {
   margin: 0;
   font: italic 400 26px/1.2 var(--script);
@@ -80,21 +85,60 @@ h2, dt {
 
 .drawing { display: flex; flex-direction: column; margin: 0; padding: 0; }
 
+.board { position: relative; flex: 1; min-height: 0; display: grid; grid-template-rows: minmax(0, 1fr); place-items: center; }
+
 #stage {
   cursor: crosshair;
   outline: none;
   touch-action: none;
   -webkit-user-select: none;
   user-select: none;
-  position: relative;
-  flex: 1;
-  min-height: 0;
+  position: absolute;
+  inset: 0;
   background:
     linear-gradient(rgb(176 212 255 / 0.07) 1px, transparent 0) center / 24px 24px,
     linear-gradient(90deg, rgb(176 212 255 / 0.07) 1px, transparent 0) center / 24px 24px;
 }
 
 #stage canvas { position: absolute; inset: 0; width: 100%; height: 100%; }
+
+/* The stamp */
+
+.verdict {
+  --stamp: var(--green);
+  position: relative;
+  z-index: 1;
+  display: grid;
+  justify-items: center;
+  gap: 12px;
+  width: min(440px, 94%);
+  padding: 28px 20px 20px;
+  border: 1px solid var(--line);
+  background: rgb(11 42 94 / 0.92);
+  box-shadow: 0 12px 40px rgb(3 16 44 / 0.6);
+  text-align: center;
+}
+
+.verdict.failed { --stamp: var(--red); }
+.verdict p { margin: 0; font: italic 18px/1.35 var(--script); }
+.verdict .tally { color: var(--line); font: 13px var(--stencil); }
+.verdict .row { justify-content: center; }
+
+.stamp {
+  margin-bottom: 8px;
+  padding: 4px 14px;
+  border: 5px double;
+  border-radius: 6px;
+  color: var(--stamp);
+  font-size: clamp(17px, 4.5vw, 24px);
+  rotate: -4deg;
+}
+
+@media (prefers-reduced-motion: no-preference) {
+  .stamp { animation: thump 220ms ease-in; }
+}
+
+@keyframes thump { from { scale: 2.4; opacity: 0; } }
 
 /* The title block */
 

@@ -4,6 +4,7 @@ import ./play
 import ./rules/sheets { Sheet }
 import ./stage { Stage }
 import ./title_block { TitleBlock }
+import ./verdict { Verdict }
 
 view Page() {
   <main class="dark">
@@ -20,7 +21,10 @@ view Page() {
       </tabs.Tabs>
     </header>
     <tabs.Panel id="sheets" class="drawing">
-      <Stage/>
+      <div class="board">
+        <Stage/>
+        if play.verdict is some(outcome) { <Verdict outcome={outcome}/> }
+      </div>
       <TitleBlock/>
     </tabs.Panel>
   </main>

@@ -9,6 +9,9 @@ import ./rules/walk { Step, Walk }
 // A hidden tab gets no frames, so a longer gap than this counts as this much.
 const longest_frame_ms = 100
 
+// Heads have this long to turn before the drawing is frozen and stamped.
+const stamp_delay_ms = 900
+
 // Until the player slips in, the service is rehearsed over and over for them to study.
 pub type Mode = rehearsing | playing
 
@@ -21,8 +24,10 @@ pub var sheet = Sheet.chapel
 pub var walk = Walk(Sheet.chapel.nave())
 pub var mode = Mode.rehearsing
 var aiming = straight_ahead
+var since_ending = 0
 
 pub live revisions = notes_on(@walk)
+pub live verdict = if @since_ending >= stamp_delay_ms { @walk.outcome } else { none }
 pub live can_walk = @mode == :playing and @walk.is_under_way()
 
 pub fn open(chosen: Sheet, as_mode: Mode = :rehearsing) {
@@ -30,6 +35,7 @@ pub fn open(chosen: Sheet, as_mode: Mode = :rehearsing) {
   @walk = Walk(chosen.nave())
   @mode = as_mode
   @aiming = straight_ahead
+  @since_ending = 0
 }
 
 pub fn begin() {
@@ -37,7 +43,14 @@ pub fn begin() {
   Window.focus("stage")
 }
 
+pub fn move_on(next: Sheet) {
+  open(next)
+  Window.focus("stage")
+}
+
 task keep_time {
+  run while @verdict is none
+
   var last_frame = await frame_time()
   loop {
     frame = await frame_time()
@@ -49,6 +62,7 @@ task keep_time {
 fn frame_time() -> Int { (await Window.next_frame()).round().to_int_clamped() }
 
 fn tick(elapsed: Int) {
+  if @walk.outcome is not none { @since_ending += elapsed }
   now = @walk.now + elapsed
   match @mode {
     :rehearsing if now >= @walk.nave.vows_at => open(@sheet)

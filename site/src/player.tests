@@ -3,6 +3,7 @@ import test_tabs { BrowserTab, TestColor, css, open_tab, wait }
 import ./drawing/viewport { Spot, Viewport }
 import ./rules/geometry { Point }
 import ./rules/sheets { Sheet }
+import ./rules/solutions
 
 pub data Player { tab: BrowserTab, viewport: Viewport }
 
@@ -42,3 +43,20 @@ pub fn Player.stride(self, hold: Duration) {
 }
 
 pub fn Player.reading(self, selector: Str) -> Text { @tab.texts(css(selector)).join(" | ") }
+
+// Plays the draftsman's route by hand, at ten frames a second. `dawdle` delays the last step.
+pub fn Player.walk_the_route(self, sheet: Sheet, dawdle: Duration = 0s) {
+  @tab.set_frame_rate(10)
+  route = solutions.route_for(sheet)
+  var now = 0
+  for i, move in route {
+    @point_at(move.to)
+    @tab.pointer_down()
+    wait(Duration.from_ms(move.at - now))
+    if i == route.size - 1 { wait(dawdle) }
+    @tab.pointer_up()
+    now = move.at
+  }
+
+  wait(4s)
+}

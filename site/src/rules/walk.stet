@@ -12,6 +12,8 @@ pub const notes_allowed = 3
 
 pub type Outcome = silent | noted | too_late | shown_out | objected
 
+pub fn Outcome.is_success(self) -> Bool { self is :silent | :noted }
+
 pub data Step { from: Point, to: Point, at: Ms, waves: List<Wave>, arrivals: List<Arrival> }
 
 // However many people notice a step, it's one mistake, and the first of them gets the credit.
@@ -38,6 +40,8 @@ pub fn Walk.new(take nave: Nave) -> Walk {
 pub fn Walk.foot(self) -> Point { @steps.last()?.to else entrance }
 
 pub fn Walk.is_seated(self) -> Bool { @nave.goal().has(@foot()) }
+
+pub fn Walk.time_to_spare(self) -> Int { Int(@nave.vows_at) - (@steps.last()?.at else 0) }
 
 pub fn Walk.is_under_way(self) -> Bool {
   @outcome is none and @now < @nave.vows_at and not @is_seated()

@@ -1,0 +1,47 @@
+// The stamp that a sheet gets when the walk is over.
+import ./play
+import ./rules/notes { seconds }
+import ./rules/walk { Outcome }
+
+pub table stamp(outcome: Outcome) -> Str {
+  :silent    => "Approved"
+  :noted     => "Approved as noted"
+  :too_late  => "Revise and resubmit"
+  :shown_out => "Rejected"
+  :objected  => "Objection lodged"
+}
+
+table epilogue(outcome: Outcome) -> Str {
+  :silent    => "As far as anyone knows, you have been here all along."
+  :noted     => "You are seated. It will be mentioned in the speeches."
+  :too_late  => "The vows have begun. You are standing in the aisle, and in every photograph."
+  :shown_out => "An usher has returned you to the puddle."
+  :objected  => "The vicar has closed his book, and asks your left shoe to go on."
+}
+
+pub view Verdict(outcome: Outcome) {
+  live next = if outcome.is_success() { play.sheet.next() } else { none }
+
+  <section class="verdict" class.failed={not outcome.is_success()} aria-label="Verdict">
+    <h2 class="stamp">{stamp(outcome)}</h2>
+    <p role="status">{epilogue(outcome)}</p>
+    if outcome.is_success() {
+      <p class="tally">
+        "{play.walk.steps.size.with_noun("step", "steps")}, {play.revisions.size.with_noun("note", "notes")}, "
+        "{seconds(play.walk.time_to_spare())} to spare"
+      </p>
+      if @next is none {
+        <p>"That was the last sheet. The reception has a parquet floor."</p>
+      }
+    }
+    // Space may still be held from the last stride, and mustn't press a button.
+    <div class="row" on.keydown={if event.repeat { event.prevent_default() }}>
+      if @next is some(next) {
+        <button class="primary" autofocus on.click={play.move_on(next)}>"Next sheet"</button>
+      }
+      <button class.primary={@next is none} autofocus={@next is none} on.click={play.begin()}>
+        "Try again"
+      </button>
+    </div>
+  </section>
+}

@@ -1,0 +1,45 @@
+import test_tabs { css, wait }
+import ./player { slip_into }
+
+with test_tabs
+
+test "a silent walk is approved, and leads on to the next sheet" {
+  set_time_limit(120s)
+  player = slip_into(:chapel)
+  player.walk_the_route(:chapel)
+  expect player.reading(".stamp, .tally") == "Approved | 11 steps, 0 notes, 45.9 s to spare"
+  expect player.reading("#to-go") == "0.0 m"
+  player.tab.press("enter")
+  expect player.reading(".brief h2") == "St Osyth-in-the-Marsh"
+  expect player.tab.is_visible("Slip in") and player.tab.is_focused(css("#stage"))
+}
+
+test "stamping about gets you shown out, which stops the clock until you try again" {
+  set_time_limit(120s)
+  player = slip_into(:abbey)
+  for _ in 0..5 { player.stride(1100ms) }
+  player.tab.key_down("space")
+  wait(3s)
+  player.tab.key_repeat("space")
+  player.tab.key_up("space")
+  expect player.reading(".stamp") == "Rejected" and not player.tab.is_visible("Next sheet")
+
+  before = player.reading("#clock, #to-go")
+  player.stride(2s)
+  expect player.reading("#clock, #to-go") == before
+
+  player.tab.click("Try again")
+  player.stride(1200ms)
+  expect player.reading("#clock, #to-go") == "84 s | 13.7 m"
+  expect player.tab.count(css(".notes li, .stamp")) == 0
+}
+
+test "standing still until the vows is too late" {
+  set_time_limit(180s)
+  player = slip_into(:chapel, is_phone: true)
+  player.tab.set_frame_rate(10)
+  wait(59_500ms)
+  expect player.reading("#clock, .stamp") == "1 s"
+  wait(2s)
+  expect player.reading("#clock, .stamp") == "Revise and resubmit | 0 s"
+}
