@@ -83,6 +83,10 @@ h2, dt {
 
 [role="tab"][aria-selected="true"] { background: white; color: var(--floor); font-weight: 700; }
 
+.toolbar { display: flex; gap: 6px; margin-left: auto; }
+.toolbar button { min-height: 32px; height: 32px; padding: 0 8px; font-size: 12px; white-space: nowrap; }
+.toolbar button[aria-pressed="true"] { border-color: var(--yellow); color: var(--yellow); }
+
 .drawing { display: flex; flex-direction: column; margin: 0; padding: 0; }
 
 .board { position: relative; flex: 1; min-height: 0; display: grid; grid-template-rows: minmax(0, 1fr); place-items: center; }

@@ -4,10 +4,11 @@ import ./play
 import ./rules/sheets { Sheet }
 import ./stage { Stage }
 import ./title_block { TitleBlock }
+import ./toolbar { Toolbar }
 import ./verdict { Verdict }
 
 view Page() {
-  <main class="dark">
+  <main class="dark" on.keydown={toolbar.press(event)}>
     <header>
       <h1>"Late, With Wet Shoes"</h1>
       <tabs.Tabs
@@ -19,6 +20,7 @@ view Page() {
       >
         view label(sheet) { <span class="sr-only">"Sheet "</span> "{sheet.number()}" }
       </tabs.Tabs>
+      <Toolbar/>
     </header>
     <tabs.Panel id="sheets" class="drawing">
       <div class="board">

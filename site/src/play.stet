@@ -25,9 +25,11 @@ pub var walk = Walk(Sheet.chapel.nave())
 pub var mode = Mode.rehearsing
 var aiming = straight_ahead
 var since_ending = 0
+var wants_lead_lines: Bool? = none
 
 pub live revisions = notes_on(@walk)
 pub live verdict = if @since_ending >= stamp_delay_ms { @walk.outcome } else { none }
+pub live has_lead_lines = @wants_lead_lines else (@sheet == :chapel)
 pub live can_walk = @mode == :playing and @walk.is_under_way()
 
 pub fn open(chosen: Sheet, as_mode: Mode = :rehearsing) {
@@ -47,6 +49,8 @@ pub fn move_on(next: Sheet) {
   open(next)
   Window.focus("stage")
 }
+
+pub fn toggle_lead_lines() { @wants_lead_lines = not @has_lead_lines }
 
 task keep_time {
   run while @verdict is none

@@ -1,5 +1,6 @@
 // The canvases that the game is drawn on, and the pointer and keys that play it.
 import browser
+import ./drawing/earshot
 import ./drawing/markup
 import ./drawing/omens
 import ./drawing/pen { Pen }
@@ -127,10 +128,12 @@ fn animate(canvas: HTMLCanvasElement, layer: Layer) {
 }
 
 fn draw_figures(pen: Pen) {
+  aimed = play.aimed_step()
+  if aimed is some(step) { earshot.draw(pen, play.walk, step, play.has_lead_lines) }
   people.draw(pen, play.walk)
   markup.draw(pen, play.walk, play.revisions)
   shoes.draw(pen, play.walk)
-  if play.aimed_step() is some(step) {
+  if aimed is some(step) {
     shoes.draw_aim(pen, play.walk, step, play.landing() is not none)
   }
 

@@ -24,7 +24,7 @@ pub fn Sheet.nave(self) -> Nave {
 fn chapel() -> Nave {
   Nave {
     title: "The Chapel of St Swithin",
-    brief: "Your squeak is a thin ring, and a cough is a broad band. Step so that both get to a guest's ear together. They travel at the same speed, so lead your shot.",
+    brief: "Your squeak is a thin ring, and a cough is a broad band. Lead your shot, so that both get to an ear together. To start you off, the lead lines turn green when it's time to let go.",
     seating: read_chart("""
       ...........
       .o.........

@@ -1,0 +1,48 @@
+import test_tabs { TestColor, css, wait }
+import ./player { Player, slip_into }
+import ./rules/geometry { Point }
+
+with test_tabs
+
+fn is_green(player: Player, x: Int, y: Int) -> Bool {
+  player.color_at("#figures", Point(x, y)) is TestColor { r: 120..=150, g: 230..=255, .. }
+}
+
+test "a lead line turns green ahead of the cough, and the halo once it's there" {
+  player = slip_into(:chapel)
+  player.point_at(Point(295, 0))
+
+  // The cough is on the ear at (475, -135) from 3.828 s until 5.028 s, and the squeak takes 0.9 s.
+  var seen = List<(Bool, Bool)>()
+  for pause in [2800ms, 250ms, 900ms, 300ms, 900ms] {
+    wait(pause)
+    seen.push((is_green(player, 415, -90), is_green(player, 475, -99)))
+  }
+
+  expect seen == [(false, false), (true, false), (true, true), (false, true), (false, false)]
+}
+
+test "lead lines are on for the first sheet only, until the player chooses" {
+  player = slip_into(:chapel)
+  player.point_at(Point(295, 0))
+  wait(3050ms)
+  player.tab.press("l")
+  wait(100ms)
+  expect not is_green(player, 415, -90)
+  player.tab.click("Lead lines")
+  player.tab.click("Sheet 2")
+  expect player.tab.attribute("Lead lines", "aria-pressed") == "true"
+  expect Player(:parish).tab.attribute("Lead lines", "aria-pressed") == "false"
+}
+
+test "starting again with a foot in the air doesn't take that step" {
+  player = slip_into(:chapel)
+  player.stride(700ms)
+  player.tab.pointer_down()
+  wait(1200ms)
+  player.tab.press("r")
+  wait(700ms)
+  player.tab.pointer_up()
+  expect player.reading("#clock, #to-go") == "60 s | 11.4 m"
+  expect player.tab.count(css(".notes li")) == 0
+}
