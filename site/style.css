@@ -106,6 +106,18 @@ h2, dt {
 
 #stage canvas { position: absolute; inset: 0; width: 100%; height: 100%; }
 
+.banner {
+  position: absolute;
+  top: 0;
+  margin: 0;
+  padding: 2px 14px;
+  background: var(--line);
+  color: var(--floor);
+  font: italic 15px/1.4 var(--script);
+  text-align: center;
+  pointer-events: none;
+}
+
 /* The stamp */
 
 .verdict {
@@ -168,3 +180,25 @@ h2, dt {
 .readings div { display: flex; justify-content: space-between; align-items: baseline; gap: 8px; }
 .readings dd { margin: 0; font-size: 20px; line-height: 1.2; white-space: nowrap; }
 .readings .urgent { color: var(--red); }
+
+/* The key */
+
+dialog {
+  width: min(680px, 94vw);
+  max-width: none;
+  border: 2px solid var(--line);
+  background: var(--floor);
+  color: white;
+  font: 16px/1.3 var(--script);
+}
+
+dialog button { font-family: var(--stencil); }
+dialog kbd { background: none; color: white; border-color: var(--rule); }
+dl.shortcuts { display: flex; flex-wrap: wrap; align-items: center; gap: 4px 12px; }
+
+.legend { display: grid; gap: 10px; margin: 12px 0; padding: 0; }
+.legend li { display: grid; grid-template-columns: 44px 1fr; align-items: center; gap: 16px; margin: 0; }
+.legend svg { fill: none; stroke: white; stroke-width: 2; }
+.legend .yellow { stroke: var(--yellow); }
+.legend .green { stroke: var(--green); }
+.legend .red { stroke: var(--red); }

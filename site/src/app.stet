@@ -7,6 +7,14 @@ import ./title_block { TitleBlock }
 import ./toolbar { Toolbar }
 import ./verdict { Verdict }
 
+live banner: Text? = if play.is_paused {
+  "Paused. The congregation is holding its breath."
+} else if play.mode == :watching {
+  "The draftsman is walking it. Press the plan to try for yourself."
+} else {
+  none
+}
+
 view Page() {
   <main class="dark" on.keydown={toolbar.press(event)}>
     <header>
@@ -25,6 +33,7 @@ view Page() {
     <tabs.Panel id="sheets" class="drawing">
       <div class="board">
         <Stage/>
+        if @banner is some(words) { <p class="banner" role="status">{words}</p> }
         if play.verdict is some(outcome) { <Verdict outcome={outcome}/> }
       </div>
       <TitleBlock/>

@@ -3,7 +3,9 @@ import ./rules/aim
 import ./rules/geometry { Point }
 import ./rules/hearing { max_stride }
 import ./rules/notes { notes_on }
+import ./rules/route
 import ./rules/sheets { Sheet }
+import ./rules/solutions { route_for }
 import ./rules/walk { Step, Walk }
 
 // A hidden tab gets no frames, so a longer gap than this counts as this much.
@@ -12,8 +14,9 @@ const longest_frame_ms = 100
 // Heads have this long to turn before the drawing is frozen and stamped.
 const stamp_delay_ms = 900
 
-// Until the player slips in, the service is rehearsed over and over for them to study.
-pub type Mode = rehearsing | playing
+// Until the player slips in, the service is rehearsed over and over for them to study. They can
+// also watch the draftsman walk it.
+pub type Mode = rehearsing | watching | playing
 
 // A mouse aims at a place on the plan. Keys and fingers aim from the foot, wherever that goes.
 type Aim = at(Point) | from_foot(Point)
@@ -23,12 +26,13 @@ const straight_ahead = Aim.from_foot(Point(100, 0))
 pub var sheet = Sheet.chapel
 pub var walk = Walk(Sheet.chapel.nave())
 pub var mode = Mode.rehearsing
+pub var is_paused = false
 var aiming = straight_ahead
 var since_ending = 0
 var wants_lead_lines: Bool? = none
 
 pub live revisions = notes_on(@walk)
-pub live verdict = if @since_ending >= stamp_delay_ms { @walk.outcome } else { none }
+pub live verdict = if @mode == :playing and @since_ending >= stamp_delay_ms { @walk.outcome } else { none }
 pub live has_lead_lines = @wants_lead_lines else (@sheet == :chapel)
 pub live can_walk = @mode == :playing and @walk.is_under_way()
 
@@ -38,10 +42,11 @@ pub fn open(chosen: Sheet, as_mode: Mode = :rehearsing) {
   @mode = as_mode
   @aiming = straight_ahead
   @since_ending = 0
+  @is_paused = false
 }
 
-pub fn begin() {
-  open(@sheet, as_mode: :playing)
+pub fn begin(as_mode: Mode = :playing) {
+  open(@sheet, as_mode: as_mode)
   Window.focus("stage")
 }
 
@@ -52,8 +57,13 @@ pub fn move_on(next: Sheet) {
 
 pub fn toggle_lead_lines() { @wants_lead_lines = not @has_lead_lines }
 
+pub fn set_paused(paused: Bool) {
+  think_better_of_it()
+  @is_paused = paused and @verdict is none
+}
+
 task keep_time {
-  run while @verdict is none
+  run while @verdict is none and not @is_paused
 
   var last_frame = await frame_time()
   loop {
@@ -71,6 +81,8 @@ fn tick(elapsed: Int) {
   match @mode {
     :rehearsing if now >= @walk.nave.vows_at => open(@sheet)
     :rehearsing | :playing => @walk.advance_to(now)
+    :watching if @since_ending >= 2 * stamp_delay_ms => open(@sheet)
+    :watching => route.follow(edit @walk, route_for(@sheet), now)
   }
 }
 
@@ -97,6 +109,11 @@ pub fn landing() -> Point? { footprint(@walk.stretch()) }
 
 // The step that letting go would take, or else the one that holding would lead to.
 pub fn aimed_step() -> Step? {
+  if @mode == :watching {
+    move = try route_for(@sheet).get(@walk.steps.size)
+    return @walk.imagine(@walk.foot(), move.to, @walk.now)
+  }
+
   if not @can_walk { return none }
   place = landing() else try footprint(max_stride)
   @walk.imagine(@walk.foot(), place, @walk.now)
@@ -104,7 +121,8 @@ pub fn aimed_step() -> Step? {
 
 pub fn hold() {
   match @mode {
-    :rehearsing => begin()
+    :rehearsing | :watching => begin()
+    :playing if @is_paused => @is_paused = false
     :playing => @walk.lift()
   }
 }

@@ -8,7 +8,7 @@ pub view TitleBlock() {
       <h2>{play.walk.nave.title}</h2>
       <p>{play.walk.nave.brief}</p>
     </section>
-    if play.mode == :rehearsing { <Invitation/> } else { <Notes/> }
+    if play.mode != :playing { <Invitation/> } else { <Notes/> }
     <Readings/>
   </footer>
 }
@@ -21,6 +21,7 @@ view Invitation() {
     </p>
     <div class="row">
       <button class="primary" on.click={play.begin()}>"Slip in"</button>
+      <button on.click={play.begin(as_mode: :watching)}>"Watch a silent route"</button>
     </div>
   </section>
 }

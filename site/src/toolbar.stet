@@ -1,16 +1,22 @@
 // The buttons at the top of the sheet, and the keys that do the same things.
 import icons { Icon }
+import widgets/dialog
 import widgets/shortcuts { Command }
 import widgets/tooltips
+import ./legend { Legend }
 import ./play
 
-type Action = lead_lines | restart
+type Action = lead_lines | show_me | pause | restart | help
 
 const commands = [
   Command { id: Action.lead_lines, label: "Lead lines", keys: "l" },
-  Command { id: Action.restart, label: "Start again", keys: "r" },
+  Command { id: Action.show_me, label: "Show me", keys: "s" },
+  Command { id: Action.pause, label: "Pause", keys: "p" },
+  Command { id: Action.restart, label: "Restart", keys: "r" },
+  Command { id: Action.help, label: "Key", keys: "?" },
 ]
 
+var shows_key = false
 var listener = shortcuts.Listener()
 
 pub fn press(event: KeyEvent) {
@@ -19,11 +25,22 @@ pub fn press(event: KeyEvent) {
 
 // The focus goes back to the aisle, or the next Space would press the button again.
 fn run(chosen: Action) {
-  Window.focus("stage")
+  if chosen != :help { Window.focus("stage") }
   match chosen {
     :lead_lines => play.toggle_lead_lines()
+    :show_me => play.begin(as_mode: :watching)
+    :pause => play.set_paused(not play.is_paused)
     :restart => play.begin()
+    :help => {
+      if play.mode == :playing { play.set_paused(true) }
+      @shows_key = true
+    }
   }
+}
+
+fn close_key() {
+  @shows_key = false
+  Window.focus("stage")
 }
 
 pub view Toolbar() {
@@ -31,9 +48,19 @@ pub view Toolbar() {
     <Tool does={:lead_lines} aria-pressed={play.has_lead_lines}>
       <Icon name={icons.drafting_compass}/>
     </Tool>
+    <Tool does={:show_me}><Icon name={icons.footprints}/></Tool>
+    <Tool does={:pause} aria-pressed={play.is_paused}><Icon name={icons.pause}/></Tool>
     <Tool does={:restart}><Icon name={icons.rotate_ccw}/></Tool>
+    <Tool does={:help}><Icon name={icons.info}/></Tool>
   </div>
   <tooltips.Tooltips/>
+  if @shows_key {
+    <dialog.Dialog aria-label="Key to the drawing" on.close={close_key()}>
+      <Legend/>
+      <shortcuts.Sheet commands={commands}/>
+      <button class="primary" on.click={close_key()}>"Close"</button>
+    </dialog.Dialog>
+  }
 }
 
 view Tool(does: Action, children: view(), ...button) {

@@ -46,3 +46,40 @@ test "starting again with a foot in the air doesn't take that step" {
   expect player.reading("#clock, #to-go") == "60 s | 11.4 m"
   expect player.tab.count(css(".notes li")) == 0
 }
+
+test "pausing stops the clock and puts a lifted foot back, and a press on the plan resumes" {
+  player = slip_into(:chapel)
+  player.tab.key_down("space")
+  wait(1500ms)
+  player.tab.press("p")
+  player.tab.key_up("space")
+  wait(3s)
+  expect player.reading("#clock, #to-go") == "59 s | 11.4 m"
+  player.stride(1s)
+  expect player.reading("#clock, #to-go") == "58 s | 11.4 m"
+}
+
+test "reading the key or leaving the tab costs no time" {
+  player = slip_into(:chapel)
+  player.tab.hide()
+  wait(30s)
+  player.tab.show()
+  wait(200ms)
+  player.tab.click("Key")
+  wait(2s)
+  player.tab.click("Close")
+  expect player.reading("#clock") == "60 s" and player.tab.is_focused(css("#stage"))
+}
+
+test "the draftsman walks to the seat, and gets no stamp for it" {
+  set_time_limit(120s)
+  player = Player(:chapel)
+  player.tab.set_frame_rate(10)
+  player.tab.click("Watch a silent route")
+  wait(3s)
+  for _ in 0..2 { player.tab.press("p") }
+  wait(12s)
+  expect player.reading("#to-go") == "0.0 m"
+  wait(4s)
+  expect player.reading("#to-go, .stamp, .banner") == "11.4 m"
+}

@@ -1,0 +1,38 @@
+// Explains each mark on the drawing.
+import ./rules/walk { notes_allowed }
+
+pub view Legend() {
+  <h2>"Key to the drawing"</h2>
+  <ul class="legend">
+    <Entry words="Aim with the pointer or the arrow keys, or drag a finger anywhere. Hold the button, Space or your finger while the leg stretches, and release to step. Escape or a right click puts the foot back.">
+      <g class="yellow"><ellipse cx="27" cy="20" rx="13" ry="7"/><path d="M10 14a6 6 0 0 0 0 12z"/></g>
+    </Entry>
+    <Entry words="Your squeak. A longer stride sends it farther. Once it has faded to dots, only an aunt can hear it.">
+      <circle cx="22" cy="20" r="10"/>
+      <circle cx="22" cy="20" r="18" stroke-dasharray="2 4"/>
+    </Entry>
+    <Entry words="A covering sound. It hides a squeak from any ear that it's on, as long as it's the louder of the two there. It dims as it fades.">
+      <circle cx="22" cy="20" r="13" stroke-width="11" opacity="0.4"/>
+    </Entry>
+    <Entry words="Two seconds' warning of a covering sound.">
+      <path class="green" d="M22 6a14 14 0 1 1-14 14" stroke-width="4"/>
+    </Entry>
+    <Entry words="Someone that this step would reach. The halo is green while something loud enough is on them, so that's when your squeak has to arrive. A second halo is for your echo.">
+      <circle cx="22" cy="20" r="6"/>
+      <circle class="yellow" cx="22" cy="20" r="15"/>
+    </Entry>
+    <Entry words="Lead lines do the timing for you. Let go when every one is solid green.">
+      <path class="green" d="M4 20L40 8" stroke-width="3"/>
+      <path class="red" d="M4 20L40 32" stroke-dasharray="5 4"/>
+    </Entry>
+    <Entry words="Polished marble, which echoes each sound once. Nothing else echoes or blocks a sound.">
+      <path d="M2 6h40" stroke-width="7"/>
+      <path d="M8 34L22 10L36 34"/>
+    </Entry>
+  </ul>
+  <p>"Reach your seat before the vows, with no more than {notes_allowed} notes against you."</p>
+}
+
+view Entry(words: Str, children: view()) {
+  <li><svg viewBox="0 0 44 40" aria-hidden="true">children()</svg><span>{words}</span></li>
+}
