@@ -89,7 +89,8 @@ h2, dt {
 
 .drawing { display: flex; flex-direction: column; margin: 0; padding: 0; }
 
-.board { position: relative; flex: 1; min-height: 0; display: grid; grid-template-rows: minmax(0, 1fr); place-items: center; }
+.board { position: relative; flex: 1; min-height: 0; display: grid; grid-template-rows: minmax(0, 1fr); place-items: center; transition: background-color 600ms; }
+.board.hushed { background-color: rgb(3 12 36 / 0.7); }
 
 #stage {
   cursor: crosshair;
@@ -155,6 +156,27 @@ h2, dt {
 }
 
 @keyframes thump { from { scale: 2.4; opacity: 0; } }
+
+/* The order of service */
+
+.service {
+  display: flex;
+  align-items: end;
+  gap: 8px;
+  padding: 6px 16px;
+  border-top: 1px solid var(--rule);
+  color: var(--line);
+  font-size: 11px;
+  line-height: 18px;
+  letter-spacing: 0.12em;
+  text-transform: uppercase;
+}
+
+.scale { position: relative; flex: 1; height: 18px; border: solid var(--line); border-width: 0 2px 1px 1px; }
+.scale > * { position: absolute; bottom: 0; height: 100%; }
+.scale .cue { width: 2px; background: var(--green); opacity: 0.7; }
+.scale .hush { background: rgb(3 12 36 / 0.6); color: var(--red); text-align: center; }
+.scale .elapsed { border-right: 2px solid var(--yellow); background: rgb(255 217 102 / 0.2); }
 
 /* The title block */
 

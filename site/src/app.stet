@@ -1,5 +1,6 @@
 // Late, With Wet Shoes: the page, laid out as one sheet of an architect's drawings.
 import widgets/tabs
+import ./order_of_service { OrderOfService, vicars_words }
 import ./play
 import ./rules/sheets { Sheet }
 import ./stage { Stage }
@@ -11,6 +12,8 @@ live banner: Text? = if play.is_paused {
   "Paused. The congregation is holding its breath."
 } else if play.mode == :watching {
   "The draftsman is walking it. Press the plan to try for yourself."
+} else if play.verdict is none {
+  vicars_words(play.walk.nave, play.walk.now)
 } else {
   none
 }
@@ -31,11 +34,12 @@ view Page() {
       <Toolbar/>
     </header>
     <tabs.Panel id="sheets" class="drawing">
-      <div class="board">
+      <div class="board" class.hushed={play.walk.nave.is_hushed(play.walk.now)}>
         <Stage/>
         if @banner is some(words) { <p class="banner" role="status">{words}</p> }
         if play.verdict is some(outcome) { <Verdict outcome={outcome}/> }
       </div>
+      <OrderOfService/>
       <TitleBlock/>
     </tabs.Panel>
   </main>
