@@ -32,7 +32,7 @@ test "a stride's squeak spreads from the new footprint" {
   player.stride(700ms)
   wait(800ms)
   expect [100, 200, 300].map(y => player.sees_ring_at(300, y)) == [false, true, false]
-  expect player.color_at("#figures", Point(312, 0)) is TestColor { r: 255, g: 217, b: 102, .. }
+  expect player.color_at("#figures", Point(278, 0)) is TestColor { r: 255, g: 217, b: 102, .. }
 }
 
 test "the arrows aim, Space steps, and Escape puts the foot back" {

@@ -5,7 +5,9 @@ pub view Legend() {
   <h2>"Key to the drawing"</h2>
   <ul class="legend">
     <Entry words="Aim with the pointer or the arrow keys, or drag a finger anywhere. Hold the button, Space or your finger while the leg stretches, and release to step. Escape or a right click puts the foot back.">
-      <g class="yellow"><ellipse cx="27" cy="20" rx="13" ry="7"/><path d="M10 14a6 6 0 0 0 0 12z"/></g>
+      <g class="yellow">
+        <ellipse cx="27" cy="20" rx="13" ry="7"/><path d="M10 14a6 6 0 0 0 0 12z"/>
+      </g>
     </Entry>
     <Entry words="Your squeak. A longer stride sends it farther. Once it has faded to dots, only an aunt can hear it.">
       <circle cx="22" cy="20" r="10"/>

@@ -7,14 +7,14 @@ test "the hush is marked on the scale and announced, and one squeak in it is an 
   player = slip_into(:cathedral)
   player.tab.set_frame_rate(10)
 
-  // The hush runs from 44 s to 60 s, in a service of 105.
+  // The hush runs from 44 s to 60 s, in a service of 120.
   scale = player.tab.bounding_box(css(".scale"))
   hush = player.tab.bounding_box(css(".hush"))
-  expect ((hush.x - scale.x) / scale.width * 105.0).round() == 44.0
-  expect (hush.width / scale.width * 105.0).round() == 16.0
+  expect ((hush.x - scale.x) / scale.width * 120.0).round() == 44.0
+  expect (hush.width / scale.width * 120.0).round() == 16.0
 
   wait(40s)
-  expect (player.tab.bounding_box(css(".elapsed")).width / scale.width * 105.0).round() == 40.0
+  expect (player.tab.bounding_box(css(".elapsed")).width / scale.width * 120.0).round() == 40.0
   expect player.reading(".banner").ends_with("speak now…”")
   wait(4500ms)
   expect player.reading(".banner") == "The long hush, for 16 s more. One squeak is an objection."

@@ -32,7 +32,13 @@ var since_ending = 0
 var wants_lead_lines: Bool? = none
 
 pub live revisions = notes_on(@walk)
-pub live verdict = if @mode == :playing and @since_ending >= stamp_delay_ms { @walk.outcome } else { none }
+
+pub live verdict = if @mode == :playing and @since_ending >= stamp_delay_ms {
+  @walk.outcome
+} else {
+  none
+}
+
 pub live has_lead_lines = @wants_lead_lines else (@sheet == :chapel)
 pub live can_walk = @mode == :playing and @walk.is_under_way()
 

@@ -46,18 +46,18 @@ fn parish() -> Nave {
     title: "St Osyth-in-the-Marsh",
     brief: "Long strides squeak farther, and every sound fades as it spreads. Save your lunges for the bell. The heating grate has to be cleared in one.",
     seating: read_chart("""
-      ..o......o...
-      o.......o....
+      .o...o...o...
+      .o...o...o...
       .o...o...o...
       =============
       ...o.......o.
-      ...o.......o.
-      ......o.....o
+      ...o..o....oo
+      ...o..o....oo
       """),
-    cues: repeated(:bell, Point(-130, -290), first: 2200, period: 10_000, until: 70_000)
-      + repeated(:hymnbook, Point(1140, -255), first: 4000, period: 10_000, until: 70_000)
-      + repeated(:cough, Point(950, 255), first: 8000, period: 5000, until: 70_000),
-    vows_at: 70_000,
+    cues: repeated(:bell, Point(-130, -290), first: 2200, period: 10_000, until: 80_000)
+      + repeated(:hymnbook, Point(1140, -255), first: 4000, period: 10_000, until: 80_000)
+      + repeated(:cough, Point(950, 255), first: 8000, period: 5000, until: 80_000),
+    vows_at: 80_000,
     east_end: :square,
     annexes: [annex("tower", -230, -410, -30, -170), annex("vestry", 1400, 410, 1800, 560)],
     obstacles: [across(:grate, 830, 920)],
@@ -69,19 +69,21 @@ fn abbey() -> Nave {
     title: "Much Dripping Abbey",
     brief: "An aunt can hear a squeak even after its ring has faded to dots. Each one that it reaches has to be covered, at the moment when it reaches her.",
     seating: read_chart("""
-      .o.....o  .o...
-      ...M....  ....H
-      ........  .....
+      .o.o...o  .o..o
+      .o.M...o  .o..H
+      ...o....  .....
       ===============
-      ........  .....
-      .o.....A  ....o
-      .o..o...  ..o.o
+      .......o  ....o
+      .o..o..A  ..o.o
+      .o..o..o  ..o.o
       """),
     cues: repeated(:organ, Point(1190, 460), first: 2200, period: 6500, until: 85_000)
-      + repeated(:sneeze, Point(475, -255), first: 3000, period: 5000, until: 85_000)
-      + repeated(:baby, Point(1425, -255), first: 7000, period: 6500, until: 85_000),
+      + repeated(:sneeze, Point(475, -255), first: 3000, period: 6500, until: 85_000)
+      + repeated(:baby, Point(1425, -255), first: 7000, period: 6500, until: 85_000)
+      + repeated(:bell, Point(-130, -290), first: 5500, period: 13_000, until: 85_000),
     vows_at: 85_000,
     annexes: [
+      annex("tower", -230, -410, -30, -170),
       annex("organ loft", 1010, 410, 1370, 570),
       annex("chapter house", 1010, -570, 1370, -410),
     ],
@@ -96,11 +98,11 @@ fn minster() -> Nave {
     title: "Sodbury Minster",
     brief: "Polished marble throws every sound back, once. A thud gives you a second chance off the wall, and your squeak gives an aunt a second chance too.",
     seating: read_chart("""
-      ..P....o....M...
-      o.....o..o......
+      o.P...o..o..M...
+      o.o...o..o..o...
       ================
-      ...o......o...o.
-      .o.....W.......o
+      ...o...o..o...oo
+      ...o...W..o...oo
       """),
     cues: repeated(:hymnbook, Point(475, 195), first: 2200, period: 5500, until: 85_000)
       + repeated(:cough, Point(1235, -135), first: 4500, period: 5500, until: 85_000)
@@ -121,13 +123,13 @@ fn basilica() -> Nave {
     title: "The Basilica of All Aunts",
     brief: "Both families have brought their aunts, and seated them between two marble walls. Short steps keep your echoes short. Wait for two bands to join.",
     seating: read_chart("""
-      .o.......o....o.
-      ...A......H.....
-      ......o.........
+      .o.o..o..oo...o.
+      .o.A..o...H...o.
+      ...o..o...o.....
       ================
-      o......o.......o
-      ....M......P..W.
-      .......o........
+      o...o..o.......o
+      o...M..o...P..Wo
+      o...o..o...o..oo
       """),
     cues: repeated(:door, Point(0, 0), first: 2200, period: 9000, until: 85_000)
       + repeated(:baby, Point(1045, 255), first: 5000, period: 9000, until: 85_000)
@@ -145,26 +147,26 @@ fn cathedral() -> Nave {
     title: "The Cathedral of the Long Pause",
     brief: "Ahead lies the long hush when objections are invited. Any squeak that's noticed in it will be taken for one. The groom has had nothing to eat.",
     seating: read_chart("""
-      .o....o...  ..o...
-      ...o....o.  ....o.
-      o...M.....  .H....
-      .......o..  ......
+      o...o..o..  .o..oo
+      o...o..o..  .o..oo
+      o...M..o..  .H....
+      ....o..o..  ......
       ==================
       ..o.......  o....o
-      .....o..A.  ...W..
-      o..o......  .....o
-      ......o..o  .o....
+      ..o..o..A.  o..W.o
+      ..o..o..o.  o..o.o
+      ..o..o..o.  o..o.o
       """),
     cues: repeated(:bell, Point(-130, -340), first: 2200, period: 12_000, until: 28_000)
       + repeated(:cough, Point(855, 195), first: 6000, period: 6000, until: 37_000)
       + repeated(:hymnbook, Point(1140, -255), first: 9000, period: 7000, until: 31_000)
       + repeated(:organ, Point(1380, 520), first: 13_000, period: 10_000, until: 34_000)
       + repeated(:stomach, Point(2280, 45), first: 47_000, period: 6000, until: 54_000)
-      + repeated(:organ, Point(1380, 520), first: 60_000, period: 8000, until: 105_000)
-      + repeated(:baby, Point(1900, -255), first: 64_000, period: 6500, until: 105_000)
-      + repeated(:cough, Point(855, 195), first: 66_000, period: 9000, until: 105_000),
+      + repeated(:organ, Point(1380, 520), first: 60_000, period: 8000, until: 120_000)
+      + repeated(:baby, Point(1900, -255), first: 64_000, period: 6500, until: 120_000)
+      + repeated(:cough, Point(855, 195), first: 66_000, period: 9000, until: 120_000),
     hush: Hush { from: 44_000, until: 60_000 },
-    vows_at: 105_000,
+    vows_at: 120_000,
     annexes: [
       annex("tower", -230, -470, -30, -220),
       annex("gift shop", -230, 220, -30, 470),

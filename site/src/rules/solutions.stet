@@ -22,33 +22,34 @@ fn footfalls(sheet: Sheet) -> List<(Int, Int, Int)> {
       (1300, -55, 14148),
     ]
     :parish => [
-      (200, 55, 496), (275, 55, 1446), (325, 55, 2296), (375, 55, 3146), (425, 55, 4112),
-      (525, 0, 5228), (600, 55, 6250), (675, 55, 7200), (750, 55, 8972), (800, 55, 14016),
-      (925, 55, 16176), (1025, -55, 17418), (1150, -55, 18584), (1275, 0, 19778), (1400, 0, 24608),
-      (1475, 0, 25712),
+      (225, 55, 572), (275, 55, 1422), (325, 55, 2272), (375, 55, 3122), (475, -55, 4932),
+      (625, -55, 6182), (675, -55, 7032), (725, -55, 9272), (775, -55, 10122), (825, -55, 14464),
+      (925, 0, 15780), (1025, 55, 16886), (1125, 55, 17936), (1175, 55, 18786), (1300, 55, 19936),
+      (1425, 0, 24628), (1475, 0, 25524),
     ]
     :abbey => [
-      (175, 55, 440), (250, 55, 2060), (300, 55, 3988), (400, 55, 5038), (475, 55, 5988),
-      (625, 55, 9624), (675, 55, 15748), (800, 0, 16942), (900, 55, 22576), (1050, 55, 23826),
-      (1150, 55, 28352), (1200, 55, 29202), (1325, 55, 30352), (1375, 0, 34020), (1450, 0, 39564),
-      (1600, 0, 40936), (1675, 55, 42136),
+      (175, 55, 440), (250, 55, 2060), (325, 55, 4240), (425, 55, 5290), (450, 0, 6180),
+      (600, 0, 8744), (750, 0, 10056), (875, 0, 11206), (950, 0, 12156), (1075, 0, 15324),
+      (1200, 55, 16932), (1275, 55, 18028), (1425, 55, 23728), (1525, 55, 27052), (1625, 55, 28102),
+      (1675, 55, 30736),
     ]
     :minster => [
-      (200, 55, 2220), (250, 55, 3364), (350, 55, 8304), (500, 55, 12072), (650, 55, 13322),
-      (725, 55, 14272), (775, 55, 15122), (925, 55, 16632), (975, 55, 17482), (1100, 0, 20512),
-      (1225, -55, 21706), (1350, -55, 26644), (1475, 0, 27838), (1625, 0, 33012), (1775, 0, 34262),
+      (200, 55, 2220), (250, 55, 3364), (350, 55, 8304), (500, 55, 12072), (625, 0, 13266),
+      (725, 0, 14316), (850, 0, 17120), (1000, 0, 20320), (1125, -55, 21696), (1175, -55, 22546),
+      (1325, -55, 26720), (1450, 0, 27914), (1600, 0, 32952), (1650, 0, 33802), (1775, 0, 34952),
     ]
     :basilica => [
-      (275, -55, 3516), (425, -55, 8740), (475, -55, 10940), (525, -55, 13260), (575, -55, 14110),
-      (650, -55, 15060), (800, -55, 16310), (925, 0, 17504), (1075, 0, 24172), (1175, 0, 25222),
-      (1325, 0, 27040), (1400, 0, 28472), (1500, 0, 33724), (1625, 0, 34874), (1775, 0, 36124),
+      (200, 55, 3228), (350, 55, 8440), (450, 55, 13176), (600, 55, 15988), (700, 55, 17038),
+      (775, 55, 17988), (925, 55, 23428), (975, 55, 24278), (1075, 0, 25384), (1225, 0, 27004),
+      (1275, 0, 30668), (1400, 0, 33524), (1500, 0, 34574), (1625, 55, 35768), (1675, 55, 36618),
+      (1775, 55, 38260),
     ]
     :cathedral => [
-      (200, 0, 400), (250, 0, 1250), (325, 0, 4100), (450, 0, 5250), (500, 0, 6100),
-      (575, 0, 7050), (625, 0, 12856), (750, 0, 16344), (875, 0, 18024), (1025, 0, 19274),
-      (1125, 0, 20324), (1200, 0, 24376), (1300, -55, 25708), (1425, -55, 31592),
-      (1550, -55, 32896),
-      (1675, 0, 34090), (1775, 0, 35200), (1850, 55, 36222), (1950, 55, 48388),
+      (200, 0, 400), (250, 55, 1346), (300, 55, 2196), (350, 55, 4084), (450, 55, 5204),
+      (500, 55, 6054), (550, 0, 7000), (625, 0, 12856), (775, 0, 17688), (900, 55, 18882),
+      (950, 55, 23872), (1075, 55, 25022), (1175, 55, 26072), (1250, 55, 30628), (1375, 55, 32020),
+      (1500, 0, 33214), (1575, 0, 34164), (1625, 0, 35428), (1650, -55, 39040), (1725, -55, 49312),
+      (1775, -55, 50162), (1900, 0, 54644), (1950, 0, 62532),
     ]
   }
 }
