@@ -1,5 +1,6 @@
 // Late, With Wet Shoes: the page, laid out as one sheet of an architect's drawings.
 import widgets/tabs
+import ./audio/speaker { Speaker, WebAudio }
 import ./order_of_service { OrderOfService, vicars_words }
 import ./play
 import ./rules/sheets { Sheet }
@@ -7,6 +8,8 @@ import ./stage { Stage }
 import ./title_block { TitleBlock }
 import ./toolbar { Toolbar }
 import ./verdict { Verdict }
+
+with Speaker = WebAudio {}
 
 live banner: Text? = if play.is_paused {
   "Paused. The congregation is holding its breath."

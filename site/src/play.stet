@@ -1,4 +1,6 @@
 // The state of the game on the page.
+import ./audio/soundtrack
+import ./audio/speaker { Speaker }
 import ./rules/aim
 import ./rules/geometry { Point }
 import ./rules/hearing { max_stride }
@@ -53,6 +55,7 @@ pub fn open(chosen: Sheet, as_mode: Mode = :rehearsing) {
 
 pub fn begin(as_mode: Mode = :playing) {
   open(@sheet, as_mode: as_mode)
+  Speaker.wake()
   Window.focus("stage")
 }
 
@@ -86,10 +89,19 @@ fn tick(elapsed: Int) {
   now = @walk.now + elapsed
   match @mode {
     :rehearsing if now >= @walk.nave.vows_at => open(@sheet)
-    :rehearsing | :playing => @walk.advance_to(now)
+    :rehearsing => @walk.advance_to(now)
     :watching if @since_ending >= 2 * stamp_delay_ms => open(@sheet)
-    :watching => route.follow(edit @walk, route_for(@sheet), now)
+    :watching | :playing => advance_aloud(now)
   }
+}
+
+fn advance_aloud(now: Int) {
+  (since, steps, was_over) = (@walk.now, @walk.steps.size, @walk.outcome is not none)
+  if @mode == :watching { route.follow(edit @walk, route_for(@sheet), now) } else { @walk.advance_to(now) }
+
+  soundtrack.catch_up(@walk, since)
+  if @walk.steps.size > steps { soundtrack.last_step(@walk) }
+  if not was_over and @walk.outcome is some(outcome) { soundtrack.ending(outcome) }
 }
 
 // Where the player is aiming, as measured from their foot.
@@ -135,7 +147,9 @@ pub fn hold() {
 
 pub fn release() {
   if not @can_walk { return }
-  if landing() is some(place) { @walk.step_to(place) } else { @walk.lower() }
+  place = landing() else return @walk.lower()
+  @walk.step_to(place)
+  soundtrack.last_step(@walk)
 }
 
 pub fn think_better_of_it() {

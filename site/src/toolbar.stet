@@ -3,16 +3,18 @@ import icons { Icon }
 import widgets/dialog
 import widgets/shortcuts { Command }
 import widgets/tooltips
+import ./audio/soundtrack
 import ./legend { Legend }
 import ./play
 
-type Action = lead_lines | show_me | pause | restart | help
+type Action = lead_lines | show_me | pause | restart | sound | help
 
 const commands = [
   Command { id: Action.lead_lines, label: "Lead lines", keys: "l" },
   Command { id: Action.show_me, label: "Show me", keys: "s" },
   Command { id: Action.pause, label: "Pause", keys: "p" },
   Command { id: Action.restart, label: "Restart", keys: "r" },
+  Command { id: Action.sound, label: "Sound", keys: "m" },
   Command { id: Action.help, label: "Key", keys: "?" },
 ]
 
@@ -31,6 +33,7 @@ fn run(chosen: Action) {
     :show_me => play.begin(as_mode: :watching)
     :pause => play.set_paused(not play.is_paused)
     :restart => play.begin()
+    :sound => soundtrack.toggle()
     :help => {
       if play.mode == :playing { play.set_paused(true) }
       @shows_key = true
@@ -51,6 +54,9 @@ pub view Toolbar() {
     <Tool does={:show_me}><Icon name={icons.footprints}/></Tool>
     <Tool does={:pause} aria-pressed={play.is_paused}><Icon name={icons.pause}/></Tool>
     <Tool does={:restart}><Icon name={icons.rotate_ccw}/></Tool>
+    <Tool does={:sound} aria-pressed={soundtrack.is_on}>
+      <Icon name={if soundtrack.is_on { icons.volume_2 } else { icons.volume_x }}/>
+    </Tool>
     <Tool does={:help}><Icon name={icons.info}/></Tool>
   </div>
   <tooltips.Tooltips/>
