@@ -83,6 +83,17 @@ h2, dt {
 
 [role="tab"][aria-selected="true"] { background: white; color: var(--floor); font-weight: 700; }
 
+.seal {
+  position: absolute;
+  inset: auto -5px -4px auto;
+  width: 15px;
+  border-radius: 50%;
+  background: var(--green);
+  color: var(--floor);
+  font: 11px/15px sans-serif;
+  text-align: center;
+}
+
 .toolbar { display: flex; gap: 6px; margin-left: auto; }
 .toolbar button { min-height: 32px; height: 32px; padding: 0 8px; font-size: 12px; white-space: nowrap; }
 .toolbar button[aria-pressed="true"] { border-color: var(--yellow); color: var(--yellow); }
@@ -201,6 +212,7 @@ h2, dt {
 .readings { display: grid; align-content: space-evenly; gap: 0; grid-template-columns: none; width: 200px; }
 .readings div { display: flex; justify-content: space-between; align-items: baseline; gap: 8px; }
 .readings dd { margin: 0; font-size: 20px; line-height: 1.2; white-space: nowrap; }
+.readings #best { color: var(--green); font-size: 11px; text-align: right; }
 .readings .urgent { color: var(--red); }
 
 /* The key */

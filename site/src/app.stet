@@ -32,7 +32,13 @@ view Page() {
         selected={play.sheet}
         on.select={play.open(value)}
       >
-        view label(sheet) { <span class="sr-only">"Sheet "</span> "{sheet.number()}" }
+        view label(sheet) {
+          <span class="sr-only">"Sheet "</span>
+          "{sheet.number()}"
+          if play.best_on(sheet) is some(best) {
+            <span class="seal" aria-hidden="true">if best.notes == 0 { "★" } else { "✓" }</span>
+          }
+        }
       </tabs.Tabs>
       <Toolbar/>
     </header>

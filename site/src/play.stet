@@ -1,14 +1,16 @@
 // The state of the game on the page.
+import storage
 import ./audio/soundtrack
 import ./audio/speaker { Speaker }
 import ./rules/aim
 import ./rules/geometry { Point }
 import ./rules/hearing { max_stride }
 import ./rules/notes { notes_on }
+import ./rules/records { Records, Score }
 import ./rules/route
 import ./rules/sheets { Sheet }
 import ./rules/solutions { route_for }
-import ./rules/walk { Step, Walk }
+import ./rules/walk { Outcome, Step, Walk }
 
 // A hidden tab gets no frames, so a longer gap than this counts as this much.
 const longest_frame_ms = 100
@@ -25,8 +27,10 @@ type Aim = at(Point) | from_foot(Point)
 
 const straight_ahead = Aim.from_foot(Point(100, 0))
 
-pub var sheet = Sheet.chapel
-pub var walk = Walk(Sheet.chapel.nave())
+live saved = storage.slot("records", Records {})
+
+pub var sheet = @saved.value.first_unfinished()
+pub var walk = Walk(@sheet.nave())
 pub var mode = Mode.rehearsing
 pub var is_paused = false
 var aiming = straight_ahead
@@ -101,8 +105,17 @@ fn advance_aloud(now: Int) {
 
   soundtrack.catch_up(@walk, since)
   if @walk.steps.size > steps { soundtrack.last_step(@walk) }
-  if not was_over and @walk.outcome is some(outcome) { soundtrack.ending(outcome) }
+  if not was_over and @walk.outcome is some(outcome) { finish(outcome) }
 }
+
+fn finish(outcome: Outcome) {
+  soundtrack.ending(outcome)
+  if @mode != :playing or not outcome.is_success() { return }
+  (finished, score) = (@sheet, Score { notes: @revisions.size, ms_to_spare: @walk.time_to_spare() })
+  @saved.change(it => it.add(finished, score))
+}
+
+pub fn best_on(wanted: Sheet) -> Score? { @saved.value.of(wanted) }
 
 // Where the player is aiming, as measured from their foot.
 fn aim_offset() -> Point {

@@ -1,5 +1,6 @@
 // The boxes along the foot of the sheet.
 import ./play
+import ./rules/notes { seconds }
 import ./rules/walk { notes_allowed }
 
 pub view TitleBlock() {
@@ -51,5 +52,11 @@ view Readings() {
     <div>
       <dt>"To go"</dt><dd id="to-go">"{@decimeters_left / 10}.{@decimeters_left % 10} m"</dd>
     </div>
+    if play.best_on(play.sheet) is some(best) {
+      <div>
+        <dt>"Best"</dt>
+        <dd id="best">{best.notes.with_noun("note", "notes")}<br/>"{seconds(best.ms_to_spare)} to spare"</dd>
+      </div>
+    }
   </dl>
 }

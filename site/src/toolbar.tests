@@ -81,5 +81,5 @@ test "the draftsman walks to the seat, and gets no stamp for it" {
   wait(12s)
   expect player.reading("#to-go") == "0.0 m"
   wait(4s)
-  expect player.reading("#to-go, .stamp, .banner") == "11.4 m"
+  expect player.reading("#to-go, .stamp, .seal, .banner") == "11.4 m"
 }

@@ -12,6 +12,26 @@ test "a silent walk is approved, and leads on to the next sheet" {
   player.tab.press("enter")
   expect player.reading(".brief h2") == "St Osyth-in-the-Marsh"
   expect player.tab.is_visible("Slip in") and player.tab.is_focused(css("#stage"))
+
+  player.tab.reload()
+  expect player.reading(".seal, .brief h2") == "★ | St Osyth-in-the-Marsh"
+  player.tab.click("Sheet 1")
+  expect player.reading("#best") == "0 notes 45.9 s to spare"
+}
+
+test "a last step that's mistimed is noted, though you're already in your seat" {
+  set_time_limit(120s)
+  player = slip_into(:chapel, is_phone: true)
+  player.walk_the_route(:chapel, dawdle: 2s)
+  expect player.reading(".seal, .stamp, .tally")
+    == "✓ | Approved as noted | 11 steps, 1 note, 43.9 s to spare"
+}
+
+test "records that can't be read are ignored" {
+  player = slip_into(:chapel)
+  player.tab.store(:local, "records", `{"best": {"chapel": {"notes": -1}}}`)
+  player.tab.reload()
+  expect player.reading(".seal, .brief h2") == "The Chapel of St Swithin"
 }
 
 test "stamping about gets you shown out, which stops the clock until you try again" {

@@ -1,0 +1,32 @@
+// The best walk on each sheet, which is kept between visits.
+import json { Json }
+import ./sheets { Sheet }
+
+pub data Score { notes: Int, ms_to_spare: Int } where 0 <= notes and 0 <= ms_to_spare
+pub Score is Json
+
+// A quieter walk always wins, and time only breaks a tie.
+fn Score.beats(self, other: Score) -> Bool {
+  if @notes == other.notes { @ms_to_spare > other.ms_to_spare } else { @notes < other.notes }
+}
+
+pub data Records { best: Map<Text, Score> = Map() }
+pub Records is Json
+
+pub fn Records.of(self, sheet: Sheet) -> Score? { @best.get(sheet.name) }
+
+pub fn Records.add(edit self, sheet: Sheet, score: Score) {
+  claim @best.get(sheet.name) is some(kept) and kept.notes <= score.notes
+
+  // No record is ever lost or made noisier.
+  claim every name, before in old @best {
+    @best.get(name) is some(kept) and kept.notes <= before.notes
+  }
+
+  if @of(sheet) is some(best) and not score.beats(best) { return }
+  @best[sheet.name] = score
+}
+
+pub fn Records.first_unfinished(self) -> Sheet {
+  Sheet.all.first_where(sheet => @of(sheet) is none) else :chapel
+}
