@@ -228,7 +228,9 @@ dialog {
 
 dialog button { font-family: var(--stencil); }
 dialog kbd { background: none; color: white; border-color: var(--rule); }
-dl.shortcuts { display: flex; flex-wrap: wrap; align-items: center; gap: 4px 12px; }
+dialog header { display: flex; justify-content: space-between; align-items: center; }
+dl.shortcuts { display: flex; flex-wrap: wrap; gap: 4px 18px; }
+dl.shortcuts div { display: flex; flex-direction: row-reverse; align-items: center; gap: 6px; border: 0; }
 
 .legend { display: grid; gap: 10px; margin: 12px 0; padding: 0; }
 .legend li { display: grid; grid-template-columns: 44px 1fr; align-items: center; gap: 16px; margin: 0; }
@@ -236,3 +238,51 @@ dl.shortcuts { display: flex; flex-wrap: wrap; align-items: center; gap: 4px 12p
 .legend .yellow { stroke: var(--yellow); }
 .legend .green { stroke: var(--green); }
 .legend .red { stroke: var(--red); }
+
+/* Smaller screens */
+
+@media (max-width: 1100px) {
+  .toolbar span { display: none; }
+  .drawing > footer > * { padding: 6px 10px; }
+  .brief p, .invitation p, .notes p, .notes em { font-size: 14px; line-height: 1.2; }
+  .invitation button { min-height: 32px; font-size: 12px; }
+  .readings { width: 170px; }
+}
+
+@media (max-width: 760px), (max-height: 520px) {
+  body { padding: 0; }
+  main { height: 100dvh; border: 0; }
+  main > header { gap: 4px 10px; padding: 4px 10px; }
+  h1 { font-size: 18px; }
+  .service { padding: 3px 10px; }
+  .banner { font-size: 13px; }
+  .verdict { gap: 8px; padding: 18px 12px 12px; }
+  .verdict p { font-size: 15px; }
+  .readings dd { font-size: 15px; }
+
+  /* There's only room for the latest note. */
+  .notes h2 { display: none; }
+  .notes li:not(:last-child) { height: 0; overflow: hidden; }
+}
+
+@media (max-height: 520px) {
+  .drawing > footer { height: auto; }
+  .invitation { flex: 4; }
+  .drawing > footer:has(.notes) { height: 48px; }
+  .drawing > footer:has(.notes) .brief, .readings div:has(#best), .invitation span { display: none; }
+}
+
+@media (max-width: 760px) and (min-height: 521px) {
+  main > header { flex-wrap: wrap; column-gap: 0; padding-inline: 6px; }
+  h1 { width: 100%; text-align: center; }
+  [role="tablist"], .toolbar { gap: 2px; }
+  [role="tab"] { width: 27px; height: 27px; }
+  .toolbar button { width: 27px; padding: 0; }
+
+  .drawing > footer { flex-direction: column; height: auto; }
+  .drawing > footer > * { flex: none; border: 0; padding: 3px 10px; }
+  .drawing > footer:has(.notes) .brief, .readings div:has(#best), .invitation span { display: none; }
+  .invitation { gap: 6px; }
+  .notes { height: 48px; }
+  .readings { order: -1; display: flex; justify-content: space-between; width: auto; }
+}

@@ -36,7 +36,9 @@ view Page() {
           <span class="sr-only">"Sheet "</span>
           "{sheet.number()}"
           if play.best_on(sheet) is some(best) {
-            <span class="seal" aria-hidden="true">if best.notes == 0 { "★" } else { "✓" }</span>
+            <span class="seal" aria-hidden="true">
+              if best.notes == 0 { "★" } else { "✓" }
+            </span>
           }
         }
       </tabs.Tabs>

@@ -8,3 +8,12 @@ test "each tab opens its own sheet" {
   tab.click("Sheet 3")
   expect tab.texts(css(".brief h2")) == ["Much Dripping Abbey"]
 }
+
+test "the sheet fits a phone either way up, and leaves most of it for the plan" {
+  (width, height) = each((360, 700), (800, 380))
+  tab = open_tab("/")
+  tab.resize(width, height)
+  expect not tab.overflows_horizontally(css("html"))
+  tab.click("Slip in")
+  expect tab.bounding_box(css("#stage")).height > F64(height) * 0.6
+}

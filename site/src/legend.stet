@@ -2,7 +2,6 @@
 import ./rules/walk { notes_allowed }
 
 pub view Legend() {
-  <h2>"Key to the drawing"</h2>
   <ul class="legend">
     <Entry words="Aim with the pointer or the arrow keys, or drag a finger anywhere. Hold the button, Space or your finger while the leg stretches, and release to step. Escape or a right click puts the foot back.">
       <g class="yellow">

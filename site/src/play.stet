@@ -101,7 +101,11 @@ fn tick(elapsed: Int) {
 
 fn advance_aloud(now: Int) {
   (since, steps, was_over) = (@walk.now, @walk.steps.size, @walk.outcome is not none)
-  if @mode == :watching { route.follow(edit @walk, route_for(@sheet), now) } else { @walk.advance_to(now) }
+  if @mode == :watching {
+    route.follow(edit @walk, route_for(@sheet), now)
+  } else {
+    @walk.advance_to(now)
+  }
 
   soundtrack.catch_up(@walk, since)
   if @walk.steps.size > steps { soundtrack.last_step(@walk) }

@@ -12,6 +12,10 @@ pub fn Player.new(sheet: Sheet, is_phone: Bool = false) -> Player {
   if is_phone { tab.resize(390, 800) }
   tab.set_frame_rate(20)
   tab.click("Sheet {sheet.number()}")
+  looking_at(tab, sheet)
+}
+
+fn looking_at(tab: BrowserTab, sheet: Sheet) -> Player {
   stage = tab.bounding_box(css("#stage"))
   Player { tab, viewport: Viewport(sheet.nave(), stage.width, stage.height) }
 }
@@ -24,9 +28,9 @@ pub fn Player.color_at(self, canvas: Str, place: Point) -> TestColor {
 pub fn Player.sees_ring_at(self, x: Int, y: Int) -> Bool { @color_at("#rings", Point(x, y)).a > 0 }
 
 pub fn slip_into(sheet: Sheet, is_phone: Bool = false) -> Player {
-  player = Player(sheet, is_phone: is_phone)
-  player.tab.click("Slip in")
-  player
+  tab = Player(sheet, is_phone: is_phone).tab
+  tab.click("Slip in")
+  looking_at(tab, sheet)
 }
 
 pub fn Player.point_at(self, place: Point) {

@@ -17,7 +17,9 @@ pub view TitleBlock() {
 view Invitation() {
   <section class="invitation">
     <p>
-      "You are late, and your seat is at the front. "
+      <span>
+        "You are late for the wedding, your shoes are soaked, and your seat is at the front."
+      </span>
       <strong>"Aim a footprint, hold, and release to step."</strong>
     </p>
     <div class="row">
@@ -55,7 +57,9 @@ view Readings() {
     if play.best_on(play.sheet) is some(best) {
       <div>
         <dt>"Best"</dt>
-        <dd id="best">{best.notes.with_noun("note", "notes")}<br/>"{seconds(best.ms_to_spare)} to spare"</dd>
+        <dd id="best">
+          {best.notes.with_noun("note", "notes")}<br/>"{seconds(best.ms_to_spare)} to spare"
+        </dd>
       </div>
     }
   </dl>

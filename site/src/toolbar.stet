@@ -62,9 +62,12 @@ pub view Toolbar() {
   <tooltips.Tooltips/>
   if @shows_key {
     <dialog.Dialog aria-label="Key to the drawing" on.close={close_key()}>
+      <header>
+        <h2>"Key to the drawing"</h2>
+        <button class="primary" on.click={close_key()}>"Close"</button>
+      </header>
       <Legend/>
       <shortcuts.Sheet commands={commands}/>
-      <button class="primary" on.click={close_key()}>"Close"</button>
     </dialog.Dialog>
   }
 }

@@ -49,7 +49,8 @@ fn white_noise(context: AudioContext, envelope: fn(F64) -> F64) -> AudioBuffer {
   length = (context.sample_rate * hiss_seconds).to_int_clamped()
   buffer = AudioBuffer(length: length, sample_rate: context.sample_rate)
   var dice = random.new(1)
-  samples = List.filled_by(length, i => F32((dice.float() * 2.0 - 1.0) * envelope(F64(i) / F64(length))))
+  samples =
+    List.filled_by(length, i => F32((dice.float() * 2.0 - 1.0) * envelope(F64(i) / F64(length))))
   buffer.copy_to_channel(samples, 0)
   buffer
 }
@@ -64,7 +65,9 @@ fn sound(tone: Tone) {
 
   source = source_of(tone, context, hiss, start)
   if tone.throat is some(hz) {
-    source.connect(BiquadFilterNode(context, type: :bandpass, frequency: hz, q: 1.6)).connect(volume)
+    source
+      .connect(BiquadFilterNode(context, type: :bandpass, frequency: hz, q: 1.6))
+      .connect(volume)
   } else {
     source.connect(volume)
   }
@@ -73,7 +76,12 @@ fn sound(tone: Tone) {
   source.stop(start + tone.length)
 }
 
-fn source_of(tone: Tone, context: AudioContext, hiss: AudioBuffer, start: F64) -> AudioScheduledSourceNode {
+fn source_of(
+  tone: Tone,
+  context: AudioContext,
+  hiss: AudioBuffer,
+  start: F64,
+) -> AudioScheduledSourceNode {
   if tone.timbre == :breath { return AudioBufferSourceNode(context, buffer: hiss) }
   oscillator = OscillatorNode(context, type: if tone.timbre == :pure { :sine } else { :sawtooth })
   oscillator.frequency.set_value_curve_at_time(tone.pitch, start, tone.length)

@@ -4,10 +4,11 @@ import math { pi, tau }
 import ../rules/geometry { Point }
 import ../rules/noises { Cue, Noise, warning_ms, warnings_at }
 import ../rules/walk { Walk }
-import ./pen { Pen }
+import ./pen { Hand, Ink, Pen }
 import ./viewport { Spot }
 
 const dial_radius = 58.0
+const margin_y = 750.0
 
 pub fn draw(pen: Pen, walk: Walk) {
   warnings = warnings_at(walk.nave.cues, walk.now)
@@ -35,25 +36,25 @@ fn warning(pen: Pen, cue: Cue, now: Int) {
   dial.stroke(:green, opacity: 0.45, width: 4.0)
   pen.arc(center, dial_radius, -pi / 2.0, tau * ripeness(cue, now) - pi / 2.0)
     .stroke(:green, width: 4.0)
-  pen.letter(cue.noise.omen, center, :green, hand: :script, drop: caption_drop(pen, cue.place))
+  caption(pen, cue.noise.omen, cue.place, :green, :script)
 }
 
 fn outburst(pen: Pen, cue: Cue, now: Int) {
   opacity = min(F64(cue.at + cue.noise.length - now) / 400.0, 1.0)
-  drop = caption_drop(pen, cue.place)
-  pen.letter(
-    cue.noise.outburst,
-    Spot.of(cue.place),
-    :white,
-    hand: :shout,
-    opacity: opacity,
-    drop: drop,
-  )
+  caption(pen, cue.noise.outburst, cue.place, :white, :shout, opacity: opacity)
 }
 
-// A caption goes on the side that's away from the aisle.
-fn caption_drop(pen: Pen, place: Point) -> F64 {
-  (dial_radius * pen.viewport.scale + 12.0) * if place.y < 0 { -1.0 } else { 1.0 }
+// A caption goes on the side that's away from the aisle, or in the margin of a turned plan.
+fn caption(pen: Pen, text: Str, source: Point, ink: Ink, hand: Hand, opacity: F64 = 1.0) {
+  side = if source.y < 0 { -1.0 } else { 1.0 }
+  place = if pen.viewport.is_turned {
+    Spot(F64(source.x), side * margin_y)
+  } else {
+    Spot.of(source)
+  }
+
+  drop = (dial_radius * pen.viewport.scale + 14.0) * side
+  pen.letter(text, place, ink, hand: hand, opacity: opacity, drop: drop)
 }
 
 fn emblem(pen: Pen, noise: Noise) {

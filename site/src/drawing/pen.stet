@@ -78,7 +78,7 @@ pub fn Pen.line(self, from_x: Int, from_y: Int, to_x: Int, to_y: Int) -> Pen {
 
 pub fn Pen.stroke(self, ink: Ink, opacity: F64 = 1.0, width: F64 = 1.0, dashes: [F64] = []) {
   @context.stroke_style = ink.color(opacity)
-  @context.line_width = @pixels(width)
+  @context.line_width = @pixels(width * (@viewport.scale / 0.33).clamp(0.6, 1.0))
   @context.set_line_dash(dashes.map(dash => @pixels(dash)))
   @context.stroke()
 }

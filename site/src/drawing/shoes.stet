@@ -43,7 +43,7 @@ pub fn draw_aim(pen: Pen, walk: Walk, step: Step, is_ready: Bool) {
   if is_ready { outline.fill(:yellow, opacity: 0.45) }
   outline.stroke(:yellow, opacity: opacity, width: 1.5)
 
-  drop = 24.0 * pen.viewport.scale + 9.0
+  drop = if pen.viewport.is_turned { -18.0 } else { 24.0 * pen.viewport.scale + 9.0 }
   pen.letter("{distance(step.from, step.to)} cm", center, :yellow, opacity: opacity, drop: drop)
 }
 
