@@ -9,9 +9,9 @@
   --line: #b0d4ff;
   --rule: rgb(176 212 255 / 0.55);
   --yellow: #ffd966;
+  --orange: #ffa840;
   --red: #ff8a7a;
   --green: #86efb6;
-  --lilac: #e9beff;
   --stencil: ui-monospace, Menlo, Consolas, monospace;
   --script: Georgia, "Times New Roman", serif;
   --font-sans: var(--stencil);
@@ -147,6 +147,11 @@ h2, dt {
   text-align: center;
 }
 
+@media (min-width: 1000px) {
+  .verdict { justify-self: end; margin-inline: 32px; }
+  .verdict.west { justify-self: start; }
+}
+
 .verdict.failed { --stamp: var(--red); }
 .verdict p { margin: 0; font: italic 18px/1.35 var(--script); }
 .verdict .tally { color: var(--line); font: 13px var(--stencil); }
@@ -185,8 +190,8 @@ h2, dt {
 
 .scale { position: relative; flex: 1; height: 18px; border: solid var(--line); border-width: 0 2px 1px 1px; }
 .scale > * { position: absolute; bottom: 0; height: 100%; }
-.scale .cue { width: 2px; background: var(--green); opacity: 0.7; }
-.scale .hush { background: rgb(3 12 36 / 0.6); color: var(--red); text-align: center; }
+.scale .cue { z-index: 1; width: 2px; background: var(--orange); }
+.scale .hush { background: rgb(3 12 36 / 0.6); padding-right: 4px; color: var(--red); text-align: right; }
 .scale .elapsed { border-right: 2px solid var(--yellow); background: rgb(255 217 102 / 0.2); }
 
 /* The title block */
@@ -237,6 +242,7 @@ dl.shortcuts div { display: flex; flex-direction: row-reverse; align-items: cent
 .legend svg { fill: none; stroke: white; stroke-width: 2; }
 .legend .yellow { stroke: var(--yellow); }
 .legend .green { stroke: var(--green); }
+.legend .orange { stroke: var(--orange); }
 .legend .red { stroke: var(--red); }
 
 /* Smaller screens */

@@ -11,14 +11,15 @@ import ./verdict { Verdict }
 
 with Speaker = WebAudio {}
 
-live banner: Text? = if play.is_paused {
-  "Paused. The congregation is holding its breath."
-} else if play.mode == :watching {
-  "The draftsman is walking it. Press the plan to try for yourself."
-} else if play.verdict is none {
-  vicars_words(play.walk.nave, play.walk.now)
-} else {
-  none
+fn banner() -> Text? {
+  if play.is_paused { return "Paused. Press the plan to go on." }
+  if play.mode == :watching {
+    return "The draftsman is walking it. Press the plan to try for yourself."
+  }
+
+  if play.verdict is not none { return none }
+  if vicars_words(play.walk.nave, play.walk.now) is some(words) { return words }
+  if play.let_go_too_soon { "Hold while the leg stretches, and then release." } else { none }
 }
 
 view Page() {
@@ -47,7 +48,7 @@ view Page() {
     <tabs.Panel id="sheets" class="drawing">
       <div class="board" class.hushed={play.walk.nave.is_hushed(play.walk.now)}>
         <Stage/>
-        if @banner is some(words) { <p class="banner" role="status">{words}</p> }
+        if banner() is some(words) { <p class="banner" role="status">{words}</p> }
         if play.verdict is some(outcome) { <Verdict outcome={outcome}/> }
       </div>
       <OrderOfService/>

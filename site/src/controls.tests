@@ -17,9 +17,10 @@ test "the first press on the plan only slips in, and the second takes a stride" 
 test "a stride stops at the pointer, a short hold falls short, and a click goes nowhere" {
   player = slip_into(:chapel)
   player.stride(50ms)
-  expect player.reading("#to-go") == "11.4 m"
+  expect player.reading(".banner, #to-go")
+    == "Hold while the leg stretches, and then release. | 11.4 m"
   player.stride(200ms)
-  expect player.reading("#to-go") == "10.9 m"
+  expect player.reading(".banner, #to-go") == "10.9 m"
   player.point_at(Point(280, 0))
   player.tab.pointer_down()
   wait(1500ms)

@@ -30,9 +30,10 @@ const straight_ahead = Aim.from_foot(Point(100, 0))
 live saved = storage.slot("records", Records {})
 
 pub var sheet = @saved.value.first_unfinished()
-pub var walk = Walk(@sheet.nave())
+pub var walk = rehearsal(@sheet)
 pub var mode = Mode.rehearsing
 pub var is_paused = false
+pub var let_go_too_soon = false
 var aiming = straight_ahead
 var since_ending = 0
 var wants_lead_lines: Bool? = none
@@ -50,11 +51,19 @@ pub live can_walk = @mode == :playing and @walk.is_under_way()
 
 pub fn open(chosen: Sheet, as_mode: Mode = :rehearsing) {
   @sheet = chosen
-  @walk = Walk(chosen.nave())
+  @walk = if as_mode == :rehearsing { rehearsal(chosen) } else { Walk(chosen.nave()) }
   @mode = as_mode
   @aiming = straight_ahead
   @since_ending = 0
   @is_paused = false
+  @let_go_too_soon = false
+}
+
+// A rehearsal is joined partway through, so that there are rings to see at once.
+fn rehearsal(of: Sheet) -> Walk {
+  var rehearsed = Walk(of.nave())
+  rehearsed.advance_to(9500)
+  rehearsed
 }
 
 pub fn begin(as_mode: Mode = :playing) {
@@ -163,7 +172,8 @@ pub fn hold() {
 }
 
 pub fn release() {
-  if not @can_walk { return }
+  if not @can_walk or not @walk.is_lifted() { return }
+  @let_go_too_soon = landing() is none and footprint(max_stride) is not none
   place = landing() else return @walk.lower()
   @walk.step_to(place)
   soundtrack.last_step(@walk)

@@ -1,12 +1,12 @@
-import test_tabs { wait }
-import ./player { Player }
+import test_tabs { TestColor, wait }
+import ./player { Player, slip_into }
 import ./rules/geometry { Point }
 import ./rules/noises { covers_of }
 
 with test_tabs
 
 test "the first cough's band is three meters wide, and moves at 2.5 meters a second" {
-  player = Player(:chapel)
+  player = slip_into(:chapel)
 
   // It starts at (720, -460) at 2.2 s, so at 5 s it lies between y = -60 and y = 240.
   wait(5s)
@@ -17,7 +17,7 @@ test "the first cough's band is three meters wide, and moves at 2.5 meters a sec
 test "the canvas is white just where something can be heard, echoes included" {
   set_time_limit(120s)
   (sheet, is_phone) = each((Sheet.minster, false), (Sheet.basilica, false), (Sheet.cathedral, true))
-  player = Player(sheet, is_phone: is_phone)
+  player = slip_into(sheet, is_phone: is_phone)
   waves = covers_of(sheet.nave().cues, sheet.nave().walls).map(cover => cover.wave)
 
   var only_echoed = 0, silent = 0
@@ -41,13 +41,13 @@ test "the canvas is white just where something can be heard, echoes included" {
 
 fn sees_warning(player: Player, source: Point) -> Bool {
   color = player.color_at("#figures", source.plus(Point(-58, 0)))
-  color.a > 80 and color.g > color.b and color.g > color.r
+  color is TestColor { r: 245..=255, g: 160..=176, a: 80..=255, .. }
 }
 
-test "each source shows a green dial for two seconds before it first sounds" {
+test "each source shows an orange dial for two seconds before it first sounds" {
   set_time_limit(120s)
   sheet = each(Sheet.parish, :basilica)
-  player = Player(sheet)
+  player = slip_into(sheet)
   cues = sheet.nave().cues
   firsts = cues.filter(cue => cues.first_where(other => other.place == cue.place) == cue)
 

@@ -1,6 +1,6 @@
 // The boxes along the foot of the sheet.
 import ./play
-import ./rules/notes { seconds }
+import ./rules/units { meters, seconds }
 import ./rules/walk { notes_allowed }
 
 pub view TitleBlock() {
@@ -44,15 +44,16 @@ view Notes() {
 }
 
 view Readings() {
-  live seconds_left = max(play.walk.nave.vows_at - play.walk.now, 0).ceil_div(1000)
-  live decimeters_left = max(play.walk.nave.goal().west - play.walk.foot().x, 0).ceil_div(10)
+  live elapsed = if play.mode == :rehearsing { 0 } else { play.walk.now }
+  live seconds_left = max(play.walk.nave.vows_at - @elapsed, 0).ceil_div(1000)
+  live cm_left = max(play.walk.nave.goal().west - play.walk.foot().x, 0)
 
   <dl class="readings">
     <div>
       <dt>"Vows in"</dt><dd id="clock" class.urgent={@seconds_left <= 10}>"{@seconds_left} s"</dd>
     </div>
     <div>
-      <dt>"To go"</dt><dd id="to-go">"{@decimeters_left / 10}.{@decimeters_left % 10} m"</dd>
+      <dt>"To go"</dt><dd id="to-go">{meters(@cm_left)}</dd>
     </div>
     if play.best_on(play.sheet) is some(best) {
       <div>

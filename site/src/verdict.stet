@@ -1,6 +1,6 @@
 // The stamp that a sheet gets when the walk is over.
 import ./play
-import ./rules/notes { seconds }
+import ./rules/units { seconds }
 import ./rules/walk { Outcome }
 
 pub table stamp(outcome: Outcome) -> Str {
@@ -22,7 +22,13 @@ table epilogue(outcome: Outcome) -> Str {
 pub view Verdict(outcome: Outcome) {
   live next = if outcome.is_success() { play.sheet.next() } else { none }
 
-  <section class="verdict" class.failed={not outcome.is_success()} aria-label="Verdict">
+  // The stamp goes at the other end of the nave from you, so that the scene can be seen.
+  <section
+    class="verdict"
+    class.west={play.walk.foot().x > play.walk.nave.chancel_x() / 2}
+    class.failed={not outcome.is_success()}
+    aria-label="Verdict"
+  >
     <h2 class="stamp">{stamp(outcome)}</h2>
     <p role="status">{epilogue(outcome)}</p>
     if outcome.is_success() {

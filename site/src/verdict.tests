@@ -1,5 +1,6 @@
 import test_tabs { css, wait }
 import ./player { slip_into }
+import ./rules/geometry { Point }
 
 with test_tabs
 
@@ -45,7 +46,10 @@ test "stamping about gets you shown out, which stops the clock until you try aga
   expect player.reading(".stamp") == "Rejected" and not player.tab.is_visible("Next sheet")
 
   before = player.reading("#clock, #to-go")
-  player.stride(2s)
+  player.point_at(Point(1000, 0))
+  player.tab.pointer_down()
+  wait(2s)
+  player.tab.pointer_up()
   expect player.reading("#clock, #to-go") == before
 
   player.tab.click("Try again")

@@ -49,7 +49,7 @@ fn revision(pen: Pen, nave: Nave, note: Note, is_fresh: Bool) {
   cloud(pen, heads).stroke(:red, opacity: opacity, width: 1.4)
 
   side = if ear.y < 0 { -1 } else { 1 }
-  tag = Spot(F64(ear.x + 50), F64(side * (nave.half_width() + 78)))
+  tag = Spot(F64(ear.x - 60 + 48 * note.number), F64(side * (nave.half_width() + 78)))
   edge = Spot(F64(ear.x), F64(if side < 0 { heads.north - 10 } else { heads.south + 10 }))
   pen.path([edge, tag]).stroke(:red, opacity: opacity)
   pen.circle(tag, pen.pixels(9.0)).solid(:red, opacity: opacity)

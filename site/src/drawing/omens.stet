@@ -2,12 +2,14 @@
 import browser
 import math { pi, tau }
 import ../rules/geometry { Point }
+import ../rules/nave { Nave }
 import ../rules/noises { Cue, Noise, warning_ms, warnings_at }
 import ../rules/walk { Walk }
-import ./pen { Hand, Ink, Pen }
+import ./pen { Pen }
 import ./viewport { Spot }
 
 const dial_radius = 58.0
+const caption_gap = 92.0
 const margin_y = 750.0
 
 pub fn draw(pen: Pen, walk: Walk) {
@@ -20,41 +22,37 @@ pub fn draw(pen: Pen, walk: Walk) {
     pen.at(Spot.of(place), upright + wobble, () => emblem(pen, noise))
   }
 
-  for cue in warnings { warning(pen, cue, walk.now) }
+  for cue in warnings { warning(pen, cue, walk) }
   for cue in walk.nave.cues {
-    if cue.at <= walk.now < cue.at + cue.noise.length { outburst(pen, cue, walk.now) }
+    if cue.at <= walk.now < cue.at + cue.noise.length { outburst(pen, cue, walk) }
   }
 }
 
 // This goes from 0 as a warning begins to 1 as its sound does.
 fn ripeness(cue: Cue, now: Int) -> F64 { 1.0 - F64(cue.at - now) / F64(warning_ms) }
 
-fn warning(pen: Pen, cue: Cue, now: Int) {
+fn warning(pen: Pen, cue: Cue, walk: Walk) {
+  pen.letter(cue.noise.omen, caption_place(pen, walk.nave, cue.place), :orange, hand: :script)
   center = Spot.of(cue.place)
   dial = pen.circle(center, dial_radius)
-  dial.fill(:green, opacity: 0.16)
-  dial.stroke(:green, opacity: 0.45, width: 4.0)
-  pen.arc(center, dial_radius, -pi / 2.0, tau * ripeness(cue, now) - pi / 2.0)
-    .stroke(:green, width: 4.0)
-  caption(pen, cue.noise.omen, cue.place, :green, :script)
+  dial.fill(:orange, opacity: 0.16)
+  dial.stroke(:orange, opacity: 0.45, width: 4.0)
+  pen.arc(center, dial_radius, -pi / 2.0, tau * ripeness(cue, walk.now) - pi / 2.0)
+    .stroke(:orange, width: 4.0)
 }
 
-fn outburst(pen: Pen, cue: Cue, now: Int) {
-  opacity = min(F64(cue.at + cue.noise.length - now) / 400.0, 1.0)
-  caption(pen, cue.noise.outburst, cue.place, :white, :shout, opacity: opacity)
+fn outburst(pen: Pen, cue: Cue, walk: Walk) {
+  opacity = min(F64(cue.at + cue.noise.length - walk.now) / 400.0, 1.0)
+  place = caption_place(pen, walk.nave, cue.place)
+  pen.letter(cue.noise.outburst, place, :white, hand: :shout, opacity: opacity)
 }
 
-// A caption goes on the side that's away from the aisle, or in the margin of a turned plan.
-fn caption(pen: Pen, text: Str, source: Point, ink: Ink, hand: Hand, opacity: F64 = 1.0) {
-  side = if source.y < 0 { -1.0 } else { 1.0 }
-  place = if pen.viewport.is_turned {
-    Spot(F64(source.x), side * margin_y)
-  } else {
-    Spot.of(source)
-  }
-
-  drop = (dial_radius * pen.viewport.scale + 14.0) * side
-  pen.letter(text, place, ink, hand: hand, opacity: opacity, drop: drop)
+// A caption mustn't hide anyone, so it goes in the side aisle, or in the margin of a turned plan.
+fn caption_place(pen: Pen, nave: Nave, source: Point) -> Spot {
+  (x, side) = (F64(source.x), if source.y < 0 { -1.0 } else { 1.0 })
+  if pen.viewport.is_turned { return Spot(x + caption_gap, side * margin_y) }
+  if 0 < source.x <= nave.goal().east { return Spot(x, side * F64(nave.half_width() - 28)) }
+  Spot(x, F64(source.y) + side * caption_gap)
 }
 
 fn emblem(pen: Pen, noise: Noise) {
@@ -62,19 +60,19 @@ fn emblem(pen: Pen, noise: Noise) {
     :bell => bell(pen)
     :organ => for pipe in -3..=3 {
       height = 70 - 12 * pipe.abs()
-      pen.box(pipe * 12 - 5, 30 - height, 10, height).solid(:green, width: 1.0)
+      pen.box(pipe * 12 - 5, 30 - height, 10, height).solid(:orange, width: 1.0)
     }
-    :hymnbook => for west in [-22, 0] { pen.box(west, -14, 22, 30).solid(:green) }
-    :door => pen.oval(0.0, 0.0, 14.0, 14.0).stroke(:green, width: 2.5)
-    :cough | :sneeze | :baby | :stomach => pen.oval(0.0, 0.0, 8.0, 8.0).fill(:green)
+    :hymnbook => for west in [-22, 0] { pen.box(west, -14, 22, 30).solid(:orange) }
+    :door => pen.oval(0.0, 0.0, 14.0, 14.0).stroke(:orange, width: 2.5)
+    :cough | :sneeze | :baby | :stomach => pen.oval(0.0, 0.0, 8.0, 8.0).fill(:orange)
   }
 }
 
 fn bell(pen: Pen) {
-  pen.oval(0.0, 30.0, 8.0, 8.0).fill(:green)
+  pen.oval(0.0, 30.0, 8.0, 8.0).fill(:orange)
   context = pen.arc(Spot(0.0, -12.0), 22.0, pi, tau).context
   context.quadratic_curve_to(22, 16, 36, 26)
   context.line_to(-36, 26)
   context.quadratic_curve_to(-22, 16, -22, -12)
-  pen.solid(:green, width: 1.5)
+  pen.solid(:orange, width: 1.5)
 }

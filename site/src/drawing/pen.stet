@@ -11,6 +11,7 @@ pub table Ink | rgb: Str {
   mist        | "196 228 255"
   paper       | "14 52 112"
   yellow      | "255 217 102"
+  orange      | "255 168 64"
   red         | "255 138 122"
   green       | "134 239 182"
   lilac       | "233 190 255"
@@ -139,6 +140,12 @@ pub fn Pen.letter(
     pixel = @viewport.to_screen(place)
     x = max(min(pixel.x, @viewport.size.x - margin), margin) - pixel.x
     y = max(min(pixel.y + drop, @viewport.size.y - size), size) - pixel.y
+
+    // Handwriting comes and goes, so it's on a slip that hides any lettering beneath it.
+    if hand == :script {
+      @context.fill_style = Ink.paper.color(0.92)
+      @context.fill_rect(x - margin, y - size * 0.7, 2.0 * margin, size * 1.4)
+    }
 
     @context.set_line_dash(List<F64>())
     @context.line_width = 3

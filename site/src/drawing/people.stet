@@ -1,5 +1,6 @@
 // The congregation, from above. Every head that's drawn is a listener.
 import math { pi, tau }
+import ../rules/nave { Nave }
 import ../rules/seating { Listener, Role }
 import ../rules/walk { Walk }
 import ./pen { Ink, Pen }
@@ -25,7 +26,7 @@ pub fn draw(pen: Pen, walk: Walk) {
     }
   }
 
-  for listener in walk.nave.seating.listeners { name_tag(pen, listener) }
+  for listener in walk.nave.seating.listeners { name_tag(pen, walk.nave, listener) }
 }
 
 // When anyone notices a squeak, their whole row turns to look at you, and then turns back.
@@ -75,8 +76,9 @@ fn hat(pen: Pen, ink: Ink) {
   pen.at(Spot(-24.0, 14.0), -0.6, () => pen.oval(0.0, 0.0, 24.0, 6.0).fill(ink, opacity: 0.8))
 }
 
-fn name_tag(pen: Pen, listener: Listener) {
+// An aunt's name is at the far end of her pew.
+fn name_tag(pen: Pen, nave: Nave, listener: Listener) {
   :aunt(name) = listener.role else return
-  drop = (30.0 * pen.viewport.scale + 9.0) * F64(listener.ear.y.sign())
-  pen.letter(name.upper_ascii(), Spot.of(listener.ear), :lilac, drop: drop)
+  y = nave.half_width() + if pen.viewport.is_turned { 60 } else { -28 }
+  pen.letter(name.upper_ascii(), Spot(F64(listener.ear.x), F64(y * listener.ear.y.sign())), :lilac)
 }

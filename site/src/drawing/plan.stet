@@ -2,6 +2,7 @@
 import math { pi }
 import ../rules/nave { Nave, Obstacle, entrance }
 import ../rules/seating { Pew, row_x }
+import ../rules/units { meters }
 import ./masonry
 import ./pen { Pen }
 import ./viewport { Spot }
@@ -46,7 +47,7 @@ fn your_seat(pen: Pen, nave: Nave) {
   seat = Spot.of(nave.seat())
   pen.circle(seat, 21.0).stroke(:yellow, width: 1.5, dashes: [3.0, 3.0])
   label = seat
-    + if pen.viewport.is_turned { Spot(70.0, -70.0) } else { Spot(pen.pixels(48.0), 0.0) }
+    + if pen.viewport.is_turned { Spot(70.0, -70.0) } else { Spot(pen.pixels(54.0), 0.0) }
   pen.letter("YOUR SEAT", label, :yellow)
 }
 
@@ -112,8 +113,7 @@ fn dimension(pen: Pen, nave: Nave) {
     pen.line(x - 12, y + 12, x + 12, y - 12).stroke(:line, width: 1.5)
   }
 
-  meters = F64(to - from) / 100.0
-  pen.letter("{meters.to_fixed(1)} m, NO CARPET", Spot(700.0, F64(y)), :line, drop: 9.0)
+  pen.letter("{meters(to - from)}, NO CARPET", Spot(700.0, F64(y)), :line, drop: 9.0)
 }
 
 fn compass(pen: Pen, nave: Nave) {

@@ -8,6 +8,7 @@ import ./masonry
 import ./pen { Pen }
 import ./viewport { Spot }
 
+const complaint_ms = 700.0
 const prints_from_puddle = [Point(-95, 14), Point(-15, -14), Point(65, 14)]
 
 pub fn draw(pen: Pen, walk: Walk) {
@@ -23,6 +24,32 @@ pub fn draw(pen: Pen, walk: Walk) {
   planted = shoe(pen, place, heading, walk.steps.size)
   planted.stroke(:paper, width: 4.0)
   planted.fill(:yellow)
+  if walk.steps.last() is some(step) {
+    complain(pen, step, walk.now)
+  } else if not pen.viewport.is_turned {
+    pen.letter("YOU", Spot.of(entrance), :yellow, drop: -18.0)
+  }
+}
+
+table complaint(stride: Int) -> Str {
+  0..=59    => "eep"
+  60..=99   => "squik"
+  100..=134 => "squeeak"
+  else      => "SKWEEERK"
+}
+
+fn complain(pen: Pen, step: Step, now: Int) {
+  age = F64(now - step.at) / complaint_ms
+  if age >= 1.0 { return }
+  word = complaint(distance(step.from, step.to))
+  pen.letter(
+    word,
+    Spot.of(step.to),
+    :yellow,
+    hand: :shout,
+    opacity: 1.0 - age * age,
+    drop: -20.0 - 10.0 * age,
+  )
 }
 
 // `step` is the one that's being aimed. Its circles show how far its squeak would carry.

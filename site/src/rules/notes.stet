@@ -2,6 +2,7 @@
 import ./hearing { Arrival }
 import ./noises { Cover, Noise }
 import ./seating { Listener }
+import ./units { seconds }
 import ./walk { Walk }
 
 // A sound that's missed by more than this wasn't being aimed for.
@@ -63,12 +64,6 @@ fn describe(miss: Miss) -> Text {
     :too_faint(noise) => "louder there than the {noise.label}"
     :uncovered => "no cover at all"
   }
-}
-
-// This rounds up, so that nothing misses by "0.0 s".
-pub fn seconds(ms: Int) -> Text {
-  tenths = ms.ceil_div(100)
-  "{tenths / 10}.{tenths % 10} s"
 }
 
 fn remarks(mistake: Arrival, miss: Miss) -> [Str; 4] {
