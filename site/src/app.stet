@@ -19,7 +19,10 @@ fn banner() -> Text? {
 
   if play.verdict is not none { return none }
   if vicars_words(play.walk.nave, play.walk.now) is some(words) { return words }
-  if play.let_go_too_soon { "Hold while the leg stretches, and then release." } else { none }
+  match try play.fumble {
+    :too_soon => "Hold while the leg stretches, and then release."
+    :nowhere_to_go => "There's no room for a step there. Aim farther, or to one side."
+  }
 }
 
 view Page() {

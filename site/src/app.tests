@@ -17,3 +17,10 @@ test "the sheet fits a phone either way up, and leaves most of it for the plan" 
   tab.click("Slip in")
   expect tab.bounding_box(css("#stage")).height > F64(height) * 0.6
 }
+
+test "the page survives being prodded at random" {
+  set_time_limit(240s)
+  tab = open_tab("/")
+  tab.set_frame_rate(4)
+  tab.run_random_steps(60)
+}

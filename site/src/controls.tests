@@ -54,6 +54,22 @@ test "the arrows aim, Space steps, and Escape puts the foot back" {
   expect player.reading("#to-go") == "10.2 m"
 }
 
+test "a step onto your own foot is explained, and a right click puts a foot back" {
+  player = slip_into(:chapel)
+  player.point_at(Point(160, 0))
+  player.tab.key_down("space")
+  wait(700ms)
+  player.tab.key_up("space")
+  expect player.reading(".banner").starts_with("There's no room for a step there.")
+
+  player.point_at(Point(900, 0))
+  player.tab.key_down("space")
+  wait(700ms)
+  player.tab.right_click(css("#stage"))
+  player.tab.key_up("space")
+  expect player.reading("#to-go") == "11.4 m"
+}
+
 test "a finger drags the footprint, and neither a second finger nor a phone call takes the step" {
   player = slip_into(:chapel, is_phone: true)
   (tab, stage) = (player.tab, css("#stage"))

@@ -22,6 +22,9 @@ const stamp_delay_ms = 900
 // also watch the draftsman walk it.
 pub type Mode = rehearsing | watching | playing
 
+// Why the last release didn't take a step.
+pub type Fumble = too_soon | nowhere_to_go
+
 // A mouse aims at a place on the plan. Keys and fingers aim from the foot, wherever that goes.
 type Aim = at(Point) | from_foot(Point)
 
@@ -33,7 +36,7 @@ pub var sheet = @saved.value.first_unfinished()
 pub var walk = rehearsal(@sheet)
 pub var mode = Mode.rehearsing
 pub var is_paused = false
-pub var let_go_too_soon = false
+pub var fumble: Fumble? = none
 var aiming = straight_ahead
 var since_ending = 0
 var wants_lead_lines: Bool? = none
@@ -56,7 +59,7 @@ pub fn open(chosen: Sheet, as_mode: Mode = :rehearsing) {
   @aiming = straight_ahead
   @since_ending = 0
   @is_paused = false
-  @let_go_too_soon = false
+  @fumble = none
 }
 
 // A rehearsal is joined partway through, so that there are rings to see at once.
@@ -173,8 +176,12 @@ pub fn hold() {
 
 pub fn release() {
   if not @can_walk or not @walk.is_lifted() { return }
-  @let_go_too_soon = landing() is none and footprint(max_stride) is not none
-  place = landing() else return @walk.lower()
+  place = landing() else {
+    @fumble = if footprint(max_stride) is none { :nowhere_to_go } else { :too_soon }
+    return @walk.lower()
+  }
+
+  @fumble = none
   @walk.step_to(place)
   soundtrack.last_step(@walk)
 }

@@ -19,7 +19,7 @@ pub fn notes_on(walk: Walk) -> List<Note> {
     route = if mistake.wave.off is none { "" } else { ", off the marble" }
     finding = "{witness(mistake.listener)}{route}: {describe(miss)}."
 
-    // The choice varies from nave to nave, and no remark is made twice in one walk.
+    // The choice varies from nave to nave, and from one note to the next.
     choices = remarks(mistake, miss)
     remark = choices[(index + walk.nave.seating.rows) % choices.size]
     notes.push(Note { number: index + 1, mistake, finding, remark })
