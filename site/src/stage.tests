@@ -1,4 +1,5 @@
 import test_tabs { TestColor, wait }
+import ./drawing/viewport { Spot }
 import ./player { Player, slip_into }
 import ./rules/geometry { Point }
 import ./rules/noises { covers_of }
@@ -37,6 +38,27 @@ test "the canvas is white just where something can be heard, echoes included" {
   }
 
   expect only_echoed > 0 and silent > 0
+}
+
+// How many of 40 points along an arc, east of a step to x = 300, have the squeak's ring on them.
+fn inked_points(player: Player, radius: F64) -> Int {
+  arc = List.filled_by(40, i => (Spot(300.0, 0.0) + Spot.polar(F64(i) / 100.0, radius)).rounded())
+  arc.count(point => player.sees_ring_at(point.x, point.y))
+}
+
+test "a squeak's ring is solid as far as a guest can hear it, and dotted as far as an aunt can" {
+  player = slip_into(:parish)
+
+  // A stride of 150 cm carries 410 cm to a guest, and 710 cm to an aunt.
+  player.stride(700ms)
+  wait(1600ms)
+  expect inked_points(player, 401.0) == 40
+  wait(100ms)
+  expect 5 < inked_points(player, 426.0) < 30
+  wait(1100ms)
+  expect 5 < inked_points(player, 701.0) < 30
+  wait(100ms)
+  expect inked_points(player, 726.0) == 0
 }
 
 fn sees_warning(player: Player, source: Point) -> Bool {

@@ -43,7 +43,7 @@ spec fn is_under_ring(wave: Wave, ear: Point, now: Ms) -> Bool {
 
 // The verdict is the one that the rings show. The squeak's ring is on the ear, and it's noticed
 // unless the ring of something louder is there too.
-spec fn is_as_shown(arrival: Arrival, covers: [Cover]) -> Bool {
+pub spec fn is_as_shown(arrival: Arrival, covers: [Cover]) -> Bool {
   ear = arrival.listener.ear
   is_hidden = any cover in covers {
     is_under_ring(cover.wave, ear, arrival.at)

@@ -32,6 +32,24 @@ pub type Walk {
   lifted_at: Ms? = none,
 }
   claim every step in @steps { step.at <= @now and step.at < @nave.vows_at }
+  // Nothing covers a squeak except the sounds that the nave gives warning of.
+  claim every cover in @covers {
+    @nave.cues.has(cover.cue) and cover.wave.start == cover.cue.at
+  }
+  claim every step in @steps { is_judged_fairly(step, @nave, @covers) }
+
+// Everyone in earshot of the squeak or its echoes has a verdict, and it's the one that the rings
+// show.
+spec fn is_judged_fairly(step: Step, nave: Nave, covers: [Cover]) -> Bool {
+  is_complete = every wave in step.waves {
+    every listener in nave.seating.listeners {
+      hearing.can_hear(listener, wave)
+        == any arrival in step.arrivals { arrival.wave == wave and arrival.listener == listener }
+    }
+  }
+
+  is_complete and every arrival in step.arrivals { hearing.is_as_shown(arrival, covers) }
+}
 
 pub fn Walk.new(take nave: Nave) -> Walk {
   Walk { covers: noises.covers_of(nave.cues, nave.walls), nave }
@@ -74,6 +92,7 @@ pub fn Walk.can_step_to(self, place: Point) -> Bool {
 // What would come of a step. The service runs to a timetable, so that's known from the start.
 pub fn Walk.imagine(self, from: Point, to: Point, at: Ms) -> Step {
   claim result.to == to and result.at == at
+  claim is_judged_fairly(result, @nave, @covers)
 
   stride = Stride.of(distance(from, to)) else panic("no leg makes that stride")
   waves = hearing.squeak(to, stride, at).with_echoes(@nave.walls)
