@@ -23,3 +23,16 @@ test "a mistake earns a note and turns the row, once the ring has got to the fir
     is TestColor { r: 230..=255, b: 100..=140, .. }
   expect player.tab.count(css(".notes li")) == 1
 }
+
+test "the whole row turns, even someone whom the squeak didn't reach" {
+  player = slip_into(:chapel)
+
+  // A stride of 90 cm carries 290 cm, and row 2's ears are 271 and 305 cm away.
+  player.point_at(Point(240, 0))
+  player.tab.pointer_down()
+  wait(500ms)
+  player.tab.pointer_up()
+  wait(2300ms)
+  expect player.color_at("#figures", Point(460, -183))
+    is TestColor { r: 230..=255, b: 100..=140, .. }
+}
