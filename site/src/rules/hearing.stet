@@ -71,22 +71,33 @@ fn arrive(wave: Wave, listener: Listener, covers: [Cover]) -> Arrival {
   Arrival { listener, wave, at, loudness, is_noticed }
 }
 
+spec fn has_verdict(found: [Arrival], wave: Wave, listener: Listener) -> Bool {
+  any arrival in found { arrival.wave == wave and arrival.listener == listener }
+}
+
+pub spec fn overlooks_nobody(found: [Arrival], wave: Wave, listeners: [Listener]) -> Bool {
+  every listener in listeners {
+    if can_hear(listener, wave) { has_verdict(found, wave, listener) }
+  }
+}
+
 // `waves` are a squeak and its echoes.
 pub fn arrivals(waves: [Wave], listeners: [Listener], covers: [Cover]) -> List<Arrival> {
-  claim every arrival in result { is_as_shown(arrival, covers) }
-  claim every arrival in result { waves.has(arrival.wave) and listeners.has(arrival.listener) }
-
-  // Nobody is overlooked, and nobody out of earshot is counted.
-  claim every wave in waves {
-    every listener in listeners {
-      can_hear(listener, wave)
-        == any arrival in result { arrival.wave == wave and arrival.listener == listener }
-    }
+  claim every arrival in result {
+    can_hear(arrival.listener, arrival.wave) and is_as_shown(arrival, covers)
   }
 
+  claim every arrival in result { waves.has(arrival.wave) and listeners.has(arrival.listener) }
+  claim every wave in waves { overlooks_nobody(result, wave, listeners) }
+
   var found = List<Arrival>()
-  for wave in waves {
-    for listener in listeners {
+  for i, wave in waves {
+    invariant every done in waves[..i] { overlooks_nobody(found, done, listeners) }
+
+    for j, listener in listeners {
+      invariant every done in waves[..i] { overlooks_nobody(found, done, listeners) }
+      invariant overlooks_nobody(found, wave, listeners[..j])
+
       if can_hear(listener, wave) { found.push(arrive(wave, listener, covers)) }
     }
   }

@@ -42,13 +42,16 @@ pub type Walk {
 // show.
 spec fn is_judged_fairly(step: Step, nave: Nave, covers: [Cover]) -> Bool {
   is_complete = every wave in step.waves {
-    every listener in nave.seating.listeners {
-      hearing.can_hear(listener, wave)
-        == any arrival in step.arrivals { arrival.wave == wave and arrival.listener == listener }
-    }
+    hearing.overlooks_nobody(step.arrivals, wave, nave.seating.listeners)
   }
 
-  is_complete and every arrival in step.arrivals { hearing.is_as_shown(arrival, covers) }
+  is_sound = every arrival in step.arrivals {
+    step.waves.has(arrival.wave)
+      and hearing.can_hear(arrival.listener, arrival.wave)
+      and hearing.is_as_shown(arrival, covers)
+  }
+
+  is_complete and is_sound
 }
 
 pub fn Walk.new(take nave: Nave) -> Walk {
