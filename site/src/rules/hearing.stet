@@ -60,6 +60,8 @@ fn arrive(wave: Wave, listener: Listener, covers: [Cover]) -> Arrival {
 
   at = wave.arrival_at(listener.ear)
   loudness = wave.loudness_at(listener.ear)
+
+  // The code asks what's heard and the claim asks what's drawn, so these steps join the two.
   proof sound.rings_show_what_is_heard(wave, listener.ear, at)
   prove every cover in covers {
     cover.wave.is_washing_over(listener.ear, at) == is_under_ring(cover.wave, listener.ear, at)
@@ -92,6 +94,7 @@ pub fn arrivals(waves: [Wave], listeners: [Listener], covers: [Cover]) -> List<A
 
   var found = List<Arrival>()
   for i, wave in waves {
+    // Verdicts are only ever added, so those for earlier waves and listeners stay.
     invariant every done in waves[..i] { overlooks_nobody(found, done, listeners) }
 
     for j, listener in listeners {
