@@ -41,8 +41,24 @@ pub fn Rect.has(self, point: Point) -> Bool {
 // A stretch of wall that echoes. It runs either along the nave or across it.
 pub data Wall { from: Point, to: Point } where from.x == to.x or from.y == to.y
 
+// The image is straight across the wall's line from the source, and just as far from that line.
+pub spec fn is_mirror_image(image: Point, source: Point, wall: Wall) -> Bool {
+  along(wall, image) == along(wall, source) and out_from(wall, image) == -out_from(wall, source)
+}
+
+// These two measure a point in the wall's own directions.
+spec fn along(wall: Wall, point: Point) -> Int {
+  if wall.from.y == wall.to.y { point.x } else { point.y }
+}
+
+spec fn out_from(wall: Wall, point: Point) -> Int {
+  if wall.from.y == wall.to.y { point.y - wall.from.y } else { point.x - wall.from.x }
+}
+
 // Where the echo of a sound that's made at `source` seems to come from.
 pub fn Wall.mirror(self, source: Point) -> Point {
+  claim is_mirror_image(result, source, self)
+
   // An echo leaves each end of the wall just as the sound gets there.
   claim squared_distance(result, @from) == squared_distance(source, @from)
   claim squared_distance(result, @to) == squared_distance(source, @to)

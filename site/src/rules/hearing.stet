@@ -14,6 +14,8 @@ pub const faint = 300
 
 // A squeak is over in an instant, so its ring is a single centimeter wide.
 pub fn squeak(foot: Point, stride: Stride, now: Ms) -> Wave {
+  claim result.center == foot and result.start == now and result.off is none
+
   Wave { center: foot, start: now, length: sound.ms_per_cm, reach: faint + 110 + 2 * stride }
 }
 

@@ -13,9 +13,22 @@ pub const ms_per_cm = 4
 pub data Wave { center: Point, start: Ms, length: Ms, reach: Cm, off: Wall? = none }
   where length > 0
 
+// An echo is the same sound over again, from its mirror image in the wall.
+pub spec fn is_echo(echo: Wave, direct: Wave, wall: Wall) -> Bool {
+  echo.off == wall
+    and geometry.is_mirror_image(echo.center, direct.center, wall)
+    and (echo.start, echo.length, echo.reach) == (direct.start, direct.length, direct.reach)
+}
+
+pub spec fn is_sound_and_echoes(waves: [Wave], direct: Wave, walls: [Wall]) -> Bool {
+  waves.size == walls.size + 1
+    and waves[0] == direct
+    and every i in 0..walls.size { is_echo(waves[i + 1], direct, walls[i]) }
+}
+
 // A sound, followed by its echo off each wall. An echo doesn't echo again.
 pub fn Wave.with_echoes(self, walls: [Wall]) -> List<Wave> {
-  claim result.size == walls.size + 1 and result[0] == self
+  claim is_sound_and_echoes(result, self, walls)
   claim every wave in result { wave.start == @start }
 
   [self] + walls.map(wall => Wave { ..self, center: wall.mirror(@center), off: wall })

@@ -36,7 +36,14 @@ pub type Walk {
   claim every cover in @covers {
     @nave.cues.has(cover.cue) and cover.wave.start == cover.cue.at
   }
+  claim every step in @steps { squeaks_and_echoes(step, @nave) }
   claim every step in @steps { is_judged_fairly(step, @nave, @covers) }
+
+// A step's waves are the squeak of that stride, from where it lands, and an echo off each wall.
+spec fn squeaks_and_echoes(step: Step, nave: Nave) -> Bool {
+  Stride.of(distance(step.from, step.to)) is some(stride)
+    and sound.is_sound_and_echoes(step.waves, hearing.squeak(step.to, stride, step.at), nave.walls)
+}
 
 // Everyone in earshot of the squeak or its echoes has a verdict, and it's the one that the rings
 // show.
@@ -94,7 +101,8 @@ pub fn Walk.can_step_to(self, place: Point) -> Bool {
 
 // What would come of a step. The service runs to a timetable, so that's known from the start.
 pub fn Walk.imagine(self, from: Point, to: Point, at: Ms) -> Step {
-  claim result.to == to and result.at == at
+  claim result.from == from and result.to == to and result.at == at
+  claim squeaks_and_echoes(result, @nave)
   claim is_judged_fairly(result, @nave, @covers)
 
   stride = Stride.of(distance(from, to)) else panic("no leg makes that stride")

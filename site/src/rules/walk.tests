@@ -1,5 +1,5 @@
 import ./fixtures { chapel, stride }
-import ./geometry { Rect }
+import ./geometry { Rect, Wall }
 import ./nave { Hush, Obstacle }
 import ./noises { Cue }
 
@@ -24,6 +24,14 @@ test "a foot can't land in a pew or on a grate, but can pass over the grate" {
   walk.advance_to(1000)
   places = [Point(150, 91), Point(260, 0), Point(261, 0), Point(301, 0), Point(160, 0)]
   expect places.map(place => walk.can_step_to(place)) == [false, false, true, false, false]
+}
+
+test "a step squeaks where it lands, and echoes off each wall" {
+  walls = [-260, 260].map(y => Wall { from: Point(100, y), to: Point(500, y) })
+  step = Walk(Nave { ..chapel(), walls }).imagine(Point(150, 0), Point(230, 60), 1000)
+  expect step.waves.map(wave => (wave.center, wave.off))
+    == [(Point(230, 60), none), (Point(230, -580), walls[0]), (Point(230, 460), walls[1])]
+  expect step.waves.all(wave => wave.start == 1000 and wave.reach == 610)
 }
 
 test "three steps under the bell are a silent walk" {
