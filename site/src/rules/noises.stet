@@ -21,15 +21,51 @@ pub data Cue { noise: Noise, place: Point, at: Ms } where at >= warning_ms
 // A cue's sound, or one of its echoes.
 pub data Cover { cue: Cue, wave: Wave }
 
+// The wave is the cue's own sound, or with a wall, its echo off that wall.
+spec fn is_made_by(wave: Wave, cue: Cue, off: Wall?) -> Bool {
+  is_in_place = if off is some(wall) {
+    geometry.is_mirror_image(wave.center, cue.place, wall)
+  } else {
+    wave.center == cue.place
+  }
+
+  is_in_place
+    and wave.off == off
+    and wave.start == cue.at
+    and wave.length == cue.noise.length
+    and wave.reach == cue.noise.reach
+}
+
+spec fn is_real(cover: Cover, walls: [Wall]) -> Bool {
+  is_made_by(cover.wave, cover.cue, cover.wave.off)
+    and if cover.wave.off is some(wall) { walls.has(wall) }
+}
+
+spec fn has_cover(covers: [Cover], cue: Cue, off: Wall?) -> Bool {
+  any cover in covers { cover.cue == cue and cover.wave.off == off }
+}
+
+spec fn sounds_and_echoes(covers: [Cover], cue: Cue, walls: [Wall]) -> Bool {
+  has_cover(covers, cue, none) and every wall in walls { has_cover(covers, cue, wall) }
+}
+
+// The covers are each cue's sound and its echo off each wall, and nothing else.
+pub spec fn keeps_to_timetable(covers: [Cover], cues: [Cue], walls: [Wall]) -> Bool {
+  is_sound = every cover in covers { cues.has(cover.cue) and is_real(cover, walls) }
+  is_complete = every cue in cues { sounds_and_echoes(covers, cue, walls) }
+  is_sound and is_complete
+}
+
 pub fn Cue.covers(self, walls: [Wall]) -> List<Cover> {
-  claim every cover in result { cover.cue == self and cover.wave.start == @at }
+  claim every cover in result { cover.cue == self and is_real(cover, walls) }
+  claim sounds_and_echoes(result, self, walls)
 
   direct = Wave { center: @place, start: @at, length: @noise.length, reach: @noise.reach }
   direct.with_echoes(walls).map(wave => Cover { cue: self, wave })
 }
 
 pub fn covers_of(cues: [Cue], walls: [Wall]) -> List<Cover> {
-  claim every cover in result { cues.has(cover.cue) and cover.wave.start == cover.cue.at }
+  claim keeps_to_timetable(result, cues, walls)
 
   var covers = List<Cover>()
   for cue in cues { covers.append(cue.covers(walls)) }

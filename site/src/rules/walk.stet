@@ -32,10 +32,8 @@ pub type Walk {
   lifted_at: Ms? = none,
 }
   claim every step in @steps { step.at <= @now and step.at < @nave.vows_at }
-  // Nothing covers a squeak except the sounds that the nave gives warning of.
-  claim every cover in @covers {
-    @nave.cues.has(cover.cue) and cover.wave.start == cover.cue.at
-  }
+  // Each sound that the nave gives warning of is made, and nothing else covers a squeak.
+  claim noises.keeps_to_timetable(@covers, @nave.cues, @nave.walls)
   claim every step in @steps { squeaks_and_echoes(step, @nave) }
   claim every step in @steps { is_judged_fairly(step, @nave, @covers) }
 
