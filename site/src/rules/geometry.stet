@@ -76,6 +76,40 @@ pub fn Wall.is_between(self, image: Point, point: Point) -> Bool {
     and side(image, point, @from) != side(image, point, @to)
 }
 
+// A ball that's sent from `source` to `ear` by way of the wall's line meets that line on the wall.
+// It does so at a weighted mean of the two, which is kept whole here by scaling the wall's ends.
+spec fn can_bounce(wall: Wall, source: Point, ear: Point) -> Bool {
+  (out, back) = (out_from(wall, source), out_from(wall, ear))
+  bounce = along(wall, source) * back + along(wall, ear) * out
+  (from, to) = (along(wall, wall.from) * (out + back), along(wall, wall.to) * (out + back))
+  (out > 0) == (back > 0) and (from <= bounce <= to or to <= bounce <= from)
+}
+
+pub proof fn echoes_go_where_a_billiard_ball_would(
+  wall: Wall,
+  source: Point,
+  image: Point,
+  ear: Point,
+) {
+  require is_mirror_image(image, source, wall) and wall.from != wall.to
+  require out_from(wall, source) != 0 and out_from(wall, ear) != 0
+  claim wall.is_between(image, ear) == can_bounce(wall, source, ear)
+
+  // `is_between` asks which side of the echo's path each end is on. That's its side of the bounce.
+  (out, back) = (out_from(wall, source), out_from(wall, ear))
+  bounce = along(wall, source) * back + along(wall, ear) * out
+  turn = if wall.from.y == wall.to.y { 1 } else { -1 }
+  prove side(image, ear, wall.from)
+    == turn * (bounce - along(wall, wall.from) * (out + back)).sign()
+  prove side(image, ear, wall.to) == turn * (bounce - along(wall, wall.to) * (out + back)).sign()
+  length = along(wall, wall.to) - along(wall, wall.from)
+  prove side(wall.from, wall.to, image) == -turn * (length * out).sign()
+  prove side(wall.from, wall.to, ear) == turn * (length * back).sign()
+  prove if (out > 0) == (back > 0) {
+    along(wall, wall.from) * (out + back) != along(wall, wall.to) * (out + back)
+  }
+}
+
 // This is 1 on one side of the line from `a` to `b`, -1 on the other, and 0 on the line.
 fn side(a: Point, b: Point, point: Point) -> Int {
   ((b.x - a.x) * (point.y - a.y) - (b.y - a.y) * (point.x - a.x)).sign()

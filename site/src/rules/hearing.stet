@@ -29,6 +29,10 @@ pub proof fn longer_strides_squeak_farther(foot: Point, short: Stride, long: Str
 pub data Arrival { listener: Listener, wave: Wave, at: Ms, loudness: Int, is_noticed: Bool }
 
 pub fn can_hear(listener: Listener, wave: Wave) -> Bool {
+  // Only an aunt hears the last three meters.
+  spec loudness = wave.loudness_at(listener.ear)
+  claim result == (loudness > 300 or (loudness > 0 and listener.role is :aunt(_)))
+
   wave.loudness_at(listener.ear) > if listener.role is :aunt(_) { 0 } else { faint }
 }
 
@@ -52,7 +56,9 @@ pub spec fn is_as_shown(arrival: Arrival, covers: [Cover]) -> Bool {
       and cover.wave.loudness_at(ear) > arrival.wave.loudness_at(ear)
   }
 
-  is_under_ring(arrival.wave, ear, arrival.at) and arrival.is_noticed == not is_hidden
+  is_under_ring(arrival.wave, ear, arrival.at)
+    and arrival.loudness == arrival.wave.loudness_at(ear)
+    and arrival.is_noticed == not is_hidden
 }
 
 fn arrive(wave: Wave, listener: Listener, covers: [Cover]) -> Arrival {

@@ -49,6 +49,12 @@ pub fn Nave.goal(self) -> Rect {
 pub fn Nave.aisle(self) -> Rect { Rect { ..@goal(), west: 60 } }
 
 pub fn Nave.can_stand_on(self, place: Point) -> Bool {
+  // Nobody stands in the pews, or on the dog.
+  claim if result { place.y.abs() <= aisle_half_width }
+  claim if result {
+    every obstacle in @obstacles { not obstacle.floor.has(place) }
+  }
+
   @aisle().has(place) and not @obstacles.any(obstacle => obstacle.floor.has(place))
 }
 

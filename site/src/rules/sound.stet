@@ -36,10 +36,19 @@ pub fn Wave.with_echoes(self, walls: [Wall]) -> List<Wave> {
 
 // A wave is as loud as the distance that it has left to go.
 pub fn Wave.loudness_at(self, ear: Point) -> Int {
+  spec left_to_go = @reach - distance(@center, ear)
+  spec misses_its_wall = @off is some(wall) and not wall.is_between(@center, ear)
+  claim result == if left_to_go < 0 or misses_its_wall { 0 } else { left_to_go }
+
   if is_in_view(@center, @off, ear) { max(@reach - distance(@center, ear), 0) } else { 0 }
 }
 
-pub fn Wave.arrival_at(self, ear: Point) -> Ms { @start + distance(@center, ear) * ms_per_cm }
+pub fn Wave.arrival_at(self, ear: Point) -> Ms {
+  // It goes 250 cm in every 1000 ms.
+  claim (result - @start) * 250 == distance(@center, ear) * 1000
+
+  @start + distance(@center, ear) * ms_per_cm
+}
 
 pub fn Wave.is_washing_over(self, ear: Point, now: Ms) -> Bool {
   @loudness_at(ear) > 0 and @arrival_at(ear) <= now < @arrival_at(ear) + @length
@@ -60,6 +69,11 @@ pub fn Ring.has(self, point: Point) -> Bool {
 
 // There's no ring before the wave starts, or once it has died away.
 pub fn Wave.ring_at(self, now: Ms) -> Ring? {
+  // The drawing goes by these to show how loud the ring is, and which wall it came off.
+  claim if result is some(ring) {
+    (ring.center, ring.reach, ring.off) == (@center, @reach, @off)
+  }
+
   inner = radius_after(now - @start - @length)
   outer = min(radius_after(now - @start), @reach)
   if inner >= outer { return none }

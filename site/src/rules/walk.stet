@@ -32,10 +32,26 @@ pub type Walk {
   lifted_at: Ms? = none,
 }
   claim every step in @steps { step.at <= @now and step.at < @nave.vows_at }
+  claim every i in 0..@steps.size { follows_on(@steps[i], @steps[..i], @nave) }
+  claim if @lifted_at is some(since) { since >= ready_after(@steps) }
   // Each sound that the nave gives warning of is made, and nothing else covers a squeak.
   claim noises.keeps_to_timetable(@covers, @nave.cues, @nave.walls)
   claim every step in @steps { squeaks_and_echoes(step, @nave) }
   claim every step in @steps { is_judged_fairly(step, @nave, @covers) }
+
+spec fn place_after(steps: [Step]) -> Point { steps.last()?.to else entrance }
+
+spec fn ready_after(steps: [Step]) -> Int {
+  if steps.last() is some(step) { step.at + recovery_ms } else { 0 }
+}
+
+// A step starts where the last one landed, ends on clear floor, and isn't taken before the foot has
+// recovered and the leg has stretched that far.
+spec fn follows_on(step: Step, earlier: [Step], nave: Nave) -> Bool {
+  step.from == place_after(earlier)
+    and nave.can_stand_on(step.to)
+    and step.at >= ready_after(earlier) + distance(step.from, step.to) * stretch_ms_per_cm
+}
 
 // A step's waves are the squeak of that stride, from where it lands, and an echo off each wall.
 spec fn squeaks_and_echoes(step: Step, nave: Nave) -> Bool {
@@ -52,6 +68,7 @@ spec fn is_judged_fairly(step: Step, nave: Nave, covers: [Cover]) -> Bool {
 
   is_sound = every arrival in step.arrivals {
     step.waves.has(arrival.wave)
+      and nave.seating.listeners.has(arrival.listener)
       and hearing.can_hear(arrival.listener, arrival.wave)
       and hearing.is_as_shown(arrival, covers)
   }
