@@ -19,8 +19,15 @@ pub data Step { from: Point, to: Point, at: Ms, waves: List<Wave>, arrivals: Lis
 // However many people notice a step, it's one mistake, and the first of them gets the credit.
 pub fn Step.mistake(self) -> Arrival? {
   claim (result is none) == every arrival in @arrivals { not arrival.is_noticed }
+  claim if result is some(first) { @arrivals.has(first) and is_first_to_notice(first, self) }
 
   @arrivals.filter(arrival => arrival.is_noticed).min_by(arrival => arrival.at)
+}
+
+spec fn is_first_to_notice(first: Arrival, step: Step) -> Bool {
+  first.is_noticed and every other in step.arrivals {
+    if other.is_noticed { first.at <= other.at }
+  }
 }
 
 pub type Walk {
@@ -38,6 +45,7 @@ pub type Walk {
   claim noises.keeps_to_timetable(@covers, @nave.cues, @nave.walls)
   claim every step in @steps { squeaks_and_echoes(step, @nave) }
   claim every step in @steps { is_judged_fairly(step, @nave, @covers) }
+  claim if @outcome is some(outcome) { is_deserved(outcome, @steps, @nave, @now) }
 
 spec fn place_after(steps: [Step]) -> Point { steps.last()?.to else entrance }
 
@@ -74,6 +82,41 @@ spec fn is_judged_fairly(step: Step, nave: Nave, covers: [Cover]) -> Bool {
   }
 
   is_complete and is_sound
+}
+
+spec fn is_noticed_by(step: Step, now: Int) -> Bool {
+  any arrival in step.arrivals { arrival.is_noticed and arrival.at <= now }
+}
+
+spec fn mistakes_by(steps: [Step], now: Int) -> Int {
+  steps.count(step => is_noticed_by(step, now))
+}
+
+spec fn has_objected(steps: [Step], nave: Nave, now: Int) -> Bool {
+  any step in steps {
+    any first in step.arrivals {
+      is_first_to_notice(first, step) and first.at <= now and nave.is_hushed(first.at)
+    }
+  }
+}
+
+spec fn have_all_arrived(steps: [Step], now: Int) -> Bool {
+  every step in steps {
+    every arrival in step.arrivals { arrival.at <= now }
+  }
+}
+
+spec fn is_deserved(outcome: Outcome, steps: [Step], nave: Nave, now: Int) -> Bool {
+  is_seated = nave.goal().has(place_after(steps))
+  is_settled = is_seated and have_all_arrived(steps, now)
+  match outcome {
+    :silent => is_settled and is_unnoticed(steps)
+    :noted =>
+      is_settled and 1 <= mistakes_by(steps, now) <= 3 and not has_objected(steps, nave, now)
+    :too_late => now >= nave.vows_at and not is_seated
+    :shown_out => mistakes_by(steps, now) >= 4
+    :objected => has_objected(steps, nave, now)
+  }
 }
 
 pub fn Walk.new(take nave: Nave) -> Walk {
@@ -141,6 +184,8 @@ pub fn Walk.step_to(edit self, place: Point) {
 // The mistakes that have been heard so far, in order.
 pub fn Walk.mistakes(self) -> List<Arrival> {
   claim if is_unnoticed(@steps) { result.is_empty() }
+  claim result.size == mistakes_by(@steps, @now)
+  claim result.any(mistake => @nave.is_hushed(mistake.at)) == has_objected(@steps, @nave, @now)
 
   var heard = List<Arrival>()
   for step in @steps {
@@ -152,6 +197,12 @@ pub fn Walk.mistakes(self) -> List<Arrival> {
 
 pub fn Walk.advance_to(edit self, now: Ms) {
   claim if old @outcome is not none { @outcome == old @outcome }
+  claim @now == max(old @now, now) and identical(@steps, old @steps)
+
+  // A walk never goes on once it has earned an ending.
+  claim if @outcome is none {
+    every outcome: Outcome { not is_deserved(outcome, @steps, @nave, @now) }
+  }
 
   @now = max(@now, now)
   if @outcome is none { @outcome = @judge() }
@@ -164,6 +215,11 @@ spec fn is_unnoticed(steps: [Step]) -> Bool {
 }
 
 fn Walk.judge(self) -> Outcome? {
+  claim if result is some(outcome) { is_deserved(outcome, @steps, @nave, @now) }
+  claim if result is none {
+    every outcome: Outcome { not is_deserved(outcome, @steps, @nave, @now) }
+  }
+
   claim if result == :silent { @is_seated() and is_unnoticed(@steps) }
 
   // Nobody is thrown out unheard, or called late once they're in their seat.
