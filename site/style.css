@@ -18,6 +18,7 @@
   --font-heading: var(--stencil);
   --font-size: 14px;
   --radius: 2px;
+  --banner-row: 26px;
 }
 
 body {
@@ -100,7 +101,21 @@ h2, dt {
 
 .drawing { display: flex; flex-direction: column; margin: 0; padding: 0; }
 
-.board { position: relative; flex: 1; min-height: 0; display: grid; grid-template-rows: minmax(0, 1fr); place-items: center; transition: background-color 600ms; }
+/* The banner has a row to itself, so that it never hides a warning. The row is kept while it's
+   empty, or the plan would move under a player's aim. */
+.board {
+  position: relative;
+  flex: 1;
+  min-height: 0;
+  display: grid;
+  grid-template: minmax(var(--banner-row), auto) minmax(0, 1fr) / minmax(0, 1fr);
+  place-items: center;
+  background:
+    linear-gradient(rgb(176 212 255 / 0.07) 1px, transparent 0) center / 24px 24px,
+    linear-gradient(90deg, rgb(176 212 255 / 0.07) 1px, transparent 0) center / 24px 24px;
+  transition: background-color 600ms;
+}
+
 .board.hushed { background-color: rgb(3 12 36 / 0.7); }
 
 #stage {
@@ -111,23 +126,20 @@ h2, dt {
   user-select: none;
   position: absolute;
   inset: 0;
-  background:
-    linear-gradient(rgb(176 212 255 / 0.07) 1px, transparent 0) center / 24px 24px,
-    linear-gradient(90deg, rgb(176 212 255 / 0.07) 1px, transparent 0) center / 24px 24px;
+  grid-area: 2 / 1;
 }
 
 #stage canvas { position: absolute; inset: 0; width: 100%; height: 100%; }
 
 .banner {
-  position: absolute;
-  top: 0;
+  grid-area: 1 / 1;
+  align-self: start;
   margin: 0;
   padding: 2px 14px;
   background: var(--line);
   color: var(--floor);
   font: italic 15px/1.4 var(--script);
   text-align: center;
-  pointer-events: none;
 }
 
 /* The stamp */
@@ -136,6 +148,7 @@ h2, dt {
   --stamp: var(--green);
   position: relative;
   z-index: 1;
+  grid-area: 1 / 1 / -1;
   display: grid;
   justify-items: center;
   gap: 12px;
@@ -291,4 +304,10 @@ dl.shortcuts div { display: flex; flex-direction: row-reverse; align-items: cent
   .invitation { gap: 6px; }
   .notes { height: 48px; }
   .readings { order: -1; display: flex; justify-content: space-between; width: auto; }
+}
+
+/* The longer banners take two lines here. */
+@media (max-width: 480px) {
+  :root { --banner-row: 34px; }
+  .banner { line-height: 15px; }
 }

@@ -71,7 +71,7 @@ test "a step onto your own foot is explained, and a right click puts a foot back
 }
 
 test "a finger drags the footprint, and neither a second finger nor a phone call takes the step" {
-  player = slip_into(:chapel, is_phone: true)
+  player = slip_into(:chapel, screen: :phone)
   (tab, stage) = (player.tab, css("#stage"))
   tab.finger_down(stage, 60.0, 300.0)
   wait(700ms)

@@ -5,11 +5,18 @@ import ./rules/geometry { Point }
 import ./rules/sheets { Sheet }
 import ./rules/solutions
 
+pub table Screen | width: Int | height: Int | pixel_ratio: F64 {
+  laptop | 1280 | 800 | 1.0
+  phone | 390 | 800 | 1.0
+  small_phone | 320 | 568 | 2.0
+  phone_on_its_side | 740 | 340 | 3.0
+}
+
 pub data Player { tab: BrowserTab, viewport: Viewport }
 
-pub fn Player.new(sheet: Sheet, is_phone: Bool = false) -> Player {
+pub fn Player.new(sheet: Sheet, screen: Screen = :laptop) -> Player {
   tab = open_tab("/")
-  if is_phone { tab.resize(390, 800) }
+  tab.resize(screen.width, screen.height, pixel_ratio: screen.pixel_ratio)
   tab.set_frame_rate(20)
   tab.click("Sheet {sheet.number()}")
   looking_at(tab, sheet)
@@ -27,8 +34,8 @@ pub fn Player.color_at(self, canvas: Str, place: Point) -> TestColor {
 
 pub fn Player.sees_ring_at(self, x: Int, y: Int) -> Bool { @color_at("#rings", Point(x, y)).a > 0 }
 
-pub fn slip_into(sheet: Sheet, is_phone: Bool = false) -> Player {
-  tab = Player(sheet, is_phone: is_phone).tab
+pub fn slip_into(sheet: Sheet, screen: Screen = :laptop) -> Player {
+  tab = Player(sheet, screen: screen).tab
   tab.click("Slip in")
   looking_at(tab, sheet)
 }

@@ -1,6 +1,6 @@
 import test_tabs { TestColor, wait }
 import ./drawing/viewport { Spot }
-import ./player { Player, slip_into }
+import ./player { Player, Screen, slip_into }
 import ./rules/geometry { Point }
 import ./rules/noises { covers_of }
 
@@ -17,8 +17,8 @@ test "the first cough's band is three meters wide, and moves at 2.5 meters a sec
 
 test "the canvas is white just where something can be heard, echoes included" {
   set_time_limit(120s)
-  (sheet, is_phone) = each((Sheet.minster, false), (Sheet.basilica, false), (Sheet.cathedral, true))
-  player = slip_into(sheet, is_phone: is_phone)
+  (sheet, screen) = each((Sheet.minster, Screen.laptop), (:basilica, :laptop), (:cathedral, :phone))
+  player = slip_into(sheet, screen: screen)
   waves = covers_of(sheet.nave().cues, sheet.nave().walls).map(cover => cover.wave)
 
   var only_echoed = 0, silent = 0

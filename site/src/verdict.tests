@@ -22,7 +22,7 @@ test "a silent walk is approved, and leads on to the next sheet" {
 
 test "a last step that's mistimed is noted, though you're already in your seat" {
   set_time_limit(120s)
-  player = slip_into(:chapel, is_phone: true)
+  player = slip_into(:chapel, screen: :phone)
   player.walk_the_route(:chapel, dawdle: 2s)
   expect player.reading(".seal, .stamp, .tally")
     == "✓ | Approved as noted | 11 steps, 1 note, 43.9 s to spare"
@@ -60,7 +60,7 @@ test "stamping about gets you shown out, which stops the clock until you try aga
 
 test "standing still until the vows is too late" {
   set_time_limit(180s)
-  player = slip_into(:chapel, is_phone: true)
+  player = slip_into(:chapel, screen: :phone)
   player.tab.set_frame_rate(10)
   wait(59_500ms)
   expect player.reading("#clock, .stamp") == "1 s"

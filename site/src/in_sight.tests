@@ -1,0 +1,75 @@
+// A canvas can be read whatever lies over it, so these check that the page leaves it in sight.
+import test_tabs { BoundingBox, BrowserTab, css, wait }
+import ./player { Player, Screen, slip_into }
+import ./rules/geometry { Point }
+
+with test_tabs
+
+// A tooltip comes with a clear backdrop that fills the window.
+const everything_else = "body *:not(#stage, #stage > canvas, :has(#stage), #kit-tip-veil)"
+
+fn expect_plan_in_sight(tab: BrowserTab, screen: Screen) {
+  stage = tab.bounding_box(css("#stage"))
+  expect stage.x >= 0.0 and stage.x + stage.width <= F64(screen.width)
+  expect stage.y >= 0.0 and stage.y + stage.height <= F64(screen.height)
+  expect tab.bounding_boxes(css(everything_else)).filter(box => box.overlaps(stage)) == []
+
+  // The plan's floor is opaque, so it has to be the lowest of the three canvases.
+  expect tab.bounding_boxes(css("#stage > canvas")) == [stage, stage, stage]
+  expect tab.is_visible(css("#plan + #rings + #figures"))
+}
+
+test "no banner or tooltip lies over the plan, on any screen" {
+  set_time_limit(120s)
+  screen = Screen.all[each(0..Screen.all.size)]
+  player = Player(:chapel, screen: screen)
+  expect_plan_in_sight(player.tab, screen)
+
+  player.tab.click("Show me")
+  expect player.reading(".banner").starts_with("The draftsman is walking it.")
+  expect_plan_in_sight(player.tab, screen)
+
+  player.tab.hover("Lead lines")
+  wait(500ms)
+  expect player.reading("[role=tooltip]") == "Lead lines L"
+  expect_plan_in_sight(player.tab, screen)
+
+  // This step fails if anything else is on top of the warnings' canvas.
+  player.tab.hover(css("#figures"))
+}
+
+test "the banners that come and go during a walk neither hide the plan nor move it" {
+  set_time_limit(120s)
+  screen = Screen.all[each(0..Screen.all.size)]
+  player = slip_into(:chapel, screen: screen)
+  stage = player.tab.bounding_box(css("#stage"))
+
+  player.stride(50ms)
+  expect_banner(player, "Hold while", screen, stage)
+
+  player.point_at(Point(155, 0))
+  player.tab.press("space")
+  expect_banner(player, "There's no room", screen, stage)
+
+  player.tab.press("p")
+  expect_banner(player, "Paused.", screen, stage)
+}
+
+test "the vicar's question and the hush neither hide the plan nor move it" {
+  set_time_limit(240s)
+  screen = each(Screen.small_phone, :phone_on_its_side)
+  player = slip_into(:cathedral, screen: screen)
+  stage = player.tab.bounding_box(css("#stage"))
+  player.tab.set_frame_rate(10)
+
+  wait(39s)
+  expect_banner(player, "“If anyone knows", screen, stage)
+  wait(7s)
+  expect_banner(player, "The long hush", screen, stage)
+}
+
+fn expect_banner(player: Player, words: Str, screen: Screen, stage: BoundingBox) {
+  expect player.reading(".banner").starts_with(words)
+  expect player.tab.bounding_box(css("#stage")) == stage
+  expect_plan_in_sight(player.tab, screen)
+}
