@@ -71,3 +71,15 @@ pub fn Player.walk_the_route(self, sheet: Sheet, dawdle: Duration = 0s) {
 
   wait(4s)
 }
+
+// Lets a service run from its start, and stops to look at each of these times. That's far quicker
+// than stopping at every frame.
+pub fn at_each(moments: [Int], look: fn(Int)) {
+  var now = 0
+  for moment in moments.sorted() {
+    if moment == now { continue }
+    wait(Duration.from_ms(moment - now))
+    now = moment
+    look(now)
+  }
+}
