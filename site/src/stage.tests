@@ -3,6 +3,7 @@ import ./drawing/viewport { Spot }
 import ./player { Player, Screen, slip_into }
 import ./rules/geometry { Point }
 import ./rules/noises { covers_of }
+import ./rules/sound { Wave }
 
 with test_tabs
 
@@ -15,29 +16,55 @@ test "the first cough's band is three meters wide, and moves at 2.5 meters a sec
   expect player.color_at("#rings", Point(720, -30)).a > player.color_at("#rings", Point(720, 210)).a
 }
 
-test "the canvas is white just where something can be heard, echoes included" {
-  set_time_limit(120s)
-  (sheet, screen) = each((Sheet.minster, Screen.laptop), (:basilica, :laptop), (:cathedral, :phone))
-  player = slip_into(sheet, screen: screen)
+// The side of an echo's fan can miss an ear by under a centimeter, and so share its pixel.
+fn is_beside_a_band(waves: [Wave], ear: Point, now: Int) -> Bool {
+  [-1, 1].any(y => waves.any(wave => wave.is_washing_over(ear.plus(Point(0, y)), now)))
+}
+
+// Compares the canvas with what each ear hears, every two seconds. Returns the waves that were on
+// each ear that it looked at.
+fn expect_bands_as_heard(player: Player, sheet: Sheet, until: Int) -> List<List<Wave>> {
   waves = covers_of(sheet.nave().cues, sheet.nave().walls).map(cover => cover.wave)
 
-  var only_echoed = 0, silent = 0
-  for now in 2000..=14_000 by 2000 {
+  var looks = List<List<Wave>>()
+  for now in 2000..=until by 2000 {
     wait(2s)
     for listener in sheet.nave().seating.listeners {
       ear = listener.ear
       heard = [-90, 0, 90].map(slip => waves.filter(wave => wave.is_washing_over(ear, now + slip)))
       if heard[0] != heard[2] { continue }  // An edge is within a frame of this ear.
+      if heard[1].is_empty() and is_beside_a_band(waves, ear, now) { continue }
       expect player.sees_ring_at(ear.x, ear.y) == not heard[1].is_empty()
-      if heard[1].is_empty() {
-        silent += 1
-      } else if heard[1].all(wave => wave.off is not none) {
-        only_echoed += 1
-      }
+      looks.push(heard[1])
     }
   }
 
-  expect only_echoed > 0 and silent > 0
+  expect looks.any(heard => heard.is_empty()) and looks.any(heard => not heard.is_empty())
+  looks
+}
+
+test "the canvas is white just where something can be heard, echoes included" {
+  set_time_limit(120s)
+  (sheet, screen) = each((Sheet.minster, Screen.laptop), (:basilica, :laptop), (:cathedral, :phone))
+  looks = expect_bands_as_heard(slip_into(sheet, screen: screen), sheet, 14_000)
+  expect looks.any(heard => not heard.is_empty() and heard.all(wave => wave.off is not none))
+}
+
+test "the bands are as they're heard on the sheets with no marble, and on sharp screens" {
+  set_time_limit(120s)
+  (sheet, screen) =
+    each((Sheet.chapel, Screen.phone_on_its_side), (:parish, :small_phone), (:abbey, :phone))
+  player = slip_into(sheet, screen: screen)
+  player.tab.set_frame_rate(10)
+  _ = expect_bands_as_heard(player, sheet, 14_000)
+}
+
+test "the bands are as they're heard through the hush, and on to the vows" {
+  set_time_limit(10m)
+  player = slip_into(:cathedral, screen: :phone)
+  player.tab.set_frame_rate(10)
+  looks = expect_bands_as_heard(player, :cathedral, 118_000)
+  expect looks.any(heard => heard.any(wave => 44_000 <= wave.start < 60_000))
 }
 
 // How many of 40 points along an arc, east of a step to x = 300, have the squeak's ring on them.
