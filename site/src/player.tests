@@ -5,11 +5,11 @@ import ./rules/geometry { Point }
 import ./rules/sheets { Sheet }
 import ./rules/solutions
 
-pub table Screen | width: Int | height: Int | pixel_ratio: F64 {
-  laptop | 1280 | 800 | 1.0
-  phone | 390 | 800 | 1.0
-  small_phone | 320 | 568 | 2.0
-  phone_on_its_side | 740 | 340 | 3.0
+pub table Screen    | width: Int | height: Int | pixel_ratio: F64 {
+  laptop            | 1280       | 800         | 1.0
+  phone             | 390        | 800         | 1.0
+  small_phone       | 320        | 568         | 2.0
+  phone_on_its_side | 740        | 340         | 3.0
 }
 
 pub data Player { tab: BrowserTab, viewport: Viewport }

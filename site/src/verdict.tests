@@ -20,6 +20,14 @@ test "a silent walk is approved, and leads on to the next sheet" {
   expect player.reading("#best") == "0 notes 45.9 s to spare"
 }
 
+test "the last sheet can be walked in silence by hand, hush and all" {
+  set_time_limit(5m)
+  player = slip_into(:cathedral)
+  player.walk_the_route(:cathedral)
+  expect player.reading(".stamp, .tally") == "Approved | 23 steps, 0 notes, 57.5 s to spare"
+  expect player.tab.is_visible("That was the last sheet. The reception has a parquet floor.")
+}
+
 test "a last step that's mistimed is noted, though you're already in your seat" {
   set_time_limit(120s)
   player = slip_into(:chapel, screen: :phone)

@@ -10,10 +10,21 @@ pub fn footprint(nave: Nave, foot: Point, target: Point, longest: Int) -> Point?
     nave.can_stand_on(place) and min_stride <= distance(foot, place) <= longest
   }
 
+  // Any step that the rules allow can be aimed at, so a silent route's can.
+  spec is_allowed = nave.can_stand_on(target) and min_stride <= distance(foot, target) <= longest
+  claim if is_allowed { result == target }
+
   aisle = nave.aisle()
   way = target.minus(foot)
   whole = distance(foot, target)
   for length in reverse min_stride..=min(whole, longest) {
+    // The first place that's tried is the target itself.
+    invariant if is_allowed { length == whole }
+
+    prove if length == whole {
+      way.x * length / whole == way.x and way.y * length / whole == way.y
+    }
+
     x = (foot.x + way.x * length / whole).clamp(aisle.west, aisle.east)
     y = (foot.y + way.y * length / whole).clamp(aisle.north, aisle.south)
     place = Point(x, y)
