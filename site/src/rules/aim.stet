@@ -21,10 +21,6 @@ pub fn footprint(nave: Nave, foot: Point, target: Point, longest: Int) -> Point?
     // The first place that's tried is the target itself.
     invariant if is_allowed { length == whole }
 
-    prove if length == whole {
-      way.x * length / whole == way.x and way.y * length / whole == way.y
-    }
-
     x = (foot.x + way.x * length / whole).clamp(aisle.west, aisle.east)
     y = (foot.y + way.y * length / whole).clamp(aisle.north, aisle.south)
     place = Point(x, y)

@@ -107,6 +107,8 @@ pub fn arrivals(waves: [Wave], listeners: [Listener], covers: [Cover]) -> List<A
 
     for j, listener in listeners {
       invariant every done in waves[..i] { overlooks_nobody(found, done, listeners) }
+
+      // This wave has been judged at each ear so far.
       invariant overlooks_nobody(found, wave, listeners[..j])
 
       if can_hear(listener, wave) { found.push(arrive(wave, listener, covers)) }
