@@ -5,7 +5,7 @@ You are late for the wedding, your shoes are soaked, and your seat is at the fro
 It's a web page that draws on a 2D canvas, written in Stet. Stet's pages are experimental, and this one has only been tried in Chromium.
 
     stet run --watch    # serves it at http://127.0.0.1:8080, and needs Node 22.15 or later
-    stet test           # the page's tests need Chromium
+    stet test           # the page's tests need Chromium, and take a few minutes
     stet prove
     stet release        # writes the site to site/dist
 
@@ -38,23 +38,50 @@ The brief left the rest open, and this is what was decided.
 
 ## What's proved
 
-The rules are in site/src/rules, which has no vars or views. The proofs are for calls that return, which leaves out places hundreds of meters off the plan and times over a day into the service.
+The rules are in site/src/rules, which has no vars or views, and the proofs stop there: none says what's on the screen. They're for calls that return, which leaves out places hundreds of meters off the plan and times over a day into the service.
 
-- A sound or an echo is on an ear exactly when that ear is inside the ring that the rules give out for drawing (sound.stet).
-- At each step of a walk, everyone in earshot of its rings gets a verdict, and nobody else does. They notice unless the ring of something louder is on them as the squeak's ring arrives (hearing.stet, walk.stet). How loud a sound is at an ear, who's in earshot and where an echo can go are only tested.
-- A longer stride squeaks farther.
-- Nothing covers a squeak but the sounds on the timetable and their echoes. Each of those sounds is on the list of warnings for the two seconds before it starts, and there are no false alarms (noises.stet, walk.stet).
-- Each of the six aisles has a silent route that ends before the vows. The compiler walks a stored route down each, under the same rules as a player (solutions.stet).
-- A walk is only judged silent if you're seated and no squeak has been or will be noticed. Nobody is thrown out unheard, or called late once they're seated.
-- A footprint is only offered where a foot can stand and reach, and adding a score never loses a record or makes it noisier.
+**The sounds** (sound.stet, geometry.stet, noises.stet, walk.stet)
+
+- Each step of a walk makes its squeak where the foot lands, and one echo off each marble wall. A longer stride squeaks farther. Just how far is only tested.
+- The covering sounds are each sound on the timetable and its echo off each marble wall, and nothing else.
+- An echo is the same sound, from its mirror image in the wall. It only gets to where a billiard ball could, off that wall. That leaves out a source or an ear that's exactly in line with the wall.
+- Sound goes at 2.5 m a second, and is as loud as the distance that it has left to go.
+- A sound or an echo is on an ear exactly when that ear is inside the ring that the rules give out for drawing.
+- Each covering sound is on the list of warnings for the two seconds before it starts, and there are no false alarms.
+
+**Who notices** (hearing.stet, walk.stet)
+
+- At each step, everyone in earshot of the squeak or an echo gets a verdict, and nobody else does. Only an aunt hears the last three meters.
+- They notice unless the ring of something louder is on them as the squeak's ring arrives.
+
+**The walk** (walk.stet, nave.stet, aim.stet, solutions.stet, records.stet)
+
+- Each step starts where the last one landed, keeps out of the pews and off the obstacles, waits for the foot to recover and the leg to stretch, and comes before the vows.
+- A footprint is only offered where a foot can stand and reach, and aiming at any such place puts it there.
+- A walk is only judged silent if you're seated and no squeak has been or will be noticed, and as noted if you're seated with one to three mistakes, none in the hush. You're only shown out after a fourth, only object by one that's first noticed in the hush, and are only late if you're not seated at the vows. Whenever the clock moves, a walk that has earned an ending gets one. Where the seat is and when it's hushed are only tested.
+- Each of the six aisles has a silent route that ends before the vows. The compiler walks a stored route down each, under the same rules as a player. The few lines that walk it and read the outcome, `route.follow` and `route.is_silent`, are only tested.
+- Adding a score never loses a record or makes it noisier.
 
 ## What's only tested
 
-- **That the canvas paints what the rules give it.** Page tests read pixels at the listeners' ears and compare them with what's heard there. They also read back the solid and dotted rings, warning dials, halos, lead lines and a turning head.
-- That an echo goes where a billiard ball would, against a separate model.
-- That each route is still silent if any one step is 0.2 s early or late.
-- The notes, the limit of three, the hush, the figures in the title block, saving, the phone layout, and the controls, including gestures that are interrupted.
+**That the canvas paints what the rules give it.** Page tests read back its pixels.
+
+- Bands are compared with what's heard at every ear that isn't on a band's edge, every 2 s, for the first 14 s of each sheet and the whole of the last.
+- On the silent routes of sheets 4 and 5, each echo that's heard is found on its way to that ear, and each squeak on its way to one ear. Solid and dotted rings are checked against sums done by hand.
+- Every warning dial of every service is read as it begins and as it ends, and every other source is read then too. One is also read in a rehearsal, a demonstration and a pause.
+- Every listener is drawn, and a wall is drawn as marble just where it echoes. A few halos, lead lines and turning heads are read.
+
+**That the page leaves the canvas in sight.** In four windows, from 320 by 568 and 740 by 340 to 1280 by 800, the plan is all on the screen, and no banner or other element lies over it. The banner has a row of its own, so the plan doesn't move when one appears. Only the Key, which pauses a walk, and the stamp that ends one are drawn over the plan. These tests go by the elements' boxes, so they'd miss a style that made a canvas transparent, or sank the rings beneath the floor.
+
+**The rest.**
+
+- That each route is still silent if any one step is 0.2 s early or late, and that the first and the last can be walked with a mouse.
+- The notes, the figures in the title block, saving, the phone layout, and the controls, including gestures that are interrupted.
 - Which sounds are played, and when. They're synthesized, and nobody has yet judged them by ear.
+
+## What's checked as it runs
+
+Places, times and strides have ranges, and no sound may be due in the first two seconds, which would cut its warning short. Where the compiler can't prove one of those, it's checked as the value is made.
 
 ## The code
 
