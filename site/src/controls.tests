@@ -85,3 +85,11 @@ test "a finger drags the footprint, and neither a second finger nor a phone call
   tab.finger_up()
   expect player.reading("#to-go") == "10.0 m"
 }
+
+test "a press on the plan takes over from the draftsman, who always has a foot in the air" {
+  player = Player(:chapel)
+  player.tab.click("Show me")
+  wait(3s)
+  player.stride(100ms)
+  expect player.reading(".banner, #clock, #to-go") == "60 s | 11.4 m"
+}
