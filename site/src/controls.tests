@@ -93,3 +93,31 @@ test "a press on the plan takes over from the draftsman, who always has a foot i
   player.stride(100ms)
   expect player.reading(".banner, #clock, #to-go") == "60 s | 11.4 m"
 }
+
+type Press = mouse | finger | space_bar
+
+fn press_the_plan(player: Player, press: Press) {
+  match press {
+    :mouse => player.tab.click(css("#figures"))
+    :finger => player.tab.tap(css("#figures"))
+    :space_bar => player.tab.press_in(css("#stage"), "space")
+  }
+}
+
+test "whatever is going on, any press ends a pause, and then makes the walk yours" {
+  set_time_limit(120s)
+  (opener, press) = (each("Sheet 1", "Show me", "Slip in"), each(Press.all))
+  player = Player(:chapel)
+  player.tab.click(opener)
+  wait(1500ms)
+  before = player.reading(".banner, .invitation, #clock, #to-go")
+
+  player.tab.click("Pause")
+  expect player.reading(".banner") == "Paused. Press the plan to go on."
+  press_the_plan(player, press)
+  expect player.reading(".banner, .invitation, #clock, #to-go") == before
+
+  press_the_plan(player, press)
+  player.stride(700ms)
+  expect player.reading(".banner, .invitation, #to-go") == "9.9 m"
+}
