@@ -52,6 +52,9 @@ pub live verdict = if @mode == :playing and @since_ending >= stamp_delay_ms {
 pub live has_lead_lines = @wants_lead_lines else (@sheet == :chapel)
 pub live can_walk = @mode == :playing and @walk.is_under_way()
 
+// The walk may be the draftsman's, or over, and then its lifted foot isn't the player's to put down.
+pub live is_holding = @can_walk and @walk.is_lifted()
+
 pub fn open(chosen: Sheet, as_mode: Mode = :rehearsing) {
   @sheet = chosen
   @walk = if as_mode == :rehearsing { rehearsal(chosen) } else { Walk(chosen.nave()) }
@@ -168,14 +171,14 @@ pub fn aimed_step() -> Step? {
 
 pub fn hold() {
   match @mode {
+    _ if @is_paused => @is_paused = false
     :rehearsing | :watching => begin()
-    :playing if @is_paused => @is_paused = false
     :playing => @walk.lift()
   }
 }
 
 pub fn release() {
-  if not @can_walk or not @walk.is_lifted() { return }
+  if not @is_holding { return }
   place = landing() else {
     @fumble = if footprint(max_stride) is none { :nowhere_to_go } else { :too_soon }
     return @walk.lower()
@@ -187,5 +190,5 @@ pub fn release() {
 }
 
 pub fn think_better_of_it() {
-  if @can_walk { @walk.lower() }
+  if @is_holding { @walk.lower() }
 }

@@ -47,7 +47,7 @@ pub view Stage() {
 }
 
 fn take_hold(by: Grip) {
-  if play.walk.is_lifted() { return }
+  if play.is_holding { return }
   @grip = by
   play.hold()
 }
