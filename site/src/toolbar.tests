@@ -71,6 +71,14 @@ test "reading the key or leaving the tab costs no time" {
   expect player.reading("#clock") == "60 s" and player.tab.is_focused(css("#stage"))
 }
 
+test "the draftsman waits while the key is read" {
+  player = Player(:chapel)
+  player.tab.click("Show me")
+  player.tab.click("Key")
+  wait(2s)
+  expect player.reading("#to-go") == "11.4 m"
+}
+
 test "the draftsman walks to the seat, and gets no stamp for it" {
   set_time_limit(120s)
   player = Player(:chapel)
