@@ -79,6 +79,20 @@ test "the draftsman waits while the key is read" {
   expect player.reading("#to-go") == "11.4 m"
 }
 
+test "no walk goes on behind the key, and each carries on from where it was" {
+  set_time_limit(120s)
+  player = Player(:chapel, screen: :phone)
+  player.tab.click(each("Slip in", "Show me"))
+  wait(1500ms)
+  if each(true, false) { player.tab.click("Key") } else { player.tab.press("?") }
+  wait(2s)
+  player.tab.press("escape")
+  expect player.reading("#clock") == "59 s"
+  player.tab.press("space")
+  wait(1s)
+  expect player.reading("#clock") == "58 s"
+}
+
 test "the draftsman walks to the seat, and gets no stamp for it" {
   set_time_limit(120s)
   player = Player(:chapel)
