@@ -71,7 +71,7 @@ The rules are in site/src/rules, which has no vars or views, and the proofs stop
 - Every warning dial of every service is read as it begins and as it ends, and every other source is read then too. One is also read in a rehearsal, a demonstration and a pause.
 - Every listener is drawn, and a wall is drawn as marble just where it echoes. A few halos, lead lines and turning heads are read.
 
-**That the page leaves the canvas in sight.** In four windows, from 320 by 568 and 740 by 340 to 1280 by 800, the plan is all on the screen, and no banner or other element lies over it. The banner has a row of its own, so the plan doesn't move when one appears. Only the Key, which pauses your walk, and the stamp that ends it are drawn over the plan. These tests go by the elements' boxes, so they'd miss a style that made a canvas transparent, or sank the rings beneath the floor.
+**That the page leaves the canvas in sight.** In four windows, from 320 by 568 and 740 by 340 to 1280 by 800, the plan is all on the screen, and no banner or other element lies over it. The banner has a row of its own, so the plan doesn't move when one appears. Only the Key, which pauses your walk or the draftsman's, and the stamp that ends yours are drawn over the plan. These tests go by the elements' boxes, so they'd miss a style that made a canvas transparent, or sank the rings beneath the floor.
 
 **The rest.**
 

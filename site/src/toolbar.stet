@@ -35,7 +35,8 @@ fn run(chosen: Action) {
     :restart => play.begin()
     :sound => soundtrack.toggle()
     :help => {
-      if play.mode == :playing { play.set_paused(true) }
+      // A rehearsal goes round and round, so there's nothing in it to miss.
+      if play.mode != :rehearsing { play.set_paused(true) }
       @shows_key = true
     }
   }
