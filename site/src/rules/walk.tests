@@ -2,6 +2,7 @@ import ./fixtures { chapel, stride }
 import ./geometry { Rect, Wall }
 import ./nave { Hush, Obstacle }
 import ./noises { Cue }
+import ./sheets { Sheet }
 
 // This is on the guest from 4000 until 6200.
 const bell = Cue { noise: :bell, place: Point(-120, -135), at: 2000 }
@@ -72,6 +73,16 @@ test "a squeak is an objection if it's heard in the hush, whenever it was made" 
   stride(edit walk, 300, at)  // The guest is 156 cm away, and hears it 624 ms later.
   walk.advance_to(20_000)
   expect walk.outcome == outcome
+}
+
+test "a squeak that an aunt notices in the hush is an objection, though a guest heard it sooner" {
+  // The hush begins at 44 s. Row 1 hears this at 43.84 s, and Aunt Maud at 44.996 s.
+  var walk = Walk(Sheet.cathedral.nave())
+  stride(edit walk, 300, 43_000)
+  walk.advance_to(43_999)
+  expect walk.mistakes().size == 1 and walk.outcome is none
+  walk.advance_to(45_000)
+  expect walk.mistakes().size == 1 and walk.outcome == :objected
 }
 
 test "no step can be taken once the vows begin" {
