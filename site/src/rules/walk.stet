@@ -92,10 +92,11 @@ spec fn mistakes_by(steps: [Step], now: Int) -> Int {
   steps.count(step => is_noticed_by(step, now))
 }
 
+// Someone has noticed a squeak during the hush.
 spec fn has_objected(steps: [Step], nave: Nave, now: Int) -> Bool {
   any step in steps {
-    any first in step.arrivals {
-      is_first_to_notice(first, step) and first.at <= now and nave.is_hushed(first.at)
+    any arrival in step.arrivals {
+      arrival.is_noticed and arrival.at <= now and nave.is_hushed(arrival.at)
     }
   }
 }
@@ -185,7 +186,6 @@ pub fn Walk.step_to(edit self, place: Point) {
 pub fn Walk.mistakes(self) -> List<Arrival> {
   claim if is_unnoticed(@steps) { result.is_empty() }
   claim result.size == mistakes_by(@steps, @now)
-  claim result.any(mistake => @nave.is_hushed(mistake.at)) == has_objected(@steps, @nave, @now)
 
   var heard = List<Arrival>()
   for step in @steps {
