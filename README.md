@@ -32,7 +32,7 @@ The brief left the rest open, and this is what was decided.
 - All sound goes at 2.5 m a second, and is as loud as the distance that it has left to go. A tie doesn't cover a squeak, and two faint sounds don't add up.
 - Every head on the plan is a listener. A guest hears a squeak while its ring is solid, and an aunt also hears the last three meters, where it's dotted.
 - Only polished marble echoes, and an echo doesn't echo again. Nothing blocks a sound.
-- A step is at most one mistake, however many notice it. Three are allowed, and the fourth gets you shown out. One that's first noticed in the hush, on the last sheet, ends the walk as an objection.
+- A step is at most one mistake, however many notice it. Three are allowed, and the fourth gets you shown out. One that anyone notices in the hush, on the last sheet, ends the walk as an objection.
 - You have to land beside the front pew before the vows. A squeak that's still on its way then is judged all the same.
 - Each nave keeps the same timetable on every try, and all six are open from the start.
 
@@ -58,7 +58,7 @@ The rules are in site/src/rules, which has no vars or views, and the proofs stop
 
 - Each step starts where the last one landed, keeps out of the pews and off the obstacles, waits for the foot to recover and the leg to stretch, and comes before the vows.
 - A footprint is only offered where a foot can stand and reach, and aiming at any such place puts it there.
-- A walk is only judged silent if you're seated and no squeak has been or will be noticed, and as noted if you're seated with one to three mistakes, none in the hush. You're only shown out after a fourth, only object by one that's first noticed in the hush, and are only late if you're not seated at the vows. Whenever the clock moves, a walk that has earned an ending gets one. Where the seat is and when it's hushed are only tested.
+- A walk is only judged silent if you're seated and no squeak has been or will be noticed, and as noted if you're seated with one to three mistakes, none in the hush. You're only shown out after a fourth, only object by one that's noticed in the hush, and are only late if you're not seated at the vows. Whenever the clock moves, a walk that has earned an ending gets one. Where the seat is and when it's hushed are only tested.
 - Each of the six aisles has a silent route that ends before the vows. The compiler walks a stored route down each, under the same rules as a player. The few lines that walk it and read the outcome, `route.follow` and `route.is_silent`, are only tested.
 - Adding a score never loses a record or makes it noisier.
 

@@ -214,6 +214,10 @@ spec fn is_unnoticed(steps: [Step]) -> Bool {
   }
 }
 
+fn Walk.is_objection(self, arrival: Arrival) -> Bool {
+  arrival.is_noticed and arrival.at <= @now and @nave.is_hushed(arrival.at)
+}
+
 fn Walk.judge(self) -> Outcome? {
   claim if result is some(outcome) { is_deserved(outcome, @steps, @nave, @now) }
   claim if result is none {
@@ -229,9 +233,8 @@ fn Walk.judge(self) -> Outcome? {
 
   claim if result == :too_late { @now >= @nave.vows_at and not @is_seated() }
 
-  mistakes = @mistakes()
-  if mistakes.any(mistake => @nave.is_hushed(mistake.at)) { return :objected }
-  if mistakes.size > notes_allowed { return :shown_out }
+  if @steps.any(step => step.arrivals.any(arrival => @is_objection(arrival))) { return :objected }
+  if @mistakes().size > notes_allowed { return :shown_out }
   if not @is_seated() {
     return if @now >= @nave.vows_at { :too_late } else { none }
   }
