@@ -1,0 +1,51 @@
+#!/usr/bin/env python3
+"""Checks on the built site what a page test can't see."""
+import sys
+
+sys.dont_write_bytecode = True
+from support.chromium import Page
+
+HELPERS = """
+window.press = label => $(`button[aria-label="${label}"]`).click()
+window.openSheet = number => document.querySelectorAll('[role=tab]')[number - 1].click()
+window.pixels = (images, x = 0, y = 0) => {
+  const { width, height } = $('#plan')
+  const pen = new OffscreenCanvas(width, height).getContext('2d')
+  for (const image of images) pen.drawImage(image, -x, -y)
+  return pen.getImageData(0, 0, width, height).data
+}
+window.hasRings = () => pixels([$('#rings')]).some(level => level > 0)
+
+// Compares a screenshot with the three canvases, wherever they add up to an opaque color.
+window.compare = async png => {
+  const bytes = Uint8Array.from(atob(png), letter => letter.charCodeAt(0))
+  const { x, y } = $('#stage').getBoundingClientRect()
+  const seen = pixels([await createImageBitmap(new Blob([bytes]))], Math.round(x), Math.round(y))
+  const painted = pixels([$('#plan'), $('#rings'), $('#figures')])
+  let opaque = 0, wrong = 0
+  for (let i = 0; i < painted.length; i += 4) {
+    if (painted[i + 3] < 255) continue
+    opaque++
+
+    // Each of the two blends may be rounded either way.
+    if ([i, i + 1, i + 2].some(at => Math.abs(seen[at] - painted[at]) > 2)) wrong++
+  }
+  return { opaque, wrong }
+}
+"""
+
+
+def the_screen_shows_what_the_canvases_hold(width, height):
+    with Page(width, height, HELPERS) as page:
+        page.run("openSheet(6); press('Restart'); waitFrames(2)")
+        for moment in ["hasRings()", "$('.hushed') && hasRings()"]:
+            page.run(f"until(() => {moment}).then(() => waitFrames(20)).then(() => press('Pause'))")
+            page.run("waitFrames(3)")
+            png = page.call("Page.captureScreenshot")["data"]
+            found = page.run(f"compare('{png}')")
+            assert found["opaque"] > 50_000 and found["wrong"] == 0, (width, moment, found)
+            page.run("press('Pause')")
+
+
+the_screen_shows_what_the_canvases_hold(1280, 800)
+the_screen_shows_what_the_canvases_hold(390, 800)
