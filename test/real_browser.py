@@ -47,5 +47,35 @@ def the_screen_shows_what_the_canvases_hold(width, height):
             page.run("press('Pause')")
 
 
+COUNT_TONES = """
+window.tones = 0
+const start = OscillatorNode.prototype.start
+OscillatorNode.prototype.start = function (when) {
+  if (this.context.state === 'running') tones++
+  start.call(this, when)
+}
+"""
+
+
+def middle_of(page, selector):
+    box = page.run(f"$('{selector}').getBoundingClientRect().toJSON()")
+    return {"x": box["x"] + box["width"] / 2, "y": box["y"] + box["height"] / 2}
+
+
+def tap(page, selector):
+    page.call("Emulation.setTouchEmulationEnabled", enabled=True)
+    page.call("Input.dispatchTouchEvent", type="touchStart", touchPoints=[middle_of(page, selector)])
+    page.run("waitFrames(2)")
+    page.call("Input.dispatchTouchEvent", type="touchEnd", touchPoints=[])
+
+
+def the_first_walk_can_be_heard(press, selector):
+    with Page(390, 800, COUNT_TONES) as page:
+        press(page, selector)
+        page.run("until(() => tones > 0 || $('.stamp'))")
+        assert page.run("tones") > 0, f"there was no sound after {press.__name__} on {selector}"
+
+
 the_screen_shows_what_the_canvases_hold(1280, 800)
 the_screen_shows_what_the_canvases_hold(390, 800)
+the_first_walk_can_be_heard(tap, "#stage")
