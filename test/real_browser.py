@@ -69,6 +69,18 @@ def tap(page, selector):
     page.call("Input.dispatchTouchEvent", type="touchEnd", touchPoints=[])
 
 
+def click(page, selector):
+    place = middle_of(page, selector)
+    for kind in ["mousePressed", "mouseReleased"]:
+        page.call("Input.dispatchMouseEvent", type=kind, button="left", clickCount=1, **place)
+
+
+def space_bar(page, selector):
+    page.run(f"$('{selector}').focus()")
+    for kind in ["keyDown", "keyUp"]:
+        page.call("Input.dispatchKeyEvent", type=kind, key=" ", text=" ", windowsVirtualKeyCode=32)
+
+
 def the_first_walk_can_be_heard(press, selector):
     with Page(390, 800, COUNT_TONES) as page:
         press(page, selector)
@@ -78,4 +90,6 @@ def the_first_walk_can_be_heard(press, selector):
 
 the_screen_shows_what_the_canvases_hold(1280, 800)
 the_screen_shows_what_the_canvases_hold(390, 800)
-the_first_walk_can_be_heard(tap, "#stage")
+for press in [tap, click, space_bar]:
+    for selector in ["#stage", ".invitation button"]:
+        the_first_walk_can_be_heard(press, selector)
