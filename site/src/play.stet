@@ -178,6 +178,7 @@ pub fn hold() {
 }
 
 pub fn release() {
+  Speaker.wake()
   if not @is_holding { return }
   place = landing() else {
     @fumble = if footprint(max_stride) is none { :nowhere_to_go } else { :too_soon }

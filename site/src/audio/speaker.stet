@@ -5,6 +5,7 @@ import ./voices { Tone }
 
 pub port Speaker {
   // A browser only allows sound after a click or a key press, so this has to be called from one.
+  // A finger doesn't count until it lifts.
   wake()
   play(tones: [Tone])
 }
