@@ -88,8 +88,36 @@ def the_first_walk_can_be_heard(press, selector):
         assert page.run("tones") > 0, f"there was no sound after {press.__name__} on {selector}"
 
 
+# A pause stops the clock at the moment by which a step would have been judged. So if the canvases
+# were showing that moment, pausing doesn't change them.
+IS_UP_TO_DATE = """
+window.isUpToDate = async () => {
+  await waitFrames(3)
+  await until(hasRings)
+  const picture = () => $('#rings').toDataURL() + $('#figures').toDataURL()
+  const before = picture()
+  press('Pause')
+  await waitFrames(3)
+  return picture() === before
+}
+"""
+
+HISTORIES = {
+    "a pause": "press('Pause'); await waitFrames(3); press('Pause')",
+}
+
+
+def a_step_is_judged_by_the_moment_that_is_shown(history):
+    with Page(390, 800, HELPERS + IS_UP_TO_DATE) as page:
+        page.run("press('Restart'); waitFrames(3)")
+        page.run(f"(async () => {{ {HISTORIES[history]} }})()")
+        assert page.run("isUpToDate()"), f"the picture is behind the clock after {history}"
+
+
 the_screen_shows_what_the_canvases_hold(1280, 800)
 the_screen_shows_what_the_canvases_hold(390, 800)
 for press in [tap, click, space_bar]:
     for selector in ["#stage", ".invitation button"]:
         the_first_walk_can_be_heard(press, selector)
+for history in HISTORIES:
+    a_step_is_judged_by_the_moment_that_is_shown(history)
