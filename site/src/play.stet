@@ -12,9 +12,6 @@ import ./rules/sheets { Sheet }
 import ./rules/solutions { route_for }
 import ./rules/walk { Outcome, Step, Walk }
 
-// A hidden tab gets no frames, so a longer gap than this counts as this much.
-const longest_frame_ms = 100
-
 // Heads have this long to turn before the drawing is frozen and stamped.
 const stamp_delay_ms = 900
 
@@ -52,7 +49,8 @@ pub live verdict = if @mode == :playing and @since_ending >= stamp_delay_ms {
 pub live has_lead_lines = @wants_lead_lines else (@sheet == :chapel)
 pub live can_walk = @mode == :playing and @walk.is_under_way()
 
-// The walk may be the draftsman's, or over, and then its lifted foot isn't the player's to put down.
+// The walk may be the draftsman's, or over, and then its lifted foot isn't the player's to put
+// down.
 pub live is_holding = @can_walk and @walk.is_lifted()
 
 pub fn open(chosen: Sheet, as_mode: Mode = :rehearsing) {
@@ -90,20 +88,8 @@ pub fn set_paused(paused: Bool) {
   @is_paused = paused and @verdict is none
 }
 
-task keep_time {
-  run while @verdict is none and not @is_paused
-
-  var last_frame = await frame_time()
-  loop {
-    frame = await frame_time()
-    tick(min(frame - last_frame, longest_frame_ms))
-    last_frame = frame
-  }
-}
-
-fn frame_time() -> Int { (await Window.next_frame()).round().to_int_clamped() }
-
-fn tick(elapsed: Int) {
+pub fn tick(elapsed: Int) {
+  if @is_paused or @verdict is not none { return }
   if @walk.outcome is not none { @since_ending += elapsed }
   now = @walk.now + elapsed
   match @mode {

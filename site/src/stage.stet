@@ -14,6 +14,9 @@ import ./rules/sheets { Sheet }
 
 const arrow_key_cm = 10.0
 
+// A hidden tab gets no frames, so a longer gap than this counts as this much.
+const longest_frame_ms = 100
+
 // What's holding the foot up. Nothing else can put it down, so a second finger does no harm.
 type Grip = pointer(id: Int) | space_bar
 
@@ -26,6 +29,7 @@ pub view Stage() {
     role="application"
     aria-label="The aisle. Aim with the arrow keys, hold Space, and release it to step."
     autofocus
+    on.mount={await animate()}
     on.pointerdown={press_pointer(event)}
     on.pointermove={move_pointer(event)}
     on.pointerup={let_go(:pointer(event.id))}
@@ -41,8 +45,8 @@ pub view Stage() {
       aria-label="A floor plan of {play.walk.nave.title}"
       on.mount={await keep_plan_drawn(element)}
     ></canvas>
-    <canvas id="rings" aria-hidden="true" on.mount={await animate(element, :rings)}></canvas>
-    <canvas id="figures" aria-hidden="true" on.mount={await animate(element, :figures)}></canvas>
+    <canvas id="rings" aria-hidden="true"></canvas>
+    <canvas id="figures" aria-hidden="true"></canvas>
   </div>
 }
 
@@ -114,18 +118,21 @@ fn keep_plan_drawn(canvas: HTMLCanvasElement) {
   }
 }
 
-type Layer = rings | figures
-
-fn animate(canvas: HTMLCanvasElement, layer: Layer) {
+// One loop moves the clock and then paints, so a step is judged by the moment that's on the screen.
+fn animate() {
+  var last_frame = await frame_time()
   loop {
-    _ = await Window.next_frame()
-    pen = Pen.on_clean(canvas, viewport_of(canvas)) else return
-    match layer {
-      :rings => rings.draw(pen, play.walk)
-      :figures => draw_figures(pen)
-    }
+    frame = await frame_time()
+    play.tick(min(frame - last_frame, longest_frame_ms))
+    last_frame = frame
+    if clean(document.element("canvas#rings")) is some(pen) { rings.draw(pen, play.walk) }
+    if clean(document.element("canvas#figures")) is some(pen) { draw_figures(pen) }
   }
 }
+
+fn frame_time() -> Int { (await Window.next_frame()).round().to_int_clamped() }
+
+fn clean(canvas: HTMLCanvasElement) -> Pen? { Pen.on_clean(canvas, viewport_of(canvas)) }
 
 fn draw_figures(pen: Pen) {
   aimed = play.aimed_step()
