@@ -73,3 +73,10 @@ fn expect_banner(player: Player, words: Str, screen: Screen, stage: BoundingBox)
   expect player.tab.bounding_box(css("#stage")) == stage
   expect_plan_in_sight(player.tab, screen)
 }
+
+test "the Key's button is on the screen of a small phone that's on its side" {
+  tab = Player(:chapel).tab
+  tab.resize(568, 320)
+  key = tab.bounding_box("Key")
+  expect key.x + key.width <= 568.0
+}
