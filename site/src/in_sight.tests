@@ -80,3 +80,34 @@ test "the Key's button is on the screen of a small phone that's on its side" {
   key = tab.bounding_box("Key")
   expect key.x + key.width <= 568.0
 }
+
+fn is_inside(inner: BoundingBox, outer: BoundingBox) -> Bool {
+  outer.x <= inner.x
+    and inner.x + inner.width <= outer.x + outer.width
+    and outer.y <= inner.y
+    and inner.y + inner.height <= outer.y + outer.height
+}
+
+// These are common sizes, and each side of every change of layout. The smallest phone is 320 by
+// 480, less the browser's own bars.
+fn in_each_window(tab: BrowserTab, look: fn(BoundingBox)) {
+  for width in [320, 360, 479, 480, 568, 620, 621, 700, 701, 760, 761, 1100, 1101, 1280] {
+    for height in [320, 450, 520, 521, 800] {
+      if width < 480 and height < 450 { continue }
+      tab.resize(width, height)
+      look(BoundingBox { x: 0.0, y: 0.0, width: F64(width), height: F64(height) })
+    }
+  }
+}
+
+test "in any window, every control is on the screen, and the plan has a third of its height" {
+  set_time_limit(5m)
+  tab = Player(:chapel).tab
+  tab.click(each("Show me", "Slip in"))
+  tab.click("Pause")
+  in_each_window(tab, window => {
+    expect tab.bounding_boxes(css("button, dd, #stage")).filter(box => not is_inside(box, window))
+      == []
+    expect tab.bounding_box(css("#stage")).height >= window.height / 3.0
+  })
+}
