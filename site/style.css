@@ -284,14 +284,20 @@ dl.shortcuts div { display: flex; flex-direction: row-reverse; align-items: cent
   .notes li:not(:last-child) { height: 0; overflow: hidden; }
 }
 
-@media (max-height: 520px) {
+@media (max-height: 520px) and (min-width: 480px) {
   .drawing > footer { height: auto; }
-  .invitation { flex: 4; }
+  .drawing > footer > * { padding: 6px 10px; }
+  .brief { max-height: 30dvh; }
+  .invitation { flex: 4; min-width: 275px; }
   .drawing > footer:has(.notes) { height: 48px; }
   .drawing > footer:has(.notes) .brief, .readings div:has(#best), .invitation span { display: none; }
 }
 
-@media (max-width: 760px) and (min-height: 521px) {
+@media (max-height: 520px) and (min-width: 480px) and (max-width: 700px) {
+  .invitation + .readings { display: none; }
+}
+
+@media (max-width: 760px) and (min-height: 521px), (max-width: 479px) {
   main > header { flex-wrap: wrap; column-gap: 0; padding-inline: 6px; }
   h1 { width: 100%; text-align: center; }
   [role="tablist"], .toolbar { gap: 2px; }
@@ -304,6 +310,15 @@ dl.shortcuts div { display: flex; flex-direction: row-reverse; align-items: cent
   .invitation { gap: 6px; }
   .notes { height: 48px; }
   .readings { order: -1; display: flex; justify-content: space-between; width: auto; }
+}
+
+/* In the smallest windows, the title gives way and the brief scrolls. */
+@media (max-height: 520px) and (max-width: 620px) {
+  h1 { display: none; }
+}
+
+@media (max-height: 560px) and (max-width: 479px) {
+  .brief { max-height: 15dvh; }
 }
 
 /* The longer banners take two lines here. */
