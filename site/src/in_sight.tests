@@ -111,3 +111,16 @@ test "in any window, every control is on the screen, and the plan has a third of
     expect tab.bounding_box(css("#stage")).height >= window.height / 3.0
   })
 }
+
+fn expect_latest_note_in_sight(tab: BrowserTab) {
+  expect is_inside(tab.bounding_box(css(".notes li:last-child")), tab.bounding_box(css(".notes")))
+}
+
+test "the note that gets you shown out can be read on a tablet" {
+  set_time_limit(120s)
+  player = slip_into(:abbey)
+  for _ in 0..5 { player.stride(1100ms) }
+  wait(3s)
+  player.tab.resize(768, 1024)
+  expect_latest_note_in_sight(player.tab)
+}
