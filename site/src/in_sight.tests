@@ -124,3 +124,24 @@ test "the note that gets you shown out can be read on a tablet" {
   player.tab.resize(768, 1024)
   expect_latest_note_in_sight(player.tab)
 }
+
+test "in any window, the whole of the latest note is in sight, be it long or the last of several" {
+  set_time_limit(5m)
+  player = slip_into(:minster, screen: :phone)
+  tab = player.tab
+  tab.set_frame_rate(10)
+  player.stride(14_800ms)
+  if each(true, false) {
+    wait(3s)
+    expect player.reading(".notes li").starts_with("Aunt Prudence, off the marble")
+    tab.click("Pause")
+  } else {
+    for _ in 0..8 { player.stride(1100ms) }
+    expect player.reading(".stamp") == "Rejected"
+  }
+
+  in_each_window(tab, window => {
+    expect_latest_note_in_sight(tab)
+    expect tab.bounding_boxes(css(".notes, button")).all(box => is_inside(box, window))
+  })
+}
