@@ -19,6 +19,7 @@
   --font-size: 14px;
   --radius: 2px;
   --banner-row: 26px;
+  --note-row: 48px;
 }
 
 body {
@@ -220,7 +221,9 @@ h2, dt {
 .invitation p { margin: 0; font: 16px/1.35 var(--script); }
 .invitation strong { display: block; color: var(--yellow); }
 
-.notes { flex: 5; overflow-y: auto; }
+/* A reversed column stays scrolled to its end, where the latest note is. */
+.notes { flex: 5; display: flex; flex-direction: column-reverse; overflow-y: auto; }
+.notes > div { margin-bottom: auto; }
 .notes p { margin: 4px 0 0; color: var(--line); font: italic 16px/1.35 var(--script); }
 .notes ol { margin: 2px 0 0; padding-left: 24px; font-size: 12px; }
 .notes li { margin: 0; line-height: 1.5; }
@@ -289,7 +292,8 @@ dl.shortcuts div { display: flex; flex-direction: row-reverse; align-items: cent
   .drawing > footer > * { padding: 6px 10px; }
   .brief { max-height: 30dvh; }
   .invitation { flex: 4; min-width: 275px; }
-  .drawing > footer:has(.notes) { height: 48px; }
+  .drawing > footer:has(.notes) { height: var(--note-row); }
+  .drawing > footer > .notes { padding-block: 2px; }
   .drawing > footer:has(.notes) .brief, .readings div:has(#best), .invitation span { display: none; }
 }
 
@@ -308,7 +312,7 @@ dl.shortcuts div { display: flex; flex-direction: row-reverse; align-items: cent
   .drawing > footer > * { flex: none; border: 0; padding: 3px 10px; }
   .drawing > footer:has(.notes) .brief, .readings div:has(#best), .invitation span { display: none; }
   .invitation { gap: 6px; }
-  .notes { height: 48px; }
+  .notes { height: var(--note-row); }
   .readings { order: -1; display: flex; justify-content: space-between; width: auto; }
 }
 
@@ -319,6 +323,11 @@ dl.shortcuts div { display: flex; flex-direction: row-reverse; align-items: cent
 
 @media (max-height: 560px) and (max-width: 479px) {
   .brief { max-height: 15dvh; }
+}
+
+/* The longer notes take three lines here. */
+@media (max-width: 479px), (max-height: 520px) and (max-width: 700px) {
+  :root { --note-row: 64px; }
 }
 
 /* The longer banners take two lines here. */

@@ -31,15 +31,17 @@ view Invitation() {
 
 view Notes() {
   <section class="notes">
-    <h2>"Draftsman's notes"</h2>
-    if play.revisions.is_empty() {
-      <p>"Nothing to report. After {notes_allowed} notes, the next gets you shown out."</p>
-    }
-    <ol aria-live="polite">
-      for note in play.revisions {
-        <li><span>{note.finding}</span>" "<em>{note.remark}</em></li>
+    <div>
+      <h2>"Draftsman's notes"</h2>
+      if play.revisions.is_empty() {
+        <p>"Nothing to report. After {notes_allowed} notes, the next gets you shown out."</p>
       }
-    </ol>
+      <ol aria-live="polite">
+        for note in play.revisions {
+          <li><span>{note.finding}</span>" "<em>{note.remark}</em></li>
+        }
+      </ol>
+    </div>
   </section>
 }
 
