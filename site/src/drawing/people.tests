@@ -1,5 +1,5 @@
 import test_tabs { TestColor, wait }
-import ../player { slip_into }
+import ../player { Player, slip_into }
 import ../rules/geometry { Point }
 import ../rules/sheets { Sheet }
 
@@ -13,4 +13,16 @@ test "everyone who's listening is drawn, and only an aunt has a lilac hat" with 
     expect crown.a == 255
     expect (crown is TestColor { r: 233, g: 190, b: 255, .. }) == (listener.role is :aunt(_))
   }
+}
+
+// No other ink has more red than green, and more blue than red.
+fn has_lilac_on_head(player: Player, ear: Point) -> Bool {
+  head = [-10, 0, 10].flat_map(x => [-10, 0, 10].map(y => ear.plus(Point(x, y))))
+  head.map(point => player.color_at("#figures", point)).any(ink => ink.g < ink.r < ink.b)
+}
+
+test "Aunt Winifred's name isn't written over the guest at the end of her pew" with test_tabs {
+  player = slip_into(:cathedral, screen: :small_phone)
+  wait(100ms)
+  expect not has_lilac_on_head(player, Point(1805, 315))
 }
