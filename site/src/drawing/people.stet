@@ -76,9 +76,10 @@ fn hat(pen: Pen, ink: Ink) {
   pen.at(Spot(-24.0, 14.0), -0.6, () => pen.oval(0.0, 0.0, 24.0, 6.0).fill(ink, opacity: 0.8))
 }
 
-// An aunt's name is at the far end of her pew.
+// An aunt's name is at the far end of her pew. On a turned plan it runs along the pew, so it needs
+// the same room in pixels however small the plan is.
 fn name_tag(pen: Pen, nave: Nave, listener: Listener) {
   :aunt(name) = listener.role else return
-  y = nave.half_width() + if pen.viewport.is_turned { 60 } else { -28 }
-  pen.letter(name.upper_ascii(), Spot(F64(listener.ear.x), F64(y * listener.ear.y.sign())), :lilac)
+  y = F64(nave.half_width()) + if pen.viewport.is_turned { pen.pixels(20.0) } else { -28.0 }
+  pen.letter(name.upper_ascii(), Spot(F64(listener.ear.x), y * F64(listener.ear.y.sign())), :lilac)
 }
