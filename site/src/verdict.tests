@@ -43,6 +43,16 @@ test "records that can't be read are ignored" {
   expect player.reading(".seal, .brief h2") == "The Chapel of St Swithin"
 }
 
+test "a record with an absurd time doesn't take the clock with it" {
+  player = slip_into(:chapel)
+  player.tab.store(
+    :local,
+    "records",
+    `{"best": {"chapel": {"notes": 0, "ms_to_spare": 9000000000000000000}}}`,
+  )
+  expect player.reading(".seal, #clock") == "★ | 60 s"
+}
+
 test "stamping about gets you shown out, which stops the clock until you try again" {
   set_time_limit(120s)
   player = slip_into(:abbey)
