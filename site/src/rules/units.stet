@@ -8,3 +8,12 @@ fn tenths(count: Size) -> Text { "{count / 10}.{count % 10}" }
 
 expect seconds(1) == "0.1 s" and seconds(1200) == "1.2 s"
 expect meters(0) == "0.0 m" and meters(1135) == "11.4 m"
+
+type Amount = Int where it >= 0
+
+test "any time or distance can be written, and is rounded up to the next tenth" (amount: Amount) {
+  for (text, tenth) in [(seconds(amount), 100), (meters(amount), 10)] {
+    written = text.cut(' ').0.replace(".", "").to_int() else panic("that isn't a number")
+    expect 0 <= i128(written) * tenth - amount < tenth
+  }
+}
