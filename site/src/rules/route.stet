@@ -1,4 +1,4 @@
-// Finds a silent route down an aisle. The search only proposes one, and `is_silent` decides, by
+// Finds a silent route down an aisle. The search only proposes one, and `walked` decides, by
 // walking it under the same rules as a player.
 import ./geometry { Point, distance }
 import ./hearing { Arrival, Stride }
@@ -17,6 +17,8 @@ pub data Move { to: Point, at: Ms }
 
 // Lets the clock run on to `now`, taking each of the route's steps as it comes due.
 pub fn follow(edit walk: Walk, route: [Move], now: Ms) {
+  claim walk.nave == old walk.nave
+
   for move in route[walk.steps.size..] {
     walk.lift()
     if move.at > now { break }
@@ -27,10 +29,14 @@ pub fn follow(edit walk: Walk, route: [Move], now: Ms) {
   walk.advance_to(now)
 }
 
-pub fn is_silent(nave: Nave, route: [Move]) -> Bool {
+// How the route has turned out, a moment before the vows. The claims on Walk say what its outcome
+// means, so a slip here or in `follow` can't pass off a bad route as silent.
+pub fn walked(nave: Nave, route: [Move]) -> Walk {
+  claim result.nave == nave
+
   var walk = Walk(nave)
   follow(edit walk, route, nave.vows_at - 1)
-  walk.outcome == :silent
+  walk
 }
 
 // Standing still makes no sound, so the soonest way to each place is the only one worth keeping.

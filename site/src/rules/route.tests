@@ -1,6 +1,8 @@
 import ./fixtures { chapel }
 import ./noises { Cue, Noise }
 
+fn is_silent(nave: Nave, route: [Move]) -> Bool { walked(nave, route).outcome == :silent }
+
 test "there's no way past a guest in a silent chapel" {
   expect find(chapel()) is none
   expect not is_silent(chapel(), [])

@@ -5,7 +5,8 @@ import ./route { Move }
 import ./sheets { Sheet }
 
 // The compiler walks each route to work this out.
-const solved = Sheet.all.filter(sheet => route.is_silent(sheet.nave(), route_for(sheet)))
+const solved =
+  Sheet.all.filter(sheet => route.walked(sheet.nave(), route_for(sheet)).outcome == :silent)
 
 // Every aisle has a silent route that can be completed before the vows.
 claim every sheet: Sheet { solved.has(sheet) }

@@ -10,7 +10,7 @@ test "each route is still silent if any one step is a fifth of a second early or
     for error in [-200, 200] {
       var clumsy = route_for(sheet)
       clumsy[i].at += error
-      expect route.is_silent(sheet.nave(), clumsy)
+      expect route.walked(sheet.nave(), clumsy).outcome == :silent
     }
   }
 }
