@@ -46,6 +46,15 @@ pub fn Nave.goal(self) -> Rect {
   Rect { west: front - 45, north: -aisle_half_width, east: front + 45, south: aisle_half_width }
 }
 
+// You can sit down from anywhere in the aisle that's level with your seat, and from nowhere that's
+// nearer to another row.
+pub proof fn the_goal_is_beside_the_front_pew(nave: Nave, place: Point) {
+  spec off_level = (place.x - row_x(nave.seating.rows)).abs()
+  spec is_in_aisle = place.y.abs() <= aisle_half_width
+  claim if is_in_aisle and off_level == 0 { nave.goal().has(place) }
+  claim if nave.goal().has(place) { is_in_aisle and 2 * off_level < seating.row_spacing }
+}
+
 pub fn Nave.aisle(self) -> Rect { Rect { ..@goal(), west: 60 } }
 
 pub fn Nave.can_stand_on(self, place: Point) -> Bool {
