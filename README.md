@@ -61,7 +61,7 @@ The rules are in site/src/rules, which has no vars or views, and the proofs stop
 - A walk is only judged silent if you're seated and no squeak has been or will be noticed, and as noted if you're seated with one to three mistakes, none in the hush. You're only shown out after a fourth, only object by one that's noticed in the hush, and are only late if you're not seated at the vows. Whenever the clock moves, a walk that has earned an ending gets one. When it's hushed is only tested.
 - You can sit down from anywhere in the aisle that's level with the front pew, and from nowhere that's nearer to another row.
 - Each of the six aisles has a silent route that ends before the vows. The compiler walks a stored route down each, under the same rules as a player.
-- Adding a score never loses a record or makes it noisier.
+- Adding a score keeps the quieter of it and that sheet's record, or the quicker if they tie, and changes nothing else.
 
 ## What's only tested
 

@@ -15,12 +15,21 @@ pub Records is Json
 
 pub fn Records.of(self, sheet: Sheet) -> Score? { @best.get(sheet.name) }
 
-pub fn Records.add(edit self, sheet: Sheet, score: Score) {
-  claim @best.get(sheet.name) is some(kept) and kept.notes <= score.notes
+spec fn is_as_good(score: Score, other: Score) -> Bool {
+  score.notes < other.notes
+    or (score.notes == other.notes and score.ms_to_spare >= other.ms_to_spare)
+}
 
-  // No record is ever lost or made noisier.
+pub fn Records.add(edit self, sheet: Sheet, score: Score) {
+  claim @best.get(sheet.name) is some(kept) and is_as_good(kept, score)
+
+  // No record is ever lost, made worse or made up.
   claim every name, before in old @best {
-    @best.get(name) is some(kept) and kept.notes <= before.notes
+    @best.get(name) is some(kept) and is_as_good(kept, before)
+  }
+
+  claim every name, kept in @best {
+    (old @best).get(name) == kept or (name == sheet.name and kept == score)
   }
 
   if @of(sheet) is some(best) and not score.beats(best) { return }
