@@ -44,7 +44,7 @@ The rules are in site/src/rules, which has no vars or views, and the proofs stop
 
 - Each step of a walk makes its squeak where the foot lands, and one echo off each marble wall. A longer stride squeaks farther. Just how far is only tested.
 - The covering sounds are each sound on the timetable and its echo off each marble wall, and nothing else.
-- An echo is the same sound, from its mirror image in the wall. It only gets to where a billiard ball could, off that wall. That leaves out a source or an ear that's exactly in line with the wall.
+- An echo is the same sound, from its mirror image in the wall. It only gets to where a billiard ball could, off that wall. That leaves out a source or an ear that's exactly in line with the wall, and it's tested that no sheet has one.
 - Sound goes at 2.5 m a second, and is as loud as the distance that it has left to go.
 - A sound or an echo is on an ear exactly when that ear is inside the ring that the rules give out for drawing.
 - Each covering sound is on the list of warnings for the two seconds before it starts, and there are no false alarms.

@@ -10,6 +10,15 @@ test "every echoing wall is one of the nave's own walls" {
   expect nave.walls.all(wall => wall.from.y.abs() == nave.half_width())
 }
 
+test "no source, ear or foot is in line with a marble wall, which the echoes' proof leaves out" {
+  nave = Sheet.all[each(0..6)].nave()
+  places = nave.cues.map(cue => cue.place) + nave.seating.listeners.map(listener => listener.ear)
+  for wall in nave.walls {
+    expect wall.from.y == wall.to.y and wall.from.y.abs() > nave.aisle().south
+    expect places.all(place => place.y != wall.from.y)
+  }
+}
+
 test "nothing but the groom's stomach is in the air during the hush" {
   nave = Sheet.cathedral.nave()
   hush = nave.hush else panic("the last sheet has no hush")
