@@ -118,6 +118,21 @@ def a_step_is_judged_by_the_moment_that_is_shown(history):
         assert page.run("isUpToDate()"), f"the picture is behind the clock after {history}"
 
 
+# Windows opens a context menu as the button comes up, and other systems as it goes down.
+def a_right_click_puts_the_foot_back(menu_on_up, first_up, last_up):
+    with Page(800, 600, flags=[f"--blink-settings=showContextMenuOnMouseUp={menu_on_up}"]) as page:
+        click(page, "#stage")
+        place, held = middle_of(page, "#stage"), 0
+        for button in ["left", "right", first_up, last_up]:
+            bit = 1 if button == "left" else 2
+            held ^= bit
+            kind = "mousePressed" if held & bit else "mouseReleased"
+            page.call("Input.dispatchMouseEvent", type=kind, button=button, buttons=held, **place)
+            page.run("waitFrames(4)")
+        to_go = page.run("$('#to-go').textContent")
+        assert to_go == "11.4 m", f"a step was taken, with {menu_on_up=} and {first_up=}"
+
+
 the_screen_shows_what_the_canvases_hold(1280, 800)
 the_screen_shows_what_the_canvases_hold(390, 800)
 for press in [tap, click, space_bar]:
@@ -125,3 +140,4 @@ for press in [tap, click, space_bar]:
         the_first_walk_can_be_heard(press, selector)
 for history in HISTORIES:
     a_step_is_judged_by_the_moment_that_is_shown(history)
+a_right_click_puts_the_foot_back("true", "left", "right")

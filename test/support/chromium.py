@@ -38,8 +38,8 @@ class QuietHandler(http.server.SimpleHTTPRequestHandler):
 class Page:
     """A first visit, in a browser of its own. `script` runs before the page's code does."""
 
-    def __init__(self, width, height, script):
-        self.size, self.script = (width, height), script
+    def __init__(self, width, height, script="", flags=()):
+        self.size, self.script, self.flags = (width, height), script, flags
 
     def __enter__(self):
         handler = functools.partial(QuietHandler, directory=os.environ["SITE"])
@@ -49,7 +49,7 @@ class Page:
         self.profile = tempfile.mkdtemp()
         command = [os.environ.get("CHROME_PATH") or "chromium", "--headless"]
         command += ["--remote-debugging-pipe", f"--user-data-dir={self.profile}"]
-        command += ["--disable-background-networking"]
+        command += ["--disable-background-networking", *self.flags]
         if os.getuid() == 0:
             command.append("--no-sandbox")
 
