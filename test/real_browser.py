@@ -140,4 +140,6 @@ for press in [tap, click, space_bar]:
         the_first_walk_can_be_heard(press, selector)
 for history in HISTORIES:
     a_step_is_judged_by_the_moment_that_is_shown(history)
-a_right_click_puts_the_foot_back("true", "left", "right")
+for menu_on_up in ["false", "true"]:
+    a_right_click_puts_the_foot_back(menu_on_up, "right", "left")
+    a_right_click_puts_the_foot_back(menu_on_up, "left", "right")
