@@ -34,7 +34,9 @@ pub view Stage() {
     on.pointermove={move_pointer(event)}
     on.pointerup={let_go(:pointer(event.id))}
     on.pointercancel={play.think_better_of_it()}
-    on.contextmenu.prevent={if event.button == 2 and not event.touch { play.think_better_of_it() }}
+    // A second button gets no pointerdown, and its context menu may not come until it's let go.
+    on.mousedown={if event.button == 2 { play.think_better_of_it() }}
+    on.contextmenu={event.prevent_default()}
     on.blur={play.think_better_of_it()}
     on.keydown={press_key(event)}
     on.keyup={if event.key == " " { let_go(:space_bar) }}
