@@ -6,6 +6,7 @@ It's a web page that draws on a 2D canvas, written in Stet. Stet's pages are exp
 
     stet run --watch    # serves it at http://127.0.0.1:8080, and needs Node 22.15 or later
     stet test           # the page's tests need Chromium, and take a few minutes
+    stet test --scripts # also tries the built site in Chromium, and needs Python
     stet prove
     stet release        # writes the site to site/dist
 
@@ -35,6 +36,12 @@ The brief left the rest open, and this is what was decided.
 - A step is at most one mistake, however many notice it. Three are allowed, and the fourth gets you shown out. One that anyone notices in the hush, on the last sheet, ends the walk as an objection.
 - You have to land beside the front pew before the vows. A squeak that's still on its way then is judged all the same.
 - Each nave keeps the same timetable on every try, and all six are open from the start.
+
+## Questions for the owner
+
+- **Should the first sheet need cover?** It can be walked in silence with none, in 15 steps that keep to the far edge of the aisle from each guest. A search found no such way down the others. Guests on both sides of one row would close it, and make the first lesson harder.
+- **Should everyone have to face the hush?** A player who's never more than 0.06 s out can be seated on the last sheet at 36 s, and the hush begins at 44 s. It could come sooner.
+- **May a dotted ring pass over a guest unheard?** That's how an aunt's ears are sharper, and the Key says so. But it's drawn on the first two sheets too, which have no aunts. It could be left out there.
 
 ## What's proved
 
@@ -72,7 +79,11 @@ The rules are in site/src/rules, which has no vars or views, and the proofs stop
 - Every warning dial of every service is read as it begins and as it ends, and every other source is read then too. One is also read in a rehearsal, a demonstration and a pause.
 - Every listener is drawn, and a wall is drawn as marble just where it echoes. A few halos, lead lines and turning heads are read.
 
-**That the page leaves the canvas in sight.** In four windows, from 320 by 568 and 740 by 340 to 1280 by 800, the plan is all on the screen, and no banner or other element lies over it. The banner has a row of its own, so the plan doesn't move when one appears. Only the Key, which pauses your walk or the draftsman's, and the stamp that ends yours are drawn over the plan. These tests go by the elements' boxes, so they'd miss a style that made a canvas transparent, or sank the rings beneath the floor.
+**That the page leaves the canvas in sight.** In four windows, from 320 by 568 and 740 by 340 to 1280 by 800, the plan is all on the screen, and no banner or other element lies over it. The banner has a row of its own, so the plan doesn't move when one appears. Only the Key, which pauses your walk or the draftsman's, and the stamp that ends yours are drawn over the plan.
+
+In 67 windows, down to 320 by 450 and 480 by 320, every button is on the screen, the plan has a third of its height, and the latest note is in sight. No aunt's name is lettered over a guest, in the four windows above.
+
+**What only a real browser shows.** test/real_browser.py compares screenshots of the last sheet with its canvases, before the hush and in it. It also checks that the picture is never a frame behind the clock, that a first press of any kind brings sound, and that a right click puts a foot back whenever the system opens its menus.
 
 **The rest.**
 
@@ -86,6 +97,6 @@ Places, times and strides have ranges, and no sound may be due in the first two 
 
 ## The code
 
-site/src/play.stet has the game's state, and stage.stet has the canvases and the controls. drawing/ paints, and audio/ makes the noises. The naves are seating charts and timetables in rules/sheets.stet. If you change one, rules/solutions.tests prints the new route to store.
+site/src/play.stet has the game's state, and stage.stet has the canvases, the controls and the loop that moves the clock. drawing/ paints, and audio/ makes the noises. The naves are seating charts and timetables in rules/sheets.stet. If you change one, rules/solutions.tests prints the new route to store.
 
 The page uses Stet's look, icons, tabs, dialog, tooltips and shortcuts. It leaves out toasts, since the draftsman's notes have to stay on the sheet, and extra/zoomable, since the whole plan has to stay in view for every warning to be seen.
