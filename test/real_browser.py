@@ -1,6 +1,7 @@
 #!/usr/bin/env python3
 """Checks on the built site what a page test can't see."""
 import sys
+from concurrent.futures import ThreadPoolExecutor
 
 sys.dont_write_bytecode = True
 from support.chromium import Page
@@ -133,13 +134,19 @@ def a_right_click_puts_the_foot_back(menu_on_up, first_up, last_up):
         assert to_go == "11.4 m", f"a step was taken, with {menu_on_up=} and {first_up=}"
 
 
-the_screen_shows_what_the_canvases_hold(1280, 800)
-the_screen_shows_what_the_canvases_hold(390, 800)
-for press in [tap, click, space_bar]:
-    for selector in ["#stage", ".invitation button"]:
-        the_first_walk_can_be_heard(press, selector)
-for history in HISTORIES:
-    a_step_is_judged_by_the_moment_that_is_shown(history)
-for menu_on_up in ["false", "true"]:
-    a_right_click_puts_the_foot_back(menu_on_up, "right", "left")
-    a_right_click_puts_the_foot_back(menu_on_up, "left", "right")
+def checks():
+    yield the_screen_shows_what_the_canvases_hold, 1280, 800
+    yield the_screen_shows_what_the_canvases_hold, 390, 800
+    for history in HISTORIES:
+        yield a_step_is_judged_by_the_moment_that_is_shown, history
+    for press in [tap, click, space_bar]:
+        for selector in ["#stage", ".invitation button"]:
+            yield the_first_walk_can_be_heard, press, selector
+    for menu_on_up in ["false", "true"]:
+        yield a_right_click_puts_the_foot_back, menu_on_up, "right", "left"
+        yield a_right_click_puts_the_foot_back, menu_on_up, "left", "right"
+
+
+with ThreadPoolExecutor(2) as pool:
+    for running in [pool.submit(*check) for check in checks()]:
+        running.result()
