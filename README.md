@@ -31,17 +31,13 @@ Longer strides squeak farther. Everyone that a step would reach gets a halo, whi
 The brief left the rest open, and this is what was decided.
 
 - All sound goes at 2.5 m a second, and is as loud as the distance that it has left to go. A tie doesn't cover a squeak, and two faint sounds don't add up.
-- Every head on the plan is a listener. A guest hears a squeak while its ring is solid, and an aunt also hears the last three meters, where it's dotted.
+- Every head on the plan is a listener. A guest hears a squeak while its ring is solid, and an aunt also hears the last three meters, where it's dotted. Dots are only drawn on a sheet that has an aunt. On the others, a squeak's ring ends where it stops being solid.
 - Only polished marble echoes, and an echo doesn't echo again. Nothing blocks a sound.
-- A step is at most one mistake, however many notice it. Three are allowed, and the fourth gets you shown out. One that anyone notices in the hush, on the last sheet, ends the walk as an objection.
+- A step is at most one mistake, however many notice it. Three are allowed, and the fourth gets you shown out.
+- The last sheet is hushed from 44 s until 60 s, and any squeak that anyone notices then ends the walk as an objection. Being seated before it begins is the prize for a very exact walk.
+- Keeping out of earshot is fair play, so the first sheet can be walked in silence with no cover at all.
 - You have to land beside the front pew before the vows. A squeak that's still on its way then is judged all the same.
 - Each nave keeps the same timetable on every try, and all six are open from the start.
-
-## Questions for the owner
-
-- **Should the first sheet need cover?** It can be walked in silence with none, in 15 steps that keep to the far edge of the aisle from each guest. A search found no such way down the others. Guests on both sides of one row would close it, and make the first lesson harder.
-- **Should everyone have to face the hush?** A player who's never more than 0.06 s out can be seated on the last sheet at 36 s, and the hush begins at 44 s. It could come sooner.
-- **May a dotted ring pass over a guest unheard?** That's how an aunt's ears are sharper, and the Key says so. But it's drawn on the first two sheets too, which have no aunts. It could be left out there.
 
 ## What's proved
 
