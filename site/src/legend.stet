@@ -8,7 +8,7 @@ pub view Legend() {
         <ellipse cx="27" cy="20" rx="13" ry="7"/><path d="M10 14a6 6 0 0 0 0 12z"/>
       </g>
     </Entry>
-    <Entry words="Your squeak. A longer stride sends it farther. Once it has faded to dots, only an aunt can hear it.">
+    <Entry words="Your squeak. A longer stride sends it farther. Once it has faded to dots, only an aunt can hear it. Dots are only drawn where there's an aunt.">
       <circle cx="22" cy="20" r="10"/>
       <circle cx="22" cy="20" r="18" stroke-dasharray="2 4"/>
     </Entry>

@@ -74,7 +74,7 @@ fn inked_points(player: Player, radius: F64) -> Int {
 }
 
 test "a squeak's ring is solid as far as a guest can hear it, and dotted as far as an aunt can" {
-  player = slip_into(:parish)
+  player = slip_into(:minster)
 
   // A stride of 150 cm carries 410 cm to a guest, and 710 cm to an aunt.
   player.stride(700ms)
@@ -86,6 +86,26 @@ test "a squeak's ring is solid as far as a guest can hear it, and dotted as far 
   expect 5 < inked_points(player, 701.0) < 30
   wait(100ms)
   expect inked_points(player, 726.0) == 0
+}
+
+test "with no aunt on the sheet, a squeak's ring ends where it stops being solid" {
+  set_time_limit(120s)
+  sheet = each(Sheet.chapel, :parish, :abbey)
+  player = slip_into(sheet)
+  player.stride(700ms)
+  for (pause, radius) in [(1s, 251.0), (600ms, 401.0)] {
+    wait(pause)
+    expect inked_points(player, radius) == 40
+  }
+
+  for (pause, radius) in [(100ms, 426.0), (300ms, 501.0)] {
+    wait(pause)
+    dots = inked_points(player, radius)
+    expect if sheet == :abbey { 5 < dots < 30 } else { dots == 0 }
+  }
+
+  player.tab.click("Key")
+  expect player.reading(".legend").contains("Dots are only drawn where there's an aunt.")
 }
 
 fn sees_warning(player: Player, source: Point) -> Bool {

@@ -2,7 +2,7 @@
 // afresh.
 import browser
 import math { tau }
-import ../rules/hearing { faint }
+import ../rules/hearing { Line, faint, line_of }
 import ../rules/nave { Nave }
 import ../rules/sound { Ring }
 import ../rules/walk { Walk }
@@ -21,7 +21,8 @@ pub fn draw(pen: Pen, walk: Walk) {
   for step in walk.steps {
     for wave in step.waves {
       ring = wave.ring_at(walk.now) else continue
-      within_its_floor(pen, walk.nave, ring, () => squeak(pen, ring))
+      line = line_of(ring, walk.nave.seating) else continue
+      within_its_floor(pen, walk.nave, ring, () => squeak(pen, ring, line))
     }
   }
 }
@@ -72,10 +73,10 @@ fn band(pen: Pen, ring: Ring) {
 }
 
 // The dark edge keeps a squeak in sight while it's inside a band.
-fn squeak(pen: Pen, ring: Ring) {
+fn squeak(pen: Pen, ring: Ring, line: Line) {
   loudness = ring.reach - ring.inner
   circle = pen.circle(Spot.of(ring.center), F64(ring.outer))
-  if loudness > faint {
+  if line == :solid {
     width = 1.6 + F64(loudness - faint) / 160.0
     circle.stroke(:paper, opacity: 0.7, width: width + 3.0)
     circle.stroke(:white, width: width)

@@ -60,7 +60,7 @@ pub fn draw_aim(pen: Pen, walk: Walk, step: Step, is_ready: Bool) {
   masonry.outline(pen, walk.nave).within(() => {
     pen.circle(center, F64(reach - faint))
       .stroke(:yellow, opacity: opacity * 0.7, dashes: [9.0, 6.0])
-    if walk.nave.seating.listeners.any(listener => listener.role is :aunt(_)) {
+    if walk.nave.seating.has_aunt() {
       pen.circle(center, F64(reach)).stroke(:lilac, opacity: opacity * 0.7, dashes: [9.0, 6.0])
     }
   })

@@ -1,8 +1,8 @@
 // Who a squeak reaches, and whether they notice it.
 import ./geometry { Point }
 import ./noises { Cover }
-import ./seating { Listener }
-import ./sound { Ms, Wave }
+import ./seating { Listener, Seating }
+import ./sound { Ms, Ring, Wave }
 
 pub const min_stride = 35
 pub const max_stride = 150
@@ -15,6 +15,7 @@ pub const faint = 300
 // A squeak is over in an instant, so its ring is a single centimeter wide.
 pub fn squeak(foot: Point, stride: Stride, now: Ms) -> Wave {
   claim result.center == foot and result.start == now and result.off is none
+  claim result.length == sound.ms_per_cm
 
   Wave { center: foot, start: now, length: sound.ms_per_cm, reach: faint + 110 + 2 * stride }
 }
@@ -34,6 +35,30 @@ pub fn can_hear(listener: Listener, wave: Wave) -> Bool {
   claim result == (loudness > 300 or (loudness > 0 and listener.role is :aunt(_)))
 
   wave.loudness_at(listener.ear) > if listener.role is :aunt(_) { 0 } else { faint }
+}
+
+pub type Line = solid | dotted
+
+// How a squeak's ring is drawn. It isn't, once it's too faint for anyone in the nave.
+pub fn line_of(ring: Ring, congregation: Seating) -> Line? {
+  claim if result == :dotted {
+    any listener in congregation.listeners { listener.role is :aunt(_) }
+  }
+
+  if ring.reach - ring.inner > faint { return :solid }
+  if congregation.has_aunt() { :dotted } else { none }
+}
+
+// As a squeak's ring passes over someone, they hear it if it's solid, or if it's dotted and they're
+// an aunt, and never otherwise.
+pub proof fn lines_show_who_hears(wave: Wave, now: Ms, listener: Listener, congregation: Seating) {
+  require wave.length == sound.ms_per_cm and congregation.listeners.has(listener)
+  claim if wave.ring_at(now) is some(ring) and ring.has(listener.ear) {
+    line = line_of(ring, congregation)
+    can_hear(listener, wave) == (line == :solid or (line == :dotted and listener.role is :aunt(_)))
+  }
+
+  sound.rings_show_what_is_heard(wave, listener.ear, now)
 }
 
 pub fn is_drowned(covers: [Cover], ear: Point, loudness: Int, now: Ms) -> Bool {

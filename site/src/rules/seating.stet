@@ -16,6 +16,8 @@ pub data Pew { row: Int, north: Int, south: Int }
 
 pub data Seating { rows: Int, half_width: Int, pews: List<Pew>, listeners: List<Listener> }
 
+pub fn Seating.has_aunt(self) -> Bool { @listeners.any(listener => listener.role is :aunt(_)) }
+
 pub fn row_x(row: Int) -> Int { first_row_x + (row - 1) * row_spacing }
 
 table occupant(mark: u8) -> Role? {
