@@ -2,6 +2,7 @@ import ./fixtures { chapel, stride }
 import ./geometry { Point, Wall }
 import ./nave { Nave }
 import ./noises { Cue }
+import ./sheets { Sheet }
 
 // This is on the guest from 4000 until 5200. A step to x = 300 gets there 624 ms after it's taken.
 const cough = Cue { noise: :cough, place: Point(880, -135), at: 2000 }
@@ -29,6 +30,21 @@ test "a note names the nearer of two sounds" {
 test "a note says when the timing was right but the sound had faded" {
   far_cough = Cue { ..cough, place: Point(1580, -135) }
   expect findings(chapel([far_cough]), 6500) == ["Row 1: louder there than the cough."]
+}
+
+test "a note tells a tie from a squeak that's louder" {
+  expect findings(Sheet.basilica.nave(), 10_000) == ["Row 1: louder there than the baby."]
+  expect findings(Sheet.cathedral.nave(), 9500) == ["Row 1: as loud there as the cough."]
+}
+
+test "a note compares the squeak with the loudest sound on that ear" {
+  // At the guest, the squeak has 554 cm left to go, the cough 300 and the baby 553 or 554.
+  (baby_x, finding) =
+    each((1427, "Row 1: louder there than the baby."), (1426, "Row 1: as loud there as the baby."))
+  far_cough = Cue { ..cough, place: Point(1580, -135) }
+  baby = Cue { ..cough, noise: :baby, place: Point(baby_x, -135) }
+  expect findings(chapel([baby, far_cough]), 6500) == [finding]
+  expect findings(chapel([far_cough, baby]), 6500) == [finding]
 }
 
 test "a note says when it was the echo that an aunt heard" {
