@@ -1,5 +1,5 @@
 // The draftsman's notes, which say what went wrong with a step and what he thinks of it.
-import ./hearing { Arrival }
+import ./hearing { Arrival, is_drowned }
 import ./noises { Cover, Noise }
 import ./seating { Listener }
 import ./units { seconds }
@@ -28,7 +28,40 @@ pub fn notes_on(walk: Walk) -> List<Note> {
   notes
 }
 
+// What has to be so for a finding to be true.
+spec fn is_true_of(miss: Miss, mistake: Arrival, covers: [Cover]) -> Bool {
+  ear = mistake.listener.ear
+  is_bare = every cover in covers { not cover.wave.is_washing_over(ear, mistake.at) }
+  if miss == :uncovered { return is_bare }
+  any cover in covers {
+    margin = cover.wave.loudness_at(ear) - mistake.loudness
+    first = cover.wave.arrival_at(ear)
+    last = first + cover.wave.length - 1
+    match miss {
+      :early(noise, ms) =>
+        noise == cover.cue.noise and is_bare and margin > 0 and 0 < ms == first - mistake.at
+      :late(noise, ms) =>
+        noise == cover.cue.noise and is_bare and margin > 0 and 0 < ms == mistake.at - last
+      :too_faint(noise) =>
+        noise == cover.cue.noise and is_loudest(cover, covers, mistake) and margin < 0
+      :uncovered => false
+    }
+  }
+}
+
+spec fn is_loudest(cover: Cover, covers: [Cover], mistake: Arrival) -> Bool {
+  ear = mistake.listener.ear
+  cover.wave.is_washing_over(ear, mistake.at) and every other in covers {
+    if other.wave.is_washing_over(ear, mistake.at) {
+      other.wave.loudness_at(ear) <= cover.wave.loudness_at(ear)
+    }
+  }
+}
+
 fn diagnose(mistake: Arrival, covers: [Cover]) -> Miss {
+  spec is_noticed = not is_drowned(covers, mistake.listener.ear, mistake.loudness, mistake.at)
+  claim if is_noticed { is_true_of(result, mistake, covers) }
+
   ear = mistake.listener.ear
   if covers.first_where(cover => cover.wave.is_washing_over(ear, mistake.at)) is some(weak) {
     return :too_faint(weak.cue.noise)
