@@ -1,14 +1,21 @@
 // The draftsman's notes, which say what went wrong with a step and what he thinks of it.
-import ./hearing { Arrival, is_drowned }
+import ./geometry { distance }
+import ./hearing { Arrival }
 import ./noises { Cover, Noise }
 import ./seating { Listener }
+import ./sound { ms_per_cm }
 import ./units { seconds }
 import ./walk { Walk }
 
 // A sound that's missed by more than this wasn't being aimed for.
 const near_miss_ms = 1500
 
-type Miss = early(Noise, ms: Int) | late(Noise, ms: Int) | too_faint(Noise) | uncovered
+type Miss =
+  | early(Noise, ms: Int)
+  | late(Noise, ms: Int)
+  | too_faint(Noise)
+  | tied(Noise)
+  | uncovered
 
 pub data Note { key number: Int, mistake: Arrival, finding: Text, remark: Text }
 
@@ -28,43 +35,54 @@ pub fn notes_on(walk: Walk) -> List<Note> {
   notes
 }
 
+// How long after the squeak this sound first gets to the same ear.
+spec fn lag(cover: Cover, mistake: Arrival) -> Int {
+  cover.wave.start + distance(cover.wave.center, mistake.listener.ear) * ms_per_cm - mistake.at
+}
+
+// How much louder than the squeak it is there.
+spec fn margin(cover: Cover, mistake: Arrival) -> Int {
+  cover.wave.loudness_at(mistake.listener.ear) - mistake.loudness
+}
+
+spec fn is_on_the_ear(cover: Cover, mistake: Arrival) -> Bool {
+  cover.wave.loudness_at(mistake.listener.ear) > 0 and 0 <= -lag(cover, mistake) < cover.wave.length
+}
+
 // What has to be so for a finding to be true.
 spec fn is_true_of(miss: Miss, mistake: Arrival, covers: [Cover]) -> Bool {
-  ear = mistake.listener.ear
-  is_bare = every cover in covers { not cover.wave.is_washing_over(ear, mistake.at) }
+  is_bare = every cover in covers { not is_on_the_ear(cover, mistake) }
   if miss == :uncovered { return is_bare }
   any cover in covers {
-    margin = cover.wave.loudness_at(ear) - mistake.loudness
-    first = cover.wave.arrival_at(ear)
-    last = first + cover.wave.length - 1
+    (noise, lead) = (cover.cue.noise, margin(cover, mistake))
+    is_loudest = is_on_the_ear(cover, mistake) and every other in covers {
+      if is_on_the_ear(other, mistake) { margin(other, mistake) <= lead }
+    }
+
+    (first, last) = (lag(cover, mistake), lag(cover, mistake) + cover.wave.length - 1)
     match miss {
-      :early(noise, ms) =>
-        noise == cover.cue.noise and is_bare and margin > 0 and 0 < ms == first - mistake.at
-      :late(noise, ms) =>
-        noise == cover.cue.noise and is_bare and margin > 0 and 0 < ms == mistake.at - last
-      :too_faint(noise) =>
-        noise == cover.cue.noise and is_loudest(cover, covers, mistake) and margin < 0
+      :early(named, ms) => named == noise and is_bare and lead > 0 and 0 < ms == first
+      :late(named, ms) => named == noise and is_bare and lead > 0 and 0 < ms == -last
+      :too_faint(named) => named == noise and is_loudest and lead < 0
+      :tied(named) => named == noise and is_loudest and lead == 0
       :uncovered => false
     }
   }
 }
 
-spec fn is_loudest(cover: Cover, covers: [Cover], mistake: Arrival) -> Bool {
-  ear = mistake.listener.ear
-  cover.wave.is_washing_over(ear, mistake.at) and every other in covers {
-    if other.wave.is_washing_over(ear, mistake.at) {
-      other.wave.loudness_at(ear) <= cover.wave.loudness_at(ear)
-    }
-  }
-}
-
 fn diagnose(mistake: Arrival, covers: [Cover]) -> Miss {
-  spec is_noticed = not is_drowned(covers, mistake.listener.ear, mistake.loudness, mistake.at)
+  // A walk's mistakes are all squeaks that were audible, and that nothing drowned.
+  spec is_noticed = mistake.loudness > 0 and every cover in covers {
+    if is_on_the_ear(cover, mistake) { margin(cover, mistake) <= 0 }
+  }
+
   claim if is_noticed { is_true_of(result, mistake, covers) }
 
   ear = mistake.listener.ear
-  if covers.first_where(cover => cover.wave.is_washing_over(ear, mistake.at)) is some(weak) {
-    return :too_faint(weak.cue.noise)
+  on_the_ear = covers.filter(cover => cover.wave.is_washing_over(ear, mistake.at))
+  if on_the_ear.max_by(cover => cover.wave.loudness_at(ear)) is some(loudest) {
+    is_tie = loudest.wave.loudness_at(ear) == mistake.loudness
+    return if is_tie { :tied(loudest.cue.noise) } else { :too_faint(loudest.cue.noise) }
   }
 
   var nearest = Miss.uncovered, gap = near_miss_ms + 1
@@ -95,6 +113,7 @@ fn describe(miss: Miss) -> Text {
     :early(noise, ms) => "{seconds(ms)} ahead of the {noise.label}"
     :late(noise, ms) => "{seconds(ms)} behind the {noise.label}"
     :too_faint(noise) => "louder there than the {noise.label}"
+    :tied(noise) => "as loud there as the {noise.label}"
     :uncovered => "no cover at all"
   }
 }
@@ -110,9 +129,9 @@ fn remarks(mistake: Arrival, miss: Miss) -> [Str; 4] {
   }
 
   match miss {
-    :too_faint(_) => [
+    :too_faint(_) | :tied(_) => [
       "Cover not rated for this load.",
-      "Shoe exceeds the noise provided.",
+      if miss is :tied(_) { "No margin of safety." } else { "Shoe exceeds the noise provided." },
       "A shorter stride was available.",
       "That sound was not structural.",
     ]

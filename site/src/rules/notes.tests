@@ -47,6 +47,12 @@ test "a note compares the squeak with the loudest sound on that ear" {
   expect findings(chapel([far_cough, baby]), 6500) == [finding]
 }
 
+test "a remark only says that the shoe exceeds a sound if it does" {
+  mistake = Walk(chapel()).imagine(Point(150, 0), Point(300, 0), 1000).arrivals[0]
+  expect remarks(mistake, :too_faint(:cough)).any(remark => remark.contains("exceeds"))
+  expect not remarks(mistake, :tied(:cough)).any(remark => remark.contains("exceeds"))
+}
+
 test "a note says when it was the echo that an aunt heard" {
   nave = Nave {
     ..chapel([cough]),
