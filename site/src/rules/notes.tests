@@ -53,6 +53,13 @@ test "a remark only says that the shoe exceeds a sound if it does" {
   expect not remarks(mistake, :tied(:cough)).any(remark => remark.contains("exceeds"))
 }
 
+test "a remark only says that a shorter stride was available if one was" {
+  length = each(35..=150)
+  mistake = Walk(chapel()).imagine(Point(380 - length, 0), Point(380, 0), 1000).arrivals[0]
+  miss = each(Miss.too_faint(:cough), :tied(:cough))
+  expect remarks(mistake, miss).has("A shorter stride was available.") == (length > 35)
+}
+
 test "a note says when it was the echo that an aunt heard" {
   nave = Nave {
     ..chapel([cough]),
