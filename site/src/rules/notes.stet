@@ -1,6 +1,6 @@
 // The draftsman's notes, which say what went wrong with a step and what he thinks of it.
 import ./geometry { distance }
-import ./hearing { Arrival }
+import ./hearing { Arrival, min_stride }
 import ./noises { Cover, Noise }
 import ./seating { Listener }
 import ./sound { ms_per_cm }
@@ -128,11 +128,16 @@ fn remarks(mistake: Arrival, miss: Miss) -> [Str; 4] {
     ]
   }
 
+  is_shortest = mistake.wave.reach == hearing.squeak(mistake.wave.center, min_stride, 0).reach
   match miss {
     :too_faint(_) | :tied(_) => [
       "Cover not rated for this load.",
       if miss is :tied(_) { "No margin of safety." } else { "Shoe exceeds the noise provided." },
-      "A shorter stride was available.",
+      if is_shortest {
+        "No shorter stride was available."
+      } else {
+        "A shorter stride was available."
+      },
       "That sound was not structural.",
     ]
     _ if mistake.listener.role is :aunt(_) => [
