@@ -3,6 +3,7 @@ import ./geometry { Point, Rect, Wall }
 import ./nave { Annex, Hazard, Hush, Nave, Obstacle }
 import ./noises { Cue, Noise }
 import ./seating { read_chart }
+import ./sound { Ms }
 
 pub type Sheet = chapel | parish | abbey | minster | basilica | cathedral
 
@@ -18,6 +19,13 @@ pub fn Sheet.nave(self) -> Nave {
     :minster => minster()
     :basilica => basilica()
     :cathedral => cathedral()
+  }
+}
+
+// The hush is every moment from 44 s until 60 s on the last sheet, and no other.
+pub proof fn the_hush_keeps_its_times(sheet: Sheet, now: Ms) {
+  claim if sheet.nave() returns nave {
+    nave.is_hushed(now) == (sheet == :cathedral and 44_000 <= now < 60_000)
   }
 }
 

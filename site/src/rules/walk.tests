@@ -85,6 +85,29 @@ test "a squeak that an aunt notices in the hush is an objection, though a guest 
   expect walk.mistakes().size == 1 and walk.outcome == :objected
 }
 
+fn first_stride_on_the_last_sheet(at: Int) -> Walk {
+  var walk = Walk(Sheet.cathedral.nave())
+  stride(edit walk, 300, at)
+  walk.advance_to(at + 3000)
+  walk
+}
+
+test "a squeak that's noticed just before 60 s is an objection, and one just after is only noted" {
+  (at, noticed_at, outcome) = each((59_000, 59_840, some(Outcome.objected)), (59_200, 60_040, none))
+  walk = first_stride_on_the_last_sheet(at)
+  expect walk.mistakes().map(mistake => (mistake.listener.row, mistake.at)) == [(1, noticed_at)]
+  expect walk.outcome == outcome
+}
+
+test "a stride on the last sheet is an objection just if it's noticed from 44 s until 60 s" {
+  set_time_limit(120s)
+  for at in 40_000..=62_000 by 40 {
+    walk = first_stride_on_the_last_sheet(at)
+    expect (walk.outcome == :objected)
+      == walk.steps[0].arrivals.any(arrival => arrival.is_noticed and 44_000 <= arrival.at < 60_000)
+  }
+}
+
 test "no step can be taken once the vows begin" {
   var walk = Walk(chapel())
   stride(edit walk, 300, 20_000)
