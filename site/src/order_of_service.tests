@@ -1,7 +1,7 @@
 import test_tabs { css, wait }
 import ./player { slip_into }
 
-test "the hush is marked on the scale and announced, and one squeak in it is an objection"
+test "the hush is marked on the scale and announced, and a squeak noticed in it is an objection"
     with test_tabs {
   set_time_limit(240s)
   player = slip_into(:cathedral)
@@ -17,7 +17,9 @@ test "the hush is marked on the scale and announced, and one squeak in it is an 
   expect (player.tab.bounding_box(css(".elapsed")).width / scale.width * 120.0).round() == 40.0
   expect player.reading(".banner").ends_with("speak now…”")
   wait(4500ms)
-  expect player.reading(".banner") == "The long hush, for 16 s more. One squeak is an objection."
+  expect player.reading(".banner") == "The long hush, for 16 s more. If noticed, you object."
+  wait(1500ms)
+  expect player.reading(".banner") == "The long hush, for 14 s more. If noticed, you object."
   player.stride(700ms)
   wait(3s)
   expect player.reading(".stamp") == "Objection lodged"
