@@ -1,5 +1,6 @@
 import test_tabs { css, wait }
 import ./player { slip_into }
+import ./rules/sheets { Sheet }
 
 test "the hush is marked on the scale and announced, and a squeak noticed in it is an objection"
     with test_tabs {
@@ -23,4 +24,16 @@ test "the hush is marked on the scale and announced, and a squeak noticed in it 
   player.stride(700ms)
   wait(3s)
   expect player.reading(".stamp") == "Objection lodged"
+}
+
+test "the banner gives the hush's rule, and the time left, at every moment of it and at no other" {
+  nave = Sheet.cathedral.nave()
+  for now in 0..nave.vows_at {
+    words = vicars_words(nave, now) else ""
+    if 44_000 <= now < 60_000 {
+      expect words == "The long hush, for {60 - now / 1000} s more. If noticed, you object."
+    } else {
+      expect not words.contains("hush")
+    }
+  }
 }
