@@ -41,5 +41,5 @@ pub fn vicars_words(nave: Nave, now: Int) -> Text? {
     return "“If anyone knows a reason why these two may not marry, speak now…”"
   }
 
-  "The long hush, for {(hush.until - now).ceil_div(1000)} s more. One squeak is an objection."
+  "The long hush, for {(hush.until - now).ceil_div(1000)} s more. If noticed, you object."
 }
