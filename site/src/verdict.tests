@@ -76,6 +76,21 @@ test "stamping about gets you shown out, which stops the clock until you try aga
   expect player.tab.count(css(".notes li, .stamp")) == 0
 }
 
+test "an objection's stamp names the first to notice in the hush, whoever the note blames" {
+  set_time_limit(5m)
+  (at, stamped) = each(
+    (42_200ms, "Objection lodged | Aunt Maud heard it in the hush."),
+    (45s, "Objection lodged | Row 1 heard it in the hush."),
+    (41_900ms, ""),
+  )
+  player = slip_into(:cathedral, screen: :phone)
+  player.tab.set_frame_rate(10)
+  player.stride(at)
+  wait(4s)
+  expect player.reading(".notes li span") == "Row 1: no cover at all."
+  expect player.reading(".stamp, .witness") == stamped
+}
+
 test "standing still until the vows is too late" {
   set_time_limit(180s)
   player = slip_into(:chapel, screen: :phone)
