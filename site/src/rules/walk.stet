@@ -218,6 +218,25 @@ fn Walk.is_objection(self, arrival: Arrival) -> Bool {
   arrival.is_noticed and arrival.at <= @now and @nave.is_hushed(arrival.at)
 }
 
+// The first to notice a squeak in the hush, which needn't be whoever the step's note blames.
+pub fn Walk.objection(self) -> Arrival? {
+  claim (result is not none) == (@outcome == :objected)
+  claim if result is some(first) { is_first_in_the_hush(first, @steps, @nave) }
+
+  if @outcome != :objected { return none }
+  arrivals = @steps.flat_map(step => step.arrivals)
+  arrivals.filter(arrival => @is_objection(arrival)).min_by(arrival => arrival.at)
+}
+
+spec fn is_first_in_the_hush(first: Arrival, steps: [Step], nave: Nave) -> Bool {
+  is_real = any step in steps { step.arrivals.has(first) }
+  is_real and first.is_noticed and nave.is_hushed(first.at) and every step in steps {
+    every other in step.arrivals {
+      if other.is_noticed and nave.is_hushed(other.at) { first.at <= other.at }
+    }
+  }
+}
+
 fn Walk.judge(self) -> Outcome? {
   claim if result is some(outcome) { is_deserved(outcome, @steps, @nave, @now) }
   claim if result is none {
