@@ -168,7 +168,7 @@ h2, dt {
 
 .verdict.failed { --stamp: var(--red); }
 .verdict p { margin: 0; font: italic 18px/1.35 var(--script); }
-.verdict .tally { color: var(--line); font: 13px var(--stencil); }
+.verdict .tally, .verdict .witness { color: var(--line); font: 13px var(--stencil); }
 .verdict .row { justify-content: center; }
 
 .stamp {

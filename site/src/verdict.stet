@@ -1,5 +1,6 @@
 // The stamp that a sheet gets when the walk is over.
 import ./play
+import ./rules/notes { witness }
 import ./rules/units { seconds }
 import ./rules/walk { Outcome }
 
@@ -30,6 +31,9 @@ pub view Verdict(outcome: Outcome) {
     aria-label="Verdict"
   >
     <h2 class="stamp">{stamp(outcome)}</h2>
+    if play.walk.objection() is some(heard) {
+      <p class="witness" role="status">"{witness(heard.listener)} heard it in the hush."</p>
+    }
     <p role="status">{epilogue(outcome)}</p>
     if outcome.is_success() {
       <p class="tally">

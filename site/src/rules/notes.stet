@@ -98,7 +98,7 @@ fn diagnose(mistake: Arrival, covers: [Cover]) -> Miss {
   nearest
 }
 
-fn witness(listener: Listener) -> Text {
+pub fn witness(listener: Listener) -> Text {
   match listener.role {
     :guest => "Row {listener.row}"
     :aunt(name) => "Aunt {name}"
