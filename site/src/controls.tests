@@ -28,6 +28,18 @@ test "a stride stops at the pointer, a short hold falls short, and a click goes 
   expect player.reading("#to-go") == "10.1 m"
 }
 
+test "the hint for a short press goes after 3 s, and another such press brings it back" {
+  player = slip_into(:chapel)
+  wait(950ms)
+  for _ in 0..2 {
+    player.stride(50ms)
+    wait(2900ms)
+    expect player.reading(".banner").starts_with("Hold while the leg stretches")
+    wait(200ms)
+    expect player.reading(".banner") == ""
+  }
+}
+
 test "a stride's squeak spreads from the new footprint" {
   player = slip_into(:chapel)
   player.stride(700ms)
