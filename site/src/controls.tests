@@ -1,4 +1,5 @@
 import test_tabs { TestColor, css, wait }
+import ./play { Fumble }
 import ./player { Player, slip_into }
 import ./rules/geometry { Point }
 
@@ -38,6 +39,51 @@ test "the hint for a short press goes after 3 s, and another such press brings i
     wait(200ms)
     expect player.reading(".banner") == ""
   }
+}
+
+// Returns the hint that it should get.
+fn fumble(player: Player, how: Fumble) -> Text {
+  (x, hint) = match how {
+    :too_soon => (900, "Hold while the leg stretches, and then release.")
+    :nowhere_to_go => (155, "There's no room for a step there. Aim farther, or to one side.")
+  }
+
+  player.point_at(Point(x, 0))
+  player.tab.press("space")
+  hint
+}
+
+type Interruption = nothing | pause | step | short_press | blocked_press
+
+test "any hint lasts 3 s of the service from the latest fumble, or until a step" {
+  set_time_limit(120s)
+  player = slip_into(:chapel, screen: :phone)
+  player.tab.set_frame_rate(10)
+  var hint = fumble(player, each(Fumble.all)), left = 2s
+  wait(1s)
+  interruption = each(Interruption.all)
+  match interruption {
+    :nothing => {}
+    :pause => {
+      player.tab.press("p")
+      wait(4s)
+      player.tab.press("p")
+    }
+    :step => {
+      player.stride(300ms)
+      expect player.reading(".banner") == ""
+      return
+    }
+    :short_press | :blocked_press => {
+      hint = fumble(player, if interruption == :short_press { :too_soon } else { :nowhere_to_go })
+      left = 3s
+    }
+  }
+
+  wait(left - 100ms)
+  expect player.reading(".banner") == hint
+  wait(200ms)
+  expect player.reading(".banner") == ""
 }
 
 test "a stride's squeak spreads from the new footprint" {
