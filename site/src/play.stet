@@ -15,6 +15,9 @@ import ./rules/walk { Outcome, Step, Walk }
 // Heads have this long to turn before the drawing is frozen and stamped.
 const stamp_delay_ms = 900
 
+// A fumble is explained for this much of the service, so a pause doesn't use it up.
+const hint_ms = 3000
+
 // Until the player slips in, the service is rehearsed over and over for them to study. They can
 // also watch the draftsman walk it.
 pub type Mode = rehearsing | watching | playing
@@ -33,12 +36,17 @@ pub var sheet = @saved.value.first_unfinished()
 pub var walk = rehearsal(@sheet)
 pub var mode = Mode.rehearsing
 pub var is_paused = false
-pub var fumble: Fumble? = none
+var last_fumble: (Fumble, Int)? = none
 var aiming = straight_ahead
 var since_ending = 0
 var wants_lead_lines: Bool? = none
 
 pub live revisions = notes_on(@walk)
+
+pub live fumble = match @last_fumble {
+  some((why, at)) if @walk.now < at + hint_ms => some(why)
+  else => none
+}
 
 pub live verdict = if @mode == :playing and @since_ending >= stamp_delay_ms {
   @walk.outcome
@@ -60,7 +68,7 @@ pub fn open(chosen: Sheet, as_mode: Mode = :rehearsing) {
   @aiming = straight_ahead
   @since_ending = 0
   @is_paused = false
-  @fumble = none
+  @last_fumble = none
 }
 
 // A rehearsal is joined partway through, so that there are rings to see at once.
@@ -167,11 +175,11 @@ pub fn release() {
   Speaker.wake()
   if not @is_holding { return }
   place = landing() else {
-    @fumble = if footprint(max_stride) is none { :nowhere_to_go } else { :too_soon }
+    @last_fumble = (if footprint(max_stride) is none { :nowhere_to_go } else { :too_soon }, @walk.now)
     return @walk.lower()
   }
 
-  @fumble = none
+  @last_fumble = none
   @walk.step_to(place)
   soundtrack.last_step(@walk)
 }
