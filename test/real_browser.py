@@ -134,6 +134,32 @@ def a_right_click_puts_the_foot_back(menu_on_up, first_up, last_up):
         assert to_go == "11.4 m", f"a step was taken, with {menu_on_up=} and {first_up=}"
 
 
+def tab_key(page):
+    for kind in ["keyDown", "keyUp"]:
+        page.call("Input.dispatchKeyEvent", type=kind, key="Tab", windowsVirtualKeyCode=9)
+
+
+def picture_of(page, element):
+    page.run("waitFrames(2).then(() => until(() => !document.getAnimations().length))")
+    box = page.run(f"{element}.getBoundingClientRect().toJSON()")
+    return page.call("Page.captureScreenshot", clip={**box, "scale": 1})["data"]
+
+
+def the_plan_is_marked_while_it_has_the_focus(width, height):
+    with Page(width, height, HELPERS) as page:
+        page.run("openSheet(6); press('Restart'); waitFrames(10).then(() => press('Pause'))")
+        page.run("waitFrames(2).then(() => $('.toolbar > :last-child').focus())")
+        unmarked = picture_of(page, "$('#stage')")
+        tab_key(page)
+        assert page.run("document.activeElement.id") == "stage", "Tab stops short of the plan"
+        assert picture_of(page, "$('#stage')") != unmarked, "the plan has no focus mark"
+
+        png = page.call("Page.captureScreenshot")["data"]
+        assert page.run(f"compare('{png}')")["wrong"] == 0, "the mark hides some of the drawing"
+        tab_key(page)
+        assert picture_of(page, "$('#stage')") == unmarked, "the mark outlasts the focus"
+
+
 def checks():
     yield the_screen_shows_what_the_canvases_hold, 1280, 800
     yield the_screen_shows_what_the_canvases_hold, 390, 800
@@ -145,6 +171,8 @@ def checks():
     for menu_on_up in ["false", "true"]:
         yield a_right_click_puts_the_foot_back, menu_on_up, "right", "left"
         yield a_right_click_puts_the_foot_back, menu_on_up, "left", "right"
+    for size in [(1280, 800), (390, 800), (480, 320)]:
+        yield the_plan_is_marked_while_it_has_the_focus, *size
 
 
 with ThreadPoolExecutor(2) as pool:
