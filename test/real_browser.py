@@ -139,10 +139,12 @@ def tab_key(page):
         page.call("Input.dispatchKeyEvent", type=kind, key="Tab", windowsVirtualKeyCode=9)
 
 
-def picture_of(page, element):
+def picture_of(page, element, margin=0):
     page.run("waitFrames(2).then(() => until(() => !document.getAnimations().length))")
     box = page.run(f"{element}.getBoundingClientRect().toJSON()")
-    return page.call("Page.captureScreenshot", clip={**box, "scale": 1})["data"]
+    clip = {side: box[side] - margin for side in ["x", "y"]}
+    clip |= {side: box[side] + 2 * margin for side in ["width", "height"]}
+    return page.call("Page.captureScreenshot", clip={**clip, "scale": 1})["data"]
 
 
 def the_plan_is_marked_while_it_has_the_focus(width, height):
@@ -160,6 +162,20 @@ def the_plan_is_marked_while_it_has_the_focus(width, height):
         assert picture_of(page, "$('#stage')") == unmarked, "the mark outlasts the focus"
 
 
+def every_stop_of_the_tab_key_is_marked(opener):
+    with Page(800, 600, HELPERS) as page:
+        page.run(f"{opener}; press('Pause'); window.stops = []")
+        while True:
+            tab_key(page)
+            if page.run("stops.includes(document.activeElement)"):
+                break
+            if page.run("stops.unshift(document.activeElement); stops[0] !== document.body"):
+                focused = picture_of(page, "stops[0]", 4)
+                name = page.run("stops[0].blur(); stops[0].id || stops[0].textContent")
+                assert picture_of(page, "stops[0]", 4) != focused, f"{name} has no focus mark"
+        assert page.run("stops.includes($('#stage'))")
+
+
 def checks():
     yield the_screen_shows_what_the_canvases_hold, 1280, 800
     yield the_screen_shows_what_the_canvases_hold, 390, 800
@@ -173,6 +189,8 @@ def checks():
         yield a_right_click_puts_the_foot_back, menu_on_up, "left", "right"
     for size in [(1280, 800), (390, 800), (480, 320)]:
         yield the_plan_is_marked_while_it_has_the_focus, *size
+    for opener in ["openSheet(1)", "press('Restart')"]:
+        yield every_stop_of_the_tab_key_is_marked, opener
 
 
 with ThreadPoolExecutor(2) as pool:
