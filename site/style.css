@@ -130,6 +130,14 @@ h2, dt {
   grid-area: 2 / 1;
 }
 
+/* The focus mark is a draftsman's trim line. It's under the canvases, so it can't hide anything. */
+#stage:focus-visible:not(.unmarked)::before {
+  content: "";
+  position: absolute;
+  inset: 1px;
+  border: 2px dashed var(--yellow);
+}
+
 #stage canvas { position: absolute; inset: 0; width: 100%; height: 100%; }
 
 .banner {

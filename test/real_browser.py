@@ -176,6 +176,14 @@ def every_stop_of_the_tab_key_is_marked(opener):
         assert page.run("stops.includes($('#stage'))")
 
 
+def only_the_keyboard_brings_the_mark(press, selector):
+    with Page(390, 800) as page:
+        press(page, selector)
+        page.run("waitFrames(2)")
+        is_marked = page.run("getComputedStyle($('#stage'), '::before').content !== 'none'")
+        assert is_marked == (press is space_bar), f"{is_marked=} after {press.__name__} on {selector}"
+
+
 def checks():
     yield the_screen_shows_what_the_canvases_hold, 1280, 800
     yield the_screen_shows_what_the_canvases_hold, 390, 800
@@ -184,6 +192,7 @@ def checks():
     for press in [tap, click, space_bar]:
         for selector in ["#stage", ".invitation button"]:
             yield the_first_walk_can_be_heard, press, selector
+            yield only_the_keyboard_brings_the_mark, press, selector
     for menu_on_up in ["false", "true"]:
         yield a_right_click_puts_the_foot_back, menu_on_up, "right", "left"
         yield a_right_click_puts_the_foot_back, menu_on_up, "left", "right"

@@ -48,7 +48,8 @@ view Page() {
       </tabs.Tabs>
       <Toolbar/>
     </header>
-    <tabs.Panel id="sheets" class="drawing">
+    // Tab goes straight on to the plan, since no key does anything on the panel round it.
+    <tabs.Panel id="sheets" class="drawing" tabindex="-1">
       <div class="board" class.hushed={play.walk.nave.is_hushed(play.walk.now)}>
         <Stage/>
         if banner() is some(words) { <p class="banner" role="status">{words}</p> }

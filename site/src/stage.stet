@@ -23,8 +23,12 @@ type Grip = pointer(id: Int) | space_bar
 var grip: Grip? = none
 
 pub view Stage() {
+  // A browser takes the focus that a page opens with for the keyboard's, even on a phone.
+  var has_opening_focus = true
+
   <div
     id="stage"
+    class.unmarked={@has_opening_focus}
     tabindex="0"
     role="application"
     aria-label="The aisle. Aim with the arrow keys, hold Space, and release it to step."
@@ -37,8 +41,14 @@ pub view Stage() {
     // A second button gets no pointerdown, and its context menu may not come until it's let go.
     on.mousedown={if event.button == 2 { play.think_better_of_it() }}
     on.contextmenu={event.prevent_default()}
-    on.blur={play.think_better_of_it()}
-    on.keydown={press_key(event)}
+    on.blur={
+      @has_opening_focus = false
+      play.think_better_of_it()
+    }
+    on.keydown={
+      @has_opening_focus = false
+      press_key(event)
+    }
     on.keyup={if event.key == " " { let_go(:space_bar) }}
   >
     <canvas
