@@ -175,7 +175,8 @@ pub fn release() {
   Speaker.wake()
   if not @is_holding { return }
   place = landing() else {
-    @last_fumble = (if footprint(max_stride) is none { :nowhere_to_go } else { :too_soon }, @walk.now)
+    why = if footprint(max_stride) is none { Fumble.nowhere_to_go } else { :too_soon }
+    @last_fumble = (why, @walk.now)
     return @walk.lower()
   }
 
