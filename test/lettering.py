@@ -1,0 +1,91 @@
+#!/usr/bin/env python3
+"""Checks that the plan's lettering can be read, by watching where the built site puts each word."""
+import json
+import sys
+from concurrent.futures import ThreadPoolExecutor
+
+sys.dont_write_bytecode = True
+from support.chromium import Page
+
+# Each canvas keeps a list of the words on it. A word takes up the box round its ink, or round the
+# slip or the tag that it's on.
+WATCH = """
+const before = (name, note) => {
+  const real = CanvasRenderingContext2D.prototype[name]
+  CanvasRenderingContext2D.prototype[name] = function (...values) {
+    note(this, ...values)
+    return real.apply(this, values)
+  }
+}
+const box = (pen, left, top, right, bottom) => {
+  const [a, b] = [{ x: left, y: top }, { x: right, y: bottom }]
+    .map(corner => pen.getTransform().transformPoint(corner))
+  return [Math.min, Math.max].flatMap(end => [end(a.x, b.x), end(a.y, b.y)])
+}
+before('clearRect', pen => pen.canvas.words = [])
+before('arc', (pen, x, y, radius) => pen.circle = [x - radius, y - radius, x + radius, y + radius])
+before('save', pen => pen.tag = pen.circle && box(pen, ...pen.circle))
+before('fillRect', (pen, x, y, width, height) => pen.slip = box(pen, x, y, x + width, y + height))
+before('fillText', (pen, text, x, y) => {
+  const size = pen.measureText(text)
+  const ink = box(
+    pen, x - size.actualBoundingBoxLeft, y - size.actualBoundingBoxAscent,
+    x + size.actualBoundingBoxRight, y + size.actualBoundingBoxDescent,
+  )
+  const isTag = pen.canvas.id === 'figures' && /^[0-9]$/.test(text)
+  pen.canvas.words.push({ text, box: isTag ? pen.tag : pen.slip ?? ink })
+  pen.slip = null
+})
+
+const key = (kind, key) => $('#stage').dispatchEvent(new KeyboardEvent(kind, { key, bubbles: true }))
+
+// Plays for `frames` tenths of a second, with a full stride landing at each of `strides`. Returns
+// the words of each frame.
+window.play = async (sheet, strides, frames) => {
+  document.querySelectorAll('[role=tab]')[sheet - 1].click()
+  $('button[aria-label=Restart]').click()
+  for (let i = 0; i < 5; i++) key('keydown', innerWidth > innerHeight ? 'ArrowRight' : 'ArrowUp')
+  const seen = []
+  for (let frame = 1; frame <= frames; frame++) {
+    key('keydown', ' ')
+    await waitFrames(1)
+    if (strides.includes(frame)) key('keyup', ' ')
+    seen.push([...$('#plan').words, ...$('#figures').words])
+  }
+  return JSON.stringify(seen)
+}
+"""
+
+LAPTOP, PHONE = (1280, 800), (390, 800)
+
+
+def play(page, sheet, strides, frames):
+    return json.loads(page.run(f"play({sheet}, {strides}, {frames})"))
+
+
+def collide(word, other):
+    a, b = word["box"], other["box"]
+    return word is not other and a[0] < b[2] and b[0] < a[2] and a[1] < b[3] and b[1] < a[3]
+
+
+def these_can_be_read(size, sheet, strides, frames, texts):
+    with Page(*size, WATCH) as page:
+        words = play(page, sheet, strides, frames)[-1]
+    for text in texts:
+        word = [it for it in words if it["text"] == text][-1]
+        others = [it["text"] for it in words if collide(it, word)]
+        assert not others, f"{text} collides with {others} on sheet {sheet} at {size}"
+
+
+def checks():
+    for size in [LAPTOP, PHONE]:
+        yield these_can_be_read, size, 5, [], 75, ["HESTER", "ah… ah…"]
+    yield these_can_be_read, LAPTOP, 1, [], 90, ["TOWER", "DONG"]
+    yield these_can_be_read, LAPTOP, 2, [], 30, ["TOWER", "DONG"]
+    yield these_can_be_read, PHONE, 3, [7, 18], 40, ["1", "2"]
+
+
+with ThreadPoolExecutor(2) as pool:
+    running = [pool.submit(*check) for check in checks()]
+failures = [repr(check.exception()) for check in running if check.exception()]
+sys.exit("\n".join(failures) or 0)
