@@ -1,8 +1,10 @@
 #!/usr/bin/env python3
 """Checks that the plan's lettering can be read, by watching where the built site puts each word."""
 import json
+import re
 import sys
 from concurrent.futures import ThreadPoolExecutor
+from itertools import combinations
 
 sys.dont_write_bytecode = True
 from support.chromium import Page
@@ -48,7 +50,7 @@ window.play = async (sheet, strides, frames) => {
   const seen = []
   for (let frame = 1; frame <= frames; frame++) {
     key('keydown', ' ')
-    await waitFrames(1)
+    await new Promise(requestAnimationFrame)
     if (strides.includes(frame)) key('keyup', ' ')
     seen.push([...$('#plan').words, ...$('#figures').words])
   }
@@ -58,9 +60,13 @@ window.play = async (sheet, strides, frames) => {
 
 LAPTOP, PHONE = (1280, 800), (390, 800)
 
+# These follow your foot about, or flash beside an ear for a second.
+IN_PASSING = re.compile(r"\d+ cm|eep|squik|squeeak|SKWEEERK|!|✓")
+
 
 def play(page, sheet, strides, frames):
-    return json.loads(page.run(f"play({sheet}, {strides}, {frames})"))
+    seen = json.loads(page.run(f"play({sheet}, {strides}, {frames})"))
+    return [[it for it in words if not IN_PASSING.fullmatch(it["text"])] for words in seen]
 
 
 def collide(word, other):
@@ -68,24 +74,55 @@ def collide(word, other):
     return word is not other and a[0] < b[2] and b[0] < a[2] and a[1] < b[3] and b[1] < a[3]
 
 
-def these_can_be_read(size, sheet, strides, frames, texts):
-    with Page(*size, WATCH) as page:
-        words = play(page, sheet, strides, frames)[-1]
+def these_can_be_read(page, sheet, strides, frames, texts):
+    words = play(page, sheet, strides, frames)[-1]
     for text in texts:
         word = [it for it in words if it["text"] == text][-1]
         others = [it["text"] for it in words if collide(it, word)]
-        assert not others, f"{text} collides with {others} on sheet {sheet} at {size}"
+        assert not others, f"{text} collides with {others} on sheet {sheet}"
 
 
-def checks():
-    for size in [LAPTOP, PHONE]:
-        yield these_can_be_read, size, 5, [], 75, ["HESTER", "ah… ah…"]
-    yield these_can_be_read, LAPTOP, 1, [], 90, ["TOWER", "DONG"]
-    yield these_can_be_read, LAPTOP, 2, [], 30, ["TOWER", "DONG"]
-    yield these_can_be_read, PHONE, 3, [7, 18], 40, ["1", "2"]
+# How many sources each sheet has, and a frame by which they've all sounded.
+SOURCES = {1: (2, 90), 2: (3, 85), 3: (4, 75), 4: (4, 105), 5: (4, 125), 6: (6, 645)}
+
+
+def no_two_words_collide(page, sheet):
+    sources, frames = SOURCES[sheet]
+    standing = play(page, sheet, [], frames)
+    texts = {it["text"] for words in standing for it in words}
+    captions = texts - {it["text"] for it in standing[0]}
+    assert len(captions) == 2 * sources, f"sheet {sheet} only has the captions {captions}"
+
+    stamping = play(page, sheet, list(range(7, 110, 11)), 110)
+    assert [it["text"] for it in stamping[-1]].count("2") == 2, f"sheet {sheet} has no second tag"
+
+    pairs = (pair for words in standing + stamping for pair in combinations(words, 2))
+    collisions = {(a["text"], b["text"]) for a, b in pairs if collide(a, b)}
+    assert not collisions, f"on sheet {sheet}, these collide: {sorted(collisions)}"
+
+
+def checks(size):
+    yield these_can_be_read, 5, [], 75, ["HESTER", "ah… ah…"]
+    yield these_can_be_read, 3, [7, 18], 40, ["1", "2"]
+
+    # A turned plan doesn't name its tower.
+    if size == LAPTOP:
+        yield these_can_be_read, 1, [], 90, ["TOWER", "DONG"]
+        yield these_can_be_read, 2, [], 30, ["TOWER", "DONG"]
+    for sheet in SOURCES:
+        yield no_two_words_collide, sheet
+
+
+def failures_at(size):
+    failures = ""
+    with Page(*size, WATCH) as page:
+        for check, *values in checks(size):
+            try:
+                check(page, *values)
+            except AssertionError as failure:
+                failures += f"At {size}, {failure}\n"
+    return failures
 
 
 with ThreadPoolExecutor(2) as pool:
-    running = [pool.submit(*check) for check in checks()]
-failures = [repr(check.exception()) for check in running if check.exception()]
-sys.exit("\n".join(failures) or 0)
+    sys.exit("".join(pool.map(failures_at, [LAPTOP, PHONE])) or 0)
