@@ -4,7 +4,7 @@ import math { pi }
 import ../rules/geometry { Wall }
 import ../rules/nave { Annex, Nave, side_aisle_width }
 import ../rules/seating { row_spacing, row_x }
-import ./pen { Pen }
+import ./pen { Label, Pen }
 import ./viewport { Spot }
 
 const wall_thickness = 30
@@ -30,6 +30,24 @@ pub fn draw(pen: Pen, nave: Nave) {
   for x in bay_lines(nave) { vault(pen, nave, x) }
   for wall in nave.walls { marble(pen, wall) }
   west_door(pen)
+}
+
+pub fn labels(nave: Nave) -> List<Label> {
+  var found = List<Label>()
+  for annex in nave.annexes {
+    floor = annex.floor
+    edge = if floor.north < 0 { floor.north + 32 } else { floor.south - 30 }
+    place = Spot(F64(floor.west + floor.east) / 2.0, F64(edge))
+    found.push(Label { text: annex.name.upper_ascii(), place, ink: :line, opacity: 0.8 })
+  }
+
+  for wall in nave.walls {
+    outward = Spot(0.0, F64(wall.from.y.sign() * wall_thickness))
+    place = Spot.of(wall.from.plus(wall.to)) / 2.0 + outward * 3.7
+    found.push(Label { text: "POLISHED MARBLE", place, ink: :white })
+  }
+
+  found
 }
 
 fn bay_lines(nave: Nave) -> List<Int> {
@@ -88,19 +106,12 @@ fn marble(pen: Pen, wall: Wall) {
   (from, to) = (Spot.of(wall.from), Spot.of(wall.to))
   outward = Spot(0.0, F64(wall.from.y.sign() * wall_thickness))
   pen.path([from, to, to + outward, from + outward]).fill(:white, opacity: 0.92)
-  if not pen.viewport.is_turned {
-    pen.letter("POLISHED MARBLE", (from + to) / 2.0 + outward * 3.7, :white)
-  }
 }
 
 fn outbuilding(pen: Pen, annex: Annex) {
   floor = annex.floor
   pen.rect(floor).solid(:line, opacity: 0.9)
   pen.rect(floor, inset: 12).stroke(:line, opacity: 0.5)
-  if pen.viewport.is_turned { return }
-  edge = if floor.north < 0 { floor.north + 32 } else { floor.south - 30 }
-  place = Spot(F64(floor.west + floor.east) / 2.0, F64(edge))
-  pen.letter(annex.name.upper_ascii(), place, :line, opacity: 0.8)
 }
 
 fn west_door(pen: Pen) {

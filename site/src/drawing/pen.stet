@@ -118,6 +118,13 @@ pub table Hand | style: Str   | size: F64 | family: Str {
   shout        | "700"        | 17.0      | "ui-monospace, Menlo, Consolas, monospace"
 }
 
+// Lettering that never moves. It's kept as a value so that other lettering can keep clear of it.
+pub data Label { text: Text, place: Spot, ink: Ink, opacity: F64 = 1.0, drop: F64 = 0.0 }
+
+pub fn Pen.label(self, label: Label) {
+  @letter(label.text, label.place, label.ink, opacity: label.opacity, drop: label.drop)
+}
+
 // Lettering is upright however the plan is turned, and is nudged to stay on the sheet. It's
 // centered on `place`, or `drop` pixels below it.
 pub fn Pen.letter(

@@ -3,8 +3,8 @@ import math { pi, tau }
 import ../rules/nave { Nave }
 import ../rules/seating { Listener, Role }
 import ../rules/walk { Walk }
-import ./pen { Ink, Pen }
-import ./viewport { Spot }
+import ./pen { Ink, Label, Pen }
+import ./viewport { Spot, Viewport }
 
 const stare_ms = 2800
 const swivel_ms = 260
@@ -26,7 +26,7 @@ pub fn draw(pen: Pen, walk: Walk) {
     }
   }
 
-  for listener in walk.nave.seating.listeners { name_tag(pen, walk.nave, listener) }
+  for name in names(pen.viewport, walk.nave) { pen.label(name) }
 }
 
 // When anyone notices a squeak, their whole row turns to look at you, and then turns back.
@@ -78,8 +78,14 @@ fn hat(pen: Pen, ink: Ink) {
 
 // An aunt's name is at the far end of her pew. On a turned plan it runs along the pew, so it needs
 // the same room in pixels however small the plan is.
-fn name_tag(pen: Pen, nave: Nave, listener: Listener) {
-  :aunt(name) = listener.role else return
-  y = F64(nave.half_width()) + if pen.viewport.is_turned { pen.pixels(20.0) } else { -28.0 }
-  pen.letter(name.upper_ascii(), Spot(F64(listener.ear.x), y * F64(listener.ear.y.sign())), :lilac)
+pub fn names(fit: Viewport, nave: Nave) -> List<Label> {
+  y = F64(nave.half_width()) + if fit.is_turned { 20.0 / fit.scale } else { -28.0 }
+  var found = List<Label>()
+  for listener in nave.seating.listeners {
+    :aunt(name) = listener.role else continue
+    place = Spot(F64(listener.ear.x), y * F64(listener.ear.y.sign()))
+    found.push(Label { text: name.upper_ascii(), place, ink: :lilac })
+  }
+
+  found
 }

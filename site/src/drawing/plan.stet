@@ -4,8 +4,10 @@ import ../rules/nave { Nave, Obstacle, entrance }
 import ../rules/seating { Pew, row_x }
 import ../rules/units { meters }
 import ./masonry
-import ./pen { Pen }
-import ./viewport { Spot }
+import ./pen { Label, Pen }
+import ./viewport { Spot, Viewport }
+
+const puddle_center = Spot(-190.0, 10.0)
 
 pub fn draw(pen: Pen, nave: Nave) {
   if not pen.viewport.is_turned { dimension(pen, nave) }
@@ -17,6 +19,26 @@ pub fn draw(pen: Pen, nave: Nave) {
   for pew in nave.seating.pews { bench(pen, pew) }
   for obstacle in nave.obstacles { hazard(pen, obstacle) }
   your_seat(pen, nave)
+  for label in labels(pen.viewport, nave) { pen.label(label) }
+}
+
+pub fn labels(fit: Viewport, nave: Nave) -> List<Label> {
+  beside = if fit.is_turned { Spot(70.0, -70.0) } else { Spot(54.0 / fit.scale, 0.0) }
+  var found: List<Label> = [
+    Label { text: "YOUR SEAT", place: Spot.of(nave.seat()) + beside, ink: :yellow },
+    Label { text: "PUDDLE", place: puddle_center, ink: :line, opacity: 0.8 },
+    Label { text: "N", place: compass_center(nave) + Spot(0.0, -72.0), ink: :line },
+  ]
+
+  for pew in nave.seating.pews.filter(pew => pew.north > 0) {
+    place = Spot(F64(row_x(pew.row)), F64(pew.south + 24))
+    found.push(Label { text: "{pew.row}", place, ink: :line, opacity: 0.6 })
+  }
+
+  if fit.is_turned { return found }
+  text = "{meters(nave.goal().west - entrance.x)}, NO CARPET"
+  found.push(Label { text, place: Spot(700.0, F64(dimension_y(nave))), ink: :line, drop: 9.0 })
+  found + masonry.labels(nave)
 }
 
 fn aisle(pen: Pen, nave: Nave) {
@@ -34,9 +56,6 @@ fn bench(pen: Pen, pew: Pew) {
   x = row_x(pew.row)
   pen.box(x - 32, pew.north, 58, pew.south - pew.north).solid(:line, opacity: 0.42, width: 1.0)
   pen.line(x - 22, pew.north, x - 22, pew.south).stroke(:line, opacity: 0.42)
-  if pew.north > 0 {
-    pen.letter("{pew.row}", Spot(F64(x), F64(pew.south + 24)), :line, opacity: 0.6)
-  }
 }
 
 fn your_seat(pen: Pen, nave: Nave) {
@@ -46,9 +65,6 @@ fn your_seat(pen: Pen, nave: Nave) {
 
   seat = Spot.of(nave.seat())
   pen.circle(seat, 21.0).stroke(:yellow, width: 1.5, dashes: [3.0, 3.0])
-  label = seat
-    + if pen.viewport.is_turned { Spot(70.0, -70.0) } else { Spot(pen.pixels(54.0), 0.0) }
-  pen.letter("YOUR SEAT", label, :yellow)
 }
 
 fn chancel(pen: Pen, nave: Nave) {
@@ -99,28 +115,30 @@ fn sleeping_dog(pen: Pen) {
 // This is how your shoes got that way.
 fn puddle(pen: Pen) {
   for size in [1.0, 0.65, 0.3] {
-    pen.oval(-190.0, 10.0, 55.0 * size, 85.0 * size).stroke(:line, opacity: 0.45)
+    pen.oval(puddle_center.x, puddle_center.y, 55.0 * size, 85.0 * size)
+      .stroke(:line, opacity: 0.45)
   }
-
-  pen.letter("PUDDLE", Spot(-190.0, 10.0), :line, opacity: 0.8)
 }
 
+fn dimension_y(nave: Nave) -> Int { nave.half_width() + 160 }
+
 fn dimension(pen: Pen, nave: Nave) {
-  (from, to, y) = (Int(entrance.x), nave.goal().west, nave.half_width() + 160)
+  (from, to, y) = (Int(entrance.x), nave.goal().west, dimension_y(nave))
   pen.line(from, y, to, y).stroke(:line, opacity: 0.5)
   for x in [from, to] {
     pen.line(x, y - 50, x, y + 20).stroke(:line, opacity: 0.5)
     pen.line(x - 12, y + 12, x + 12, y - 12).stroke(:line, width: 1.5)
   }
+}
 
-  pen.letter("{meters(to - from)}, NO CARPET", Spot(700.0, F64(y)), :line, drop: 9.0)
+fn compass_center(nave: Nave) -> Spot {
+  area = viewport.extent(nave)
+  Spot(F64(area.east - 90), F64(area.north + 105))
 }
 
 fn compass(pen: Pen, nave: Nave) {
-  area = viewport.extent(nave)
-  center = Spot(F64(area.east - 90), F64(area.north + 105))
+  center = compass_center(nave)
   pen.circle(center, 40.0).stroke(:line, opacity: 0.6)
   needle = [Spot(0.0, -52.0), Spot(18.0, 28.0), Spot(0.0, 12.0), Spot(-18.0, 28.0)]
   pen.path(needle.map(corner => center + corner)).fill(:line, opacity: 0.8)
-  pen.letter("N", center + Spot(0.0, -72.0), :line)
 }
