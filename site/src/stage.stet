@@ -1,6 +1,7 @@
 // The canvases that the game is drawn on, and the pointer and keys that play it.
 import browser
 import ./drawing/earshot
+import ./drawing/layout { Layout }
 import ./drawing/markup
 import ./drawing/omens
 import ./drawing/pen { Pen }
@@ -10,6 +11,7 @@ import ./drawing/rings
 import ./drawing/shoes
 import ./drawing/viewport { Spot, Viewport }
 import ./play
+import ./rules/notes { Note }
 import ./rules/sheets { Sheet }
 
 const arrow_key_cm = 10.0
@@ -146,16 +148,30 @@ fn frame_time() -> Int { (await Window.next_frame()).round().to_int_clamped() }
 
 fn clean(canvas: HTMLCanvasElement) -> Pen? { Pen.on_clean(canvas, viewport_of(canvas)) }
 
+// The lettering is only laid out again when there's a new sheet, size or note.
+var laid_out: ((Sheet, Viewport, List<Note>), Layout)? = none
+
+fn layout_for(pen: Pen) -> Layout {
+  wanted = (play.sheet, pen.viewport, play.revisions)
+  if @laid_out is some((made_for, kept)) and made_for == wanted { return kept }
+  places =
+    Layout(pen.viewport, play.walk.nave, play.revisions, (text, hand) => pen.size_of(text, hand))
+  @laid_out = (wanted, places)
+  places
+}
+
 fn draw_figures(pen: Pen) {
+  places = layout_for(pen)
   aimed = play.aimed_step()
   if aimed is some(step) { earshot.draw(pen, play.walk, step, play.has_lead_lines) }
   people.draw(pen, play.walk)
-  markup.draw(pen, play.walk, play.revisions)
+  markup.draw(pen, play.walk, play.revisions, places)
+  for name in people.names(pen.viewport, play.walk.nave) { pen.label(name) }
   shoes.draw(pen, play.walk)
   if aimed is some(step) {
     shoes.draw_aim(pen, play.walk, step, play.landing() is not none)
   }
 
   // Warnings come last, so that nothing is drawn over one.
-  omens.draw(pen, play.walk)
+  omens.draw(pen, play.walk, places)
 }

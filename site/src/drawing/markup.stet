@@ -8,16 +8,26 @@ import ../rules/nave { Nave }
 import ../rules/notes { Note }
 import ../rules/seating { Listener }
 import ../rules/walk { Walk }
+import ./layout { Layout, tag_pixels }
 import ./pen { Ink, Pen }
 import ./viewport { Spot }
 
 const verdict_ms = 1100
 const remark_ms = 5000
 
-pub fn draw(pen: Pen, walk: Walk, notes: [Note]) {
-  for note in notes {
-    is_fresh = note.number == notes.size and walk.now < note.mistake.at + remark_ms
-    revision(pen, walk.nave, note, is_fresh)
+pub fn draw(pen: Pen, walk: Walk, notes: [Note], places: Layout) {
+  // The leaders go first, so that none crosses a tag.
+  for i, note in notes {
+    revision(pen, walk.nave, note, places.tags[i], is_fresh(note, notes, walk.now))
+  }
+
+  for i, note in notes {
+    fresh = is_fresh(note, notes, walk.now)
+    pen.circle(places.tags[i], pen.pixels(tag_pixels / 2.0)).solid(:red, opacity: strength(fresh))
+    pen.letter("{note.number}", places.tags[i], :red)
+    if fresh and places.remark is some(place) {
+      pen.letter(note.remark, place, :red, hand: :script)
+    }
   }
 
   for step in walk.steps {
@@ -42,23 +52,21 @@ fn verdict(pen: Pen, arrival: Arrival, now: Int) {
   )
 }
 
-fn revision(pen: Pen, nave: Nave, note: Note, is_fresh: Bool) {
-  opacity = if is_fresh { 1.0 } else { 0.5 }
+fn is_fresh(note: Note, notes: [Note], now: Int) -> Bool {
+  note.number == notes.size and now < note.mistake.at + remark_ms
+}
+
+fn strength(fresh: Bool) -> F64 {
+  if fresh { 1.0 } else { 0.5 }
+}
+
+fn revision(pen: Pen, nave: Nave, note: Note, tag: Spot, fresh: Bool) {
   ear = note.mistake.listener.ear
   heads = round_the_pew(nave, note.mistake.listener)
-  cloud(pen, heads).stroke(:red, opacity: opacity, width: 1.4)
+  cloud(pen, heads).stroke(:red, opacity: strength(fresh), width: 1.4)
 
-  side = if ear.y < 0 { -1 } else { 1 }
-  tag = Spot(F64(ear.x - 60 + 48 * note.number), F64(side * (nave.half_width() + 78)))
-  edge = Spot(F64(ear.x), F64(if side < 0 { heads.north - 10 } else { heads.south + 10 }))
-  pen.path([edge, tag]).stroke(:red, opacity: opacity)
-  pen.circle(tag, pen.pixels(9.0)).solid(:red, opacity: opacity)
-  pen.letter("{note.number}", tag, :red)
-
-  // A turned plan has no margin to write in, and the title block has the remark anyway.
-  if is_fresh and not pen.viewport.is_turned {
-    pen.letter(note.remark, tag + Spot(0.0, F64(side * 118)), :red, hand: :script)
-  }
+  edge = Spot(F64(ear.x), F64(if ear.y < 0 { heads.north - 10 } else { heads.south + 10 }))
+  pen.path([edge, tag]).stroke(:red, opacity: strength(fresh))
 }
 
 fn round_the_pew(nave: Nave, witness: Listener) -> Rect {

@@ -1,18 +1,13 @@
 // The things that make the covering sounds, and the warnings that they give.
 import browser
 import math { pi, tau }
-import ../rules/geometry { Point }
-import ../rules/nave { Nave }
 import ../rules/noises { Cue, Noise, warning_ms, warnings_at }
 import ../rules/walk { Walk }
+import ./layout { Layout, dial_radius }
 import ./pen { Pen }
 import ./viewport { Spot }
 
-const dial_radius = 58.0
-const caption_gap = 92.0
-const margin_y = 750.0
-
-pub fn draw(pen: Pen, walk: Walk) {
+pub fn draw(pen: Pen, walk: Walk, places: Layout) {
   warnings = warnings_at(walk.nave.cues, walk.now)
   for (noise, place) in Set.of(walk.nave.cues.map(cue => (cue.noise, cue.place))) {
     unrest =
@@ -22,17 +17,19 @@ pub fn draw(pen: Pen, walk: Walk) {
     pen.at(Spot.of(place), upright + wobble, () => emblem(pen, noise))
   }
 
-  for cue in warnings { warning(pen, cue, walk) }
+  for cue in warnings { warning(pen, cue, walk, places.caption_of(cue)) }
   for cue in walk.nave.cues {
-    if cue.at <= walk.now < cue.at + cue.noise.length { outburst(pen, cue, walk) }
+    if cue.at <= walk.now < cue.at + cue.noise.length {
+      outburst(pen, cue, walk, places.caption_of(cue))
+    }
   }
 }
 
 // This goes from 0 as a warning begins to 1 as its sound does.
 fn ripeness(cue: Cue, now: Int) -> F64 { 1.0 - F64(cue.at - now) / F64(warning_ms) }
 
-fn warning(pen: Pen, cue: Cue, walk: Walk) {
-  pen.letter(cue.noise.omen, caption_place(pen, walk.nave, cue.place), :orange, hand: :script)
+fn warning(pen: Pen, cue: Cue, walk: Walk, caption: Spot) {
+  pen.letter(cue.noise.omen, caption, :orange, hand: :script)
   center = Spot.of(cue.place)
   dial = pen.circle(center, dial_radius)
   dial.fill(:orange, opacity: 0.16)
@@ -41,18 +38,9 @@ fn warning(pen: Pen, cue: Cue, walk: Walk) {
     .stroke(:orange, width: 4.0)
 }
 
-fn outburst(pen: Pen, cue: Cue, walk: Walk) {
+fn outburst(pen: Pen, cue: Cue, walk: Walk, caption: Spot) {
   opacity = min(F64(cue.at + cue.noise.length - walk.now) / 400.0, 1.0)
-  place = caption_place(pen, walk.nave, cue.place)
-  pen.letter(cue.noise.outburst, place, :white, hand: :shout, opacity: opacity)
-}
-
-// A caption mustn't hide anyone, so it goes in the side aisle, or in the margin of a turned plan.
-fn caption_place(pen: Pen, nave: Nave, source: Point) -> Spot {
-  (x, side) = (F64(source.x), if source.y < 0 { -1.0 } else { 1.0 })
-  if pen.viewport.is_turned { return Spot(x + caption_gap, side * margin_y) }
-  if 0 < source.x <= nave.goal().east { return Spot(x, side * F64(nave.half_width() - 28)) }
-  Spot(x, F64(source.y) + side * caption_gap)
+  pen.letter(cue.noise.outburst, caption, :white, hand: :shout, opacity: opacity)
 }
 
 fn emblem(pen: Pen, noise: Noise) {

@@ -1,5 +1,6 @@
 import test_tabs { TestColor, wait }
 import ../player { Player, Screen, at_each, slip_into }
+import ../rules/geometry { Point }
 import ../rules/sheets { Sheet }
 
 with test_tabs

@@ -125,6 +125,13 @@ pub fn Pen.label(self, label: Label) {
   @letter(label.text, label.place, label.ink, opacity: label.opacity, drop: label.drop)
 }
 
+// How many pixels this lettering takes up. Measuring it leaves the pen writing in that hand.
+pub fn Pen.size_of(self, text: Str, hand: Hand) -> Spot {
+  height = hand.size * (@viewport.scale / 0.4).clamp(0.8, 1.3)
+  @context.font = "{hand.style} {height.to_fixed(1)}px {hand.family}"
+  Spot(@context.measure_text(text).width + 8.0, height * if hand == :script { 1.4 } else { 1.1 })
+}
+
 // Lettering is upright however the plan is turned, and is nudged to stay on the sheet. It's
 // centered on `place`, or `drop` pixels below it.
 pub fn Pen.letter(
@@ -136,22 +143,19 @@ pub fn Pen.letter(
   opacity: F64 = 1.0,
   drop: F64 = 0.0,
 ) {
-  size = hand.size * (@viewport.scale / 0.4).clamp(0.8, 1.3)
+  size = @size_of(text, hand)
   @at(place, if @viewport.is_turned { tau / 4.0 } else { 0.0 }, () => {
     @context.scale(@pixels(1.0), @pixels(1.0))
-    @context.font = "{hand.style} {size.to_fixed(1)}px {hand.family}"
     @context.text_align = :center
     @context.text_baseline = :middle
 
-    margin = @context.measure_text(text).width / 2.0 + 4.0
     pixel = @viewport.to_screen(place)
-    x = max(min(pixel.x, @viewport.size.x - margin), margin) - pixel.x
-    y = max(min(pixel.y + drop, @viewport.size.y - size), size) - pixel.y
+    Spot { x, y } = @viewport.kept_in(pixel + Spot(0.0, drop), size) - pixel
 
-    // Handwriting comes and goes, so it's on a slip that hides any lettering beneath it.
+    // Handwriting comes and goes, so it's on a slip that hides any lines beneath it.
     if hand == :script {
       @context.fill_style = Ink.paper.color(0.92)
-      @context.fill_rect(x - margin, y - size * 0.7, 2.0 * margin, size * 1.4)
+      @context.fill_rect(x - size.x / 2.0, y - size.y / 2.0, size.x, size.y)
     }
 
     @context.set_line_dash(List<F64>())

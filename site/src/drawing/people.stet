@@ -25,8 +25,6 @@ pub fn draw(pen: Pen, walk: Walk) {
       pen.at(place, facing + fidget, () => head(pen, listener.role, ink))
     }
   }
-
-  for name in names(pen.viewport, walk.nave) { pen.label(name) }
 }
 
 // When anyone notices a squeak, their whole row turns to look at you, and then turns back.

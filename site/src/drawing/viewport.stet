@@ -51,3 +51,9 @@ pub fn Viewport.to_plan(self, pixel: Spot) -> Spot { @direction_on_plan(pixel - 
 pub fn Viewport.direction_on_plan(self, on_screen: Spot) -> Spot {
   if @is_turned { Spot(-on_screen.y, on_screen.x) } else { on_screen }
 }
+
+// Nudges the middle of something that's `size` pixels across, so that it's all on the canvas.
+pub fn Viewport.kept_in(self, middle: Spot, size: Spot) -> Spot {
+  (least, most) = (size / 2.0, @size - size / 2.0)
+  Spot(max(min(middle.x, most.x), least.x), max(min(middle.y, most.y), least.y))
+}

@@ -1,0 +1,127 @@
+// Where the lettering that comes and goes is put, so that it hides no other, and no head or dial.
+import ../rules/geometry { Point, Rect }
+import ../rules/nave { Nave }
+import ../rules/noises { Cue, Noise }
+import ../rules/notes { Note }
+import ./pen { Hand }
+import ./people
+import ./plan
+import ./room
+import ./viewport { Spot, Viewport }
+
+pub const dial_radius = 58.0
+pub const tag_pixels = 18.0
+const head_radius = 30.0
+const caption_gap = 92.0
+const margin_y = 750.0
+
+// There's a caption for each source, a tag for each note, and the latest note's remark.
+pub data Layout { captions: Map<(Noise, Point), Spot>, tags: List<Spot>, remark: Spot? }
+
+// A source keeps its caption's room while it's quiet, and the rest are placed in the order that
+// they appear. So nothing moves once it's been lettered.
+pub fn Layout.new(
+  fit: Viewport,
+  nave: Nave,
+  notes: [Note],
+  size_of: fn(Str, Hand) -> Spot,
+) -> Layout {
+  var taken = fixtures(fit, nave, size_of)
+  var captions = Map<(Noise, Point), Spot>()
+  for (noise, source) in Set.of(nave.cues.map(cue => (cue.noise, cue.place))) {
+    (omen, outburst) = (size_of(noise.omen, :script), size_of(noise.outburst, :shout))
+    size = Spot(max(omen.x, outburst.x), max(omen.y, outburst.y))
+    captions[(noise, source)] = settle(edit taken, fit, caption_place(fit, nave, source), size)
+  }
+
+  // The draftsman writes outside the walls.
+  half = nave.half_width()
+  taken.push(on_screen(fit, Rect {
+    west: 0,
+    north: -half,
+    east: nave.chancel_x() + half,
+    south: half,
+  }))
+
+  var tags = List<Spot>(), remark: Spot? = none
+  for note in notes {
+    ear = Spot.of(note.mistake.listener.ear)
+    outward = Spot(0.0, if ear.y < 0.0 { -1.0 } else { 1.0 })
+    wanted = Spot(ear.x, 0.0) + outward * (F64(half) + max(78.0, tag_pixels * 0.75 / fit.scale))
+    tag = settle(edit taken, fit, wanted, Spot(tag_pixels + 2.0, tag_pixels + 2.0))
+    tags.push(tag)
+
+    // A turned plan has no margin to write in, and the title block has the remark anyway.
+    if note.number == notes.size and not fit.is_turned {
+      remark = take_room(edit taken, fit, tag + outward * 118.0, size_of(note.remark, :script))
+    }
+  }
+
+  Layout { captions, tags, remark }
+}
+
+pub fn Layout.caption_of(self, cue: Cue) -> Spot {
+  @captions.get((cue.noise, cue.place)) else panic("that cue is from another nave")
+}
+
+// What has to stay in sight.
+fn fixtures(fit: Viewport, nave: Nave, size_of: fn(Str, Hand) -> Spot) -> List<Rect> {
+  var taken = List<Rect>()
+  for label in plan.labels(fit, nave) + people.names(fit, nave) {
+    size = size_of(label.text, :stencil)
+    taken.push(box(fit.kept_in(fit.to_screen(label.place) + Spot(0.0, label.drop), size), size))
+  }
+
+  for source in Set.of(nave.cues.map(cue => cue.place)) {
+    taken.push(round(fit, source, dial_radius + 2.0 / fit.scale))
+  }
+
+  for listener in nave.seating.listeners { taken.push(round(fit, listener.ear, head_radius)) }
+  taken.push(on_screen(fit, nave.aisle()))
+
+  // A caption may touch the marble, but not cut a gap in it.
+  for wall in nave.walls {
+    y = wall.from.y + 15 * wall.from.y.sign()
+    taken.push(on_screen(fit, Rect { west: wall.from.x, north: y, east: wall.to.x, south: y }))
+  }
+
+  taken
+}
+
+// A caption mustn't hide anyone, so it goes in the side aisle, or in the margin of a turned plan.
+fn caption_place(fit: Viewport, nave: Nave, source: Point) -> Spot {
+  (x, side) = (F64(source.x), if source.y < 0 { -1.0 } else { 1.0 })
+  if fit.is_turned { return Spot(x + caption_gap, side * margin_y) }
+  if 0 < source.x <= nave.goal().east { return Spot(x, side * F64(nave.half_width() - 28)) }
+  Spot(x, F64(source.y) + side * caption_gap)
+}
+
+// A window may be too small to have room for a caption or a tag, which is then lettered anyway.
+fn settle(edit taken: List<Rect>, fit: Viewport, wanted: Spot, size: Spot) -> Spot {
+  take_room(edit taken, fit, wanted, size) else wanted
+}
+
+fn take_room(edit taken: List<Rect>, fit: Viewport, wanted: Spot, size: Spot) -> Spot? {
+  sheet = box(fit.size / 2.0, fit.size)
+  found = try room.find(box(fit.kept_in(fit.to_screen(wanted), size), size), taken, sheet)
+  taken.push(found)
+  fit.to_plan(Spot(F64(found.west + found.east), F64(found.north + found.south)) / 2.0)
+}
+
+fn box(center: Spot, size: Spot) -> Rect { spanning(center - size / 2.0, center + size / 2.0) }
+
+fn round(fit: Viewport, center: Point, radius: F64) -> Rect {
+  box(fit.to_screen(Spot.of(center)), Spot(radius, radius) * (2.0 * fit.scale))
+}
+
+fn on_screen(fit: Viewport, floor: Rect) -> Rect {
+  spanning(
+    fit.to_screen(Spot(F64(floor.west), F64(floor.north))),
+    fit.to_screen(Spot(F64(floor.east), F64(floor.south))),
+  )
+}
+
+fn spanning(corner: Spot, opposite: Spot) -> Rect {
+  (a, b) = (corner.rounded(), opposite.rounded())
+  Rect { west: min(a.x, b.x), north: min(a.y, b.y), east: max(a.x, b.x), south: max(a.y, b.y) }
+}
