@@ -36,12 +36,16 @@ The brief left the rest open, and this is what was decided.
 - A step is at most one mistake, however many notice it. Three are allowed, and the fourth gets you shown out.
 - The last sheet is hushed from 44 s until 60 s, and any squeak that anyone notices then ends the walk as an objection. Being seated before it begins is the prize for a very exact walk.
 - Keeping out of earshot is fair play, so the first sheet can be walked in silence with no cover at all.
+- A note compares a squeak with the loudest sound on that ear, and words a tie as "as loud". An objection's stamp names the first to notice during the hush, who may not be the one in the note.
+- The hint for a press that takes no step goes after 3 s of the service, or at the next step.
+- A dashed line round the plan shows that the keyboard has brought the focus there.
+- Captions, tags and remarks step aside from other lettering. In a window with no room, a remark is left to the title block. The words that follow your foot, and the ✓ or ! that flashes by an ear, go where they must.
 - You have to land beside the front pew before the vows. A squeak that's still on its way then is judged all the same.
 - Each nave keeps the same timetable on every try, and all six are open from the start.
 
 ## What's proved
 
-The rules are in site/src/rules, which has no vars or views, and the proofs stop there: none says what's on the screen. They're for calls that return, which leaves out places hundreds of meters off the plan and times over a day into the service.
+The rules are in site/src/rules, which has no vars or views, and but for one about lettering, the proofs stop there. None says what's on the screen. They're for calls that return, which leaves out places hundreds of meters off the plan and times over a day into the service.
 
 **The sounds** (sound.stet, geometry.stet, noises.stet, walk.stet)
 
@@ -52,26 +56,34 @@ The rules are in site/src/rules, which has no vars or views, and the proofs stop
 - A sound or an echo is on an ear exactly when that ear is inside the ring that the rules give out for drawing.
 - Each covering sound is on the list of warnings for the two seconds before it starts, and there are no false alarms.
 
-**Who notices** (hearing.stet, walk.stet)
+**Who notices** (hearing.stet, walk.stet, notes.stet)
 
 - At each step, everyone in earshot of the squeak or an echo gets a verdict, and nobody else does. Only an aunt hears the last three meters.
 - They notice unless the ring of something louder is on them as the squeak's ring arrives.
+- Someone whom a squeak's ring passes over can hear it just if the rules give it out as solid, or as dotted and they're an aunt. It's never dotted on a sheet with no aunt.
+- What's found for a note is true of that squeak: it was louder than the loudest sound on the ear, or as loud, or that far ahead of or behind one that would have covered it, or nothing was on the ear. Choosing the nearest miss, and putting it in words, are only tested.
 
-**The walk** (walk.stet, nave.stet, aim.stet, solutions.stet, records.stet)
+**The walk** (walk.stet, nave.stet, sheets.stet, aim.stet, solutions.stet, records.stet)
 
 - Each step starts where the last one landed, keeps out of the pews and off the obstacles, waits for the foot to recover and the leg to stretch, and comes before the vows.
 - A footprint is only offered where a foot can stand and reach, and aiming at any such place puts it there.
-- A walk is only judged silent if you're seated and no squeak has been or will be noticed, and as noted if you're seated with one to three mistakes, none in the hush. You're only shown out after a fourth, only object by one that's noticed in the hush, and are only late if you're not seated at the vows. Whenever the clock moves, a walk that has earned an ending gets one. When it's hushed is only tested.
+- A walk is only judged silent if you're seated and no squeak has been or will be noticed, and as noted if you're seated with one to three mistakes, none in the hush. You're only shown out after a fourth, only object by one that's noticed in the hush, and are only late if you're not seated at the vows. Whenever the clock moves, a walk that has earned an ending gets one.
+- It's hushed at every moment from 44 s until 60 s on the last sheet, and at no other time or place.
+- Every objection has a witness for its stamp, and nobody noticed a squeak earlier in the hush than they did.
 - You can sit down from anywhere in the aisle that's level with the front pew, and from nowhere that's nearer to another row.
 - Each of the six aisles has a silent route that ends before the vows. The compiler walks a stored route down each, under the same rules as a player.
 - Adding a score keeps the quieter of it and that sheet's record, or the quicker if they tie, and changes nothing else.
+
+**The lettering** (drawing/room.stet)
+
+- Any room that's found for a word is clear of every box that it was told to avoid, and a word that's clear already stays put. Listing those boxes, and that there is room, are only tested.
 
 ## What's only tested
 
 **That the canvas paints what the rules give it.** Page tests read back its pixels.
 
 - Bands are compared with what's heard at every ear that isn't on a band's edge, every 2 s, for the first 14 s of each sheet and the whole of the last.
-- On the silent routes of sheets 4 and 5, each echo that's heard is found on its way to that ear, and each squeak on its way to one ear. Solid and dotted rings are checked against sums done by hand.
+- On the silent routes of sheets 4 and 5, each echo that's heard is found on its way to that ear, and each squeak on its way to one ear. Solid and dotted rings are checked against sums done by hand, with and without an aunt.
 - Every warning dial of every service is read as it begins and as it ends, and every other source is read then too. One is also read in a rehearsal, a demonstration and a pause.
 - Every listener is drawn, and a wall is drawn as marble just where it echoes. A few halos, lead lines and turning heads are read.
 
@@ -79,12 +91,14 @@ The rules are in site/src/rules, which has no vars or views, and the proofs stop
 
 In 67 windows, down to 320 by 450 and 480 by 320, every button is on the screen, the plan has a third of its height, and the latest note is in sight. No aunt's name is lettered over a guest, in the four windows above.
 
-**What only a real browser shows.** test/real_browser.py compares screenshots of the last sheet with its canvases, before the hush and in it. It also checks that the picture is never a frame behind the clock, that a first press of any kind brings sound, and that a right click puts a foot back whenever the system opens its menus.
+**What only a real browser shows.** test/real_browser.py compares screenshots of the last sheet with its canvases, before the hush and in it. It also checks that the picture is never a frame behind the clock, that a first press of any kind brings sound, and that a right click puts a foot back whenever the system opens its menus. Every stop of the Tab key has a focus mark, and the plan's hides nothing.
+
+**That lettering can be read,** at 1280 by 800 and 390 by 800. test/lettering.py compares every pair of words on each sheet, through all its captions and a walk that's all full strides. It leaves out the stride's length, the shoe's noises, ✓ and !. Tags and remarks are tried against every listener in drawing/layout.tests, with a stand-in for the fonts.
 
 **The rest.**
 
 - That each route is still silent if any one step is 0.2 s early or late, and that the first and the last can be walked with a mouse.
-- The notes, the figures in the title block, saving, the phone layout, and the controls, including gestures that are interrupted.
+- The wording of notes, banners and stamps, how long a hint lasts, the figures in the title block, saving, the phone layout, and the controls, including gestures that are interrupted.
 - Which sounds are played, and when. They're synthesized, and nobody has yet judged them by ear.
 
 ## What's checked as it runs
