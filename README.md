@@ -27,6 +27,11 @@ Longer strides squeak farther. Everyone that a step would reach gets a halo, whi
 2. **What the rings show is what people hear, echoes included.**
 3. **Every covering sound gives a visible warning.**
 4. **Every aisle has a silent route that can be completed before the vows.**
+5. **A step that lands in a chance is never noticed, and one that lands outside them always is.**
+6. **A tracing is judged exactly as the same steps would be if walked straight through.**
+7. **Only a walk that was never taken up again changes a record or a seal.**
+
+A *chance* is an unbroken stretch of time in which a given stride could land and nobody would notice it or its echoes. It begins no sooner than the foot could have recovered and the leg stretched that far, and ends by the vows. A *tracing* is a walk that was taken up again from an earlier moment.
 
 The brief left the rest open, and this is what was decided.
 
@@ -42,6 +47,11 @@ The brief left the rest open, and this is what was decided.
 - Captions, tags and remarks step aside from other lettering. In a window with no room, a remark is left to the title block. The words that follow your foot, and the ✓ or ! that flashes by an ear, go where they must.
 - You have to land beside the front pew before the vows. A squeak that's still on its way then is judged all the same.
 - Each nave keeps the same timetable on every try, and all six are open from the start.
+- While you walk, the chart is for the whole stride that you're aiming, and supposes that a foot that's down is lifted now. An aim that slides along the pews has no chance until letting go would really land there.
+- A chance only says that nobody would notice. It's shown even if an earlier squeak, still on its way, will end the walk first.
+- Going over a walk changes nothing, not even your aim. The slider ends where the clock stopped, which on a stamp is 0.9 s after the ending.
+- The line on a step gives the nearest chance of 0.3 s or more in the whole service, and the earlier in a tie. It tells of a squeak that will be noticed, even if the clock stopped before it was.
+- Any walking on makes a tracing, even from the last moment or from the door. A record that was set before you went over the walk stays.
 
 ## What's proved
 
