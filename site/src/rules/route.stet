@@ -1,7 +1,8 @@
 // Finds a silent route down an aisle. The search only proposes one, and `walked` decides, by
 // walking it under the same rules as a player.
+import ./chances
 import ./geometry { Point, distance }
-import ./hearing { Arrival, Stride }
+import ./hearing { Stride }
 import ./nave { Nave, entrance }
 import ./noises { Cover }
 import ./sound { Ms }
@@ -69,48 +70,7 @@ fn footholds(nave: Nave) -> List<Point> {
 fn extended(route: [Move], to: Point, nave: Nave, covers: [Cover], leeway: Int) -> List<Move>? {
   stride = try Stride.of(distance(last_place(route), to))
   lifted_at = if route.last() is some(move) { move.at + recovery_ms } else { 0 }
-  var chances: List<Span> = [
-    Span { from: lifted_at + stride * stretch_ms_per_cm, until: nave.vows_at },
-  ]
-
-  waves = hearing.squeak(to, stride, 0).with_echoes(nave.walls)
-  for arrival in hearing.arrivals(waves, nave.seating.listeners, []) {
-    chances = overlaps(chances, chances_against(arrival, covers))
-  }
-
-  chance = try chances.first_where(span => span.until - span.from > 2 * leeway)
+  found = chances.of_stride(to, stride, lifted_at + stride * stretch_ms_per_cm, nave, covers)
+  chance = try found.first_where(span => span.until - span.from > 2 * leeway)
   route + [Move { to, at: chance.from + leeway }]
-}
-
-data Span { from: Int, until: Int }
-
-// When a step could be taken without this listener noticing. `arrival` is from a step at time 0.
-fn chances_against(arrival: Arrival, covers: [Cover]) -> List<Span> {
-  var spans = List<Span>()
-  for cover in covers {
-    if cover.wave.loudness_at(arrival.listener.ear) <= arrival.loudness { continue }
-    from = Int(cover.wave.arrival_at(arrival.listener.ear)) - arrival.at
-    spans.push(Span { from, until: from + cover.wave.length })
-  }
-
-  joined(spans)
-}
-
-fn joined(spans: [Span]) -> List<Span> {
-  var whole = List<Span>()
-  for span in spans.sorted_by(span => span.from) {
-    if edit whole.last() is some(last) and span.from <= last.until {
-      last.until = max(last.until, span.until)
-    } else {
-      whole.push(span)
-    }
-  }
-
-  whole
-}
-
-fn overlaps(these: [Span], those: [Span]) -> List<Span> {
-  these
-    .flat_map(a => those.map(b => Span { from: max(a.from, b.from), until: min(a.until, b.until) }))
-    .filter(span => span.from < span.until)
 }

@@ -136,10 +136,17 @@ pub fn Walk.is_under_way(self) -> Bool {
 
 pub fn Walk.is_lifted(self) -> Bool { @lifted_at is not none }
 
-pub fn Walk.lift(edit self) {
-  if @is_lifted() or not @is_under_way() { return }
+// When the leg began to stretch, or when it would begin to if the foot were lifted now.
+pub fn Walk.lifting_time(self) -> Ms {
+  claim result >= ready_after(@steps)
+  claim result == (@lifted_at else max(@now, ready_after(@steps)))
+
   ready_at = if @steps.last() is some(step) { step.at + recovery_ms } else { 0 }
-  @lifted_at = max(@now, ready_at)
+  @lifted_at else max(@now, ready_at)
+}
+
+pub fn Walk.lift(edit self) {
+  if @is_under_way() { @lifted_at = @lifting_time() }
 }
 
 pub fn Walk.lower(edit self) { @lifted_at = none }
