@@ -20,6 +20,7 @@
   --radius: 2px;
   --banner-row: 26px;
   --note-row: 48px;
+  --timing-row: 24px;
 }
 
 body {
@@ -195,13 +196,14 @@ h2, dt {
 
 @keyframes thump { from { scale: 2.4; opacity: 0; } }
 
-/* The order of service */
+/* The strip under the plan. Its rows keep their height whatever comes and goes in them, or the
+   plan would move under a player's aim. */
 
-.service {
-  display: flex;
+.timing {
+  display: grid;
+  grid-template: "chart service" var(--timing-row) / auto minmax(0, 1fr);
   align-items: end;
-  gap: 8px;
-  padding: 6px 16px;
+  padding: 2px 16px 4px;
   border-top: 1px solid var(--rule);
   color: var(--line);
   font-size: 11px;
@@ -209,6 +211,32 @@ h2, dt {
   letter-spacing: 0.12em;
   text-transform: uppercase;
 }
+
+/* The chart has a tick for each second. */
+.chart {
+  grid-area: chart;
+  position: relative;
+  width: 34vw;
+  height: 100%;
+  margin-right: 16px;
+  border: solid var(--line);
+  border-width: 0 1px 1px 0;
+  background:
+    linear-gradient(90deg, var(--line) 1px, transparent 0) left bottom / calc(100% / 6) 5px repeat-x,
+    rgb(3 12 36 / 0.45);
+  font-size: 10px;
+  line-height: 11px;
+  white-space: nowrap;
+}
+
+.chart > * { position: absolute; }
+.chart .chance { top: 11px; bottom: 0; min-width: 2px; background: var(--green); }
+.chart .mark { height: 100%; margin-left: -2px; padding-left: 3px; border-left: 2px solid var(--yellow); color: var(--yellow); }
+.chart .last { right: 2px; letter-spacing: 0; text-transform: none; }
+
+/* The order of service */
+
+.service { grid-area: service; display: flex; align-items: end; gap: 8px; }
 
 .scale { position: relative; flex: 1; height: 18px; border: solid var(--line); border-width: 0 2px 1px 1px; }
 .scale > * { position: absolute; bottom: 0; height: 100%; }
@@ -284,7 +312,7 @@ dl.shortcuts div { display: flex; flex-direction: row-reverse; align-items: cent
   main { height: 100dvh; border: 0; }
   main > header { gap: 4px 10px; padding: 4px 10px; }
   h1 { font-size: 18px; }
-  .service { padding: 3px 10px; }
+  .timing { padding: 2px 10px 3px; }
   .banner { font-size: 13px; }
   .verdict { gap: 8px; padding: 18px 12px 12px; }
   .verdict p { font-size: 15px; }
@@ -315,6 +343,10 @@ dl.shortcuts div { display: flex; flex-direction: row-reverse; align-items: cent
   [role="tablist"], .toolbar { gap: 2px; }
   [role="tab"] { width: 27px; height: 27px; }
   .toolbar button { width: 27px; padding: 0; }
+
+  .timing { grid-template: "service" 19px / minmax(0, 1fr); }
+  .timing.playing { grid-template: "chart" var(--timing-row) "service" 22px / minmax(0, 1fr); }
+  .chart { width: auto; margin: 0; }
 
   .drawing > footer { flex-direction: column; height: auto; }
   .drawing > footer > * { flex: none; border: 0; padding: 3px 10px; }

@@ -1,6 +1,7 @@
 // Late, With Wet Shoes: the page, laid out as one sheet of an architect's drawings.
 import widgets/tabs
 import ./audio/speaker { Speaker, WebAudio }
+import ./chance_chart { ChanceChart }
 import ./order_of_service { OrderOfService, vicars_words }
 import ./play
 import ./rules/sheets { Sheet }
@@ -23,6 +24,14 @@ fn banner() -> Text? {
     :too_soon => "Hold while the leg stretches, and then release."
     :nowhere_to_go => "There's no room for a step there. Aim farther, or to one side."
   }
+}
+
+// The strip under the plan.
+view Timing() {
+  <div class="timing" class.playing={play.mode == :playing}>
+    if play.chances_ahead() is some(ahead) { <ChanceChart shown={ahead} mark_name="Now"/> }
+    <OrderOfService/>
+  </div>
 }
 
 view Page() {
@@ -55,7 +64,7 @@ view Page() {
         if banner() is some(words) { <p class="banner" role="status">{words}</p> }
         if play.verdict is some(outcome) { <Verdict outcome={outcome}/> }
       </div>
-      <OrderOfService/>
+      <Timing/>
       <TitleBlock/>
     </tabs.Panel>
   </main>

@@ -26,6 +26,11 @@ pub view Legend() {
       <path class="green" d="M4 20L40 8" stroke-width="3"/>
       <path class="red" d="M4 20L40 32" stroke-dasharray="5 4"/>
     </Entry>
+    <Entry words="With Lead lines on, the chart has the next 6 s for the whole stride that you're aiming. Each green block is a chance, when it could land and nobody would notice. Let go while one is at the mark for now.">
+      <path d="M4 30h38" stroke-width="1"/>
+      <path class="green" d="M16 24h14" stroke-width="12"/>
+      <path class="yellow" d="M4 8v23"/>
+    </Entry>
     <Entry words="Polished marble, which echoes each sound once. Nothing else echoes or blocks a sound.">
       <path d="M2 6h40" stroke-width="7"/>
       <path d="M8 34L22 10L36 34"/>

@@ -3,6 +3,7 @@ import storage
 import ./audio/soundtrack
 import ./audio/speaker { Speaker }
 import ./rules/aim
+import ./rules/chart { Chart }
 import ./rules/geometry { Point }
 import ./rules/hearing { max_stride }
 import ./rules/notes { notes_on }
@@ -144,8 +145,12 @@ pub fn nudge_aim(change: Point) {
   @aiming = :from_foot(aim.within_stride(aim.within_stride(aim_offset()).plus(change)))
 }
 
-fn footprint(longest: Int) -> Point? {
-  aim.footprint(@walk.nave, @walk.foot(), @walk.foot().plus(aim_offset()), longest)
+fn target() -> Point { @walk.foot().plus(aim_offset()) }
+
+fn footprint(longest: Int) -> Point? { aim.footprint(@walk.nave, @walk.foot(), target(), longest) }
+
+pub fn chances_ahead() -> Chart? {
+  if @can_walk and @has_lead_lines { chart.of_aim(@walk, target()) } else { none }
 }
 
 // Where the foot would land if it were let go now.

@@ -55,6 +55,21 @@ pub fn Player.stride(self, hold: Duration) {
 
 pub fn Player.reading(self, selector: Str) -> Text { @tab.texts(css(selector)).join(" | ") }
 
+// When each chance on the chart begins and ends, in words, and none if there's no chart.
+pub fn Player.chances(self) -> Text? {
+  if @tab.count(css(".chart")) == 0 { none } else { @tab.attribute(css(".chart"), "aria-label") }
+}
+
+// Where these are drawn on the chart, in tenths of a second from its left end.
+pub fn Player.on_the_chart(self, selector: Str) -> List<(Int, Int)> {
+  chart = @tab.bounding_box(css(".chart"))
+  @tab.bounding_boxes(css(selector)).map(box => {
+    [from, until] = [box.x, box.x + box.width]
+      .map(x => ((x - chart.x) / chart.width * 60.0).round().to_int_clamped()) else panic("two ends")
+    (from, until)
+  })
+}
+
 // Plays the draftsman's route by hand, at ten frames a second. `dawdle` delays the last step.
 pub fn Player.walk_the_route(self, sheet: Sheet, dawdle: Duration = 0s) {
   @tab.set_frame_rate(10)

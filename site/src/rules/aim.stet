@@ -1,6 +1,6 @@
 // Turns wherever the player is pointing into a place that a foot could go.
 import ./geometry { Point, distance }
-import ./hearing { max_stride, min_stride }
+import ./hearing { Stride, max_stride, min_stride }
 import ./nave { Nave }
 
 // The footprint goes as far toward `target` as it can. It slides along the edge of the aisle, and
@@ -34,4 +34,20 @@ pub fn footprint(nave: Nave, foot: Point, target: Point, longest: Int) -> Point?
 pub fn within_stride(offset: Point) -> Point {
   length = max(distance(Point(0, 0), offset), max_stride)
   Point(offset.x * max_stride / length, offset.y * max_stride / length)
+}
+
+// How far the leg has to stretch before letting go lands the whole stride. That can be more than
+// the stride's length, since a footprint that slides along the edge of the aisle gets there late.
+pub fn reach_for(nave: Nave, foot: Point, target: Point) -> Stride {
+  spec whole_stride = footprint(nave, foot, target, max_stride)
+  claim every longest in result..=max_stride {
+    footprint(nave, foot, target, longest) == whole_stride
+  }
+
+  claim result == min_stride or footprint(nave, foot, target, result - 1) != whole_stride
+
+  whole = footprint(nave, foot, target, max_stride)
+  var reach: Stride = max_stride
+  while reach > min_stride and footprint(nave, foot, target, reach - 1) == whole { reach -= 1 }
+  reach
 }

@@ -21,3 +21,11 @@ test "a footprint stops short of the grate unless it can clear it" {
   expect footprint(parish, Point(829, 0), Point(2000, 0), 150) == Point(979, 0)
   expect footprint(parish, Point(829, 0), Point(900, 0), 150) is none
 }
+
+test "a whole stride needs a stretch of its own length, or more if it slides along the pews" {
+  expect reach_for(parish, Point(200, 0), Point(260, 80)) == 100
+  expect reach_for(parish, Point(750, 0), Point(2000, 0)) == 79
+
+  // This one lands at (290, 90), which is only 127 cm away.
+  expect reach_for(parish, Point(200, 0), Point(500, 400)) == 150
+}
