@@ -36,6 +36,7 @@ pub type Walk {
   pub readonly now: Ms = 0,
   pub readonly steps: List<Step> = [],
   pub readonly outcome: Outcome? = none,
+  pub readonly is_tracing: Bool = false,
   lifted_at: Ms? = none,
 }
   claim every step in @steps { step.at <= @now and step.at < @nave.vows_at }
@@ -46,6 +47,8 @@ pub type Walk {
   claim every step in @steps { squeaks_and_echoes(step, @nave) }
   claim every step in @steps { is_judged_fairly(step, @nave, @covers) }
   claim if @outcome is some(outcome) { is_deserved(outcome, @steps, @nave, @now) }
+  // Nothing that's done to a walk makes it a tracing, or an ordinary walk again.
+  claim every method { @is_tracing == old @is_tracing }
 
 spec fn place_after(steps: [Step]) -> Point { steps.last()?.to else entrance }
 
@@ -122,6 +125,23 @@ spec fn is_deserved(outcome: Outcome, steps: [Step], nave: Nave, now: Int) -> Bo
 
 pub fn Walk.new(take nave: Nave) -> Walk {
   Walk { covers: noises.covers_of(nave.cues, nave.walls), nave }
+}
+
+// The walk as it was at `moment`, with the foot down. This is the only way to turn the clock back,
+// so whatever comes of it is a tracing.
+pub fn Walk.traced_to(self, moment: Ms) -> Walk {
+  require moment <= @now
+  claim result.is_tracing and result.now == moment and not result.is_lifted()
+  claim result.nave == @nave and result.covers == @covers
+  claim result.steps == @steps.filter(step => step.at <= moment)
+  claim if result.outcome is none {
+    every outcome: Outcome { not is_deserved(outcome, result.steps, @nave, moment) }
+  }
+
+  steps = @steps.filter(step => step.at <= moment)
+  var tracing = Walk { nave: @nave, covers: @covers, now: moment, steps, is_tracing: true }
+  tracing.advance_to(moment)
+  tracing
 }
 
 pub fn Walk.foot(self) -> Point { @steps.last()?.to else entrance }

@@ -113,3 +113,61 @@ test "no step can be taken once the vows begin" {
   stride(edit walk, 300, 20_000)
   expect walk.steps.is_empty() and walk.outcome == :too_late
 }
+
+test "a tracing keeps the steps that had landed, and a squeak that was still on its way" {
+  var walk = Walk(Sheet.cathedral.nave())
+  stride(edit walk, 300, 42_200)
+  walk.advance_to(45_000)
+  expect walk.traced_to(42_199).steps.is_empty() and walk.traced_to(42_200).steps == walk.steps
+
+  var tracing = walk.traced_to(42_500)
+  expect tracing.is_tracing and not walk.is_tracing and tracing.mistakes().is_empty()
+  tracing.advance_to(44_195)
+  expect tracing.mistakes().map(mistake => mistake.at) == [43_040] and tracing.outcome is none
+  tracing.advance_to(44_196)
+  expect tracing.objection()?.listener.role == :aunt("Maud")
+}
+
+test "walking on from a landing doesn't spare the foot its recovery, or keep a leg stretched" {
+  var walk = Walk(chapel())
+  stride(edit walk, 300, 1000)
+  walk.lift()
+  walk.advance_to(5000)
+  expect walk.traced_to(1000).lifting_time() == 1450 and walk.traced_to(4000).lifting_time() == 4000
+}
+
+type Length = Int where 35 <= it <= 150
+type Pause = Int where 0 <= it <= 3000
+type Deed = step(Length, Pause) | stand(Pause) | go_back(Pause)
+
+// The walk that takes these steps from the door, and never looks back.
+fn straight_through(nave: Nave, steps: [Step], now: Ms) -> Walk {
+  var walk = Walk(nave)
+  for step in steps { stride(edit walk, step.to.x, step.at) }
+  walk.advance_to(now)
+  walk
+}
+
+test "however often it's taken up again, a walk is judged as its steps would be straight through" (
+  deeds: [Deed; 14],
+  is_hushed: Bool,
+) {
+  hush = if is_hushed { some(Hush { from: 7000, until: 9000 }) } else { none }
+  nave = Nave { ..chapel([bell]), hush, walls: [Wall { from: Point(0, 200), to: Point(600, 200) }] }
+  var walk = Walk(nave)
+  for deed in deeds {
+    match deed {
+      :step(length, pause) => stride(edit walk, walk.foot().x + length, walk.now + 600 + pause)
+      :stand(pause) => walk.advance_to(walk.now + pause)
+      :go_back(by) => walk = walk.traced_to(max(walk.now - by, 0))
+    }
+
+    straight = straight_through(nave, walk.steps, walk.now)
+    expect (walk.steps, walk.mistakes()) == (straight.steps, straight.mistakes())
+    expect walk.is_under_way() == straight.is_under_way()
+    expect walk.outcome == straight.outcome
+
+    // Nothing more can be done with a walk that's over, so it goes on from its last landing.
+    if walk.outcome is not none { walk = walk.traced_to(walk.steps.last()?.at else 0) }
+  }
+}
