@@ -201,7 +201,7 @@ h2, dt {
 
 .timing {
   display: grid;
-  grid-template: "chart service" var(--timing-row) / auto minmax(0, 1fr);
+  grid-template: "chart service button" var(--timing-row) / auto minmax(0, 1fr) auto;
   align-items: end;
   padding: 2px 16px 4px;
   border-top: 1px solid var(--rule);
@@ -232,7 +232,10 @@ h2, dt {
 .chart > * { position: absolute; }
 .chart .chance { top: 11px; bottom: 0; min-width: 2px; background: var(--green); }
 .chart .mark { height: 100%; margin-left: -2px; padding-left: 3px; border-left: 2px solid var(--yellow); color: var(--yellow); }
-.chart .last { right: 2px; letter-spacing: 0; text-transform: none; }
+.chart .first, .chart .last { padding-inline: 2px; letter-spacing: 0; text-transform: none; }
+.chart .last { right: 0; }
+
+.timing .go-over { grid-area: button; height: 100%; min-height: 0; margin-left: 12px; padding: 0 8px; font-size: 12px; letter-spacing: 0; }
 
 /* The order of service */
 
@@ -243,6 +246,32 @@ h2, dt {
 .scale .cue { z-index: 1; width: 2px; background: var(--orange); }
 .scale .hush { background: rgb(3 12 36 / 0.6); padding-right: 4px; color: var(--red); text-align: right; }
 .scale .elapsed { border-right: 2px solid var(--yellow); background: rgb(255 217 102 / 0.2); }
+
+/* The slider overhangs the scale by half a thumb, so that the thumb's middle is on its moment. */
+.slider { gap: 12px; }
+.slider .hush { overflow: hidden; }
+.slider .moment { width: 9ch; color: var(--yellow); letter-spacing: 0; text-align: right; text-transform: none; }
+
+.slider input {
+  z-index: 2;
+  inset: -4px -8px;
+  width: calc(100% + 16px);
+  max-width: none;
+  height: auto;
+  min-height: 0;
+  margin: 0;
+  padding: 0;
+  border: 0;
+  background: none;
+  appearance: none;
+  cursor: ew-resize;
+  touch-action: none;
+}
+
+.slider input::-webkit-slider-runnable-track { height: 22px; background: none; }
+.slider input::-moz-range-track { background: none; }
+.slider input::-webkit-slider-thumb { appearance: none; width: 16px; height: 22px; margin: 0; border: 2px solid var(--floor); border-radius: 4px; background: var(--yellow); }
+.slider input::-moz-range-thumb { box-sizing: border-box; width: 16px; height: 22px; border: 2px solid var(--floor); border-radius: 4px; background: var(--yellow); }
 
 /* The title block */
 
@@ -256,6 +285,12 @@ h2, dt {
 .invitation { flex: 5; display: grid; align-content: space-evenly; }
 .invitation p { margin: 0; font: 16px/1.35 var(--script); }
 .invitation strong { display: block; color: var(--yellow); }
+
+.going-over { flex: 4; display: grid; align-content: space-between; gap: 3px; min-width: 310px; }
+.going-over p { margin: 0; color: var(--yellow); font: 16px/1.2 var(--script); }
+.going-over div { display: grid; grid-template-columns: repeat(6, 1fr); gap: 4px; }
+.going-over button { grid-column: span 2; height: 30px; min-height: 0; padding: 0 2px; font-size: 12px; }
+.going-over button[aria-disabled="true"] { opacity: 0.45; cursor: default; }
 
 /* A reversed column stays scrolled to its end, where the latest note is. */
 .notes { flex: 5; display: flex; flex-direction: column-reverse; overflow-y: auto; }
@@ -345,7 +380,7 @@ dl.shortcuts div { display: flex; flex-direction: row-reverse; align-items: cent
   .toolbar button { width: 27px; padding: 0; }
 
   .timing { grid-template: "service" 19px / minmax(0, 1fr); }
-  .timing.playing { grid-template: "chart" var(--timing-row) "service" 22px / minmax(0, 1fr); }
+  .timing.playing { grid-template: "chart button" var(--timing-row) "service service" 22px / minmax(0, 1fr) auto; }
   .chart { width: auto; margin: 0; }
 
   .drawing > footer { flex-direction: column; height: auto; }

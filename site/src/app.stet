@@ -2,6 +2,7 @@
 import widgets/tabs
 import ./audio/speaker { Speaker, WebAudio }
 import ./chance_chart { ChanceChart }
+import ./going_over { GoOverIt }
 import ./order_of_service { OrderOfService, vicars_words }
 import ./play
 import ./rules/sheets { Sheet }
@@ -13,6 +14,7 @@ import ./verdict { Verdict }
 with Speaker = WebAudio {}
 
 fn banner() -> Text? {
+  if play.review is not none { return vicars_words(play.walk.nave, play.shown.now) }
   if play.is_paused { return "Paused. Press the plan to go on." }
   if play.mode == :watching {
     return "The draftsman is walking it. Press the plan to try for yourself."
@@ -29,13 +31,24 @@ fn banner() -> Text? {
 // The strip under the plan.
 view Timing() {
   <div class="timing" class.playing={play.mode == :playing}>
-    if play.chances_ahead() is some(ahead) { <ChanceChart shown={ahead} mark_name="Now"/> }
+    if play.review is some(review) {
+      <ChanceChart shown={review.chart()} mark_name="Step {review.chosen + 1}"/>
+    } else if play.chances_ahead() is some(ahead) {
+      <ChanceChart shown={ahead} mark_name="Now"/>
+    }
     <OrderOfService/>
+    if play.can_go_over and play.verdict is none { <GoOverIt/> }
   </div>
 }
 
 view Page() {
-  <main class="dark" on.keydown={toolbar.press(event)}>
+  <main
+    class="dark"
+    on.keydown={
+      going_over.press(event)
+      toolbar.press(event)
+    }
+  >
     <header>
       <h1>"Late, With Wet Shoes"</h1>
       <tabs.Tabs
@@ -59,7 +72,7 @@ view Page() {
     </header>
     // Tab goes straight on to the plan, since no key does anything on the panel round it.
     <tabs.Panel id="sheets" class="drawing" tabindex="-1">
-      <div class="board" class.hushed={play.walk.nave.is_hushed(play.walk.now)}>
+      <div class="board" class.hushed={play.walk.nave.is_hushed(play.shown.now)}>
         <Stage/>
         if banner() is some(words) { <p class="banner" role="status">{words}</p> }
         if play.verdict is some(outcome) { <Verdict outcome={outcome}/> }

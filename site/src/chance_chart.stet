@@ -11,6 +11,9 @@ pub view ChanceChart(shown: Chart, mark_name: Str) {
         style.width="{percent(chance.until - chance.from)}%"
       ></i>
     }
+    if shown.from < shown.mark {
+      <span class="first">"−{(shown.mark - shown.from) / 1000} s"</span>
+    }
     <span class="mark" style.left="{percent(shown.mark - shown.from)}%">{mark_name}</span>
     <span class="last">"+{(shown.from + length_ms - shown.mark) / 1000} s"</span>
   </div>

@@ -8,6 +8,7 @@ import ./rules/geometry { Point }
 import ./rules/hearing { max_stride }
 import ./rules/notes { notes_on }
 import ./rules/records { Records, Score }
+import ./rules/review { Review }
 import ./rules/route
 import ./rules/sheets { Sheet }
 import ./rules/solutions { route_for }
@@ -37,26 +38,31 @@ pub var sheet = @saved.value.first_unfinished()
 pub var walk = rehearsal(@sheet)
 pub var mode = Mode.rehearsing
 pub var is_paused = false
+pub var review: Review? = none
 var last_fumble: (Fumble, Int)? = none
 var aiming = straight_ahead
 var since_ending = 0
 var wants_lead_lines: Bool? = none
 
-pub live revisions = notes_on(@walk)
+// What's on the sheet, which is an earlier moment while the walk is being gone over.
+pub live shown = if @review is some(looking) { looking.shown() } else { @walk }
+
+pub live revisions = notes_on(@shown)
 
 pub live fumble = match @last_fumble {
   some((why, at)) if @walk.now < at + hint_ms => some(why)
   else => none
 }
 
-pub live verdict = if @mode == :playing and @since_ending >= stamp_delay_ms {
+pub live verdict = if @mode == :playing and @review is none and @since_ending >= stamp_delay_ms {
   @walk.outcome
 } else {
   none
 }
 
 pub live has_lead_lines = @wants_lead_lines else (@sheet == :chapel)
-pub live can_walk = @mode == :playing and @walk.is_under_way()
+pub live can_walk = @mode == :playing and @review is none and @walk.is_under_way()
+pub live can_go_over = @mode == :playing and @review is none and not @walk.steps.is_empty()
 
 // The walk may be the draftsman's, or over, and then its lifted foot isn't the player's to put
 // down.
@@ -69,6 +75,7 @@ pub fn open(chosen: Sheet, as_mode: Mode = :rehearsing) {
   @aiming = straight_ahead
   @since_ending = 0
   @is_paused = false
+  @review = none
   @last_fumble = none
 }
 
@@ -93,12 +100,33 @@ pub fn move_on(next: Sheet) {
 pub fn toggle_lead_lines() { @wants_lead_lines = not @has_lead_lines }
 
 pub fn set_paused(paused: Bool) {
+  if @review is not none { return }
   think_better_of_it()
   @is_paused = paused and @verdict is none
 }
 
+pub fn go_over() {
+  if not @can_go_over { return }
+  set_paused(true)
+  @review = review.open(@walk)
+}
+
+pub fn show_moment(moment: Int) {
+  if edit @review is some(looking) { looking.go_to(moment) }
+}
+
+pub fn choose_step(index: Int) {
+  if edit @review is some(looking) { looking.choose(index) }
+}
+
+// A stamp takes the focus for itself.
+pub fn close_review() {
+  @review = none
+  if @verdict is none { Window.focus("stage") }
+}
+
 pub fn tick(elapsed: Int) {
-  if @is_paused or @verdict is not none { return }
+  if @is_paused or @review is not none or @verdict is not none { return }
   if @walk.outcome is not none { @since_ending += elapsed }
   now = @walk.now + elapsed
   match @mode {
@@ -139,9 +167,12 @@ fn aim_offset() -> Point {
   }
 }
 
-pub fn aim_at(place: Point) { @aiming = :at(place) }
+pub fn aim_at(place: Point) {
+  if @review is none { @aiming = :at(place) }
+}
 
 pub fn nudge_aim(change: Point) {
+  if @review is not none { return }
   @aiming = :from_foot(aim.within_stride(aim.within_stride(aim_offset()).plus(change)))
 }
 
@@ -170,6 +201,7 @@ pub fn aimed_step() -> Step? {
 
 pub fn hold() {
   match @mode {
+    _ if @review is not none => {}
     _ if @is_paused => @is_paused = false
     :rehearsing | :watching => begin()
     :playing => @walk.lift()

@@ -55,6 +55,18 @@ pub fn Player.stride(self, hold: Duration) {
 
 pub fn Player.reading(self, selector: Str) -> Text { @tab.texts(css(selector)).join(" | ") }
 
+// Takes a full stride at each of these times, from the start of the service, and waits `until`.
+pub fn Player.full_strides(self, landings: [Int], until: Int) {
+  @tab.set_frame_rate(10)
+  var now = 0
+  for at in landings {
+    @stride(Duration.from_ms(at - now))
+    now = at
+  }
+
+  wait(Duration.from_ms(until - now))
+}
+
 // When each chance on the chart begins and ends, in words, and none if there's no chart.
 pub fn Player.chances(self) -> Text? {
   if @tab.count(css(".chart")) == 0 { none } else { @tab.attribute(css(".chart"), "aria-label") }
@@ -64,8 +76,9 @@ pub fn Player.chances(self) -> Text? {
 pub fn Player.on_the_chart(self, selector: Str) -> List<(Int, Int)> {
   chart = @tab.bounding_box(css(".chart"))
   @tab.bounding_boxes(css(selector)).map(box => {
-    [from, until] = [box.x, box.x + box.width]
-      .map(x => ((x - chart.x) / chart.width * 60.0).round().to_int_clamped()) else panic("two ends")
+    [from, until] = [box.x, box.x + box.width].map(
+      x => ((x - chart.x) / chart.width * 60.0).round().to_int_clamped()
+    ) else panic("two ends")
     (from, until)
   })
 }

@@ -139,7 +139,7 @@ fn animate() {
     frame = await frame_time()
     play.tick(min(frame - last_frame, longest_frame_ms))
     last_frame = frame
-    if clean(document.element("canvas#rings")) is some(pen) { rings.draw(pen, play.walk) }
+    if clean(document.element("canvas#rings")) is some(pen) { rings.draw(pen, play.shown) }
     if clean(document.element("canvas#figures")) is some(pen) { draw_figures(pen) }
   }
 }
@@ -164,14 +164,14 @@ fn draw_figures(pen: Pen) {
   places = layout_for(pen)
   aimed = play.aimed_step()
   if aimed is some(step) { earshot.draw(pen, play.walk, step, play.has_lead_lines) }
-  people.draw(pen, play.walk)
-  markup.draw(pen, play.walk, play.revisions, places)
+  people.draw(pen, play.shown)
+  markup.draw(pen, play.shown, play.revisions, places)
   for name in people.names(pen.viewport, play.walk.nave) { pen.label(name) }
-  shoes.draw(pen, play.walk)
+  shoes.draw(pen, play.shown)
   if aimed is some(step) {
     shoes.draw_aim(pen, play.walk, step, play.landing() is not none)
   }
 
   // Warnings come last, so that nothing is drawn over one.
-  omens.draw(pen, play.walk, places)
+  omens.draw(pen, play.shown, places)
 }

@@ -1,14 +1,19 @@
 // The boxes along the foot of the sheet.
+import ./going_over { GoingOver }
 import ./play
 import ./rules/units { meters, seconds }
 import ./rules/walk { notes_allowed }
 
 pub view TitleBlock() {
   <footer>
-    <section class="brief">
-      <h2>{play.walk.nave.title}</h2>
-      <p>{play.walk.nave.brief}</p>
-    </section>
+    if play.review is some(review) {
+      <GoingOver review={review}/>
+    } else {
+      <section class="brief">
+        <h2>{play.walk.nave.title}</h2>
+        <p>{play.walk.nave.brief}</p>
+      </section>
+    }
     if play.mode != :playing { <Invitation/> } else { <Notes/> }
     <Readings/>
   </footer>
@@ -46,9 +51,9 @@ view Notes() {
 }
 
 view Readings() {
-  live elapsed = if play.mode == :rehearsing { 0 } else { play.walk.now }
+  live elapsed = if play.mode == :rehearsing { 0 } else { play.shown.now }
   live seconds_left = max(play.walk.nave.vows_at - @elapsed, 0).ceil_div(1000)
-  live cm_left = max(play.walk.nave.goal().west - play.walk.foot().x, 0)
+  live cm_left = max(play.walk.nave.goal().west - play.shown.foot().x, 0)
 
   <dl class="readings">
     <div>

@@ -7,12 +7,13 @@ import ./audio/soundtrack
 import ./legend { Legend }
 import ./play
 
-type Action = lead_lines | show_me | pause | restart | sound | help
+type Action = lead_lines | show_me | pause | go_over | restart | sound | help
 
 const commands = [
   Command { id: Action.lead_lines, label: "Lead lines", keys: "l" },
   Command { id: Action.show_me, label: "Show me", keys: "s" },
   Command { id: Action.pause, label: "Pause", keys: "p" },
+  Command { id: Action.go_over, label: "Go over it", keys: "g" },
   Command { id: Action.restart, label: "Restart", keys: "r" },
   Command { id: Action.sound, label: "Sound", keys: "m" },
   Command { id: Action.help, label: "Key", keys: "?" },
@@ -27,11 +28,12 @@ pub fn press(event: KeyEvent) {
 
 // The focus goes back to the aisle, or the next Space would press the button again.
 fn run(chosen: Action) {
-  if chosen != :help { Window.focus("stage") }
+  if chosen is not (:help | :go_over) { Window.focus("stage") }
   match chosen {
     :lead_lines => play.toggle_lead_lines()
     :show_me => play.begin(as_mode: :watching)
     :pause => play.set_paused(not play.is_paused)
+    :go_over => play.go_over()
     :restart => play.begin()
     :sound => soundtrack.toggle()
     :help => {

@@ -1,4 +1,5 @@
 // The stamp that a sheet gets when the walk is over.
+import ./going_over { GoOverIt }
 import ./play
 import ./rules/notes { witness }
 import ./rules/units { seconds }
@@ -52,6 +53,7 @@ pub view Verdict(outcome: Outcome) {
       <button class.primary={@next is none} autofocus={@next is none} on.click={play.begin()}>
         "Try again"
       </button>
+      if play.can_go_over { <GoOverIt/> }
     </div>
   </section>
 }
