@@ -177,7 +177,7 @@ h2, dt {
 
 .verdict.failed { --stamp: var(--red); }
 .verdict p { margin: 0; font: italic 18px/1.35 var(--script); }
-.verdict .tally, .verdict .witness { color: var(--line); font: 13px var(--stencil); }
+.verdict .tally, .verdict .witness, .verdict .disclaimer { color: var(--line); font: 13px var(--stencil); }
 .verdict .row { justify-content: center; }
 
 .stamp {
@@ -201,7 +201,7 @@ h2, dt {
 
 .timing {
   display: grid;
-  grid-template: "chart service button" var(--timing-row) / auto minmax(0, 1fr) auto;
+  grid-template: "chart tracing service button" var(--timing-row) / auto auto minmax(0, 1fr) auto;
   align-items: end;
   padding: 2px 16px 4px;
   border-top: 1px solid var(--rule);
@@ -235,6 +235,7 @@ h2, dt {
 .chart .first, .chart .last { padding-inline: 2px; letter-spacing: 0; text-transform: none; }
 .chart .last { right: 0; }
 
+.tracing { grid-area: tracing; margin-right: 10px; padding-inline: 4px; background: var(--line); color: var(--floor); }
 .timing .go-over { grid-area: button; height: 100%; min-height: 0; margin-left: 12px; padding: 0 8px; font-size: 12px; letter-spacing: 0; }
 
 /* The order of service */
@@ -290,6 +291,7 @@ h2, dt {
 .going-over p { margin: 0; color: var(--yellow); font: 16px/1.2 var(--script); }
 .going-over div { display: grid; grid-template-columns: repeat(6, 1fr); gap: 4px; }
 .going-over button { grid-column: span 2; height: 30px; min-height: 0; padding: 0 2px; font-size: 12px; }
+.going-over .retake, .going-over .walk-on { grid-column: span 3; }
 .going-over button[aria-disabled="true"] { opacity: 0.45; cursor: default; }
 
 /* A reversed column stays scrolled to its end, where the latest note is. */
@@ -380,7 +382,7 @@ dl.shortcuts div { display: flex; flex-direction: row-reverse; align-items: cent
   .toolbar button { width: 27px; padding: 0; }
 
   .timing { grid-template: "service" 19px / minmax(0, 1fr); }
-  .timing.playing { grid-template: "chart button" var(--timing-row) "service service" 22px / minmax(0, 1fr) auto; }
+  .timing.playing { grid-template: "chart chart button" var(--timing-row) "tracing service service" 22px / auto minmax(0, 1fr) auto; }
   .chart { width: auto; margin: 0; }
 
   .drawing > footer { flex-direction: column; height: auto; }

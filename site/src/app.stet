@@ -36,6 +36,7 @@ view Timing() {
     } else if play.chances_ahead() is some(ahead) {
       <ChanceChart shown={ahead} mark_name="Now"/>
     }
+    if play.walk.is_tracing { <strong class="tracing">"Tracing"</strong> }
     <OrderOfService/>
     if play.can_go_over and play.verdict is none { <GoOverIt/> }
   </div>

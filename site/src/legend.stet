@@ -35,6 +35,11 @@ pub view Legend() {
       <path d="M2 26h40" stroke-width="1"/>
       <path class="yellow" d="M26 12v20" stroke-width="9"/>
     </Entry>
+    <Entry words="Walk on from here takes up the walk at the moment shown, and Retake this step at the landing before the chosen step. That walk is a tracing. It's judged like any other, but sets no record.">
+      <path d="M2 28h18"/>
+      <path d="M20 28h22" stroke-dasharray="2 4"/>
+      <path class="yellow" d="M20 28L42 10"/>
+    </Entry>
     <Entry words="Polished marble, which echoes each sound once. Nothing else echoes or blocks a sound.">
       <path d="M2 6h40" stroke-width="7"/>
       <path d="M8 34L22 10L36 34"/>

@@ -7,7 +7,7 @@ import ./rules/chart { Chart }
 import ./rules/geometry { Point }
 import ./rules/hearing { max_stride }
 import ./rules/notes { notes_on }
-import ./rules/records { Records, Score }
+import ./rules/records { Records, Score, score_of }
 import ./rules/review { Review }
 import ./rules/route
 import ./rules/sheets { Sheet }
@@ -125,6 +125,15 @@ pub fn close_review() {
   if @verdict is none { Window.focus("stage") }
 }
 
+// Takes the walk up again, paused, from a moment that was gone over.
+pub fn walk_on(take tracing: Walk) {
+  @walk = tracing
+  @since_ending = 0
+  @is_paused = true
+  @last_fumble = none
+  close_review()
+}
+
 pub fn tick(elapsed: Int) {
   if @is_paused or @review is not none or @verdict is not none { return }
   if @walk.outcome is not none { @since_ending += elapsed }
@@ -152,8 +161,9 @@ fn advance_aloud(now: Int) {
 
 fn finish(outcome: Outcome) {
   soundtrack.ending(outcome)
-  if @mode != :playing or not outcome.is_success() { return }
-  (finished, score) = (@sheet, Score { notes: @revisions.size, ms_to_spare: @walk.time_to_spare() })
+  if @mode != :playing { return }
+  score = score_of(@walk) else return
+  finished = @sheet
   @saved.change(it => it.add(finished, score))
 }
 

@@ -84,7 +84,13 @@ pub fn Player.on_the_chart(self, selector: Str) -> List<(Int, Int)> {
 }
 
 // Plays the draftsman's route by hand, at ten frames a second. `dawdle` delays the last step.
-pub fn Player.walk_the_route(self, sheet: Sheet, dawdle: Duration = 0s) {
+// After step `looks_back_after`, the walk is gone over back to 0 s, and then closed.
+pub fn Player.walk_the_route(
+  self,
+  sheet: Sheet,
+  dawdle: Duration = 0s,
+  looks_back_after: Int? = none,
+) {
   @tab.set_frame_rate(10)
   route = solutions.route_for(sheet)
   var now = 0
@@ -95,9 +101,18 @@ pub fn Player.walk_the_route(self, sheet: Sheet, dawdle: Duration = 0s) {
     if i == route.size - 1 { wait(dawdle) }
     @tab.pointer_up()
     now = move.at
+    if looks_back_after == i + 1 { @look_back() }
   }
 
   wait(4s)
+}
+
+fn Player.look_back(self) {
+  @tab.click("Go over it")
+  @tab.drag("Moment", css(".chart"))
+  expect @reading(".moment") == "0.000 s"
+  @tab.click("Close")
+  @tab.click(css("#figures"))
 }
 
 // Lets a service run from its start, and stops to look at each of these times. That's far quicker

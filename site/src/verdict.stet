@@ -45,6 +45,7 @@ pub view Verdict(outcome: Outcome) {
         <p>"That was the last sheet. The reception has a parquet floor."</p>
       }
     }
+    if play.walk.is_tracing { <p class="disclaimer">"A tracing, so it sets no record."</p> }
     // Space may still be held from the last stride, and mustn't press a button.
     <div class="row" on.keydown={if event.repeat { event.prevent_default() }}>
       if @next is some(next) {

@@ -1,9 +1,19 @@
 // The best walk on each sheet, which is kept between visits.
 import json { Json }
 import ./sheets { Sheet }
+import ./walk { Walk }
 
 pub data Score { notes: Int, ms_to_spare: Int } where 0 <= notes and 0 <= ms_to_spare
 pub Score is Json
+
+pub fn score_of(walk: Walk) -> Score? {
+  // Only a walk that got you seated, and was never taken up again, has a score to record.
+  claim (result is not none) == (walk.outcome is some(:silent | :noted) and not walk.is_tracing)
+
+  outcome = try walk.outcome
+  if walk.is_tracing or not outcome.is_success() { return none }
+  Score { notes: walk.mistakes().size, ms_to_spare: walk.time_to_spare() }
+}
 
 // A quieter walk always wins, and time only breaks a tie.
 fn Score.beats(self, other: Score) -> Bool {
