@@ -250,8 +250,11 @@ h2, dt {
 
 /* The slider overhangs the scale by half a thumb, so that the thumb's middle is on its moment. */
 .slider { gap: 12px; }
-.slider .hush { overflow: hidden; }
 .slider .moment { width: 9ch; color: var(--yellow); letter-spacing: 0; text-align: right; text-transform: none; }
+
+/* If the walk stopped too early in the hush for the word to fit, it wraps out of sight. */
+.slider .hush { overflow: hidden; }
+.slider .hush::before { content: ""; display: inline-block; }
 
 .slider input {
   z-index: 2;
@@ -269,10 +272,10 @@ h2, dt {
   touch-action: none;
 }
 
-.slider input::-webkit-slider-runnable-track { height: 22px; background: none; }
+.slider input::-webkit-slider-runnable-track { height: 18px; background: none; }
 .slider input::-moz-range-track { background: none; }
-.slider input::-webkit-slider-thumb { appearance: none; width: 16px; height: 22px; margin: 0; border: 2px solid var(--floor); border-radius: 4px; background: var(--yellow); }
-.slider input::-moz-range-thumb { box-sizing: border-box; width: 16px; height: 22px; border: 2px solid var(--floor); border-radius: 4px; background: var(--yellow); }
+.slider input::-webkit-slider-thumb { appearance: none; width: 16px; height: 18px; margin: 0; border: 2px solid var(--floor); border-radius: 4px; background: var(--yellow); }
+.slider input::-moz-range-thumb { box-sizing: border-box; width: 16px; height: 18px; border: 2px solid var(--floor); border-radius: 4px; background: var(--yellow); }
 
 /* The title block */
 
@@ -289,9 +292,9 @@ h2, dt {
 
 .going-over { flex: 4; display: grid; align-content: space-between; gap: 3px; min-width: 310px; }
 .going-over p { margin: 0; color: var(--yellow); font: 16px/1.2 var(--script); }
-.going-over div { display: grid; grid-template-columns: repeat(6, 1fr); gap: 4px; }
-.going-over button { grid-column: span 2; height: 30px; min-height: 0; padding: 0 2px; font-size: 12px; }
-.going-over .retake, .going-over .walk-on { grid-column: span 3; }
+.going-over div { display: grid; grid-template-columns: 1fr 1fr 56px; grid-auto-rows: 32px; gap: 4px; }
+.going-over button { height: auto; min-height: 0; padding: 0 2px; font-size: 12px; line-height: 1.1; white-space: normal; }
+.going-over .close { grid-area: 1 / 3 / 3; }
 .going-over button[aria-disabled="true"] { opacity: 0.45; cursor: default; }
 
 /* A reversed column stays scrolled to its end, where the latest note is. */
@@ -339,7 +342,7 @@ dl.shortcuts div { display: flex; flex-direction: row-reverse; align-items: cent
 @media (max-width: 1100px) {
   .toolbar span { display: none; }
   .drawing > footer > * { padding: 6px 10px; }
-  .brief p, .invitation p, .notes p, .notes em { font-size: 14px; line-height: 1.2; }
+  .brief p, .invitation p, .going-over p, .notes p, .notes em { font-size: 14px; line-height: 1.2; }
   .invitation button { min-height: 32px; font-size: 12px; }
   .readings { width: 170px; }
 }
@@ -368,10 +371,27 @@ dl.shortcuts div { display: flex; flex-direction: row-reverse; align-items: cent
   .drawing > footer:has(.notes) { height: var(--note-row); }
   .drawing > footer > .notes { padding-block: 2px; }
   .drawing > footer:has(.notes) .brief, .readings div:has(#best), .invitation span { display: none; }
+
+  /* There's no height to spare, so a walk is gone over from a column beside the plan. */
+  .drawing:has(.going-over) {
+    --banner-row: 34px;
+    display: grid;
+    grid-template: "board panel" minmax(0, 1fr) "timing timing" auto "notes readings" var(--note-row) / minmax(0, 1fr) 170px;
+  }
+
+  .drawing:has(.going-over) .banner { line-height: 15px; }
+  .drawing:has(.going-over) > .timing { grid-area: timing; border-bottom: 1px solid var(--rule); }
+  .drawing > footer:has(.going-over) { display: contents; }
+  .drawing > footer > .going-over { grid-area: panel; min-width: 0; padding: 6px; border-left: 1px solid var(--rule); }
+  .going-over ~ .readings { width: auto; }
+  .going-over div { grid-template-columns: 1fr 1fr; }
+  .going-over .close { grid-area: 3 / span 2; }
 }
 
 @media (max-height: 520px) and (min-width: 480px) and (max-width: 700px) {
   .invitation + .readings { display: none; }
+  .chart { width: 29vw; margin-right: 10px; }
+  .chart:has(.first) { min-width: 170px; }
 }
 
 @media (max-width: 760px) and (min-height: 521px), (max-width: 479px) {
@@ -390,7 +410,28 @@ dl.shortcuts div { display: flex; flex-direction: row-reverse; align-items: cent
   .drawing > footer:has(.notes) .brief, .readings div:has(#best), .invitation span { display: none; }
   .invitation { gap: 6px; }
   .notes { height: var(--note-row); }
+  .going-over { order: -2; min-width: 0; }
+  .going-over p { min-height: 30px; line-height: 15px; }
+  .going-over div { grid-template-columns: 9fr 6fr 10fr 10fr 7fr; gap: 3px; }
+  .going-over button { font-size: 11px; }
+  .going-over .close { grid-area: 1 / 5; }
   .readings { order: -1; display: flex; justify-content: space-between; width: auto; }
+}
+
+/* The longest stamp has to keep clear of the tools. */
+@media (max-height: 560px) {
+  .verdict { gap: 3px; padding: 9px 12px 6px; }
+  .verdict p { font-size: 15px; }
+  .verdict button { height: 32px; min-height: 0; }
+  .stamp { margin-bottom: 6px; font-size: 17px; }
+}
+
+/* The tabs and the tools keep to one row, which pays for the chart's. */
+@media (max-width: 359px) {
+  main > header { padding-inline: 2px; }
+  [role="tablist"], .toolbar { gap: 1px; }
+  [role="tab"] { width: 25px; height: 25px; }
+  .toolbar button { width: 25px; }
 }
 
 /* In the smallest windows, the title gives way and the brief scrolls. */

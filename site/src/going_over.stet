@@ -32,13 +32,11 @@ pub view GoingOver(review: Review) {
     <div>
       <Choice review={review} index={review.chosen - 1}>"Previous step"</Choice>
       <Choice review={review} index={review.chosen + 1}>"Next step"</Choice>
-      <button on.click={play.close_review()}>"Close"</button>
-      <button class="retake" on.click={play.walk_on(review.before_the_step())}>
-        "Retake this step"
-      </button>
+      <button on.click={play.walk_on(review.before_the_step())}>"Retake this step"</button>
       if play.shown.is_under_way() {
-        <button class="walk-on" on.click={play.walk_on(play.shown)}>"Walk on from here"</button>
+        <button on.click={play.walk_on(play.shown)}>"Walk on from here"</button>
       }
+      <button class="close" on.click={play.close_review()}>"Close"</button>
     </div>
   </section>
 }

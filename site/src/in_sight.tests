@@ -2,6 +2,7 @@
 import test_tabs { BoundingBox, BrowserTab, css, wait }
 import ./player { Player, Screen, slip_into }
 import ./rules/geometry { Point }
+import ./rules/sheets { Sheet }
 
 with test_tabs
 
@@ -74,6 +75,12 @@ fn expect_banner(player: Player, words: Str, screen: Screen, stage: BoundingBox)
   expect_plan_in_sight(player.tab, screen)
 }
 
+test "an upright phone's plan is still turned, with the chart under it" {
+  set_time_limit(120s)
+  player = slip_into(:chapel, screen: each(Screen.small_phone, :phone))
+  expect player.chances() is not none and player.viewport.is_turned
+}
+
 test "the Key's button is on the screen of a small phone that's on its side" {
   tab = Player(:chapel).tab
   tab.resize(568, 320)
@@ -143,5 +150,57 @@ test "in any window, the whole of the latest note is in sight, be it long or the
   in_each_window(tab, window => {
     expect_latest_note_in_sight(tab)
     expect tab.bounding_boxes(css(".notes, button")).all(box => is_inside(box, window))
+  })
+}
+
+const controls = "button, input, dd, #stage, .chart, .tracing, .banner, .going-over p, .notes"
+
+// Each is whole, on the screen and clear of the rest, and the plan has a third of the height.
+fn expect_controls_in_sight(tab: BrowserTab, window: BoundingBox) {
+  boxes = tab.bounding_boxes(css(controls)).filter(box => box.width > 0.0)
+  expect boxes.filter(box => not is_inside(box, window)) == []
+  expect boxes.filter(box => boxes.count(other => other.overlaps(box)) > 1) == []
+  expect tab.bounding_box(css("#stage")).height >= window.height / 3.0
+}
+
+test "in any window, a tracing and its chart are in sight as it's walked and as it's gone over" {
+  set_time_limit(10m)
+  player = slip_into(:cathedral, screen: :phone)
+  tab = player.tab
+  tab.click("Lead lines")
+  player.full_strides([41_900], 43_000)
+  tab.press("g")
+  tab.click("Walk on from here")
+  expect tab.is_visible("Go over it") and tab.is_visible("Tracing") and player.chances() is not none
+  in_each_window(tab, window => expect_controls_in_sight(tab, window))
+
+  tab.press("g")
+  expect player.reading(".banner").starts_with("“If anyone") and tab.is_visible("Walk on from here")
+  in_each_window(tab, window => {
+    expect_controls_in_sight(tab, window)
+    expect_latest_note_in_sight(tab)
+    labels = tab.bounding_boxes(css(".chart span"))
+    expect not labels[1].overlaps(labels[2])
+  })
+}
+
+test "in any window, a tracing's stamp is on the screen, and covers no control" {
+  set_time_limit(10m)
+
+  // The first has the most buttons, and the last has the most words.
+  sheet = each(Sheet.chapel, :cathedral)
+  player = slip_into(sheet, screen: :phone)
+  tab = player.tab
+  player.stride(700ms)
+  tab.press("g")
+  tab.click("Retake this step")
+  tab.press("space")
+  player.walk_the_route(sheet)
+  expect player.reading(".stamp, .disclaimer") == "Approved | A tracing, so it sets no record."
+  in_each_window(tab, window => {
+    stamp = tab.bounding_box(css(".verdict"))
+    expect is_inside(stamp, window)
+    expect tab.bounding_boxes(css("header button, .tracing")).filter(box => box.overlaps(stamp))
+      == []
   })
 }
