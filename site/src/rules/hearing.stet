@@ -1,5 +1,5 @@
 // Who a squeak reaches, and whether they notice it.
-import ./geometry { Point }
+import ./geometry { Point, distance }
 import ./noises { Cover }
 import ./seating { Listener, Seating }
 import ./sound { Ms, Ring, Wave }
@@ -68,7 +68,7 @@ pub fn is_drowned(covers: [Cover], ear: Point, loudness: Int, now: Ms) -> Bool {
 }
 
 // What the player can see: the ear is inside the ring that's drawn for this wave.
-spec fn is_under_ring(wave: Wave, ear: Point, now: Ms) -> Bool {
+pub spec fn is_under_ring(wave: Wave, ear: Point, now: Ms) -> Bool {
   wave.ring_at(now) is some(ring) and ring.has(ear)
 }
 
@@ -82,6 +82,7 @@ pub spec fn is_as_shown(arrival: Arrival, covers: [Cover]) -> Bool {
   }
 
   is_under_ring(arrival.wave, ear, arrival.at)
+    and arrival.at == arrival.wave.start + distance(arrival.wave.center, ear) * sound.ms_per_cm
     and arrival.loudness == arrival.wave.loudness_at(ear)
     and arrival.is_noticed == not is_hidden
 }

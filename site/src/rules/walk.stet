@@ -65,14 +65,14 @@ spec fn follows_on(step: Step, earlier: [Step], nave: Nave) -> Bool {
 }
 
 // A step's waves are the squeak of that stride, from where it lands, and an echo off each wall.
-spec fn squeaks_and_echoes(step: Step, nave: Nave) -> Bool {
+pub spec fn squeaks_and_echoes(step: Step, nave: Nave) -> Bool {
   Stride.of(distance(step.from, step.to)) is some(stride)
     and sound.is_sound_and_echoes(step.waves, hearing.squeak(step.to, stride, step.at), nave.walls)
 }
 
 // Everyone in earshot of the squeak or its echoes has a verdict, and it's the one that the rings
 // show.
-spec fn is_judged_fairly(step: Step, nave: Nave, covers: [Cover]) -> Bool {
+pub spec fn is_judged_fairly(step: Step, nave: Nave, covers: [Cover]) -> Bool {
   is_complete = every wave in step.waves {
     hearing.overlooks_nobody(step.arrivals, wave, nave.seating.listeners)
   }
@@ -213,6 +213,8 @@ pub fn Walk.step_to(edit self, place: Point) {
 pub fn Walk.mistakes(self) -> List<Arrival> {
   claim if is_unnoticed(@steps) { result.is_empty() }
   claim result.size == mistakes_by(@steps, @now)
+  claim every mistake in result { mistake.at <= @now }
+  claim every i in 0..result.size { result[i].at <= result[result.size - 1].at }
 
   var heard = List<Arrival>()
   for step in @steps {
