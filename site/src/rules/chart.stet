@@ -1,6 +1,6 @@
 // Six seconds of a stride's chances, and the moment that they're measured against.
 import ./aim
-import ./chances { Span }
+import ./chances { Span, is_within }
 import ./geometry { Point }
 import ./hearing { max_stride }
 import ./walk { Walk }
@@ -10,6 +10,10 @@ pub const length_ms = 6000
 pub data Chart { from: Int, mark: Int, chances: List<Span> }
 
 pub fn Chart.new(found: [Span], from: Int, mark: Int) -> Chart {
+  claim every at: Int {
+    is_within(result.chances, at) == (from <= at < from + 6000 and is_within(found, at))
+  }
+
   Chart { from, mark, chances: chances.overlaps(found, [Span { from, until: from + length_ms }]) }
 }
 

@@ -13,6 +13,9 @@ pub type Review { pub readonly walk: Walk, pub readonly chosen: Int, pub readonl
 
 // It opens as the latest note was earned, or else as the last step landed.
 pub fn open(take walk: Walk) -> Review? {
+  claim (result is none) == (old walk).steps.is_empty()
+  claim if result is some(review) { identical(review.walk, old walk) }
+
   last = try walk.steps.last()
   latest = walk.mistakes().last()
     else return Review { chosen: walk.steps.size - 1, moment: last.at, walk }

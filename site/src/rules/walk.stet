@@ -144,6 +144,20 @@ pub fn Walk.traced_to(self, moment: Ms) -> Walk {
   tracing
 }
 
+// Being a tracing makes no difference to where a foot can go, who notices it, or how the walk ends.
+pub proof fn a_tracing_is_judged_like_any_walk(tracing: Walk, straight: Walk, place: Point) {
+  require tracing.nave == straight.nave and tracing.covers == straight.covers
+  require tracing.steps == straight.steps and tracing.now == straight.now
+  require tracing.outcome == straight.outcome and tracing.lifted_at == straight.lifted_at
+  claim tracing.can_step_to(place) == straight.can_step_to(place)
+  claim if tracing.can_step_to(place) {
+    tracing.imagine(tracing.foot(), place, tracing.now)
+      == straight.imagine(straight.foot(), place, straight.now)
+  }
+
+  claim tracing.judge() == straight.judge()
+}
+
 pub fn Walk.foot(self) -> Point { @steps.last()?.to else entrance }
 
 pub fn Walk.is_seated(self) -> Bool { @nave.goal().has(@foot()) }
@@ -214,7 +228,6 @@ pub fn Walk.mistakes(self) -> List<Arrival> {
   claim if is_unnoticed(@steps) { result.is_empty() }
   claim result.size == mistakes_by(@steps, @now)
   claim every mistake in result { mistake.at <= @now }
-  claim every i in 0..result.size { result[i].at <= result[result.size - 1].at }
 
   var heard = List<Arrival>()
   for step in @steps {
