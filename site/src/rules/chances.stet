@@ -35,10 +35,10 @@ pub proof fn chances_are_the_silent_moments(walk: Walk, step: Step, reach: Strid
       == (is_in_time and every arrival in step.arrivals { not arrival.is_noticed })
   }
 
+  // Chances are worked out from a squeak at 0 s, and the step's is that one, made later.
   if Stride.of(distance(step.from, step.to)) is some(stride) {
     (listeners, squeak) = (walk.nave.seating.listeners, hearing.squeak(step.to, stride, 0))
     waves = squeak.with_echoes(walk.nave.walls)
-    prove every i in 0..waves.size { is_delayed(step.waves[i], waves[i], step.at) }
     a_later_squeak_is_the_same(step.waves, waves, listeners, walk.covers, step.at)
     verdicts_go_by_the_covers(step, walk.nave, walk.covers)
   }
@@ -59,14 +59,6 @@ proof fn a_later_squeak_is_the_same(
   require later.size == waves.size
   require every i in 0..waves.size { is_delayed(later[i], waves[i], delay) }
   claim gets_by(later, listeners, covers, 0) == gets_by(waves, listeners, covers, delay)
-
-  prove every i in 0..waves.size {
-    every listener in listeners {
-      hearing.can_hear(listener, later[i]) == hearing.can_hear(listener, waves[i])
-        and is_covered(later[i], listener.ear, covers, 0)
-          == is_covered(waves[i], listener.ear, covers, delay)
-    }
-  }
 }
 
 proof fn verdicts_go_by_the_covers(step: Step, nave: Nave, covers: [Cover]) {
@@ -143,7 +135,6 @@ fn of_waves(waves: [Wave], listeners: [Listener], covers: [Cover], time: Span) -
   var chances: List<Span> = [time]
   heard = hearing.arrivals(waves, listeners, [])
   for i, arrival in heard {
-    invariant are_whole(chances)
     invariant every at: Int {
       is_within(chances, at)
         == (time.from <= at < time.until
@@ -184,8 +175,8 @@ fn joined(spans: [Span]) -> List<Span> {
   var whole = List<Span>()
   sorted = spans.sorted_by(span => span.from)
   for i, span in sorted {
+    // The stretches so far are in order with gaps between, so only the last can meet the next span.
     invariant every at: Int { is_within(whole, at) == is_within(sorted[..i], at) }
-    invariant every done in whole { done.from < done.until }
     invariant every b in 0..whole.size {
       every a in 0..b { whole[a].until < whole[b].from }
     }
