@@ -4,7 +4,7 @@ import sys
 from concurrent.futures import ThreadPoolExecutor
 
 sys.dont_write_bytecode = True
-from support.chromium import Page
+from support.chromium import Page, picture_of, tab_key
 
 HELPERS = """
 window.press = label => $(`button[aria-label="${label}"]`).click()
@@ -134,19 +134,6 @@ def a_right_click_puts_the_foot_back(menu_on_up, first_up, last_up):
         assert to_go == "11.4 m", f"a step was taken, with {menu_on_up=} and {first_up=}"
 
 
-def tab_key(page):
-    for kind in ["keyDown", "keyUp"]:
-        page.call("Input.dispatchKeyEvent", type=kind, key="Tab", windowsVirtualKeyCode=9)
-
-
-def picture_of(page, element, margin=0):
-    page.run("waitFrames(2).then(() => until(() => !document.getAnimations().length))")
-    box = page.run(f"{element}.getBoundingClientRect().toJSON()")
-    clip = {side: box[side] - margin for side in ["x", "y"]}
-    clip |= {side: box[side] + 2 * margin for side in ["width", "height"]}
-    return page.call("Page.captureScreenshot", clip={**clip, "scale": 1})["data"]
-
-
 def the_plan_is_marked_while_it_has_the_focus(width, height):
     with Page(width, height, HELPERS) as page:
         page.run("openSheet(6); press('Restart'); waitFrames(10).then(() => press('Pause'))")
@@ -160,20 +147,6 @@ def the_plan_is_marked_while_it_has_the_focus(width, height):
         assert page.run(f"compare('{png}')")["wrong"] == 0, "the mark hides some of the drawing"
         tab_key(page)
         assert picture_of(page, "$('#stage')") == unmarked, "the mark outlasts the focus"
-
-
-def every_stop_of_the_tab_key_is_marked(opener):
-    with Page(800, 600, HELPERS) as page:
-        page.run(f"{opener}; press('Pause'); window.stops = []")
-        while True:
-            tab_key(page)
-            if page.run("stops.includes(document.activeElement)"):
-                break
-            if page.run("stops.unshift(document.activeElement); stops[0] !== document.body"):
-                focused = picture_of(page, "stops[0]", 4)
-                name = page.run("stops[0].blur(); stops[0].id || stops[0].textContent")
-                assert picture_of(page, "stops[0]", 4) != focused, f"{name} has no focus mark"
-        assert page.run("stops.includes($('#stage'))")
 
 
 def only_the_keyboard_brings_the_mark(press, selector):
@@ -198,8 +171,6 @@ def checks():
         yield a_right_click_puts_the_foot_back, menu_on_up, "left", "right"
     for size in [(1280, 800), (390, 800), (480, 320)]:
         yield the_plan_is_marked_while_it_has_the_focus, *size
-    for opener in ["openSheet(1)", "press('Restart')"]:
-        yield every_stop_of_the_tab_key_is_marked, opener
 
 
 with ThreadPoolExecutor(2) as pool:

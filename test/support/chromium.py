@@ -96,3 +96,16 @@ class Page:
         reply = self.call("Runtime.evaluate", expression=code, returnByValue=True, awaitPromise=True)
         assert "exceptionDetails" not in reply, reply["result"]
         return reply["result"].get("value")
+
+
+def tab_key(page):
+    for kind in ["keyDown", "keyUp"]:
+        page.call("Input.dispatchKeyEvent", type=kind, key="Tab", windowsVirtualKeyCode=9)
+
+
+def picture_of(page, element, margin=0):
+    page.run("waitFrames(2).then(() => until(() => !document.getAnimations().length))")
+    box = page.run(f"{element}.getBoundingClientRect().toJSON()")
+    clip = {side: box[side] - margin for side in ["x", "y"]}
+    clip |= {side: box[side] + 2 * margin for side in ["width", "height"]}
+    return page.call("Page.captureScreenshot", clip={**clip, "scale": 1})["data"]

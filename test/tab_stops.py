@@ -1,0 +1,39 @@
+#!/usr/bin/env python3
+"""Checks on the built site that wherever the Tab key stops, the screen shows it."""
+import sys
+
+sys.dont_write_bytecode = True
+from support.chromium import Page, picture_of, tab_key
+
+HELPERS = """
+window.press = label => $(`button[aria-label="${label}"]`).click()
+window.goOverAStep = async () => {
+  const space = kind => $('#stage').dispatchEvent(new KeyboardEvent(kind, { key: ' ' }))
+  press('Restart')
+  space('keydown')
+  await waitFrames(8)
+  space('keyup')
+  await until(() => $('.go-over'))
+  $('.go-over').click()
+  await until(() => $('.going-over'))
+}
+"""
+
+
+def every_stop_of_the_tab_key_is_marked(opener):
+    with Page(800, 600, HELPERS) as page:
+        page.run(opener)
+        page.run("press('Pause'); window.stops = []")
+        while True:
+            tab_key(page)
+            if page.run("stops.includes(document.activeElement)"):
+                break
+            if page.run("stops.unshift(document.activeElement); stops[0] !== document.body"):
+                focused = picture_of(page, "stops[0]", 4)
+                name = page.run("stops[0].blur(); stops[0].id || stops[0].textContent")
+                assert picture_of(page, "stops[0]", 4) != focused, f"{name} has no focus mark"
+        assert page.run("stops.includes($('#stage'))")
+
+
+for opener in ["$('[role=tab]').click()", "press('Restart')", "goOverAStep()"]:
+    every_stop_of_the_tab_key_is_marked(opener)
