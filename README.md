@@ -18,8 +18,13 @@ It's a web page that draws on a 2D canvas, written in Stet. Stet's pages are exp
 | Stretch your leg | Hold the button | Hold Space | Keep your finger down |
 | Step | Release | Release | Lift it |
 | Think better of it | Right click | Escape | Drag the footprint back to your shoe |
+| Go over your walk | **Go over it** | G | **Go over it** |
+| See another moment | Drag the slider | Arrows, Home and End | Drag the slider |
+| Stop going over it | **Close** | Escape | **Close** |
 
-Longer strides squeak farther. Everyone that a step would reach gets a halo, which is green while something loud enough is on them. **Lead lines** do the timing for you, **Show me** has the draftsman walk the aisle in silence, and **Key** explains each mark. Your best walk on each sheet is kept in the browser.
+Longer strides squeak farther. Everyone that a step would reach gets a halo, which is green while something loud enough is on them. **Lead lines** do the timing for you and chart the next 6 s of chances, **Show me** has the draftsman walk the aisle in silence, and **Key** explains each mark. Your best walk on each sheet is kept in the browser.
+
+While you go over a walk, a chart and a line say how early or late the chosen step was. **Walk on from here** and **Retake this step** take the walk up again, as a tracing.
 
 ## The rules that it keeps
 
@@ -49,7 +54,7 @@ The brief left the rest open, and this is what was decided.
 - Each nave keeps the same timetable on every try, and all six are open from the start.
 - While you walk, the chart is for the whole stride that you're aiming, and supposes that a foot that's down is lifted now. An aim that slides along the pews has no chance until letting go would really land there.
 - A chance only says that nobody would notice. It's shown even if an earlier squeak, still on its way, will end the walk first.
-- Going over a walk changes nothing, not even your aim. The slider ends where the clock stopped, which on a stamp is 0.9 s after the ending.
+- Going over a walk changes nothing, not even your aim, and starts no sound. One that's already ringing dies away, as it does in a pause. The slider ends where the clock stopped, which on a stamp is 0.9 s after the ending.
 - The line on a step gives the nearest chance of 0.3 s or more in the whole service, and the earlier in a tie. It tells of a squeak that will be noticed, even if the clock stopped before it was.
 - Any walking on makes a tracing, even from the last moment or from the door. A record that was set before you went over the walk stays.
 
@@ -84,6 +89,20 @@ The rules are in site/src/rules, which has no vars or views, and but for one abo
 - Each of the six aisles has a silent route that ends before the vows. The compiler walks a stored route down each, under the same rules as a player.
 - Adding a score keeps the quieter of it and that sheet's record, or the quicker if they tie, and changes nothing else.
 
+**Chances** (chances.stet, chart.stet, timing.stet, aim.stet)
+
+- A moment is in one of a stride's chances exactly when the leg could have stretched by then, the vows haven't begun, and nobody would notice a step that landed then, or its echoes. No chance is empty, or only a piece of a longer one.
+- Once the leg has stretched as far as the chart waits for, letting go lands the whole stride.
+- A chart has every moment of the chances that it's given, within its 6 s, and no other. Giving it the right stride and the right 6 s is only tested.
+- What's found for the line is true of the chances that it's given. The step was in one, or was that far from the nearest silent moment of any that lasts 0.3 s, with the earlier in a tie, or none lasts that long. Both ends round inward to tenths. The words, and rounding the gap up, are only tested.
+
+**Going over a walk, and walking on** (review.stet, walk.stet, records.stet)
+
+- Any walk with a step can be gone over. Moving the slider or choosing a step never changes the walk, and the slider never changes the choice. Which step and moment it opens on are only tested.
+- A walk that's turned back has just the steps that had landed by then, each with the verdicts that it had, and has an ending just if it had earned one. It's a tracing, and stays one.
+- All that's proved of a walk holds for a tracing. Beside an ordinary walk in the same state, it allows the same steps, gives them the same verdicts and earns the same ending. Comparing it with the same steps walked from the door is only tested.
+- A walk has a score just if it was approved, with or without notes, and isn't a tracing. That the page saves no other score is only tested.
+
 **The lettering** (drawing/room.stet)
 
 - Any room that's found for a word is clear of every box that it was told to avoid, and a word that's clear already stays put. Listing those boxes, and that there is room, are only tested.
@@ -99,15 +118,16 @@ The rules are in site/src/rules, which has no vars or views, and but for one abo
 
 **That the page leaves the canvas in sight.** In four windows, from 320 by 568 and 740 by 340 to 1280 by 800, the plan is all on the screen, and no banner or other element lies over it. The banner has a row of its own, so the plan doesn't move when one appears. Only the Key, which pauses your walk or the draftsman's, and the stamp that ends yours are drawn over the plan.
 
-In 67 windows, down to 320 by 450 and 480 by 320, every button is on the screen, the plan has a third of its height, and the latest note is in sight. No aunt's name is lettered over a guest, in the four windows above.
+In 67 windows, down to 320 by 450 and 480 by 320, every button is on the screen, the plan has a third of its height, and the latest note is in sight. The chart, the slider, the line and the word "Tracing" are on the screen in each of them too, clear of the plan and of each other, and a tracing's stamp covers no control. No aunt's name is lettered over a guest, in the four windows above.
 
-**What only a real browser shows.** test/real_browser.py compares screenshots of the last sheet with its canvases, before the hush and in it. It also checks that the picture is never a frame behind the clock, that a first press of any kind brings sound, and that a right click puts a foot back whenever the system opens its menus. Every stop of the Tab key has a focus mark, and the plan's hides nothing.
+**What only a real browser shows.** test/real_browser.py compares screenshots of the last sheet with its canvases, before the hush and in it. It also checks that the picture is never a frame behind the clock, that a first press of any kind brings sound, and that a right click puts a foot back whenever the system opens its menus. The plan's focus mark hides nothing, and test/tab_stops.py checks that every stop of the Tab key has one.
 
 **That lettering can be read,** at 1280 by 800 and 390 by 800. test/lettering.py compares every pair of words on each sheet, through all its captions and a walk that's all full strides. It leaves out the stride's length, the shoe's noises, ✓ and !. Tags and remarks are tried against every listener in drawing/layout.tests, with a stand-in for the fonts.
 
 **The rest.**
 
 - That each route is still silent if any one step is 0.2 s early or late, and that the first and the last can be walked with a mouse.
+- That the chart draws each chance where it belongs, that the slider brings back the same pixels at a few places on the plan, and that a step can be retaken by keys alone and by touch alone.
 - The wording of notes, banners and stamps, how long a hint lasts, the figures in the title block, saving, the phone layout, and the controls, including gestures that are interrupted.
 - Which sounds are played, and when. They're synthesized, and nobody has yet judged them by ear.
 
@@ -117,6 +137,6 @@ Places, times and strides have ranges, and no sound may be due in the first two 
 
 ## The code
 
-site/src/play.stet has the game's state, and stage.stet has the canvases, the controls and the loop that moves the clock. drawing/ paints, and audio/ makes the noises. The naves are seating charts and timetables in rules/sheets.stet. If you change one, rules/solutions.tests prints the new route to store.
+site/src/play.stet has the game's state, and stage.stet has the canvases, the controls and the loop that moves the clock. going_over.stet has the controls for going over a walk, but for its slider, which is in order_of_service.stet. drawing/ paints, and audio/ makes the noises. The naves are seating charts and timetables in rules/sheets.stet. If you change one, rules/solutions.tests prints the new route to store.
 
-The page uses Stet's look, icons, tabs, dialog, tooltips and shortcuts. It leaves out toasts, since the draftsman's notes have to stay on the sheet, and extra/zoomable, since the whole plan has to stay in view for every warning to be seen.
+The page uses Stet's look, icons, tabs, dialog, tooltips and shortcuts. It leaves out toasts, since the draftsman's notes have to stay on the sheet, and extra/zoomable, since the whole plan has to stay in view for every warning to be seen. The slider is the browser's own, since widgets/range_slider has two thumbs.
