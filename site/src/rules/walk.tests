@@ -2,6 +2,7 @@ import ./fixtures { chapel, stride }
 import ./geometry { Rect, Wall }
 import ./nave { Hush, Obstacle }
 import ./noises { Cue }
+import ./seating
 import ./sheets { Sheet }
 
 // This is on the guest from 4000 until 6200.
@@ -136,6 +137,16 @@ test "walking on from a landing doesn't spare the foot its recovery, or keep a l
   expect walk.traced_to(1000).lifting_time() == 1450 and walk.traced_to(4000).lifting_time() == 4000
 }
 
+test "a last step that nobody hears ends a tracing at the next tick, as it does any walk" {
+  var walk = Walk(Nave { ..chapel(), seating: seating.read_chart("...\n===\n...") })
+  stride(edit walk, 185, 1000)
+  if each(true, false) { walk = walk.traced_to(1000) }
+  for i in 2..=11 { stride(edit walk, 150 + 35 * i, 1000 * i) }
+  expect walk.is_seated() and walk.steps[10].arrivals.is_empty() and walk.outcome is none
+  walk.advance_to(11_000)
+  expect walk.outcome == :silent
+}
+
 type Length = Int where 35 <= it <= 150
 type Pause = Int where 0 <= it <= 3000
 type Deed = step(Length, Pause) | stand(Pause) | go_back(Pause)
@@ -157,7 +168,12 @@ test "however often it's taken up again, a walk is judged as its steps would be 
   var walk = Walk(nave)
   for deed in deeds {
     match deed {
-      :step(length, pause) => stride(edit walk, walk.foot().x + length, walk.now + 600 + pause)
+      :step(length, pause) => {
+        stride(edit walk, walk.foot().x + length, walk.now + 600 + pause)
+
+        // Any walk only gets its ending at the next tick, which the straight one is given too.
+        walk.advance_to(walk.now)
+      }
       :stand(pause) => walk.advance_to(walk.now + pause)
       :go_back(by) => walk = walk.traced_to(max(walk.now - by, 0))
     }
