@@ -31,7 +31,7 @@ pub view Legend() {
       <path class="green" d="M16 24h14" stroke-width="12"/>
       <path class="yellow" d="M4 8v23"/>
     </Entry>
-    <Entry words="Go over it stops the service, once you've taken a step. Drag the slider, or use the arrow keys, to see any moment again. The chart then has the chosen step's chances for 3 s either side of its landing. Close or Escape leaves everything as it was.">
+    <Entry words="Go over it stops the service, once you've taken a step. Drag the slider, or use the arrow keys, to see any moment again. Previous step and Next step choose a step. The chart has its chances for 3 s either side, and a line says how early or late it was. Close or Escape leaves everything as it was.">
       <path d="M2 26h40" stroke-width="1"/>
       <path class="yellow" d="M26 12v20" stroke-width="9"/>
     </Entry>

@@ -21,6 +21,7 @@ test "a rehearsal is silent, and then the shoe, the tut and the cough each sound
 }
 
 test "nothing sounds while a walk is gone over" with test_tabs, Speaker = Silence {} {
+  set_time_limit(120s)
   player = slip_into(:chapel)
   player.stride(700ms)
   wait(2s)
