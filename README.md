@@ -10,6 +10,10 @@ It's a web page that draws on a 2D canvas, written in Stet. Stet's pages are exp
     stet prove
     stet release        # writes the site to site/dist
 
+## An open question
+
+**Should a finger's drag have changed with Closer off?** It used to move the footprint 1 cm for each pixel, so 10 pixels made a stride of 100 cm into 110. The ticket that added Closer says that the plan is as it was with it off, but its third case has that same drag make 149 cm. The case was followed, so the footprint now keeps pace with the finger, which on a phone is about five times as fast as before. The old pace would give 110 cm, and 105 with Closer on. It's set in `move_pointer`, in site/src/stage.stet.
+
 ## How to play
 
 | | Mouse | Keys | Touch |
@@ -18,11 +22,14 @@ It's a web page that draws on a 2D canvas, written in Stet. Stet's pages are exp
 | Stretch your leg | Hold the button | Hold Space | Keep your finger down |
 | Step | Release | Release | Lift it |
 | Think better of it | Right click | Escape | Drag the footprint back to your shoe |
+| Lean closer, or back | **Closer** | C | **Closer** |
 | Go over your walk | **Go over it** | G | **Go over it** |
 | See another moment | Drag the slider | Arrows, Home and End | Drag the slider |
 | Stop going over it | **Close** | Escape | **Close** |
 
 Longer strides squeak farther. Everyone that a step would reach gets a halo, which is green while something loud enough is on them. **Lead lines** do the timing for you and chart the next 6 s of chances, **Show me** has the draftsman walk the aisle in silence, and **Key** explains each mark. Your best walk on each sheet is kept in the browser.
+
+**Closer**, under the plan, draws it twice as large and follows your shoe. A warning that's out of view then has a dial at the edge, with an arrow toward its source.
 
 While you go over a walk, a chart and a line say how early or late the chosen step was. **Walk on from here** and **Retake this step** take the walk up again, as a tracing.
 
@@ -35,6 +42,8 @@ While you go over a walk, a chart and a line say how early or late the chosen st
 5. **A step that lands in a chance is never noticed, and one that lands outside them always is.**
 6. **A tracing is judged exactly as the same steps would be if walked straight through.**
 7. **Only a walk that was never taken up again changes a record or a seal.**
+8. **The same steps earn the same notes, stamp and record, with Closer on or off.**
+9. **Your foot lands where its footprint was shown.**
 
 A *chance* is an unbroken stretch of time in which a given stride could land and nobody would notice it or its echoes. It begins no sooner than the foot could have recovered and the leg stretched that far, and ends by the vows. A *tracing* is a walk that was taken up again from an earlier moment.
 
@@ -57,6 +66,11 @@ The brief left the rest open, and this is what was decided.
 - Going over a walk changes nothing, not even your aim, and starts no sound. One that's already ringing dies away, as it does in a pause. The slider ends where the clock stopped, which on a stamp is 0.9 s after the ending.
 - The line on a step gives the nearest chance of 0.3 s or more in the whole service, and the earlier in a tie. It tells of a squeak that will be noticed, even if the clock stopped before it was.
 - Any walking on makes a tracing, even from the last moment or from the door. A record that was set before you went over the walk stays.
+- Closer is off when the page loads, and then stays as you leave it. Switching it takes no step, puts no foot down, and neither pauses nor resumes.
+- With Closer on, the center is on the aisle's middle line, 1.5 m ahead of the shoe that's shown. It glides there in 0.25 s after a step, even if you pause. For a restart, another sheet or a moment that's gone over, it's there at once.
+- Closer can leave a source out of view, and rule 3 still holds. Any dial that isn't wholly in view has a stand-in at the edge, with its caption. Other lettering is left out while its place is out of view.
+- When the plan slides or Closer is switched, a mouse that's on the plan aims at what's now under it. An aim stays as it was if the mouse has left the plan, or if the keys, a finger or a restart have set it since.
+- A finger drags the footprint as many pixels as it moves, which is half as far over the floor with Closer on.
 
 ## What's proved
 
