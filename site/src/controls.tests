@@ -135,13 +135,24 @@ test "a finger drags the footprint, and neither a second finger nor a phone call
   wait(700ms)
   tab.cancel_touch()
   tab.finger_down(stage, 60.0, 300.0)
-  tab.finger_move(stage, 60.0, 260.0)
+  tab.finger_move(stage, 60.0, 290.0)
   wait(700ms)
   tab.finger_down(stage, 250.0, 200.0, finger: 2)
   tab.finger_up(finger: 2)
   expect player.reading("#to-go") == "11.4 m"
   tab.finger_up()
   expect player.reading("#to-go") == "10.0 m"
+}
+
+// Sheet 4 has 4.9 cm to a pixel here, so the stride is 149 cm, and 14.61 m are left.
+test "a footprint keeps pace with the finger that drags it, however slowly" {
+  player = slip_into(:minster, screen: :phone)
+  (tab, stage, moves) = (player.tab, css("#stage"), each(1, 10))
+  tab.finger_down(stage, 60.0, 300.0)
+  for move in 1..=moves { tab.finger_move(stage, 60.0, 300.0 - F64(move * 10 / moves)) }
+  wait(700ms)
+  tab.finger_up()
+  expect player.reading("#to-go") == "14.7 m"
 }
 
 test "a press on the plan takes over from the draftsman, who always has a foot in the air" {

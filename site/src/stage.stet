@@ -24,6 +24,9 @@ type Grip = pointer(id: Int) | space_bar
 
 var grip: Grip? = none
 
+// Where a drag has got to. An event's own `dx` is in whole pixels, each of which is several cm.
+var finger = Spot(0.0, 0.0)
+
 pub view Stage() {
   // A browser takes the focus that a page opens with for the keyboard's, even on a phone.
   var has_opening_focus = true
@@ -78,18 +81,19 @@ fn press_pointer(event: PointerEvent) {
   if event.button != 0 { return }
   if not event.touch { move_pointer(event) }
   take_hold(:pointer(event.id))
+  if @grip == :pointer(event.id) { @finger = Spot(event.x, event.y) }
 }
 
 // A finger would hide what it pointed at, so it drags the footprint from anywhere on the plan.
 fn move_pointer(event: PointerEvent) {
   fit = Viewport(play.walk.nave, event.width, event.height)
+  pixel = Spot(event.x, event.y)
   if not event.touch {
-    play.aim_at(fit.to_plan(Spot(event.x, event.y)).rounded())
+    play.aim_at(fit.to_plan(pixel).rounded())
   } else if @grip == :pointer(event.id) {
     // Rounding the two ends, and not the move, lets a slow drag add up.
-    from = fit.direction_on_plan(Spot(event.x - event.dx, event.y - event.dy)).rounded()
-    to = fit.direction_on_plan(Spot(event.x, event.y)).rounded()
-    play.nudge_aim(to.minus(from))
+    play.nudge_aim(fit.to_plan(pixel).rounded().minus(fit.to_plan(@finger).rounded()))
+    @finger = pixel
   }
 }
 
