@@ -1,4 +1,4 @@
-// Fits a whole plan into the canvas, so that no warning is ever off the edge.
+// Fits a whole plan into the canvas, or a closer view of a part of it.
 import ../rules/geometry { Point, Rect }
 import ../rules/nave { Nave }
 
@@ -22,7 +22,7 @@ pub fn Spot.rounded(self) -> Point {
 }
 
 // On a tall screen the plan is turned, so that the altar is at the top.
-pub data Viewport { origin: Spot, scale: F64, is_turned: Bool, size: Spot }
+pub data Viewport { origin: Spot, scale: F64, is_turned: Bool, size: Spot, zoom: F64 = 1.0 }
 
 pub fn extent(nave: Nave) -> Rect {
   half = nave.half_width() + 205
@@ -40,6 +40,12 @@ pub fn Viewport.new(nave: Nave, width: F64, height: F64) -> Viewport {
   size = Spot(width, height)
   shift = if is_turned { Spot(0.0, middle) } else { Spot(-middle, 0.0) }
   Viewport { origin: size / 2.0 + shift, scale, is_turned, size }
+}
+
+// The same space and the same way up, twice as large, with `center` in the middle.
+pub fn Viewport.closer(self, center: Point) -> Viewport {
+  doubled = Viewport { ..self, scale: @scale * 2.0, zoom: @zoom * 2.0 }
+  Viewport { ..doubled, origin: @origin + @size / 2.0 - doubled.to_screen(Spot.of(center)) }
 }
 
 pub fn Viewport.to_screen(self, place: Spot) -> Spot {
