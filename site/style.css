@@ -99,7 +99,7 @@ h2, dt {
 
 .toolbar { display: flex; gap: 6px; margin-left: auto; }
 .toolbar button { min-height: 32px; height: 32px; padding: 0 8px; font-size: 12px; white-space: nowrap; }
-.toolbar button[aria-pressed="true"] { border-color: var(--yellow); color: var(--yellow); }
+.toolbar button[aria-pressed="true"], .closer[aria-pressed="true"] { border-color: var(--yellow); color: var(--yellow); }
 
 .drawing { display: flex; flex-direction: column; margin: 0; padding: 0; }
 
@@ -201,7 +201,7 @@ h2, dt {
 
 .timing {
   display: grid;
-  grid-template: "chart tracing service button" var(--timing-row) / auto auto minmax(0, 1fr) auto;
+  grid-template: "chart tracing service button closer" var(--timing-row) / auto auto minmax(0, 1fr) auto auto;
   align-items: end;
   padding: 2px 16px 4px;
   border-top: 1px solid var(--rule);
@@ -237,6 +237,9 @@ h2, dt {
 
 .tracing { grid-area: tracing; margin-right: 10px; padding-inline: 4px; background: var(--line); color: var(--floor); }
 .timing .go-over { grid-area: button; height: 100%; min-height: 0; margin-left: 12px; padding: 0 8px; font-size: 12px; letter-spacing: 0; }
+
+/* It reaches into the strip's padding, so that it's easier to tap and the strip is no taller. */
+.timing .closer { grid-area: closer; align-self: stretch; height: auto; min-height: 0; margin: -2px 0 -3px 8px; padding: 0 8px; font-size: 12px; letter-spacing: 0; }
 
 /* The order of service */
 
@@ -340,7 +343,7 @@ dl.shortcuts div { display: flex; flex-direction: row-reverse; align-items: cent
 /* Smaller screens */
 
 @media (max-width: 1100px) {
-  .toolbar span { display: none; }
+  .toolbar span, .closer span { display: none; }
   .drawing > footer > * { padding: 6px 10px; }
   .brief p, .invitation p, .going-over p, .notes p, .notes em { font-size: 14px; line-height: 1.2; }
   .invitation button { min-height: 32px; font-size: 12px; }
@@ -401,8 +404,8 @@ dl.shortcuts div { display: flex; flex-direction: row-reverse; align-items: cent
   [role="tab"] { width: 27px; height: 27px; }
   .toolbar button { width: 27px; padding: 0; }
 
-  .timing { grid-template: "service" 19px / minmax(0, 1fr); }
-  .timing.playing { grid-template: "chart chart button" var(--timing-row) "tracing service service" 22px / auto minmax(0, 1fr) auto; }
+  .timing { grid-template: "service closer" 19px / minmax(0, 1fr) auto; }
+  .timing.playing { grid-template: "chart chart button closer" var(--timing-row) "tracing service service closer" 22px / auto minmax(0, 1fr) auto auto; }
   .chart { width: auto; margin: 0; }
 
   .drawing > footer { flex-direction: column; height: auto; }

@@ -8,7 +8,7 @@ import ./play
 import ./rules/sheets { Sheet }
 import ./stage { Stage }
 import ./title_block { TitleBlock }
-import ./toolbar { Toolbar }
+import ./toolbar { CloserButton, Toolbar }
 import ./verdict { Verdict }
 
 with Speaker = WebAudio {}
@@ -39,6 +39,7 @@ view Timing() {
     if play.walk.is_tracing { <strong class="tracing">"Tracing"</strong> }
     <OrderOfService/>
     if play.can_go_over and play.verdict is none { <GoOverIt/> }
+    <CloserButton/>
   </div>
 }
 

@@ -200,7 +200,8 @@ test "in any window, a tracing's stamp is on the screen, and covers no control" 
   in_each_window(tab, window => {
     stamp = tab.bounding_box(css(".verdict"))
     expect is_inside(stamp, window)
-    expect tab.bounding_boxes(css("header button, .tracing")).filter(box => box.overlaps(stamp))
+    expect tab.bounding_boxes(css("header button, .tracing, .closer"))
+        .filter(box => box.overlaps(stamp))
       == []
   })
 }

@@ -31,6 +31,10 @@ pub view Legend() {
       <path class="green" d="M16 24h14" stroke-width="12"/>
       <path class="yellow" d="M4 8v23"/>
     </Entry>
+    <Entry words="Closer, under the plan, draws it twice as large and follows your shoe. A finger then drags the footprint half as far. You can switch it at any time, and it changes nothing that anyone hears.">
+      <circle cx="19" cy="17" r="12"/>
+      <path d="M28 26l10 10M13 17h12M19 11v12"/>
+    </Entry>
     <Entry words="Go over it stops the service, once you've taken a step. Drag the slider, or use the arrow keys, to see any moment again. Previous step and Next step choose a step. The chart has its chances for 3 s either side, and a line says how early or late it was. Close or Escape leaves everything as it was.">
       <path d="M2 26h40" stroke-width="1"/>
       <path class="yellow" d="M26 12v20" stroke-width="9"/>

@@ -4,6 +4,7 @@ import ./audio/soundtrack
 import ./audio/speaker { Speaker }
 import ./rules/aim
 import ./rules/chart { Chart }
+import ./rules/gaze { glide_ms }
 import ./rules/geometry { Point }
 import ./rules/hearing { max_stride }
 import ./rules/notes { notes_on }
@@ -38,10 +39,12 @@ pub var sheet = @saved.value.first_unfinished()
 pub var walk = rehearsal(@sheet)
 pub var mode = Mode.rehearsing
 pub var is_paused = false
+pub var is_closer = false
 pub var review: Review? = none
 var last_fumble: (Fumble, Int)? = none
 var aiming = straight_ahead
 var since_ending = 0
+var since_step: gaze.Age = glide_ms
 var wants_lead_lines: Bool? = none
 
 // What's on the sheet, which is an earlier moment while the walk is being gone over.
@@ -99,6 +102,10 @@ pub fn move_on(next: Sheet) {
 
 pub fn toggle_lead_lines() { @wants_lead_lines = not @has_lead_lines }
 
+pub fn toggle_closer() { @is_closer = not @is_closer }
+
+pub fn center_of_view() -> Point { gaze.center(@shown, @since_step) }
+
 pub fn set_paused(paused: Bool) {
   if @review is not none { return }
   think_better_of_it()
@@ -108,6 +115,7 @@ pub fn set_paused(paused: Bool) {
 pub fn go_over() {
   if not @can_go_over { return }
   set_paused(true)
+  @since_step = glide_ms
   @review = review.open(@walk)
 }
 
@@ -135,6 +143,7 @@ pub fn walk_on(take tracing: Walk) {
 }
 
 pub fn tick(elapsed: Int) {
+  @since_step = min(@since_step + elapsed, glide_ms)
   if @is_paused or @review is not none or @verdict is not none { return }
   if @walk.outcome is not none { @since_ending += elapsed }
   now = @walk.now + elapsed
@@ -155,8 +164,15 @@ fn advance_aloud(now: Int) {
   }
 
   soundtrack.catch_up(@walk, since)
-  if @walk.steps.size > steps { soundtrack.last_step(@walk) }
+  if @walk.steps.size > steps { follow_last_step() }
   if not was_over and @walk.outcome is some(outcome) { finish(outcome) }
+}
+
+// The draftsman's foot can land between two frames.
+fn follow_last_step() {
+  step = @walk.steps.last() else return
+  @since_step = min(@walk.now - step.at, glide_ms)
+  soundtrack.last_step(@walk)
 }
 
 fn finish(outcome: Outcome) {
@@ -229,7 +245,7 @@ pub fn release() {
 
   @last_fumble = none
   @walk.step_to(place)
-  soundtrack.last_step(@walk)
+  follow_last_step()
 }
 
 pub fn think_better_of_it() {

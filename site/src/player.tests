@@ -27,6 +27,11 @@ fn looking_at(tab: BrowserTab, sheet: Sheet) -> Player {
   Player { tab, viewport: Viewport(sheet.nave(), stage.width, stage.height) }
 }
 
+// The same player, who now expects a closer view with `x` in its middle.
+pub fn Player.centered_on(self, sheet: Sheet, x: Int) -> Player {
+  Player { tab: @tab, viewport: looking_at(@tab, sheet).viewport.closer(Point(x, 0)) }
+}
+
 pub fn Player.color_at(self, canvas: Str, place: Point) -> TestColor {
   pixel = @viewport.to_screen(Spot.of(place))
   @tab.color_at(css(canvas), pixel.x, pixel.y)

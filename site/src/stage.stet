@@ -56,12 +56,7 @@ pub view Stage() {
     }
     on.keyup={if event.key == " " { let_go(:space_bar) }}
   >
-    <canvas
-      id="plan"
-      role="img"
-      aria-label="A floor plan of {play.walk.nave.title}"
-      on.mount={await keep_plan_drawn(element)}
-    ></canvas>
+    <canvas id="plan" role="img" aria-label="A floor plan of {play.walk.nave.title}"></canvas>
     <canvas id="rings" aria-hidden="true"></canvas>
     <canvas id="figures" aria-hidden="true"></canvas>
   </div>
@@ -86,7 +81,7 @@ fn press_pointer(event: PointerEvent) {
 
 // A finger would hide what it pointed at, so it drags the footprint from anywhere on the plan.
 fn move_pointer(event: PointerEvent) {
-  fit = Viewport(play.walk.nave, event.width, event.height)
+  fit = viewport_in(event.width, event.height)
   pixel = Spot(event.x, event.y)
   if not event.touch {
     play.aim_at(fit.to_plan(pixel).rounded())
@@ -108,8 +103,7 @@ table arrow(key: Str) -> Spot? {
 fn press_key(event: KeyEvent) {
   if arrow(event.key) is some(direction) {
     event.prevent_default()
-    fit = viewport_of(document.element("canvas#plan"))
-    play.nudge_aim(fit.direction_on_plan(direction * arrow_key_cm).rounded())
+    play.nudge_aim(current_viewport().direction_on_plan(direction * arrow_key_cm).rounded())
   } else if event.key == " " {
     event.prevent_default()
     if not event.repeat { take_hold(:space_bar) }
@@ -118,39 +112,47 @@ fn press_key(event: KeyEvent) {
   }
 }
 
-fn viewport_of(canvas: HTMLCanvasElement) -> Viewport {
-  Viewport(play.walk.nave, F64(canvas.client_width), F64(canvas.client_height))
+fn viewport_in(width: F64, height: F64) -> Viewport {
+  whole = Viewport(play.walk.nave, width, height)
+  if play.is_closer { whole.closer(play.center_of_view()) } else { whole }
+}
+
+fn current_viewport() -> Viewport {
+  canvas = document.element("canvas#plan")
+  viewport_in(F64(canvas.client_width), F64(canvas.client_height))
 }
 
 // The plan has thousands of lines, so it's only drawn again when it has to be.
-fn keep_plan_drawn(canvas: HTMLCanvasElement) {
-  var drawn: (Sheet, Viewport, F64)? = none
-  loop {
-    wanted = (play.sheet, viewport_of(canvas), window.device_pixel_ratio)
-    if drawn != wanted and Pen.on_clean(canvas, wanted.1) is some(pen) {
-      plan.draw(pen, play.walk.nave)
-    }
+var drawn: (Sheet, Viewport, F64)? = none
 
-    drawn = wanted
-    _ = await Window.next_frame()
-  }
+fn keep_plan_drawn(fit: Viewport) {
+  wanted = (play.sheet, fit, window.device_pixel_ratio)
+  if @drawn == wanted { return }
+  pen = Pen.on_clean(document.element("canvas#plan"), fit) else return
+  plan.draw(pen, play.walk.nave)
+  @drawn = wanted
 }
 
-// One loop moves the clock and then paints, so a step is judged by the moment that's on the screen.
+// One loop moves the clock and then paints, so a step is judged by the moment that's on the screen,
+// and the three canvases slide as one.
 fn animate() {
+  keep_plan_drawn(current_viewport())
   var last_frame = await frame_time()
   loop {
     frame = await frame_time()
     play.tick(min(frame - last_frame, longest_frame_ms))
     last_frame = frame
-    if clean(document.element("canvas#rings")) is some(pen) { rings.draw(pen, play.shown) }
-    if clean(document.element("canvas#figures")) is some(pen) { draw_figures(pen) }
+    fit = current_viewport()
+    keep_plan_drawn(fit)
+    if Pen.on_clean(document.element("canvas#rings"), fit) is some(pen) {
+      rings.draw(pen, play.shown)
+    }
+
+    if Pen.on_clean(document.element("canvas#figures"), fit) is some(pen) { draw_figures(pen) }
   }
 }
 
 fn frame_time() -> Int { (await Window.next_frame()).round().to_int_clamped() }
-
-fn clean(canvas: HTMLCanvasElement) -> Pen? { Pen.on_clean(canvas, viewport_of(canvas)) }
 
 // The lettering is only laid out again when there's a new sheet, size or note.
 var laid_out: ((Sheet, Viewport, List<Note>), Layout)? = none

@@ -1,4 +1,5 @@
-// The buttons at the top of the sheet, and the keys that do the same things.
+// The buttons at the top of the sheet, Closer's under the plan, and the keys that do the same
+// things.
 import icons { Icon }
 import widgets/dialog
 import widgets/shortcuts { Command }
@@ -7,10 +8,11 @@ import ./audio/soundtrack
 import ./legend { Legend }
 import ./play
 
-type Action = lead_lines | show_me | pause | go_over | restart | sound | help
+type Action = lead_lines | closer | show_me | pause | go_over | restart | sound | help
 
 const commands = [
   Command { id: Action.lead_lines, label: "Lead lines", keys: "l" },
+  Command { id: Action.closer, label: "Closer", keys: "c" },
   Command { id: Action.show_me, label: "Show me", keys: "s" },
   Command { id: Action.pause, label: "Pause", keys: "p" },
   Command { id: Action.go_over, label: "Go over it", keys: "g" },
@@ -28,9 +30,10 @@ pub fn press(event: KeyEvent) {
 
 // The focus goes back to the aisle, or the next Space would press the button again.
 fn run(chosen: Action) {
-  if chosen is not (:help | :go_over) { Window.focus("stage") }
+  if not leaves_the_focus(chosen) { Window.focus("stage") }
   match chosen {
     :lead_lines => play.toggle_lead_lines()
+    :closer => play.toggle_closer()
     :show_me => play.begin(as_mode: :watching)
     :pause => play.set_paused(not play.is_paused)
     :go_over => play.go_over()
@@ -42,6 +45,12 @@ fn run(chosen: Action) {
       @shows_key = true
     }
   }
+}
+
+// Leaning closer mustn't take the keys away from the slider or the stamp.
+fn leaves_the_focus(chosen: Action) -> Bool {
+  if chosen == :closer { return play.review is not none or play.verdict is not none }
+  chosen is :help | :go_over
 }
 
 fn close_key() {
@@ -73,6 +82,13 @@ pub view Toolbar() {
       <shortcuts.Sheet commands={commands}/>
     </dialog.Dialog>
   }
+}
+
+// A phone has no room for this among the other tools. Its tip goes below it, clear of the plan.
+pub view CloserButton() {
+  <Tool does={:closer} class="closer" aria-pressed={play.is_closer} data-tip-side="bottom">
+    <Icon name={icons.zoom_in}/>
+  </Tool>
 }
 
 view Tool(does: Action, children: view(), ...button) {

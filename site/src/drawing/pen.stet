@@ -127,7 +127,7 @@ pub fn Pen.label(self, label: Label) {
 
 // How many pixels this lettering takes up. Measuring it leaves the pen writing in that hand.
 pub fn Pen.size_of(self, text: Str, hand: Hand) -> Spot {
-  height = hand.size * (@viewport.scale / 0.4).clamp(0.8, 1.3)
+  height = hand.size * (@viewport.scale / @viewport.zoom / 0.4).clamp(0.8, 1.3)
   @context.font = "{hand.style} {height.to_fixed(1)}px {hand.family}"
   Spot(@context.measure_text(text).width + 8.0, height * if hand == :script { 1.4 } else { 1.1 })
 }
@@ -143,6 +143,7 @@ pub fn Pen.letter(
   opacity: F64 = 1.0,
   drop: F64 = 0.0,
 ) {
+  if @viewport.leaves_out(place) { return }
   size = @size_of(text, hand)
   @at(place, if @viewport.is_turned { tau / 4.0 } else { 0.0 }, () => {
     @context.scale(@pixels(1.0), @pixels(1.0))

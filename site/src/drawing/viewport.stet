@@ -58,6 +58,12 @@ pub fn Viewport.direction_on_plan(self, on_screen: Spot) -> Spot {
   if @is_turned { Spot(-on_screen.y, on_screen.x) } else { on_screen }
 }
 
+// What a closer view leaves out isn't lettered, or it would all be nudged in along the edge.
+pub fn Viewport.leaves_out(self, place: Spot) -> Bool {
+  pixel = @to_screen(place)
+  @zoom > 1.0 and @kept_in(pixel, Spot(0.0, 0.0)) != pixel
+}
+
 // Nudges the middle of something that's `size` pixels across, so that it's all on the canvas.
 pub fn Viewport.kept_in(self, middle: Spot, size: Spot) -> Spot {
   (least, most) = (size / 2.0, @size - size / 2.0)
