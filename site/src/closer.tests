@@ -57,6 +57,7 @@ test "C draws the plan closer and then as it was, and leaves a pause alone" {
 }
 
 test "the view glides after a step, even into a pause, and keeps still while you aim" {
+  set_time_limit(120s)
   player = slip_into(:minster)
   player.tab.press("c")
   step_by_keys(player)
@@ -155,4 +156,94 @@ test "on a small phone it can be tapped, and stays on until the page is reloaded
   expect player.reading(".legend").contains("Closer, under the plan, draws it twice as large")
   tab.reload()
   expect not is_on(player)
+}
+
+fn point_left_of_center(player: Player, pixels: F64) {
+  middle = player.viewport.size / 2.0
+  player.tab.point_at(css("#stage"), middle.x - pixels, middle.y)
+}
+
+test "a mouse that keeps still aims at whatever slides under it" {
+  set_time_limit(120s)
+  player = slip_into(:minster)
+  player.tab.press("c")
+  point_left_of_center(player, 46.0)
+  player.tab.pointer_down()
+  wait(700ms)
+  player.tab.pointer_up()
+  wait(400ms)
+  expect has_shoe_left_of_center(player, 138.0) and is_following(player, :minster, Point(250, 0))
+  wait(900ms)
+  expect player.reading("#to-go") == "15.1 m"
+  expect player.tab.texts(css(".notes li span")) == ["Row 1: no cover at all."]
+
+  // A press of the mouse would aim afresh, and Space doesn't.
+  step_by_keys(player)
+  expect player.reading("#to-go") == "14.1 m"
+}
+
+// The pointer is at x = 200 with Closer on, and far up the aisle with it off.
+test "switching Closer under a held mouse moves the aim to what's now under it" {
+  set_time_limit(120s)
+  starts_closer = each(true, false)
+  player = slip_into(:minster)
+  if starts_closer { player.tab.press("c") }
+  point_left_of_center(player, 92.0)
+  player.tab.pointer_down()
+  wait(700ms)
+  player.tab.press("c")
+  wait(50ms)
+  player.tab.pointer_up()
+  expect player.reading("#to-go") == if starts_closer { "14.6 m" } else { "15.6 m" }
+}
+
+type Takeover = arrow_key | leaving
+
+test "a mouse doesn't take back the aim from the keys, or aim once it has left the plan" {
+  set_time_limit(120s)
+  player = slip_into(:minster)
+  player.point_at(Point(235, 0))
+  takeover = each(Takeover.all)
+  if takeover == :arrow_key { player.tab.press("right") } else { player.tab.hover("Restart") }
+  player.tab.press("c")
+  step_by_keys(player)
+  expect player.reading("#to-go") == if takeover == :arrow_key { "15.2 m" } else { "15.3 m" }
+}
+
+test "going over a walk leaves the aim alone, wherever the view and the mouse go meanwhile" {
+  set_time_limit(120s)
+  player = slip_into(:minster)
+  player.tab.press("c")
+  point_left_of_center(player, 46.0)
+  step_by_keys(player)
+  wait(500ms)
+  player.tab.press("g")
+  player.tab.press("home")
+  point_left_of_center(player, -200.0)
+  wait(100ms)
+  player.tab.press("escape")
+  player.tab.press("p")
+  step_by_keys(player)
+  expect player.reading("#to-go") == "14.1 m"
+}
+
+test "a finger drags the footprint half as far, and an arrow key moves it as far as ever" {
+  set_time_limit(120s)
+  player = slip_into(:minster, screen: :phone)
+  (tab, stage, by_finger) = (player.tab, css("#stage"), each(true, false))
+  tab.press("c")
+  if by_finger {
+    tab.finger_down(stage, 60.0, 300.0)
+    tab.finger_move(stage, 60.0, 290.0)
+    wait(700ms)
+    tab.finger_up()
+  } else {
+    tab.press("up")
+    step_by_keys(player)
+  }
+
+  wait(300ms)
+  expect player.viewport.is_turned
+  expect is_following(player, :minster, Point(if by_finger { 274 } else { 260 }, 0))
+  expect player.reading("#to-go") == if by_finger { "14.9 m" } else { "15.0 m" }
 }

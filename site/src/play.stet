@@ -63,6 +63,7 @@ pub live verdict = if @mode == :playing and @review is none and @since_ending >=
   none
 }
 
+pub live is_pointing = @aiming is :at(_)
 pub live has_lead_lines = @wants_lead_lines else (@sheet == :chapel)
 pub live can_walk = @mode == :playing and @review is none and @walk.is_under_way()
 pub live can_go_over = @mode == :playing and @review is none and not @walk.steps.is_empty()

@@ -27,6 +27,10 @@ var grip: Grip? = none
 // Where a drag has got to. An event's own `dx` is in whole pixels, each of which is several cm.
 var finger = Spot(0.0, 0.0)
 
+// Where the mouse is while it's on the plan, and the view in which it last aimed.
+var mouse: Spot? = none
+var aimed_in: Viewport? = none
+
 pub view Stage() {
   // A browser takes the focus that a page opens with for the keyboard's, even on a phone.
   var has_opening_focus = true
@@ -41,6 +45,7 @@ pub view Stage() {
     on.mount={await animate()}
     on.pointerdown={press_pointer(event)}
     on.pointermove={move_pointer(event)}
+    on.pointerleave={if not event.touch { @mouse = none }}
     on.pointerup={let_go(:pointer(event.id))}
     on.pointercancel={play.think_better_of_it()}
     // A second button gets no pointerdown, and its context menu may not come until it's let go.
@@ -84,12 +89,26 @@ fn move_pointer(event: PointerEvent) {
   fit = viewport_in(event.width, event.height)
   pixel = Spot(event.x, event.y)
   if not event.touch {
-    play.aim_at(fit.to_plan(pixel).rounded())
+    point_at(pixel, fit)
   } else if @grip == :pointer(event.id) {
     // Rounding the two ends, and not the move, lets a slow drag add up.
     play.nudge_aim(fit.to_plan(pixel).rounded().minus(fit.to_plan(@finger).rounded()))
     @finger = pixel
   }
+}
+
+fn point_at(pixel: Spot, fit: Viewport) {
+  @mouse = pixel
+  if play.review is not none { return }
+  @aimed_in = fit
+  play.aim_at(fit.to_plan(pixel).rounded())
+}
+
+// A closer view slides under a mouse that keeps still.
+fn keep_pointing(fit: Viewport) {
+  (some(pixel), some(before)) = (@mouse, @aimed_in) else return
+  has_slid = fit != before and (fit.is_closer() or before.is_closer())
+  if has_slid and play.is_pointing { point_at(pixel, fit) }
 }
 
 table arrow(key: Str) -> Spot? {
@@ -143,6 +162,7 @@ fn animate() {
     play.tick(min(frame - last_frame, longest_frame_ms))
     last_frame = frame
     fit = current_viewport()
+    keep_pointing(fit)
     keep_plan_drawn(fit)
     if Pen.on_clean(document.element("canvas#rings"), fit) is some(pen) {
       rings.draw(pen, play.shown)

@@ -48,6 +48,8 @@ pub fn Viewport.closer(self, center: Point) -> Viewport {
   Viewport { ..doubled, origin: @origin + @size / 2.0 - doubled.to_screen(Spot.of(center)) }
 }
 
+pub fn Viewport.is_closer(self) -> Bool { @zoom > 1.0 }
+
 pub fn Viewport.to_screen(self, place: Spot) -> Spot {
   @origin + (if @is_turned { Spot(place.y, -place.x) } else { place }) * @scale
 }
@@ -61,7 +63,7 @@ pub fn Viewport.direction_on_plan(self, on_screen: Spot) -> Spot {
 // What a closer view leaves out isn't lettered, or it would all be nudged in along the edge.
 pub fn Viewport.leaves_out(self, place: Spot) -> Bool {
   pixel = @to_screen(place)
-  @zoom > 1.0 and @kept_in(pixel, Spot(0.0, 0.0)) != pixel
+  @is_closer() and @kept_in(pixel, Spot(0.0, 0.0)) != pixel
 }
 
 // Nudges the middle of something that's `size` pixels across, so that it's all on the canvas.
