@@ -247,3 +247,48 @@ test "a finger drags the footprint half as far, and an arrow key moves it as far
   expect is_following(player, :minster, Point(if by_finger { 274 } else { 260 }, 0))
   expect player.reading("#to-go") == if by_finger { "14.9 m" } else { "15.0 m" }
 }
+
+type Hold = space_and_click | space_and_tap | two_fingers | mouse_and_key
+
+test "however it's switched in the middle of a stride, the foot stays up and no step is taken" {
+  set_time_limit(120s)
+  player = slip_into(:minster, screen: :phone)
+  (tab, hold) = (player.tab, each(Hold.all))
+  match hold {
+    :space_and_click | :space_and_tap => tab.key_down("space")
+    :two_fingers => tab.finger_down(css("#stage"), 60.0, 300.0)
+    :mouse_and_key => {
+      point_left_of_center(player, 0.0)
+      tab.pointer_down()
+    }
+  }
+
+  wait(700ms)
+  match hold {
+    :space_and_click => tab.click("Closer")
+    :space_and_tap => tab.tap("Closer")
+    :mouse_and_key => tab.press("c")
+    :two_fingers => {
+      tab.finger_down("Closer", 10.0, 10.0, finger: 2)
+      tab.finger_up(finger: 2)
+    }
+  }
+
+  wait(500ms)
+  expect is_on(player) and player.reading(".banner, #clock, #to-go") == "84 s | 16.1 m"
+  match hold {
+    :space_and_click | :space_and_tap => tab.key_up("space")
+    :two_fingers => tab.finger_up()
+    :mouse_and_key => tab.pointer_up()
+  }
+
+  expect player.reading("#to-go") == if hold == :mouse_and_key { "14.6 m" } else { "15.1 m" }
+}
+
+test "its button works by keys, and gives the focus back to the plan" {
+  player = slip_into(:minster, screen: :phone)
+  player.tab.press("tab")
+  expect player.tab.is_focused("Closer")
+  player.tab.press(each("space", "enter"))
+  expect is_on(player) and player.tab.is_focused(css("#stage"))
+}

@@ -86,7 +86,19 @@ pub view Toolbar() {
 
 // A phone has no room for this among the other tools. Its tip goes below it, clear of the plan.
 pub view CloserButton() {
-  <Tool does={:closer} class="closer" aria-pressed={play.is_closer} data-tip-side="bottom">
+  <Tool
+    does={:closer}
+    class="closer"
+    aria-pressed={play.is_closer}
+    data-tip-side="bottom"
+    // The plan would put a lifted foot down if it lost the focus.
+    on.mousedown={event.prevent_default()}
+    // A second finger never clicks, so each touch is taken here, in place of its click.
+    on.touchend={
+      event.prevent_default()
+      run(:closer)
+    }
+  >
     <Icon name={icons.zoom_in}/>
   </Tool>
 }
