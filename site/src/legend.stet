@@ -35,6 +35,10 @@ pub view Legend() {
       <circle cx="19" cy="17" r="12"/>
       <path d="M28 26l10 10M13 17h12M19 11v12"/>
     </Entry>
+    <Entry words="With Closer on, a warning from out of view has a dial at the edge. Its arrow points to where the sound will start.">
+      <path class="orange" d="M18 8a12 12 0 1 1-12 12" stroke-width="4"/>
+      <path class="orange" d="M35 14l6 6-6 6z"/>
+    </Entry>
     <Entry words="Go over it stops the service, once you've taken a step. Drag the slider, or use the arrow keys, to see any moment again. Previous step and Next step choose a step. The chart has its chances for 3 s either side, and a line says how early or late it was. Close or Escape leaves everything as it was.">
       <path d="M2 26h40" stroke-width="1"/>
       <path class="yellow" d="M26 12v20" stroke-width="9"/>

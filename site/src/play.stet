@@ -107,6 +107,8 @@ pub fn toggle_closer() { @is_closer = not @is_closer }
 
 pub fn center_of_view() -> Point { gaze.center(@shown, @since_step) }
 
+pub fn center_after_glide() -> Point { gaze.center(@shown, glide_ms) }
+
 pub fn set_paused(paused: Bool) {
   if @review is not none { return }
   think_better_of_it()

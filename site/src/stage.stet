@@ -11,6 +11,7 @@ import ./drawing/rings
 import ./drawing/shoes
 import ./drawing/viewport { Spot, Viewport }
 import ./play
+import ./rules/geometry { Point }
 import ./rules/notes { Note }
 import ./rules/sheets { Sheet }
 
@@ -86,7 +87,7 @@ fn press_pointer(event: PointerEvent) {
 
 // A finger would hide what it pointed at, so it drags the footprint from anywhere on the plan.
 fn move_pointer(event: PointerEvent) {
-  fit = viewport_in(event.width, event.height)
+  fit = viewport_in(event.width, event.height, play.center_of_view())
   pixel = Spot(event.x, event.y)
   if not event.touch {
     point_at(pixel, fit)
@@ -131,14 +132,14 @@ fn press_key(event: KeyEvent) {
   }
 }
 
-fn viewport_in(width: F64, height: F64) -> Viewport {
+fn viewport_in(width: F64, height: F64, center: Point) -> Viewport {
   whole = Viewport(play.walk.nave, width, height)
-  if play.is_closer { whole.closer(play.center_of_view()) } else { whole }
+  if play.is_closer { whole.closer(center) } else { whole }
 }
 
 fn current_viewport() -> Viewport {
   canvas = document.element("canvas#plan")
-  viewport_in(F64(canvas.client_width), F64(canvas.client_height))
+  viewport_in(F64(canvas.client_width), F64(canvas.client_height), play.center_of_view())
 }
 
 // The plan has thousands of lines, so it's only drawn again when it has to be.
@@ -174,14 +175,16 @@ fn animate() {
 
 fn frame_time() -> Int { (await Window.next_frame()).round().to_int_clamped() }
 
-// The lettering is only laid out again when there's a new sheet, size or note.
+// The lettering is only laid out again when there's a new sheet, size or note, or a closer view
+// sets out for a new place.
 var laid_out: ((Sheet, Viewport, List<Note>), Layout)? = none
 
 fn layout_for(pen: Pen) -> Layout {
-  wanted = (play.sheet, pen.viewport, play.revisions)
+  fit = viewport_in(pen.viewport.size.x, pen.viewport.size.y, play.center_after_glide())
+  wanted = (play.sheet, fit, play.revisions)
   if @laid_out is some((made_for, kept)) and made_for == wanted { return kept }
   places =
-    Layout(pen.viewport, play.walk.nave, play.revisions, (text, hand) => pen.size_of(text, hand))
+    Layout(fit, play.walk.nave, play.revisions, (text, hand) => pen.size_of(text, hand))
   @laid_out = (wanted, places)
   places
 }

@@ -11,12 +11,24 @@ import ./viewport { Spot, Viewport }
 
 pub const dial_radius = 58.0
 pub const tag_pixels = 18.0
+
+// A source's stand-in has a dial of this radius, and needs this much room with its arrow.
+pub const stand_in_pixels = 12.0
+const stand_in_size = Spot(42.0, 42.0)
+
 const head_radius = 30.0
 const caption_gap = 92.0
 const margin_y = 750.0
 
-// There's a caption for each source, a tag for each note, and the latest note's remark.
-pub data Layout { captions: Map<(Noise, Point), Spot>, tags: List<Spot>, remark: Spot? }
+// There's a caption for each source, a tag for each note, and the latest note's remark. A source
+// whose dial a closer view leaves out also has a stand-in, at the edge.
+pub data Layout {
+  fit: Viewport,
+  stand_ins: Map<Point, Spot>,
+  captions: Map<(Noise, Point), Spot>,
+  tags: List<Spot>,
+  remark: Spot?,
+}
 
 // A source keeps its caption's room while it's quiet, and the rest are placed in the order that
 // they appear. So nothing moves once it's been lettered.
@@ -27,11 +39,26 @@ pub fn Layout.new(
   size_of: fn(Str, Hand) -> Spot,
 ) -> Layout {
   var taken = fixtures(fit, nave, size_of)
+  var dials = dial_boxes(fit, nave), stand_ins = Map<Point, Spot>()
+  for source in Set.of(nave.cues.map(cue => cue.place)) {
+    if not is_left_out(fit, source) { continue }
+    place = take_room(edit taken, fit, Spot.of(source), stand_in_size)
+      else squeeze_in(edit taken, dials, fit, Spot.of(source), stand_in_size)
+    dials.push(box(fit.to_screen(place), stand_in_size))
+    stand_ins[source] = place
+  }
+
   var captions = Map<(Noise, Point), Spot>()
   for (noise, source) in Set.of(nave.cues.map(cue => (cue.noise, cue.place))) {
     (omen, outburst) = (size_of(noise.omen, :script), size_of(noise.outburst, :shout))
     size = Spot(max(omen.x, outburst.x), max(omen.y, outburst.y))
-    captions[(noise, source)] = settle(edit taken, fit, caption_place(fit, nave, source), size)
+    wanted = stand_ins.get(source) else caption_place(fit, nave, source)
+    captions[(noise, source)] = if fit.is_closer() {
+      take_any_room(edit taken, fit, wanted, size)
+        else squeeze_in(edit taken, dials, fit, wanted, size)
+    } else {
+      settle(edit taken, fit, wanted, size)
+    }
   }
 
   // The draftsman writes outside the walls.
@@ -48,6 +75,11 @@ pub fn Layout.new(
     ear = Spot.of(note.mistake.listener.ear)
     outward = Spot(0.0, if ear.y < 0.0 { -1.0 } else { 1.0 })
     wanted = Spot(ear.x, 0.0) + outward * (F64(half) + max(78.0, tag_pixels * 0.75 / fit.scale))
+    if fit.leaves_out(wanted) {
+      tags.push(wanted)
+      continue
+    }
+
     tag = settle(edit taken, fit, wanted, Spot(tag_pixels + 2.0, tag_pixels + 2.0))
     tags.push(tag)
 
@@ -57,25 +89,42 @@ pub fn Layout.new(
     }
   }
 
-  Layout { captions, tags, remark }
+  Layout { fit, stand_ins, captions, tags, remark }
 }
 
-pub fn Layout.caption_of(self, cue: Cue) -> Spot {
-  @captions.get((cue.noise, cue.place)) else panic("that cue is from another nave")
+// A closer view is laid out for where its glide ends, and `view` is where it has got to. Meanwhile
+// a stand-in and its caption keep still on the screen.
+pub fn Layout.caption_of(self, cue: Cue, view: Viewport) -> Spot {
+  place = @captions.get((cue.noise, cue.place)) else panic("that cue is from another nave")
+  if @stand_ins.has(cue.place) { return view.to_plan(@fit.to_screen(place)) }
+  if view.leaves_out(place) { nudged_in(view, place, Spot(2.0, 2.0)) } else { place }
+}
+
+// A source that's still gliding into view has a stand-in too, though no room was kept for it.
+pub fn Layout.stand_in_for(self, source: Point, view: Viewport) -> Spot? {
+  if not is_left_out(view, source) { return none }
+  place = @stand_ins.get(source) else return nudged_in(view, Spot.of(source), stand_in_size)
+  view.to_plan(@fit.to_screen(place))
+}
+
+fn is_left_out(view: Viewport, source: Point) -> Bool {
+  view.leaves_out(Spot.of(source), radius: dial_radius + 2.0 / view.scale)
+}
+
+fn nudged_in(view: Viewport, place: Spot, size: Spot) -> Spot {
+  view.to_plan(view.kept_in(view.to_screen(place), size))
 }
 
 // What has to stay in sight.
 fn fixtures(fit: Viewport, nave: Nave, size_of: fn(Str, Hand) -> Spot) -> List<Rect> {
   var taken = List<Rect>()
   for label in plan.labels(fit, nave) + people.names(fit, nave) {
+    if fit.leaves_out(label.place) { continue }
     size = size_of(label.text, :stencil)
     taken.push(box(fit.kept_in(fit.to_screen(label.place) + Spot(0.0, label.drop), size), size))
   }
 
-  for source in Set.of(nave.cues.map(cue => cue.place)) {
-    taken.push(round(fit, source, dial_radius + 2.0 / fit.scale))
-  }
-
+  taken.append(dial_boxes(fit, nave))
   for listener in nave.seating.listeners { taken.push(round(fit, listener.ear, head_radius)) }
   taken.push(on_screen(fit, nave.aisle()))
 
@@ -86,6 +135,15 @@ fn fixtures(fit: Viewport, nave: Nave, size_of: fn(Str, Hand) -> Spot) -> List<R
   }
 
   taken
+}
+
+fn dial_boxes(fit: Viewport, nave: Nave) -> List<Rect> {
+  var boxes = List<Rect>()
+  for source in Set.of(nave.cues.map(cue => cue.place)) {
+    boxes.push(round(fit, source, dial_radius + 2.0 / fit.scale))
+  }
+
+  boxes
 }
 
 // A caption mustn't hide anyone, so it goes in the side aisle, or in the margin of a turned plan.
@@ -99,6 +157,33 @@ fn caption_place(fit: Viewport, nave: Nave, source: Point) -> Spot {
 // A window may be too small to have room for a caption or a tag, which is then lettered anyway.
 fn settle(edit taken: List<Rect>, fit: Viewport, wanted: Spot, size: Spot) -> Spot {
   take_room(edit taken, fit, wanted, size) else wanted
+}
+
+// A closer view has no margins, so if there's no room nearby, it's sought all round the edge.
+fn take_any_room(edit taken: List<Rect>, fit: Viewport, wanted: Spot, size: Spot) -> Spot? {
+  edge = List.filled_by(
+    9,
+    i => fit.to_plan(Spot(fit.size.x * F64(i % 3), fit.size.y * F64(i / 3)) / 2.0),
+  )
+  for start in ([wanted] + edge).sorted_by(place => (place - wanted).length()) {
+    if take_room(edit taken, fit, start, size) is some(found) { return found }
+  }
+
+  none
+}
+
+// With no room among the heads, a warning is still in view, and keeps clear of the other dials.
+fn squeeze_in(
+  edit taken: List<Rect>,
+  dials: [Rect],
+  fit: Viewport,
+  wanted: Spot,
+  size: Spot,
+) -> Spot {
+  var avoided = dials.list()
+  place = settle(edit avoided, fit, nudged_in(fit, wanted, size), size)
+  taken.push(box(fit.to_screen(place), size))
+  place
 }
 
 fn take_room(edit taken: List<Rect>, fit: Viewport, wanted: Spot, size: Spot) -> Spot? {

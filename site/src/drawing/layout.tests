@@ -7,7 +7,7 @@ const canvases = [(1252.0, 538.0), (390.0, 584.0)]
 
 // This stands in for the fonts, which test/lettering.py has. It's a little wider than they are.
 fn guess_size(fit: Viewport, text: Str, hand: Hand) -> Spot {
-  height = hand.size * (fit.scale / 0.4).clamp(0.8, 1.3)
+  height = hand.size * (fit.scale / fit.zoom / 0.4).clamp(0.8, 1.3)
   shape = if hand == :script { Spot(0.55, 1.4) } else { Spot(0.62, 1.1) }
   Spot(F64(text.char_count()) * shape.x * height + 8.0, shape.y * height)
 }
@@ -99,4 +99,80 @@ test "on a canvas of any size, every warning has its caption and every note its 
   notes = List.filled_by(5, i => note_against(nave.seating.listeners[0], i + 1))
   places = Layout(fit, nave, notes, (text, hand) => guess_size(fit, text, hand))
   expect places.tags.size == 5 and nave.cues.all(cue => places.captions.has((cue.noise, cue.place)))
+}
+
+fn closer_layout(nave: Nave, fit: Viewport, notes: [Note] = []) -> Layout {
+  Layout(fit, nave, notes, (text, hand) => guess_size(fit, text, hand))
+}
+
+fn patch_at(view: Viewport, place: Spot, across: F64) -> Patch {
+  Patch { middle: view.to_screen(place), size: Spot(across, across) }
+}
+
+// Room is found in whole pixels.
+fn is_in_view(view: Viewport, patch: Patch) -> Bool {
+  (view.kept_in(patch.middle, patch.size) - patch.middle).length() < 1.0
+}
+
+// The dial that a player would see, be it the source's own or its stand-in's.
+fn dial_of(source: Point, places: Layout, view: Viewport) -> Patch {
+  place = places.stand_in_for(source, view)
+    else return patch_at(view, Spot.of(source), 116.0 * view.scale)
+  patch_at(view, place, 40.0)
+}
+
+type Side = Int where 100 <= it <= 3000
+type Along = Int where 210 <= it <= 2190
+type Lag = Int where -150 <= it <= 150
+
+test "in any closer view, even as it glides, every warning's dial and caption are in view" (
+  sheet: Sheet,
+  width: Side,
+  height: Side,
+  x: Along,
+  lag: Lag,
+) {
+  set_time_limit(120s)
+  whole = Viewport(sheet.nave(), F64(width), F64(height))
+  (places, view) =
+    (closer_layout(sheet.nave(), whole.closer(Point(x, 0))), whole.closer(Point(x + lag, 0)))
+  for cue in sheet.nave().cues {
+    expect is_in_view(view, dial_of(cue.place, places, view))
+    expect not view.leaves_out(places.caption_of(cue, view))
+  }
+}
+
+// These are the plan's canvas in the smallest windows, as a walk is taken and gone over.
+const small_canvases = [
+  (320.0, 322.0), (320.0, 240.0), (740.0, 196.0), (480.0, 152.0), (310.0, 152.0),
+]
+
+test "all the way up each aisle, no dial hides another, and none hides a head if there's room" {
+  set_time_limit(5m)
+  (nave, canvas) = (each(Sheet.all).nave(), each(canvases.list() + small_canvases))
+  for x in 210..=nave.aisle().east + 150 by 25 {
+    fit = Viewport(nave, canvas.0, canvas.1).closer(Point(x, 0))
+    places = closer_layout(nave, fit)
+    var dials = List<Patch>()
+    for source in Set.of(nave.cues.map(cue => cue.place)) {
+      dial = dial_of(source, places, fit)
+      expect is_in_view(fit, dial) and dials.all(other => are_apart(dial, other))
+      dials.push(dial)
+    }
+
+    if not canvases.has(canvas) { continue }
+    var placed = places.stand_ins.map((_, place) => patch_at(fit, place, 40.0))
+    for source, place in places.captions {
+      placed.push(Patch {
+        middle: fit.to_screen(place),
+        size: guess_size(fit, source.0.omen, :script),
+      })
+    }
+
+    var fixed = nave.seating.listeners.map(it => patch_at(fit, Spot.of(it.ear), 56.0 * fit.scale))
+    for patch in placed {
+      expect is_in_view(fit, patch) and fixed.all(other => are_apart(patch, other))
+      fixed.push(patch)
+    }
+  }
 }

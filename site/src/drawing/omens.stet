@@ -3,7 +3,7 @@ import browser
 import math { pi, tau }
 import ../rules/noises { Cue, Noise, warning_ms, warnings_at }
 import ../rules/walk { Walk }
-import ./layout { Layout, dial_radius }
+import ./layout { Layout, dial_radius, stand_in_pixels }
 import ./pen { Pen }
 import ./viewport { Spot }
 
@@ -13,29 +13,52 @@ pub fn draw(pen: Pen, walk: Walk, places: Layout) {
     unrest =
       warnings.first_where(cue => cue.place == place).map(cue => ripeness(cue, walk.now)) else 0.0
     wobble = (F64(walk.now) / 55.0).sin() * unrest * 0.25
-    upright = if pen.viewport.is_turned { tau / 4.0 } else { 0.0 }
-    pen.at(Spot.of(place), upright + wobble, () => emblem(pen, noise))
+    pen.at(Spot.of(place), upright(pen) + wobble, () => emblem(pen, noise))
   }
 
-  for cue in warnings { warning(pen, cue, walk, places.caption_of(cue)) }
+  for cue in warnings { warning(pen, cue, walk, places) }
   for cue in walk.nave.cues {
     if cue.at <= walk.now < cue.at + cue.noise.length {
-      outburst(pen, cue, walk, places.caption_of(cue))
+      outburst(pen, cue, walk, places.caption_of(cue, pen.viewport))
     }
   }
+}
+
+fn upright(pen: Pen) -> F64 {
+  if pen.viewport.is_turned { tau / 4.0 } else { 0.0 }
 }
 
 // This goes from 0 as a warning begins to 1 as its sound does.
 fn ripeness(cue: Cue, now: Int) -> F64 { 1.0 - F64(cue.at - now) / F64(warning_ms) }
 
-fn warning(pen: Pen, cue: Cue, walk: Walk, caption: Spot) {
-  pen.letter(cue.noise.omen, caption, :orange, hand: :script)
-  center = Spot.of(cue.place)
-  dial = pen.circle(center, dial_radius)
-  dial.fill(:orange, opacity: 0.16)
-  dial.stroke(:orange, opacity: 0.45, width: 4.0)
-  pen.arc(center, dial_radius, -pi / 2.0, tau * ripeness(cue, walk.now) - pi / 2.0)
-    .stroke(:orange, width: 4.0)
+fn warning(pen: Pen, cue: Cue, walk: Walk, places: Layout) {
+  pen.letter(cue.noise.omen, places.caption_of(cue, pen.viewport), :orange, hand: :script)
+  dial(pen, Spot.of(cue.place), dial_radius, ripeness(cue, walk.now))
+  if places.stand_in_for(cue.place, pen.viewport) is some(place) {
+    stand_in(pen, cue, place)
+    dial(pen, place, pen.pixels(stand_in_pixels), ripeness(cue, walk.now))
+  }
+}
+
+fn dial(pen: Pen, center: Spot, radius: F64, share: F64) {
+  face = pen.circle(center, radius)
+  face.fill(:orange, opacity: 0.16)
+  face.stroke(:orange, opacity: 0.45, width: 4.0)
+  pen.arc(center, radius, -pi / 2.0, tau * share - pi / 2.0).stroke(:orange, width: 4.0)
+}
+
+// An arrow toward the source shows that the sound won't start from here.
+fn stand_in(pen: Pen, cue: Cue, place: Spot) {
+  radius = pen.pixels(stand_in_pixels)
+  pen.at(place, (Spot.of(cue.place) - place).angle(), () => {
+    pen.path([Spot(1.25, -0.5), Spot(1.75, 0.0), Spot(1.25, 0.5)].map(it => it * radius))
+      .fill(:orange)
+  })
+
+  pen.at(place, upright(pen), () => {
+    pen.context.scale(radius / dial_radius, radius / dial_radius)
+    emblem(pen, cue.noise)
+  })
 }
 
 fn outburst(pen: Pen, cue: Cue, walk: Walk, caption: Spot) {

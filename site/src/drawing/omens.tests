@@ -1,4 +1,4 @@
-import test_tabs { TestColor, wait }
+import test_tabs { TestColor, css, wait }
 import ../player { Player, Screen, at_each, slip_into }
 import ../rules/geometry { Point }
 import ../rules/sheets { Sheet }
@@ -11,12 +11,16 @@ type Mark = blank | faint | solid
 fn marks_at(player: Player, source: Point, hours: [Int]) -> List<Mark> {
   hours.map(hour => {
     place = Spot.of(source) + Spot.polar(F64(hour - 3) * tau / 12.0, 58.0)
-    match player.color_at("#figures", place.rounded()) {
-      TestColor { r: 245..=255, g: 160..=176, a: 240..=255, .. } => Mark.solid
-      TestColor { r: 245..=255, g: 160..=176, a: 80..=239, .. } => :faint
-      else => :blank
-    }
+    mark_of(player.color_at("#figures", place.rounded()))
   })
+}
+
+fn mark_of(color: TestColor) -> Mark {
+  match color {
+    TestColor { r: 245..=255, g: 160..=176, a: 240..=255, .. } => :solid
+    TestColor { r: 245..=255, g: 160..=176, a: 80..=239, .. } => :faint
+    else => :blank
+  }
 }
 
 fn expect_dial(player: Player, cues: [Cue], source: Point, now: Int) {
@@ -76,4 +80,26 @@ test "a dial stays up after a mistake, with a foot in the air, and in a pause" {
   player.tab.press("p")
   wait(3s)
   expect is_half_full(player)
+}
+
+// On sheet 4, the baby at (1805, 195) cries at 9 s, which is far beyond the right of a closer view.
+test "a source that's out of view has a dial at the edge for its two seconds, and an arrow" {
+  set_time_limit(120s)
+  player = slip_into(:minster)
+  player.tab.set_frame_rate(10)
+  player.tab.press("c")
+  center = Spot(player.viewport.size.x - 21.0, player.viewport.size.y / 2.0 + 180.0)
+  var seen = List<List<Mark>>()
+  at_each([6900, 7100, 8000, 8900, 9100], _ => {
+    parts = [Spot.polar(0.5, 12.0), Spot(-12.0, 0.0), Spot(17.0, 0.0)].map(part => center + part)
+    seen.push(parts.map(it => mark_of(player.tab.color_at(css("#figures"), it.x, it.y))))
+  })
+
+  expect seen == [
+    [:blank, :blank, :blank],
+    [:faint, :faint, :solid],
+    [:solid, :faint, :solid],
+    [:solid, :solid, :solid],
+    [:blank, :blank, :blank],
+  ]
 }

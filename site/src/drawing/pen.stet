@@ -133,7 +133,8 @@ pub fn Pen.size_of(self, text: Str, hand: Hand) -> Spot {
 }
 
 // Lettering is upright however the plan is turned, and is nudged to stay on the sheet. It's
-// centered on `place`, or `drop` pixels below it.
+// centered on `place`, or `drop` pixels below it. What a closer view leaves out isn't lettered, or
+// it would pile up along the edge.
 pub fn Pen.letter(
   self,
   text: Str,

@@ -60,10 +60,10 @@ pub fn Viewport.direction_on_plan(self, on_screen: Spot) -> Spot {
   if @is_turned { Spot(-on_screen.y, on_screen.x) } else { on_screen }
 }
 
-// What a closer view leaves out isn't lettered, or it would all be nudged in along the edge.
-pub fn Viewport.leaves_out(self, place: Spot) -> Bool {
+// Whether a closer view misses any of what's within `radius` of `place`.
+pub fn Viewport.leaves_out(self, place: Spot, radius: F64 = 0.0) -> Bool {
   pixel = @to_screen(place)
-  @is_closer() and @kept_in(pixel, Spot(0.0, 0.0)) != pixel
+  @is_closer() and @kept_in(pixel, Spot(radius, radius) * (2.0 * @scale)) != pixel
 }
 
 // Nudges the middle of something that's `size` pixels across, so that it's all on the canvas.
