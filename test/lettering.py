@@ -1,44 +1,15 @@
 #!/usr/bin/env python3
 """Checks that the plan's lettering can be read, by watching where the built site puts each word."""
 import json
-import re
 import sys
 from concurrent.futures import ThreadPoolExecutor
 from itertools import combinations
 
 sys.dont_write_bytecode = True
 from support.chromium import Page
+from support.words import IN_PASSING, WATCH, collide
 
-# Each canvas keeps a list of the words on it. A word takes up the box round its ink, or round the
-# slip or the tag that it's on.
-WATCH = """
-const before = (name, note) => {
-  const real = CanvasRenderingContext2D.prototype[name]
-  CanvasRenderingContext2D.prototype[name] = function (...values) {
-    note(this, ...values)
-    return real.apply(this, values)
-  }
-}
-const box = (pen, left, top, right, bottom) => {
-  const [a, b] = [{ x: left, y: top }, { x: right, y: bottom }]
-    .map(corner => pen.getTransform().transformPoint(corner))
-  return [Math.min, Math.max].flatMap(end => [end(a.x, b.x), end(a.y, b.y)])
-}
-before('clearRect', pen => pen.canvas.words = [])
-before('arc', (pen, x, y, radius) => pen.circle = [x - radius, y - radius, x + radius, y + radius])
-before('save', pen => pen.tag = pen.circle && box(pen, ...pen.circle))
-before('fillRect', (pen, x, y, width, height) => pen.slip = box(pen, x, y, x + width, y + height))
-before('fillText', (pen, text, x, y) => {
-  const size = pen.measureText(text)
-  const ink = box(
-    pen, x - size.actualBoundingBoxLeft, y - size.actualBoundingBoxAscent,
-    x + size.actualBoundingBoxRight, y + size.actualBoundingBoxDescent,
-  )
-  const isTag = pen.canvas.id === 'figures' && /^[0-9]$/.test(text)
-  pen.canvas.words.push({ text, box: isTag ? pen.tag : pen.slip ?? ink })
-  pen.slip = null
-})
-
+PLAY = """
 const key = (kind, key) => $('#stage').dispatchEvent(new KeyboardEvent(kind, { key, bubbles: true }))
 
 // Plays for `frames` tenths of a second, with a full stride landing at each of `strides`. Returns
@@ -60,18 +31,10 @@ window.play = async (sheet, strides, frames) => {
 
 LAPTOP, PHONE = (1280, 800), (390, 800)
 
-# These follow your foot about, or flash beside an ear for a second.
-IN_PASSING = re.compile(r"\d+ cm|eep|squik|squeeak|SKWEEERK|!|✓")
-
 
 def play(page, sheet, strides, frames):
     seen = json.loads(page.run(f"play({sheet}, {strides}, {frames})"))
     return [[it for it in words if not IN_PASSING.fullmatch(it["text"])] for words in seen]
-
-
-def collide(word, other):
-    a, b = word["box"], other["box"]
-    return word is not other and a[0] < b[2] and b[0] < a[2] and a[1] < b[3] and b[1] < a[3]
 
 
 def these_can_be_read(page, sheet, strides, frames, texts):
@@ -115,7 +78,7 @@ def checks(size):
 
 def failures_at(size):
     failures = ""
-    with Page(*size, WATCH) as page:
+    with Page(*size, WATCH + PLAY) as page:
         for check, *values in checks(size):
             try:
                 check(page, *values)

@@ -292,3 +292,28 @@ test "its button works by keys, and gives the focus back to the plan" {
   player.tab.press(each("space", "enter"))
   expect is_on(player) and player.tab.is_focused(css("#stage"))
 }
+
+// The pointer goes to each foothold at once, and keeps still while the view glides under it.
+test "the same steps earn the same notes, stamp and record, with Closer on or off" {
+  set_time_limit(240s)
+  (player, is_closer) = (slip_into(:chapel), each(false, true))
+  player.tab.set_frame_rate(10)
+  if is_closer { player.tab.press("c") }
+  var now = 0, foot = Point(150, 0)
+  for move in solutions.route_for(:chapel) {
+    (if is_closer { player.centered_on(:chapel, foot.x + 150) } else { player }).point_at(move.to)
+    player.tab.pointer_down()
+    late = move.at + 1500
+    wait(Duration.from_ms(late - now))
+    player.tab.pointer_up()
+    (now, foot) = (late, move.to)
+  }
+
+  wait(4s)
+  expect player.reading(".stamp, #best") == "Approved as noted | 3 notes 44.4 s to spare"
+  expect player.tab.texts(css(".notes li span")) == [
+    "Row 2: 0.8 s behind the cough.",
+    "Row 2: 0.6 s behind the cough.",
+    "Row 11: 0.3 s behind the bell.",
+  ]
+}

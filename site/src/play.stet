@@ -43,6 +43,7 @@ pub var is_closer = false
 pub var review: Review? = none
 var last_fumble: (Fumble, Int)? = none
 var aiming = straight_ahead
+var shown_aim = straight_ahead
 var since_ending = 0
 var since_step: gaze.Age = glide_ms
 var wants_lead_lines: Bool? = none
@@ -77,6 +78,7 @@ pub fn open(chosen: Sheet, as_mode: Mode = :rehearsing) {
   @walk = if as_mode == :rehearsing { rehearsal(chosen) } else { Walk(chosen.nave()) }
   @mode = as_mode
   @aiming = straight_ahead
+  show_aim()
   @since_ending = 0
   @is_paused = false
   @review = none
@@ -189,8 +191,8 @@ fn finish(outcome: Outcome) {
 pub fn best_on(wanted: Sheet) -> Score? { @saved.value.of(wanted) }
 
 // Where the player is aiming, as measured from their foot.
-fn aim_offset() -> Point {
-  match @aiming {
+fn offset_of(aimed: Aim) -> Point {
+  match aimed {
     :at(place) => place.minus(@walk.foot())
     :from_foot(offset) => offset
   }
@@ -202,10 +204,13 @@ pub fn aim_at(place: Point) {
 
 pub fn nudge_aim(change: Point) {
   if @review is not none { return }
-  @aiming = :from_foot(aim.within_stride(aim.within_stride(aim_offset()).plus(change)))
+  @aiming = :from_foot(aim.within_stride(aim.within_stride(offset_of(@aiming)).plus(change)))
 }
 
-fn target() -> Point { @walk.foot().plus(aim_offset()) }
+// An aim only counts once it's painted, so a foot never lands where no footprint was shown.
+pub fn show_aim() { @shown_aim = @aiming }
+
+fn target() -> Point { @walk.foot().plus(offset_of(@shown_aim)) }
 
 fn footprint(longest: Int) -> Point? { aim.footprint(@walk.nave, @walk.foot(), target(), longest) }
 

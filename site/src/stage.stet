@@ -164,6 +164,7 @@ fn animate() {
     last_frame = frame
     fit = current_viewport()
     keep_pointing(fit)
+    play.show_aim()
     keep_plan_drawn(fit)
     if Pen.on_clean(document.element("canvas#rings"), fit) is some(pen) {
       rings.draw(pen, play.shown)
