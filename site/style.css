@@ -139,6 +139,10 @@ h2, dt {
   border: 2px dashed var(--yellow);
 }
 
+/* A closer view's floor would hide the mark, which then goes over it, but under all that moves. */
+#stage.filled { isolation: isolate; }
+#stage.filled #plan { z-index: -1; }
+
 #stage canvas { position: absolute; inset: 0; width: 100%; height: 100%; }
 
 .banner {

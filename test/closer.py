@@ -1,11 +1,13 @@
 #!/usr/bin/env python3
 """Checks Closer on the built site, where words can be read and two events can share a frame."""
+import json
 import sys
 from concurrent.futures import ThreadPoolExecutor
+from itertools import combinations
 
 sys.dont_write_bytecode = True
-from support.chromium import Page
-from support.words import WATCH
+from support.chromium import Page, picture_of, tab_key
+from support.words import IN_PASSING, WATCH, collide
 
 HELPERS = """
 window.press = label => $(`button[aria-label="${label}"]`).click()
@@ -70,7 +72,75 @@ def a_foot_lands_on_the_footprint_that_was_last_painted():
             assert page.run("$('#to-go').textContent") == "15.6 m", change
 
 
+# Returns the words and the dials of each frame of the draftsman's walk. Only a dial has this fill.
+DEMONSTRATE = """
+before('clearRect', pen => pen.canvas.dials = [])
+before('fill', pen => {
+  if (pen.fillStyle === 'rgba(255, 168, 64, 0.16)') pen.canvas.dials.push(box(pen, ...pen.circle))
+})
+window.demonstrate = async (sheet, frames) => {
+  openSheet(sheet)
+  press('Show me')
+  const seen = []
+  while (seen.length < frames) {
+    await new Promise(requestAnimationFrame)
+    const { dials, width, height } = $('#figures')
+    seen.push({ words: words(), fixed: $('#plan').words, dials, width, height })
+  }
+  return JSON.stringify(seen)
+}
+"""
+
+
+def margin_round(box, frame):
+    return min(box[0], box[1], frame["width"] - box[2], frame["height"] - box[3])
+
+
+# A slip may touch the edge, but a dial's ink goes 2 pixels past its circle.
+def warnings_in(frame):
+    slips = [it for it in frame["words"] if "italic" in it["font"]]
+    captions = sorted(it["text"] for it in slips if margin_round(it["box"], frame) > -1)
+    return captions, sum(margin_round(dial, frame) >= 2 for dial in frame["dials"])
+
+
+# In a glide, the plan's own words pass under any caption that keeps its place at the edge.
+def no_two_words_collide(frames):
+    at_rest = [frame for frame, after in zip(frames, frames[1:]) if frame["fixed"] == after["fixed"]]
+    assert len(frames) / 2 < len(at_rest) < len(frames) - 1, "the view hardly rested, or never moved"
+    for frame in at_rest:
+        words = [it for it in frame["words"] if not IN_PASSING.fullmatch(it["text"])]
+        collisions = [(a["text"], b["text"]) for a, b in combinations(words, 2) if collide(a, b)]
+        assert not collisions, collisions
+
+
+def every_frame_has_the_same_warnings(size, sheet, frames):
+    with Page(*size, WATCH + HELPERS + DEMONSTRATE) as page:
+        whole = json.loads(page.run(f"demonstrate({sheet}, {frames})"))
+        closer = json.loads(page.run(f"key('c'); demonstrate({sheet}, {frames})"))
+
+    assert max(warnings_in(frame)[1] for frame in whole) >= 2, "no two warnings came together"
+    for count, (far, near) in enumerate(zip(whole, closer)):
+        assert warnings_in(near) == warnings_in(far), (size, sheet, count, warnings_in(near))
+    if size in [LAPTOP, PHONE]:
+        no_two_words_collide(closer)
+
+
+def the_floor_does_not_hide_the_focus_mark():
+    with Page(*LAPTOP, WATCH + HELPERS) as page:
+        page.run("openSheet(6); press('Show me'); key('c')")
+        page.run("until(() => parseInt($('#to-go').textContent) < 12).then(() => press('Pause'))")
+        page.run("waitFrames(4).then(() => $('.toolbar > :last-child').focus())")
+        unmarked = picture_of(page, "$('#stage')")
+        tab_key(page)
+        assert picture_of(page, "$('#stage')") != unmarked, "the plan has no focus mark"
+
+
 def checks():
+    yield every_frame_has_the_same_warnings, LAPTOP, 5, 130
+    yield every_frame_has_the_same_warnings, PHONE, 6, 150
+    yield every_frame_has_the_same_warnings, (320, 568), 4, 110
+    yield every_frame_has_the_same_warnings, (740, 340), 3, 80
+    yield the_floor_does_not_hide_the_focus_mark,
     yield the_plan_doubles_and_its_lettering_does_not,
     yield a_still_mouse_aims_as_far_after_a_step,
     yield a_finger_and_an_arrow_aim_this_far, True, 124

@@ -35,6 +35,11 @@ test "no banner or tooltip lies over the plan, on any screen" {
   expect player.reading("[role=tooltip]") == "Lead lines L"
   expect_plan_in_sight(player.tab, screen)
 
+  player.tab.hover("Closer")
+  wait(500ms)
+  expect player.reading("[role=tooltip]") == "Closer C"
+  expect_plan_in_sight(player.tab, screen)
+
   // This step fails if anything else is on top of the warnings' canvas.
   player.tab.hover(css("#figures"))
 }

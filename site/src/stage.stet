@@ -39,6 +39,7 @@ pub view Stage() {
   <div
     id="stage"
     class.unmarked={@has_opening_focus}
+    class.filled={play.is_closer}
     tabindex="0"
     role="application"
     aria-label="The aisle. Aim with the arrow keys, hold Space, and release it to step."
