@@ -69,6 +69,8 @@ The brief left the rest open, and this is what was decided.
 - Closer is off when the page loads, and then stays as you leave it. Switching it takes no step, puts no foot down, and neither pauses nor resumes.
 - With Closer on, the center is on the aisle's middle line, 1.5 m ahead of the shoe that's shown. It glides there in 0.25 s after a step, even if you pause. For a restart, another sheet or a moment that's gone over, it's there at once.
 - Closer can leave a source out of view, and rule 3 still holds. Any dial that isn't wholly in view has a stand-in at the edge, with its caption. Other lettering is left out while its place is out of view.
+- Someone who's out of a closer view hears you all the same, and the chart and the lead lines still count them.
+- An aim counts from the frame that paints it, so a move in the same frame as letting go is ignored.
 - When the plan slides or Closer is switched, a mouse that's on the plan aims at what's now under it. An aim stays as it was if the mouse has left the plan, or if the keys, a finger or a restart have set it since.
 - A finger drags the footprint as many pixels as it moves, which is half as far over the floor with Closer on.
 
@@ -117,6 +119,10 @@ The rules are in site/src/rules, which has no vars or views, and but for one abo
 - All that's proved of a walk holds for a tracing. Beside an ordinary walk in the same state, it allows the same steps, gives them the same verdicts and earns the same ending. Comparing it with the same steps walked from the door is only tested.
 - A walk has a score just if it was approved, with or without notes, and isn't a tracing. That the page saves no other score is only tested.
 
+**Closer** (gaze.stet)
+
+- The center that the rules give out is on the aisle's middle line. Before any step, and once a glide is over, it's 1.5 m ahead of the foot. A glide sets out from 1.5 m ahead of the last foothold, never overshoots, and is set to last no more than 0.3 s. Timing the glide, and drawing the plan round that center, are only tested.
+
 **The lettering** (drawing/room.stet)
 
 - Any room that's found for a word is clear of every box that it was told to avoid, and a word that's clear already stays put. Listing those boxes, and that there is room, are only tested.
@@ -130,13 +136,20 @@ The rules are in site/src/rules, which has no vars or views, and but for one abo
 - Every warning dial of every service is read as it begins and as it ends, and every other source is read then too. One is also read in a rehearsal, a demonstration and a pause.
 - Every listener is drawn, and a wall is drawn as marble just where it echoes. A few halos, lead lines and turning heads are read.
 
+**That Closer hides no warning, and changes nothing that's judged.** The walk's rules are never told of it.
+
+- On canvases of many sizes, at rest or in a glide, each source has a dial and a caption in view. At rest, all the way up each aisle, no dial hides another on seven canvases, and no stand-in or caption hides a head on a laptop or a 390 by 800 phone. In a smaller window one sometimes does.
+- test/closer.py compares the dials and captions of each frame with Closer on and off, for the first 8 to 15 s of the draftsman's walk on four sheets, each in its own window. In two of them, no two words collide while the view is at rest.
+- One walk earns the same notes, stamp and record either way. A foot lands on the footprint that was painted, though Closer is switched or the aim moved as it's let go.
+- The scale, the size of the lettering, where the view is in each mode, aiming, and switching it in the middle of a stride by key, click or a second finger.
+
 **That the page leaves the canvas in sight.** In four windows, from 320 by 568 and 740 by 340 to 1280 by 800, the plan is all on the screen, and no banner or other element lies over it. The banner has a row of its own, so the plan doesn't move when one appears. Only the Key, which pauses your walk or the draftsman's, and the stamp that ends yours are drawn over the plan.
 
 In 67 windows, down to 320 by 450 and 480 by 320, every button is on the screen, the plan has a third of its height, and the latest note is in sight. The chart, the slider, the line and the word "Tracing" are on the screen in each of them too, clear of the plan and of each other, and a tracing's stamp covers no control. No aunt's name is lettered over a guest, in the four windows above.
 
-**What only a real browser shows.** test/real_browser.py compares screenshots of the last sheet with its canvases, before the hush and in it. It also checks that the picture is never a frame behind the clock, that a first press of any kind brings sound, and that a right click puts a foot back whenever the system opens its menus. The plan's focus mark hides nothing, and test/tab_stops.py checks that every stop of the Tab key has one.
+**What only a real browser shows.** test/real_browser.py compares screenshots of the last sheet with its canvases, before the hush and in it. It also checks that the picture is never a frame behind the clock, that a first press of any kind brings sound, and that a right click puts a foot back whenever the system opens its menus. The plan's focus mark hides nothing, but for a closer view's floor, and test/tab_stops.py checks that every stop of the Tab key has one.
 
-**That lettering can be read,** at 1280 by 800 and 390 by 800. test/lettering.py compares every pair of words on each sheet, through all its captions and a walk that's all full strides. It leaves out the stride's length, the shoe's noises, ✓ and !. Tags and remarks are tried against every listener in drawing/layout.tests, with a stand-in for the fonts.
+**That lettering can be read,** at 1280 by 800 and 390 by 800, with Closer off. test/lettering.py compares every pair of words on each sheet, through all its captions and a walk that's all full strides. It leaves out the stride's length, the shoe's noises, ✓ and !. Tags and remarks are tried against every listener in drawing/layout.tests, with a stand-in for the fonts.
 
 **The rest.**
 
@@ -153,4 +166,4 @@ Places, times and strides have ranges, and no sound may be due in the first two 
 
 site/src/play.stet has the game's state, and stage.stet has the canvases, the controls and the loop that moves the clock. going_over.stet has the controls for going over a walk, but for its slider, which is in order_of_service.stet. drawing/ paints, and audio/ makes the noises. The naves are seating charts and timetables in rules/sheets.stet. If you change one, rules/solutions.tests prints the new route to store.
 
-The page uses Stet's look, icons, tabs, dialog, tooltips and shortcuts. It leaves out toasts, since the draftsman's notes have to stay on the sheet, and extra/zoomable, since the whole plan has to stay in view for every warning to be seen. The slider is the browser's own, since widgets/range_slider has two thumbs.
+The page uses Stet's look, icons, tabs, dialog, tooltips and shortcuts. It leaves out toasts, since the draftsman's notes have to stay on the sheet, and extra/zoomable, which pans by the drags and arrows that aim a footprint here, and would enlarge the lettering. The slider is the browser's own, since widgets/range_slider has two thumbs.

@@ -185,8 +185,7 @@ fn layout_for(pen: Pen) -> Layout {
   fit = viewport_in(pen.viewport.size.x, pen.viewport.size.y, play.center_after_glide())
   wanted = (play.sheet, fit, play.revisions)
   if @laid_out is some((made_for, kept)) and made_for == wanted { return kept }
-  places =
-    Layout(fit, play.walk.nave, play.revisions, (text, hand) => pen.size_of(text, hand))
+  places = Layout(fit, play.walk.nave, play.revisions, (text, hand) => pen.size_of(text, hand))
   @laid_out = (wanted, places)
   places
 }
