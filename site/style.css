@@ -245,6 +245,9 @@ h2, dt {
 /* It reaches into the strip's padding, so that it's easier to tap and the strip is no taller. */
 .timing .closer { grid-area: closer; align-self: stretch; height: auto; min-height: 0; margin: -2px 0 -3px 8px; padding: 0 8px; font-size: 12px; letter-spacing: 0; }
 
+/* Its focus ring would otherwise lie over the plan. */
+.closer:focus-visible { outline-offset: -3px; }
+
 /* The order of service */
 
 .service { grid-area: service; display: flex; align-items: end; gap: 8px; }
