@@ -138,7 +138,7 @@ The rules are in site/src/rules, which has no vars or views, and but for one abo
 
 **That Closer hides no warning, and changes nothing that's judged.** The walk's rules are never told of it.
 
-- On canvases of many sizes, at rest or in a glide, each source has a dial and a caption in view. At rest, all the way up each aisle, no dial hides another on seven canvases, and no stand-in or caption hides a head on a laptop or a 390 by 800 phone. In a smaller window one sometimes does.
+- On canvases of many sizes, at rest or in a glide, each source has a dial and a caption in view. At rest, all the way up each aisle, no dial hides another on eight canvases, and no stand-in or caption hides a head on a laptop or a 390 by 800 phone. In a smaller window one sometimes does.
 - test/closer.py compares the dials and captions of each frame with Closer on and off, for the first 8 to 15 s of the draftsman's walk on four sheets, each in its own window. In two of them, no two words collide while the view is at rest.
 - One walk earns the same notes, stamp and record either way. A foot lands on the footprint that was painted, though Closer is switched or the aim moved as it's let go.
 - The scale, the size of the lettering, where the view is in each mode, aiming, and switching it in the middle of a stride by key, click or a second finger.

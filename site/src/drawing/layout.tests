@@ -142,6 +142,9 @@ test "in any closer view, even as it glides, every warning's dial and caption ar
   }
 }
 
+// The last is a 390 by 800 phone's during a walk, when the chart has taken its row.
+const roomy_canvases = canvases.list() + [(390.0, 557.0)]
+
 // These are the plan's canvas in the smallest windows, as a walk is taken and gone over.
 const small_canvases = [
   (320.0, 322.0), (320.0, 240.0), (740.0, 196.0), (480.0, 152.0), (310.0, 152.0),
@@ -149,7 +152,7 @@ const small_canvases = [
 
 test "all the way up each aisle, no dial hides another, and none hides a head if there's room" {
   set_time_limit(5m)
-  (nave, canvas) = (each(Sheet.all).nave(), each(canvases.list() + small_canvases))
+  (nave, canvas) = (each(Sheet.all).nave(), each(roomy_canvases + small_canvases))
   for x in 210..=nave.aisle().east + 150 by 25 {
     fit = Viewport(nave, canvas.0, canvas.1).closer(Point(x, 0))
     places = closer_layout(nave, fit)
@@ -160,7 +163,7 @@ test "all the way up each aisle, no dial hides another, and none hides a head if
       dials.push(dial)
     }
 
-    if not canvases.has(canvas) { continue }
+    if not roomy_canvases.has(canvas) { continue }
     var placed = places.stand_ins.map((_, place) => patch_at(fit, place, 40.0))
     for source, place in places.captions {
       placed.push(Patch {
