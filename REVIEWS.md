@@ -1,0 +1,41 @@
+# Reviews
+
+## 2027-01-08, at 1d0e8b7
+
+**What was tried,** on the built site in Chromium, with the frames timed by hand.
+
+- About 300 random walks (3,600 steps) on all six sheets and in four windows, by mouse, keys and touch, with Closer switched in mid-stride and steps retaken. Most were timed to the first or last millisecond of a chance. Who noticed, the charts, the lines and the stamps all agreed with a separate model of the rules. Each foot landed on its footprint, and no tracing changed a record.
+- A worse walk after a better, a reload, a record written by someone else meanwhile, and storage that's full, blocked or cut short. No readable record was lost, and a failed save says so.
+- The draftsman's walks with Closer on, in 14 windows. No warning went missing.
+- Keys while the Key is open, a release off the plan, two mouse buttons, and four banners in 150 windows. None moved the plan.
+
+A full stride is 150 cm straight up the aisle, and its time is when the foot lands.
+
+### Bugs, worst first
+
+Each needs an unlucky moment or a very small window, and none loses a record.
+
+1. **The same steps can earn different stamps.**
+   - Input: sheet 1, with full strides at 0.7 s, 1.8 s, 2.9 s and 58.78 s, and then 60 frames a second. Row 2 notices the fourth at 60.004 s.
+   - Right: "Revise and resubmit", since the vows began at 60 s, before the fourth mistake. By rule 6, a tracing of these steps gets the same stamp.
+   - Seen: "Rejected". Go over it, walk on from 59 s and stand still, and the tracing gets "Revise and resubmit". So does the straight walk at 144 frames a second.
+2. **Escape doesn't put the foot back while a tooltip is showing.**
+   - Input: sheet 4 at 1280 by 800. Press R, hold Space, and tap the right arrow, which stops Space repeating. Rest the mouse on Closer until its tip shows. Press Escape, and let go of Space at 0.7 s.
+   - Right: no step, and 16.1 m to go, as with no tip. README.md and the Key say that Escape puts the foot back.
+   - Seen: the foot lands, with 15.0 m to go and the note "Row 1: no cover at all." The tip on Lead lines does the same.
+3. **In the smallest windows, an out-of-view warning's dial can be mid-plan, or at the wrong end.**
+   - Input: sheet 6 at 320 by 450, with Closer on, one stride of 100 cm, and a wait until 46 s.
+   - Right: the groom's dial is at the altar's edge of the view. README.md and the Key say "at the edge".
+   - Seen: it's midway across the plan, in row 2, with its arrow touching a guest in row 3, as if that were the source. The groom is 18 m farther on. In Show me on sheet 3 at 480 by 320, at 5.2 s, the baby is at the right edge and its stand-in is at the left.
+4. **In the smallest windows, a caption can hide the shoe, the footprint or another caption.**
+   - Input: Show me on sheet 6 at 480 by 320, with Closer on, from 22 s until 24 s.
+   - Right: the shoe that the view follows can be seen, as it can with Closer off. The ticket wants Closer to work in every window, and README.md only owns up to hiding a head.
+   - Seen: "a tickle in the throat" covers the shoe and the footprint for those 2 s. On sheet 3 at 5.2 s, "the rope is pulled" covers part of "a lip trembles". A hidden shoe was only seen in Show me.
+
+### For the owner to decide
+
+- **The faster drag makes it hard to think better of a step by touch.** This bears on README.md's open question. On sheet 6 at 390 by 800, with Closer off and the aim at 100 cm, dragging back 14 to 24 pixels takes no step, but 26 pixels takes one of 41 cm backward. At 320 by 568, 16 pixels does.
+- **On a laptop, Closer can leave out what the notes speak of.** On sheet 5 at 1280 by 800, the marble, the row numbers, the aunts' names and the notes' tags are all out of view.
+- **At 320 by 568, the plan turns a quarter turn as you slip in,** and back again while you go over the walk.
+- **A finger that lands on Closer switches it, even if it slides far away before lifting.** Pause ignores such a touch.
+- **Home and End only move the slider while it has the focus,** so they do nothing after a click on Next step or on the plan. The arrows work from anywhere, and README.md lists them together.
