@@ -76,7 +76,7 @@ The brief left the rest open, and this is what was decided.
 
 ## What's proved
 
-The rules are in site/src/rules, which has no vars or views, and but for one about lettering, the proofs stop there. None says what's on the screen. They're for calls that return, which leaves out places hundreds of meters off the plan and times over a day into the service.
+The proofs are about the rules in site/src/rules, and one helper that places lettering. What the page does with those rules is only tested: reading your aim, moving the clock, drawing, wording and saving. So rules 8 and 9 above are only tested, and so is the drawing in rules 2 and 3. The proofs also leave out places hundreds of meters off the plan, and times over a day into the service.
 
 **The sounds** (sound.stet, geometry.stet, noises.stet, walk.stet)
 
@@ -92,13 +92,15 @@ The rules are in site/src/rules, which has no vars or views, and but for one abo
 - At each step, everyone in earshot of the squeak or an echo gets a verdict, and nobody else does. Only an aunt hears the last three meters.
 - They notice unless the ring of something louder is on them as the squeak's ring arrives.
 - Someone whom a squeak's ring passes over can hear it just if the rules give it out as solid, or as dotted and they're an aunt. It's never dotted on a sheet with no aunt.
-- What's found for a note is true of that squeak: it was louder than the loudest sound on the ear, or as loud, or that far ahead of or behind one that would have covered it, or nothing was on the ear. Choosing the nearest miss, and putting it in words, are only tested.
+- A note's reason is true: the squeak was louder than every sound on that ear, or as loud as the loudest, or that far ahead of or behind one that would have covered it, or had no cover. That the note is about the right squeak and ear, and gives the nearest miss, is only tested.
 
 **The walk** (walk.stet, nave.stet, sheets.stet, aim.stet, solutions.stet, records.stet)
 
 - Each step starts where the last one landed, keeps out of the pews and off the obstacles, waits for the foot to recover and the leg to stretch, and comes before the vows.
 - A footprint is only offered where a foot can stand and reach, and aiming at any such place puts it there.
-- A walk is only judged silent if you're seated and no squeak has been or will be noticed, and as noted if you're seated with one to three mistakes, none in the hush. You're only shown out after a fourth, only object by one that's noticed in the hush, and are only late if you're not seated at the vows. Whenever the clock moves, a walk that has earned an ending gets one.
+- A walk is only approved once you're seated and every squeak has arrived. It's silent if nobody noticed one, and noted if you made one to three mistakes, none in the hush.
+- You're only shown out after a fourth mistake, only object by a squeak that's noticed in the hush, and are only late if you're not seated at the vows.
+- Whenever the clock moves, a walk that has earned an ending gets one. If it fails in two ways within one frame, it may get the later of the two stamps (bug 1 in REVIEWS.md).
 - It's hushed at every moment from 44 s until 60 s on the last sheet, and at no other time or place.
 - Every objection has a witness for its stamp, and nobody noticed a squeak earlier in the hush than they did.
 - You can sit down from anywhere in the aisle that's level with the front pew, and from nowhere that's nearer to another row.
@@ -108,24 +110,26 @@ The rules are in site/src/rules, which has no vars or views, and but for one abo
 **Chances** (chances.stet, chart.stet, timing.stet, aim.stet)
 
 - A moment is in one of a stride's chances exactly when the leg could have stretched by then, the vows haven't begun, and nobody would notice a step that landed then, or its echoes. No chance is empty, or only a piece of a longer one.
-- Once the leg has stretched as far as the chart waits for, letting go lands the whole stride.
-- A chart has every moment of the chances that it's given, within its 6 s, and no other. Giving it the right stride and the right 6 s is only tested.
-- What's found for the line is true of the chances that it's given. The step was in one, or was that far from the nearest silent moment of any that lasts 0.3 s, with the earlier in a tie, or none lasts that long. Both ends round inward to tenths. The words, and rounding the gap up, are only tested.
+- The stretch that's worked out for an aim is enough to put the footprint at the whole stride.
+- A chart has all of a stride's chances within its 6 s, and nothing else.
+- The line calls a step silent just if it landed in a chance. Otherwise it gives the nearest chance of 0.3 s or more, the earlier in a tie, and how far off the step was, or says that there's none. The chance's ends round inward to tenths.
+- It's only tested that the chart and the line are given the right stride, stretch and times, and that the line's gap rounds up.
 
 **Going over a walk, and walking on** (review.stet, walk.stet, records.stet)
 
-- Any walk with a step can be gone over. Moving the slider or choosing a step never changes the walk, and the slider never changes the choice. Which step and moment it opens on are only tested.
+- Any walk with a step can be gone over. Moving the slider or choosing a step never changes the walk, and the slider never changes the choice. Which step and moment it opens on, and which moment you walk on from, are only tested.
 - A walk that's turned back has just the steps that had landed by then, each with the verdicts that it had, and has an ending just if it had earned one. It's a tracing, and stays one.
-- All that's proved of a walk holds for a tracing. Beside an ordinary walk in the same state, it allows the same steps, gives them the same verdicts and earns the same ending. Comparing it with the same steps walked from the door is only tested.
-- A walk has a score just if it was approved, with or without notes, and isn't a tracing. That the page saves no other score is only tested.
+- All that's proved of a walk holds for a tracing. A tracing and an ordinary walk that are alike at one moment are judged alike at that moment. That they stay alike to the end, as rule 6 says, is only tested, and bug 1 is an exception.
+- A walk has a score just if it was approved, with or without notes, and isn't a tracing. The score's count of notes and its time to spare are only tested.
 
 **Closer** (gaze.stet)
 
-- The center that the rules give out is on the aisle's middle line. Before any step, and once a glide is over, it's 1.5 m ahead of the foot. A glide sets out from 1.5 m ahead of the last foothold, never overshoots, and is set to last no more than 0.3 s. Timing the glide, and drawing the plan round that center, are only tested.
+- The view's center is on the aisle's middle line. Before any step, and once a glide is over, it's 1.5 m ahead of the foot.
+- A glide starts 1.5 m ahead of where the step began, never overshoots, and is set to last no more than 0.3 s.
 
 **The lettering** (drawing/room.stet)
 
-- Any room that's found for a word is clear of every box that it was told to avoid, and a word that's clear already stays put. Listing those boxes, and that there is room, are only tested.
+- Any room that's found for a word is clear of every box that it was told to avoid, and a word that's clear already stays put. Listing those boxes is only tested. A small window may have no room, and then a caption can hide something.
 
 ## What's only tested
 
