@@ -4,10 +4,10 @@
 
 **What was tried,** on the built site in Chromium, with the frames timed by hand.
 
-- About 300 random walks (3,600 steps) on all six sheets and in four windows, by mouse, keys and touch, with Closer switched in mid-stride and steps retaken. Most were timed to the first or last millisecond of a chance. Who noticed, the charts, the lines and the stamps all agreed with a separate model of the rules. Each foot landed on its footprint, and no tracing changed a record.
+- Over 240 random walks (3,600 steps) on all six sheets and in four windows, by mouse, keys and touch, with Closer switched in mid-stride and steps retaken. Most steps were timed to the first or last millisecond of a chance. Who noticed, the charts, the lines and the stamps all agreed with a separate model of the rules. Each foot landed on its footprint, and no tracing changed a record.
 - A worse walk after a better, a reload, a record written by someone else meanwhile, and storage that's full, blocked or cut short. No readable record was lost, and a failed save says so.
-- The draftsman's walks with Closer on, in 14 windows. No warning went missing.
-- Keys while the Key is open, a release off the plan, two mouse buttons, and four banners in 150 windows. None moved the plan.
+- The draftsman's walks with Closer on, in 14 windows. Each warning's caption had a dial in view.
+- Keys while the Key is open, a release off the plan and two mouse buttons, which did no harm. Four banners in 150 windows never moved the plan.
 
 A full stride is 150 cm straight up the aisle, and its time is when the foot lands.
 
