@@ -100,3 +100,24 @@ test "standing still until the vows is too late" {
   wait(2s)
   expect player.reading("#clock, .stamp") == "Revise and resubmit | 0 s"
 }
+
+// The tracing's clock has no frame between the vows and the mistake.
+test "the vows come before a mistake at 60.004 s, in a walk and in its tracing" {
+  set_time_limit(5m)
+  player = slip_into(:chapel)
+  tab = player.tab
+  player.full_strides([700, 1800, 2900], 58_100)
+  tab.set_frame_rate(50)
+  player.stride(680ms)
+  tab.set_frame_rate(10)
+  wait(3s)
+  expect player.reading(".stamp") == "Revise and resubmit"
+
+  tab.press("g")
+  expect player.reading(".moment") == "60.004 s"
+  tab.type("Moment", "59000")
+  tab.click("Walk on from here")
+  tab.press("space")
+  wait(3s)
+  expect player.reading(".stamp, .tracing") == "Revise and resubmit | Tracing"
+}

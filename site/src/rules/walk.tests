@@ -187,3 +187,48 @@ test "however often it's taken up again, a walk is judged as its steps would be 
     if walk.outcome is not none { walk = walk.traced_to(walk.steps.last()?.at else 0) }
   }
 }
+
+// Three full strides that are each noticed, and then a fourth step.
+fn after_four_steps(sheet: Sheet, fourth: Point, at: Ms) -> Walk {
+  var walk = Walk(sheet.nave())
+  for landing in [700, 1800, 2900] { stride(edit walk, walk.foot().x + 150, landing) }
+  walk.lift()
+  walk.advance_to(at)
+  walk.step_to(fourth)
+  expect walk.steps.size == 4 and walk.mistakes().size == 3
+  walk
+}
+
+fn ending_of(take walk: Walk, frame_ms: Int) -> Outcome? {
+  while walk.outcome is none { walk.advance_to(walk.now + frame_ms) }
+  walk.outcome
+}
+
+test "a fourth mistake after the vows began is too late to get you shown out" {
+  (at, noticed_at, outcome) = each(
+    (58_776, 60_000, Outcome.shown_out),
+    (58_777, 60_001, :too_late),
+    (58_780, 60_004, :too_late),
+  )
+  var walk = after_four_steps(:chapel, Point(750, 0), at)
+  expect walk.steps[3].mistake()?.at == noticed_at
+  frame_ms = each(1, 17, 100)
+  expect ending_of(walk, frame_ms) == outcome
+
+  walk.advance_to(60_900)
+  expect ending_of(walk.traced_to(59_000), frame_ms) == outcome
+  expect walk.traced_to(60_900).outcome == outcome
+}
+
+test "a fourth mistake just before the hush gets you shown out, and one as it begins objects" {
+  (fourth, at, noticed_at, outcome) = each(
+    (Point(730, 40), 43_290, 43_998, Outcome.shown_out),
+    (Point(750, 0), 43_460, 44_000, Outcome.objected),
+  )
+  walk = after_four_steps(:cathedral, fourth, at)
+  expect walk.steps[3].mistake()?.at == noticed_at
+  expect walk.steps[3].arrivals.any(
+    arrival => arrival.is_noticed and 44_000 <= arrival.at <= 44_034
+  )
+  expect ending_of(walk, each(1, 17, 100)) == outcome
+}
