@@ -47,6 +47,7 @@ pub type Walk {
   claim every step in @steps { squeaks_and_echoes(step, @nave) }
   claim every step in @steps { is_judged_fairly(step, @nave, @covers) }
   claim if @outcome is some(outcome) { is_deserved(outcome, @steps, @nave, @now) }
+  claim if @outcome is some(outcome) { is_first_failure(outcome, @steps, @nave) }
   // Nothing that's done to a walk makes it a tracing, or an ordinary walk again.
   claim every method { @is_tracing == old @is_tracing }
 
@@ -121,6 +122,51 @@ spec fn is_deserved(outcome: Outcome, steps: [Step], nave: Nave, now: Int) -> Bo
     :shown_out => mistakes_by(steps, now) >= 4
     :objected => has_objected(steps, nave, now)
   }
+}
+
+// In the same millisecond, an objection comes before being shown out, and that before being late.
+spec fn wins_a_tie(outcome: Outcome, other: Outcome) -> Bool {
+  (outcome, other) is (:objected, :shown_out | :too_late) | (:shown_out, :too_late)
+}
+
+// Whenever these steps have failed in any way, they've already failed in this one.
+spec fn is_first_failure(outcome: Outcome, steps: [Step], nave: Nave) -> Bool {
+  every moment: Int {
+    every other: Outcome {
+      latest = if wins_a_tie(other, outcome) { moment - 1 } else { moment }
+      if not other.is_success() and is_deserved(other, steps, nave, moment) {
+        is_deserved(outcome, steps, nave, latest)
+      }
+    }
+  }
+}
+
+// Each walk's clock may have moved in any jumps and stopped anywhere, and either may be a tracing.
+pub proof fn the_same_steps_earn_the_same_stamp(one: Walk, other: Walk) {
+  require one.nave == other.nave and one.steps == other.steps
+  claim if one.outcome is not none and other.outcome is not none { one.outcome == other.outcome }
+
+  (some(a), some(b)) = (one.outcome, other.outcome) else return
+
+  // A walk is only approved once every squeak has arrived, so it has no mistakes still to come.
+  if a.is_success() {
+    prove mistakes_by(one.steps, other.now) <= mistakes_by(one.steps, one.now)
+  }
+
+  if b.is_success() {
+    prove mistakes_by(one.steps, one.now) <= mistakes_by(one.steps, other.now)
+  }
+
+  if wins_a_tie(a, b) { no_two_are_first(a, b, one.steps, one.nave, one.now) }
+  if wins_a_tie(b, a) { no_two_are_first(b, a, one.steps, one.nave, other.now) }
+}
+
+// If they were, each would have come before the other, and so on back to before the service.
+proof fn no_two_are_first(a: Outcome, b: Outcome, steps: [Step], nave: Nave, moment: Int) {
+  require wins_a_tie(a, b) and is_first_failure(a, steps, nave) and is_first_failure(b, steps, nave)
+  claim not is_deserved(a, steps, nave, moment)
+
+  if moment >= 0 { no_two_are_first(a, b, steps, nave, moment - 1) }
 }
 
 pub fn Walk.new(take nave: Nave) -> Walk {
@@ -281,6 +327,7 @@ spec fn is_first_in_the_hush(first: Arrival, steps: [Step], nave: Nave) -> Bool 
 
 fn Walk.judge(self) -> Outcome? {
   claim if result is some(outcome) { is_deserved(outcome, @steps, @nave, @now) }
+  claim if result is some(outcome) { is_first_failure(outcome, @steps, @nave) }
   claim if result is none {
     every outcome: Outcome { not is_deserved(outcome, @steps, @nave, @now) }
   }
