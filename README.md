@@ -44,6 +44,7 @@ While you go over a walk, a chart and a line say how early or late the chosen st
 7. **Only a walk that was never taken up again changes a record or a seal.**
 8. **The same steps earn the same notes, stamp and record, with Closer on or off.**
 9. **Your foot lands where its footprint was shown.**
+10. **The same steps at the same moments earn the same stamp, however the frames fall, and in a tracing too.**
 
 A *chance* is an unbroken stretch of time in which a given stride could land and nobody would notice it or its echoes. It begins no sooner than the foot could have recovered and the leg stretched that far, and ends by the vows. A *tracing* is a walk that was taken up again from an earlier moment.
 
@@ -54,6 +55,7 @@ The brief left the rest open, and this is what was decided.
 - Only polished marble echoes, and an echo doesn't echo again. Nothing blocks a sound.
 - A step is at most one mistake, however many notice it. Three are allowed, and the fourth gets you shown out.
 - The last sheet is hushed from 44 s until 60 s, and any squeak that anyone notices then ends the walk as an objection. Being seated before it begins is the prize for a very exact walk.
+- The failure that happens first decides the stamp. In the same millisecond, an objection comes before being shown out, and that before being late.
 - Keeping out of earshot is fair play, so the first sheet can be walked in silence with no cover at all.
 - A note compares a squeak with the loudest sound on that ear, and words a tie as "as loud". An objection's stamp names the first to notice during the hush, who may not be the one in the note.
 - The hint for a press that takes no step goes after 3 s of the service, or at the next step.
@@ -100,7 +102,8 @@ The proofs are about the rules in site/src/rules, and one helper that places let
 - A footprint is only offered where a foot can stand and reach, and aiming at any such place puts it there.
 - A walk is only approved once you're seated and every squeak has arrived. It's silent if nobody noticed one, and noted if you made one to three mistakes, none in the hush.
 - You're only shown out after a fourth mistake, only object by a squeak that's noticed in the hush, and are only late if you're not seated at the vows.
-- Whenever the clock moves, a walk that has earned an ending gets one. If it fails in two ways within one frame, it may get the later of the two stamps (bug 1 in REVIEWS.md).
+- Whenever the clock moves, a walk that has earned an ending gets one. If it has failed in several ways, it's stamped for the first, with ties settled as above.
+- Two walks of a nave that took the same steps at the same moments, and have ended, have the same ending, however their clocks moved. Either may be a tracing.
 - It's hushed at every moment from 44 s until 60 s on the last sheet, and at no other time or place.
 - Every objection has a witness for its stamp, and nobody noticed a squeak earlier in the hush than they did.
 - You can sit down from anywhere in the aisle that's level with the front pew, and from nowhere that's nearer to another row.
@@ -119,7 +122,7 @@ The proofs are about the rules in site/src/rules, and one helper that places let
 
 - Any walk with a step can be gone over. Moving the slider or choosing a step never changes the walk, and the slider never changes the choice. Which step and moment it opens on, and which moment you walk on from, are only tested.
 - A walk that's turned back has just the steps that had landed by then, each with the verdicts that it had, and has an ending just if it had earned one. It's a tracing, and stays one.
-- All that's proved of a walk holds for a tracing. A tracing and an ordinary walk that are alike at one moment are judged alike at that moment. That they stay alike to the end, as rule 6 says, is only tested, and bug 1 is an exception.
+- All that's proved of a walk holds for a tracing. A tracing and an ordinary walk that are alike at one moment are judged alike at that moment. That they go on to earn the same notes, as rule 6 says, is only tested.
 - A walk has a score just if it was approved, with or without notes, and isn't a tracing. The score's count of notes and its time to spare are only tested.
 
 **Closer** (gaze.stet)

@@ -302,8 +302,22 @@ spec fn is_unnoticed(steps: [Step]) -> Bool {
   }
 }
 
-fn Walk.is_objection(self, arrival: Arrival) -> Bool {
-  arrival.is_noticed and arrival.at <= @now and @nave.is_hushed(arrival.at)
+fn Walk.is_shown_out_by(self, moment: Int) -> Bool {
+  claim result == (mistakes_by(@steps, moment) >= 4)
+
+  @steps.count(step => step.mistake() is some(mistake) and mistake.at <= moment) > notes_allowed
+}
+
+fn Walk.first_objection(self) -> Arrival? {
+  claim (result is not none) == has_objected(@steps, @nave, @now)
+  claim if result is some(first) {
+    first.at <= @now and is_first_in_the_hush(first, @steps, @nave)
+  }
+
+  @steps
+    .flat_map(step => step.arrivals)
+    .filter(arrival => arrival.is_noticed and arrival.at <= @now and @nave.is_hushed(arrival.at))
+    .min_by(arrival => arrival.at)
 }
 
 // The first to notice a squeak in the hush, which needn't be whoever the step's note blames.
@@ -311,9 +325,7 @@ pub fn Walk.objection(self) -> Arrival? {
   claim (result is not none) == (@outcome == :objected)
   claim if result is some(first) { is_first_in_the_hush(first, @steps, @nave) }
 
-  if @outcome != :objected { return none }
-  arrivals = @steps.flat_map(step => step.arrivals)
-  arrivals.filter(arrival => @is_objection(arrival)).min_by(arrival => arrival.at)
+  if @outcome == :objected { @first_objection() } else { none }
 }
 
 spec fn is_first_in_the_hush(first: Arrival, steps: [Step], nave: Nave) -> Bool {
@@ -341,8 +353,13 @@ fn Walk.judge(self) -> Outcome? {
 
   claim if result == :too_late { @now >= @nave.vows_at and not @is_seated() }
 
-  if @steps.any(step => step.arrivals.any(arrival => @is_objection(arrival))) { return :objected }
-  if @mistakes().size > notes_allowed { return :shown_out }
+  // The clock moves in jumps, and may have passed several failures. Only the first counts.
+  until = if @is_seated() { @now } else { min(@now, @nave.vows_at) }
+  if @first_objection() is some(first) and first.at <= until {
+    return if @is_shown_out_by(first.at - 1) { :shown_out } else { :objected }
+  }
+
+  if @is_shown_out_by(until) { return :shown_out }
   if not @is_seated() {
     return if @now >= @nave.vows_at { :too_late } else { none }
   }
