@@ -35,12 +35,6 @@ fn is_following(player: Player, sheet: Sheet, shoe: Point, heading: F64 = 0.0) -
     and is_shoe_leather(near.color_at("#figures", heel.rounded()))
 }
 
-fn step_by_keys(player: Player) {
-  player.tab.key_down("space")
-  wait(700ms)
-  player.tab.key_up("space")
-}
-
 test "C draws the plan closer and then as it was, and leaves a pause alone" {
   player = slip_into(:minster)
   player.tab.press("p")
@@ -60,7 +54,7 @@ test "the view glides after a step, even into a pause, and keeps still while you
   set_time_limit(120s)
   player = slip_into(:minster)
   player.tab.press("c")
-  step_by_keys(player)
+  player.step_by_keys()
   if each(true, false) { player.tab.press("p") }
 
   // With 150 of the glide's 250 ms left, it still has 36 cm to go.
@@ -112,7 +106,7 @@ test "while a walk is gone over, the view follows the shoe at the moment shown" 
   tab = player.tab
   tab.press("c")
   for _ in 0..5 { tab.press("up") }
-  step_by_keys(player)
+  player.step_by_keys()
   wait(1300ms)
   tab.click("Go over it")
   expect player.reading(".going-over p") == "Step 1 was 2.7 s early. Silent from 3.4 s to 4.2 s."
@@ -178,7 +172,7 @@ test "a mouse that keeps still aims at whatever slides under it" {
   expect player.tab.texts(css(".notes li span")) == ["Row 1: no cover at all."]
 
   // A press of the mouse would aim afresh, and Space doesn't.
-  step_by_keys(player)
+  player.step_by_keys()
   expect player.reading("#to-go") == "14.1 m"
 }
 
@@ -206,7 +200,7 @@ test "a mouse doesn't take back the aim from the keys, or aim once it has left t
   takeover = each(Takeover.all)
   if takeover == :arrow_key { player.tab.press("right") } else { player.tab.hover("Restart") }
   player.tab.press("c")
-  step_by_keys(player)
+  player.step_by_keys()
   expect player.reading("#to-go") == if takeover == :arrow_key { "15.2 m" } else { "15.3 m" }
 }
 
@@ -215,7 +209,7 @@ test "going over a walk leaves the aim alone, wherever the view and the mouse go
   player = slip_into(:minster)
   player.tab.press("c")
   point_left_of_center(player, 46.0)
-  step_by_keys(player)
+  player.step_by_keys()
   wait(500ms)
   player.tab.press("g")
   player.tab.press("home")
@@ -223,7 +217,7 @@ test "going over a walk leaves the aim alone, wherever the view and the mouse go
   wait(100ms)
   player.tab.press("escape")
   player.tab.press("p")
-  step_by_keys(player)
+  player.step_by_keys()
   expect player.reading("#to-go") == "14.1 m"
 }
 
@@ -239,7 +233,7 @@ test "a finger drags the footprint half as far, and an arrow key moves it as far
     tab.finger_up()
   } else {
     tab.press("up")
-    step_by_keys(player)
+    player.step_by_keys()
   }
 
   wait(300ms)

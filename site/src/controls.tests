@@ -190,3 +190,58 @@ test "whatever is going on, any press ends a pause, and then makes the walk your
   player.stride(700ms)
   expect player.reading(".banner, .invitation, #to-go") == "9.9 m"
 }
+
+// The first step on sheet 4 is taken at 0.7 s, and this returns at 2 s.
+fn one_step_in() -> Player {
+  player = slip_into(:minster)
+  player.tab.set_frame_rate(10)
+  player.step_by_keys()
+  wait(1300ms)
+  expect player.reading("#to-go") == "15.1 m"
+  player
+}
+
+test "Space steps after a click on the notes, the title, the clock or the sheet's number" {
+  set_time_limit(120s)
+  player = one_step_in()
+  player.tab.click(each(css(".notes"), css("h1"), css("#clock"), "Sheet 4"))
+  player.step_by_keys(hold: 1s)
+  expect player.reading("#to-go") == "14.1 m"
+}
+
+test "an arrow aims after a click on the sheet's number, and opens the next if Tab led there" {
+  set_time_limit(120s)
+  player = one_step_in()
+  player.tab.click("Sheet 4")
+  player.tab.press("right")
+  player.step_by_keys(hold: 1s)
+  expect player.reading(".brief h2, #to-go") == "Sodbury Minster | 14.0 m"
+
+  for _ in 0..7 { player.tab.press("shift+tab") }
+  expect player.tab.is_focused("Sheet 4")
+  player.tab.press("right")
+  expect player.reading(".brief h2") == "The Basilica of All Aunts"
+}
+
+test "a click on another sheet's number ends the walk, and leaves the arrows to the numbers" {
+  player = one_step_in()
+  player.tab.click("Sheet 2")
+  player.tab.press("right")
+  expect player.reading(".brief h2") == "Much Dripping Abbey"
+}
+
+test "one Escape puts the foot back while a tip is showing" {
+  set_time_limit(120s)
+  player = slip_into(:minster)
+  (tab, tool) = (player.tab, each("Closer", "Lead lines"))
+  tab.key_down("space")
+  tab.press("right")
+  tab.hover(tool)
+  wait(500ms)
+  expect player.reading("[role=tooltip]").starts_with(tool)
+  tab.press("escape")
+  wait(200ms)
+  tab.key_up("space")
+  wait(1300ms)
+  expect player.reading("[role=tooltip], .notes li, #to-go") == "16.1 m"
+}

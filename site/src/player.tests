@@ -58,6 +58,12 @@ pub fn Player.stride(self, hold: Duration) {
   @tab.pointer_up()
 }
 
+pub fn Player.step_by_keys(self, hold: Duration = 700ms) {
+  @tab.key_down("space")
+  wait(hold)
+  @tab.key_up("space")
+}
+
 pub fn Player.reading(self, selector: Str) -> Text { @tab.texts(css(selector)).join(" | ") }
 
 // Takes a full stride at each of these times, from the start of the service, and waits `until`.
