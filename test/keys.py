@@ -1,0 +1,166 @@
+#!/usr/bin/env python3
+"""Checks on the built site that no click and no tip keeps the keys from the foot."""
+import sys
+from concurrent.futures import ThreadPoolExecutor
+
+sys.dont_write_bytecode = True
+from support.chromium import Page, tab_key
+
+HELPERS = """
+window.press = label => $(`button[aria-label="${label}"]`).click()
+window.toGo = () => Math.round(parseFloat($('#to-go').textContent) * 10)
+window.isUnderWay = () => !$('.invitation, .going-over, .verdict')
+window.restart = () => {
+  document.querySelectorAll('[role=tab]')[3].click()
+  press('Restart')
+}
+
+// One place on each thing that a pointer can get at, whatever the page has on it.
+window.places = () => {
+  const found = new Map()
+  for (let y = 2; y < innerHeight; y += 6) {
+    for (let x = 2; x < innerWidth; x += 6) {
+      const element = document.elementFromPoint(x, y)
+      if (!element.closest('svg, button > *') && !found.has(element)) {
+        found.set(element, [element.outerHTML.slice(0, 70), { x, y }])
+      }
+    }
+  }
+  return [...found.values()].filter(([name]) => !name.startsWith('<canvas'))
+}
+window.middlesOf = selector => [...document.querySelectorAll(selector)].map(element => {
+  const { x, y, width, height } = element.getBoundingClientRect()
+  return { x: x + width / 2, y: y + height / 2 }
+})
+"""
+
+KEY_CODES = {" ": 32, "Escape": 27, "ArrowLeft": 37, "ArrowUp": 38, "ArrowDown": 40}
+
+
+def key(page, name, kinds=("keyDown", "keyUp")):
+    for kind in kinds:
+        page.call("Input.dispatchKeyEvent", type=kind, key=name, windowsVirtualKeyCode=KEY_CODES[name])
+
+
+def mouse(page, kind, place, button="none"):
+    page.call("Input.dispatchMouseEvent", type=kind, button=button, clickCount=1, **place)
+
+
+def touch(page, kind, *places):
+    page.call("Input.dispatchTouchEvent", type=kind, touchPoints=places)
+
+
+def click(page, how, place):
+    if how == "finger":
+        touch(page, "touchStart", place)
+        touch(page, "touchEnd")
+    else:
+        mouse(page, "mousePressed", place, how)
+        mouse(page, "mouseReleased", place, how)
+    page.run("waitFrames(1)")
+
+
+# Returns how many tenths of a meter it gained.
+def stride(page, meanwhile=lambda: None):
+    before = page.run("toGo()")
+    key(page, " ", ["keyDown"])
+    page.run("waitFrames(9)")
+    meanwhile()
+    key(page, " ", ["keyUp"])
+    return before - page.run("waitFrames(1).then(toGo)")
+
+
+def begin(page):
+    page.run("restart(); waitFrames(1)")
+    assert stride(page) == 10
+    page.run("until(() => $('.notes li'))")
+
+
+def the_keys_work_the_foot(page, where):
+    if page.run("$('.banner')?.textContent.startsWith('Paused')"):
+        key(page, " ")
+    key(page, "ArrowLeft")
+    assert stride(page) == 9, f"an arrow or Space did nothing after {where}"
+
+
+def any_click_leaves_the_keys_with_the_foot(how):
+    with Page(1280, 800, HELPERS) as page:
+        page.call("Emulation.setTouchEmulationEnabled", enabled=how == "finger")
+        begin(page)
+        tried = 0
+        for name, place in page.run("places()"):
+            begin(page)
+            click(page, how, place)
+            if page.run("!!$('dialog')"):
+                click(page, "left", {"x": 2, "y": 2})
+            if page.run("isUnderWay()"):
+                the_keys_work_the_foot(page, f"a {how} click on {name}")
+                tried += 1
+        assert tried > 20, tried
+
+
+def escape_works_under_any_tip():
+    with Page(1280, 800, HELPERS) as page:
+        for place in page.run("middlesOf('[data-tip]')"):
+            page.run("restart()")
+
+            def escape_under_the_tip():
+                mouse(page, "mouseMoved", place)
+                page.run("until(() => $('[role=tooltip]')?.checkVisibility())")
+                key(page, "Escape")
+
+            assert stride(page, escape_under_the_tip) == 0, f"a step was taken under the tip at {place}"
+
+
+# A finger holds a foot up without taking the focus.
+def escape_works_wherever_the_focus_is():
+    with Page(1280, 800, HELPERS) as page:
+        page.call("Emulation.setTouchEmulationEnabled", enabled=True)
+        page.run("restart(); waitFrames(1)")
+        for _ in range(10):
+            tab_key(page)
+            touch(page, "touchStart", {"x": 400, "y": 300})
+            page.run("waitFrames(6)")
+            key(page, "Escape")
+            touch(page, "touchMove", {"x": 420, "y": 300})
+            touch(page, "touchEnd")
+            assert page.run("waitFrames(1).then(toGo)") == 161, page.run("document.activeElement.outerHTML")
+
+
+def the_notes_still_scroll():
+    with Page(800, 600, HELPERS) as page:
+        def scrolls(act):
+            page.run("$('.notes').scrollTop = 0; waitFrames(1)")
+            act()
+            page.run("until(() => $('.notes').scrollTop < 0)")
+
+        def drag_the_bar():
+            mouse(page, "mousePressed", bar, "left")
+            mouse(page, "mouseMoved", bar | {"y": bar["y"] - 40}, "left")
+            mouse(page, "mouseReleased", bar | {"y": bar["y"] - 40}, "left")
+
+        begin(page)
+        page.run("$('.notes ol').style.height = '200px'")
+        box = page.run("$('.notes').getBoundingClientRect().toJSON()")
+        bar = {"x": box["right"] - 7, "y": box["bottom"] - 30}
+        scrolls(lambda: page.call("Input.dispatchMouseEvent", type="mouseWheel", deltaX=0, deltaY=-40, **bar))
+        scrolls(drag_the_bar)
+        the_keys_work_the_foot(page, "a drag of the notes' scroll bar")
+
+        for _ in range(3):
+            tab_key(page)
+        assert page.run("document.activeElement === $('.notes')")
+        scrolls(lambda: key(page, "ArrowUp"))
+
+
+def checks():
+    for how in ["left", "middle", "right", "finger"]:
+        yield any_click_leaves_the_keys_with_the_foot, how
+    yield escape_works_under_any_tip,
+    yield escape_works_wherever_the_focus_is,
+    yield the_notes_still_scroll,
+
+
+with ThreadPoolExecutor(2) as pool:
+    failures = [running.exception() for running in [pool.submit(*check) for check in checks()]]
+    sys.exit("\n".join(repr(failure) for failure in failures if failure) or 0)
