@@ -61,19 +61,18 @@ def click(page, how, place):
 
 
 # Returns how many tenths of a meter it gained.
-def stride(page, meanwhile=lambda: None):
+def stride(page, frames=9, meanwhile=lambda: None):
     before = page.run("toGo()")
     key(page, " ", ["keyDown"])
-    page.run("waitFrames(9)")
+    page.run(f"waitFrames({frames})")
     meanwhile()
     key(page, " ", ["keyUp"])
     return before - page.run("waitFrames(1).then(toGo)")
 
 
 def begin(page):
-    page.run("restart(); waitFrames(1)")
-    assert stride(page) == 10
-    page.run("until(() => $('.notes li'))")
+    page.run("restart()")
+    assert stride(page, frames=4) == 10
 
 
 def the_keys_work_the_foot(page, where):
@@ -84,9 +83,10 @@ def the_keys_work_the_foot(page, where):
 
 
 def any_click_leaves_the_keys_with_the_foot(how):
-    with Page(1280, 800, HELPERS) as page:
+    with Page(800, 600, HELPERS) as page:
         page.call("Emulation.setTouchEmulationEnabled", enabled=how == "finger")
         begin(page)
+        page.run("until(() => $('.notes li'))")
         tried = 0
         for name, place in page.run("places()"):
             begin(page)
@@ -109,7 +109,7 @@ def escape_works_under_any_tip():
                 page.run("until(() => $('[role=tooltip]')?.checkVisibility())")
                 key(page, "Escape")
 
-            assert stride(page, escape_under_the_tip) == 0, f"a step was taken under the tip at {place}"
+            assert stride(page, meanwhile=escape_under_the_tip) == 0, f"a step was taken under the tip at {place}"
 
 
 # A finger holds a foot up without taking the focus.
@@ -127,30 +127,40 @@ def escape_works_wherever_the_focus_is():
             assert page.run("waitFrames(1).then(toGo)") == 161, page.run("document.activeElement.outerHTML")
 
 
-def the_notes_still_scroll():
+def turn_the_wheel(page, bar):
+    page.call("Input.dispatchMouseEvent", type="mouseWheel", deltaX=0, deltaY=-40, **bar)
+
+
+def drag_the_bar(page, bar):
+    mouse(page, "mouseMoved", bar)
+    for kind, up in [("mousePressed", 0), ("mouseMoved", 20), ("mouseMoved", 40), ("mouseReleased", 40)]:
+        wait_for_the_screen(page)
+        mouse(page, kind, bar | {"y": bar["y"] - up}, "left")
+
+
+def tab_there_and_press_up(page, _):
+    for _ in range(3):
+        tab_key(page)
+    key(page, "ArrowUp")
+
+
+# Chromium scrolls on another thread, which only knows of what has been put on the screen.
+def wait_for_the_screen(page):
+    page.run("waitFrames(3)")
+    page.call("Page.captureScreenshot")
+
+
+def the_notes_still_scroll(scroll):
     with Page(800, 600, HELPERS) as page:
-        def scrolls(act):
-            page.run("$('.notes').scrollTop = 0; waitFrames(1)")
-            act()
-            page.run("until(() => $('.notes').scrollTop < 0)")
-
-        def drag_the_bar():
-            mouse(page, "mousePressed", bar, "left")
-            mouse(page, "mouseMoved", bar | {"y": bar["y"] - 40}, "left")
-            mouse(page, "mouseReleased", bar | {"y": bar["y"] - 40}, "left")
-
         begin(page)
-        page.run("$('.notes ol').style.height = '200px'")
+        page.run("until(() => $('.notes li')).then(() => $('.notes ol').style.height = '200px')")
+        wait_for_the_screen(page)
         box = page.run("$('.notes').getBoundingClientRect().toJSON()")
-        bar = {"x": box["right"] - 7, "y": box["bottom"] - 30}
-        scrolls(lambda: page.call("Input.dispatchMouseEvent", type="mouseWheel", deltaX=0, deltaY=-40, **bar))
-        scrolls(drag_the_bar)
-        the_keys_work_the_foot(page, "a drag of the notes' scroll bar")
-
-        for _ in range(3):
-            tab_key(page)
-        assert page.run("document.activeElement === $('.notes')")
-        scrolls(lambda: key(page, "ArrowUp"))
+        assert page.run("$('.notes').scrollTop") == 0
+        scroll(page, {"x": box["right"] - 7, "y": box["bottom"] - 30})
+        page.run("until(() => $('.notes').scrollTop < 0)")
+        if scroll is not tab_there_and_press_up:
+            the_keys_work_the_foot(page, scroll.__name__)
 
 
 def checks():
@@ -158,9 +168,10 @@ def checks():
         yield any_click_leaves_the_keys_with_the_foot, how
     yield escape_works_under_any_tip,
     yield escape_works_wherever_the_focus_is,
-    yield the_notes_still_scroll,
+    for scroll in [turn_the_wheel, drag_the_bar, tab_there_and_press_up]:
+        yield the_notes_still_scroll, scroll
 
 
-with ThreadPoolExecutor(2) as pool:
+with ThreadPoolExecutor(3) as pool:
     failures = [running.exception() for running in [pool.submit(*check) for check in checks()]]
     sys.exit("\n".join(repr(failure) for failure in failures if failure) or 0)

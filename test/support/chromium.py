@@ -94,7 +94,7 @@ class Page:
 
     def run(self, code):
         reply = self.call("Runtime.evaluate", expression=code, returnByValue=True, awaitPromise=True)
-        assert "exceptionDetails" not in reply, reply["result"]
+        assert "exceptionDetails" not in reply, (code, reply["exceptionDetails"])
         return reply["result"].get("value")
 
 
