@@ -45,6 +45,7 @@ While you go over a walk, a chart and a line say how early or late the chosen st
 8. **The same steps earn the same notes, stamp and record, with Closer on or off.**
 9. **Your foot lands where its footprint was shown.**
 10. **The same steps at the same moments earn the same stamp, however the frames fall, and in a tracing too.**
+11. **Escape puts a lifted foot back, and letting go then takes no step.**
 
 A *chance* is an unbroken stretch of time in which a given stride could land and nobody would notice it or its echoes. It begins no sooner than the foot could have recovered and the leg stretched that far, and ends by the vows. A *tracing* is a walk that was taken up again from an earlier moment.
 
@@ -59,6 +60,7 @@ The brief left the rest open, and this is what was decided.
 - Keeping out of earshot is fair play, so the first sheet can be walked in silence with no cover at all.
 - A note compares a squeak with the loudest sound on that ear, and words a tie as "as loud". An objection's stamp names the first to notice during the hush, who may not be the one in the note.
 - The hint for a press that takes no step goes after 3 s of the service, or at the next step.
+- The arrows, Space and Escape work your foot after any click that leaves your walk under way, paused or not, and whatever tip is showing. A control that you reach by Tab keeps its own keys. A click off the plan, but for one on Closer, first puts back a foot that's up.
 - A dashed line round the plan shows that the keyboard has brought the focus there.
 - Captions, tags and remarks step aside from other lettering. In a window with no room, a remark is left to the title block. The words that follow your foot, and the ✓ or ! that flashes by an ear, go where they must.
 - You have to land beside the front pew before the vows. A squeak that's still on its way then is judged all the same.
@@ -78,7 +80,7 @@ The brief left the rest open, and this is what was decided.
 
 ## What's proved
 
-The proofs are about the rules in site/src/rules, and one helper that places lettering. What the page does with those rules is only tested: reading your aim, moving the clock, drawing, wording and saving. So rules 8 and 9 above are only tested, and so is the drawing in rules 2 and 3. The proofs also leave out places hundreds of meters off the plan, and times over a day into the service.
+The proofs are about the rules in site/src/rules, and one helper that places lettering. What the page does with those rules is only tested: reading your aim, moving the clock, drawing, wording and saving. So rules 8, 9 and 11 above are only tested, and so is the drawing in rules 2 and 3. The proofs also leave out places hundreds of meters off the plan, and times over a day into the service.
 
 **The sounds** (sound.stet, geometry.stet, noises.stet, walk.stet)
 
@@ -155,6 +157,8 @@ The proofs are about the rules in site/src/rules, and one helper that places let
 In 67 windows, down to 320 by 450 and 480 by 320, every button is on the screen, the plan has a third of its height, and the latest note is in sight. The chart, the slider, the line and the word "Tracing" are on the screen in each of them too, clear of the plan and of each other, and a tracing's stamp covers no control. No aunt's name is lettered over a guest, in the four windows above.
 
 **What only a real browser shows.** test/real_browser.py compares screenshots of the last sheet with its canvases, before the hush and in it. It also checks that the picture is never a frame behind the clock, that a first press of any kind brings sound, and that a right click puts a foot back whenever the system opens its menus. The plan's focus mark hides nothing, but for a closer view's floor, and test/tab_stops.py checks that every stop of the Tab key has one.
+
+**That the keys stay with your foot.** test/keys.py clicks each thing on sheet 4 in mid-walk, with each button and a finger, and then aims and steps. It tries Escape under every tip and at each stop of the Tab key, and scrolls the notes by wheel, bar and keys.
 
 **That lettering can be read,** at 1280 by 800 and 390 by 800, with Closer off. test/lettering.py compares every pair of words on each sheet, through all its captions and a walk that's all full strides. It leaves out the stride's length, the shoe's noises, ✓ and !. Tags and remarks are tried against every listener in drawing/layout.tests, with a stand-in for the fonts.
 

@@ -44,7 +44,10 @@ pub view Stage() {
     role="application"
     aria-label="The aisle. Aim with the arrow keys, hold Space, and release it to step."
     autofocus
-    on.mount={await animate()}
+    on.mount={
+      keep_the_keys()
+      await animate()
+    }
     on.pointerdown={press_pointer(event)}
     on.pointermove={move_pointer(event)}
     on.pointerleave={if not event.touch { @mouse = none }}
@@ -128,9 +131,25 @@ fn press_key(event: KeyEvent) {
   } else if event.key == " " {
     event.prevent_default()
     if not event.repeat { take_hold(:space_bar) }
-  } else if event.key == "Escape" {
-    play.think_better_of_it()
   }
+}
+
+// A click anywhere takes the focus from the plan, and a tip would swallow Escape. A scroll bar
+// sends no `click`, and a context menu may swallow the `mouseup`.
+fn keep_the_keys() {
+  window.on_mouseup(event => if not opens_another_sheet(event) { take_the_focus() })
+  window.on_contextmenu(_ => take_the_focus())
+  window.on_keydown(event => if event.key == "Escape" { play.think_better_of_it() }, capture: true)
+}
+
+// That click is about to end the walk, so the sheet's number keeps the focus.
+fn opens_another_sheet(event: MouseEvent) -> Bool {
+  number = event.target?.as<Element>()?.closest("[role=tab][aria-selected=false]:focus")
+  event.button == 0 and number is not none
+}
+
+fn take_the_focus() {
+  if play.can_walk { Window.focus("stage") }
 }
 
 fn viewport_in(width: F64, height: F64, center: Point) -> Viewport {
