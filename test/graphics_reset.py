@@ -4,7 +4,7 @@ import sys
 from concurrent.futures import ThreadPoolExecutor
 
 sys.dont_write_bytecode = True
-from support.chromium import Page
+from support.chromium import Page, picture_of
 
 # Without these, a headless Chromium keeps its canvases out of the GPU process.
 FLAGS = [
@@ -14,11 +14,12 @@ FLAGS = [
 
 HELPERS = """
 window.press = label => $(`button[aria-label="${label}"]`).click()
+window.openSheet = number => document.querySelectorAll('[role=tab]')[number - 1].click()
 window.key = (key, kind = 'keydown') =>
   $('#stage').dispatchEvent(new KeyboardEvent(kind, { key, bubbles: true }))
 window.runFor = async count => { while (count--) await new Promise(requestAnimationFrame) }
 window.pauseAfterAStep = async () => {
-  document.querySelectorAll('[role=tab]')[3].click()
+  openSheet(4)
   press('Restart')
   key(' ')
   await runFor(7)
@@ -28,12 +29,28 @@ window.pauseAfterAStep = async () => {
 }
 window.restored = 0
 addEventListener('contextrestored', () => restored++, true)
+window.difference = async (...pngs) => {
+  const [one, other] = await Promise.all(pngs.map(async png => {
+    const bytes = Uint8Array.from(atob(png), letter => letter.charCodeAt(0))
+    const image = await createImageBitmap(new Blob([bytes]))
+    const pen = new OffscreenCanvas(image.width, image.height).getContext('2d', { willReadFrequently: true })
+    pen.drawImage(image, 0, 0)
+    return pen.getImageData(0, 0, image.width, image.height).data
+  }))
+  return one.reduce((most, level, at) => Math.max(most, Math.abs(level - other[at])), 0)
+}
 """
 
 
 def picture_and_words(page):
-    page.run("waitFrames(3)")
-    return page.call("Page.captureScreenshot")["data"], page.run("document.body.innerText")
+    return picture_of(page, "$('#stage')"), page.run("document.body.innerText")
+
+
+# Chromium paints a long drawing in batches, and where one ends can shade a thin line by up to 14
+# levels of 255. A missing wall is out by about 200.
+def looks_like(page, picture, words):
+    now = picture_and_words(page)
+    return now[1] == words and page.run(f"difference('{now[0]}', '{picture}')") <= 24
 
 
 def reset_the_graphics(page):
@@ -48,11 +65,27 @@ def a_paused_walk_comes_back_as_it_was(is_closer):
         picture, words = picture_and_words(page)
         assert "Paused" in words and "15.1 m" in words and words.count("Row 1:") == 1, words
         reset_the_graphics(page)
-        after = picture_and_words(page)
-        assert after == (picture, words), f"it isn't as it was, with {is_closer=}"
+        assert looks_like(page, picture, words), f"it isn't as it was, with {is_closer=}"
+
+
+# `scene` makes the same still picture every time. One that's set while the canvases are lost
+# is painted on nothing.
+def a_reset_leaves_no_trace(scene, size, is_closer):
+    with Page(*size, HELPERS, FLAGS) as page:
+        page.run(f"{int(is_closer)} && key('c'); {scene}")
+        expected = picture_and_words(page)
+        reset_the_graphics(page)
+        assert looks_like(page, *expected), f"a reset changed {scene}"
+
+        page.run(f"openSheet(1); $('#plan').oncontextlost = () => {{ {scene} }}; waitFrames(3)")
+        reset_the_graphics(page)
+        assert looks_like(page, *expected), f"a reset lost {scene}"
 
 
 def checks():
+    yield a_reset_leaves_no_trace, "openSheet(6); press('Pause')", (800, 600), False
+    yield a_reset_leaves_no_trace, "openSheet(5); press('Restart'); press('Pause')", (390, 800), False
+    yield a_reset_leaves_no_trace, "openSheet(3); press('Show me'); press('Pause')", (390, 800), True
     for is_closer in [False, True]:
         yield a_paused_walk_comes_back_as_it_was, is_closer
 
