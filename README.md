@@ -61,6 +61,7 @@ The brief left the rest open, and this is what was decided.
 - A note compares a squeak with the loudest sound on that ear, and words a tie as "as loud". An objection's stamp names the first to notice during the hush, who may not be the one in the note.
 - The hint for a press that takes no step goes after 3 s of the service, or at the next step.
 - The arrows, Space and Escape work your foot after any click that leaves your walk under way, paused or not, and whatever tip is showing. A control that you reach by Tab keeps its own keys. A click off the plan, but for one on Closer, first puts back a foot that's up.
+- If the browser's graphics are reset, the whole drawing comes back by itself, and the walk is as it was.
 - A dashed line round the plan shows that the keyboard has brought the focus there.
 - Captions, tags and remarks step aside from other lettering. In a window with no room, a remark is left to the title block. The words that follow your foot, and the ✓ or ! that flashes by an ear, go where they must.
 - You have to land beside the front pew before the vows. A squeak that's still on its way then is judged all the same.
@@ -156,7 +157,7 @@ The proofs are about the rules in site/src/rules, and one helper that places let
 
 In 67 windows, down to 320 by 450 and 480 by 320, every button is on the screen, the plan has a third of its height, and the latest note is in sight. The chart, the slider, the line and the word "Tracing" are on the screen in each of them too, clear of the plan and of each other, and a tracing's stamp covers no control. No aunt's name is lettered over a guest, in the four windows above.
 
-**What only a real browser shows.** test/real_browser.py compares screenshots of the last sheet with its canvases, before the hush and in it. It also checks that the picture is never a frame behind the clock, that a first press of any kind brings sound, and that a right click puts a foot back whenever the system opens its menus. The plan's focus mark hides nothing, but for a closer view's floor, and test/tab_stops.py checks that every stop of the Tab key has one.
+**What only a real browser shows.** test/real_browser.py compares screenshots of the last sheet with its canvases, before the hush and in it. It also checks that the picture is never a frame behind the clock, that a first press of any kind brings sound, and that a right click puts a foot back whenever the system opens its menus. The plan's focus mark hides nothing, but for a closer view's floor, and test/tab_stops.py checks that every stop of the Tab key has one. test/graphics_reset.py crashes Chromium's GPU process, on a software driver, and compares the plan before and after.
 
 **That the keys stay with your foot.** test/keys.py clicks each thing on sheet 4 in mid-walk, with each button and a finger, and then aims and steps. It tries Escape under every tip and at each stop of the Tab key, and scrolls the notes by wheel, bar and keys.
 

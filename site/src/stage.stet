@@ -176,6 +176,8 @@ fn keep_plan_drawn(fit: Viewport) {
 // One loop moves the clock and then paints, so a step is judged by the moment that's on the screen,
 // and the three canvases slide as one.
 fn animate() {
+  // A canvas comes back blank when the browser's graphics are reset.
+  document.element("canvas#plan").on_contextrestored(_ => @drawn = none)
   keep_plan_drawn(current_viewport())
   var last_frame = await frame_time()
   loop {
