@@ -1,0 +1,134 @@
+#!/usr/bin/env python3
+"""Checks screenshots of the built site in a light and a dark high-contrast theme."""
+import sys
+from concurrent.futures import ThreadPoolExecutor
+
+sys.dont_write_bytecode = True
+from support.chromium import Page
+
+HELPERS = """
+window.press = label => $(`button[aria-label="${label}"]`).click()
+window.openSheet = number => document.querySelectorAll('[role=tab]')[number - 1].click()
+window.key = (key, kind = 'keydown') =>
+  $('#stage').dispatchEvent(new KeyboardEvent(kind, { key, bubbles: true }))
+window.all = selector => [...document.querySelectorAll(selector)]
+
+// The game's clock stops after each run, so that a leg can be seen in mid-stretch.
+const movingFrame = requestAnimationFrame
+let now = 0, stopAt = 0, latest
+window.requestAnimationFrame = run => movingFrame(frame => {
+  if (frame !== latest) now = Math.min(now + 100, stopAt)
+  latest = frame
+  run(now)
+})
+window.runFor = ms => { stopAt += ms; return until(() => now === stopAt) }
+window.holdAFullStride = () => {
+  press('Restart')
+  for (let i = 0; i < 5; i++) key(innerWidth > innerHeight ? 'ArrowRight' : 'ArrowUp')
+  key(' ')
+}
+window.goOverAStep = async () => {
+  holdAFullStride()
+  await runFor(700)
+  key(' ', 'keyup')
+  await runFor(1300)
+  key('g')
+}
+
+// Gives a screenshot's brightness at each pixel, as contrast is worked out from it.
+window.brightnessOf = async png => {
+  const bytes = Uint8Array.from(atob(png), letter => letter.charCodeAt(0))
+  const pen = new OffscreenCanvas(innerWidth, innerHeight).getContext('2d')
+  pen.drawImage(await createImageBitmap(new Blob([bytes])), 0, 0)
+  const { data } = pen.getImageData(0, 0, innerWidth, innerHeight)
+  const linear = at => ((data[at] / 255 + 0.055) / 1.055) ** 2.4
+  return (x, y) => {
+    const at = 4 * (Math.floor(y) * innerWidth + Math.floor(x))
+    return 0.05 + 0.2126 * linear(at) + 0.7152 * linear(at + 1) + 0.0722 * linear(at + 2)
+  }
+}
+window.contrast = (a, b) => Math.max(a / b, b / a)
+
+// The stretches of the chart that stand out from the paper, in ms from its left end.
+window.blocks = () => {
+  const { x, width, bottom } = $('.chart').getBoundingClientRect(), found = [[0, 0]]
+  for (let along = 0; along < width; along++) {
+    if (contrast(seen(x + along, bottom - 9), seen(1, 1)) < 4.5) found.push([along + 1, along + 1])
+    found.at(-1)[1] = along + 1
+  }
+  return found.filter(([from, to]) => to - from > 4).map(ends => ends.map(it => it * 6000 / width))
+}
+window.marksOnTheScale = () => all('.cue').filter(cue => {
+  const { x, bottom } = cue.getBoundingClientRect()
+  return contrast(seen(x + 1, bottom - 3), seen(1, 1)) >= 4.5
+}).length
+
+// A control's ground is its commonest brightness, and its ink is whatever stands out most.
+window.faceOf = control => {
+  const { x, y, width, height } = control.getBoundingClientRect(), counts = new Map()
+  for (let down = 7; down < height - 7; down++) {
+    for (let along = 6; along < width - 6; along++) {
+      const level = seen(x + along, y + down)
+      counts.set(level, (counts.get(level) ?? 0) + 1)
+    }
+  }
+  const ground = [...counts].sort((a, b) => b[1] - a[1])[0][0]
+  return {
+    name: control.ariaLabel ?? control.textContent,
+    isOn: (control.ariaPressed ?? control.ariaSelected) === 'true',
+    ink: Math.max(...[...counts.keys()].map(level => contrast(level, ground))),
+    ground: contrast(ground, seen(1, 1)),
+  }
+}
+"""
+
+
+def set_theme(page, theme):
+    features = {"forced-colors": "active", "prefers-color-scheme": theme} if theme else {}
+    page.call("Emulation.setEmulatedMedia", features=[{"name": k, "value": v} for k, v in features.items()])
+
+
+def look(page, name="seen"):
+    page.run("waitFrames(2).then(() => until(() => !document.getAnimations().length))")
+    png = page.call("Page.captureScreenshot")["data"]
+    page.run(f"brightnessOf('{png}').then(found => {{ window.{name} = found }})")
+
+
+def the_chart_has_a_block(page, start, end):
+    look(page)
+    blocks = page.run("blocks()")
+    assert len(blocks) == 1 and abs(blocks[0][0] - start) < 30 and abs(blocks[0][1] - end) < 30, blocks
+
+
+def the_chances_and_the_sounds_are_shown(theme):
+    with Page(1280, 800, HELPERS) as page:
+        set_theme(page, theme)
+        page.run("runFor(100).then(holdAFullStride).then(() => runFor(1000))")
+        the_chart_has_a_block(page, 2944 - 1000, 3792 - 1000)
+        assert page.run("marksOnTheScale()") == 14 + 4
+
+        # This chart runs from 3 s before the step, which is at 0.7 s.
+        page.run("goOverAStep()")
+        the_chart_has_a_block(page, 2944 + 2300, 3700 + 2300)
+
+
+def each_control_can_be_read_and_shows_whether_it_is_on(theme):
+    with Page(1280, 800, HELPERS) as page:
+        set_theme(page, theme)
+        page.run("press('Restart')")
+        for change in ["", "openSheet(4); for (const tool of all('[aria-pressed]')) tool.click()"]:
+            page.run(change)
+            look(page)
+            for face in page.run("all('header button, .closer').map(faceOf)"):
+                assert face["ink"] >= 4.5 and (face["ground"] >= 3) == face["isOn"], (theme, face)
+
+
+def checks():
+    for theme in ["light", "dark"]:
+        yield the_chances_and_the_sounds_are_shown, theme
+        yield each_control_can_be_read_and_shows_whether_it_is_on, theme
+
+
+with ThreadPoolExecutor(2) as pool:
+    for running in [pool.submit(*check) for check in checks()]:
+        running.result()
