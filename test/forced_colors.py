@@ -4,7 +4,7 @@ import sys
 from concurrent.futures import ThreadPoolExecutor
 
 sys.dont_write_bytecode = True
-from support.chromium import Page
+from support.chromium import Page, picture_of
 
 HELPERS = """
 window.press = label => $(`button[aria-label="${label}"]`).click()
@@ -80,6 +80,19 @@ window.faceOf = control => {
     ground: contrast(ground, seen(1, 1)),
   }
 }
+
+// Every word and mark is in an element with no other in it, or else is a control's own.
+window.marks = () => all(`${$('dialog') ? 'dialog' : 'main'} :not(:has(*), canvas, [aria-disabled=true])`)
+window.strengthOf = mark => {
+  const { left, top, right, bottom } = mark.getBoundingClientRect()
+  let most = 1
+  for (let y = Math.max(top - 1, 0); y < Math.min(bottom + 1, innerHeight); y++) {
+    for (let x = Math.max(left - 1, 0); x < Math.min(right + 1, innerWidth); x++) {
+      most = Math.max(most, contrast(seen(x, y), bare(x, y)))
+    }
+  }
+  return [mark.outerHTML.slice(0, 80), most]
+}
 """
 
 
@@ -123,7 +136,51 @@ def each_control_can_be_read_and_shows_whether_it_is_on(theme):
                 assert face["ink"] >= 4.5 and (face["ground"] >= 3) == face["isOn"], (theme, face)
 
 
+# How far each mark stands out from what's there without it.
+def strengths(page, theme):
+    set_theme(page, theme)
+    look(page)
+    page.run("for (const mark of marks()) mark.style.opacity = 0")
+    look(page, "bare")
+    page.run("for (const mark of marks()) mark.style.opacity = ''")
+    return page.run("marks().map(strengthOf)")
+
+
+SCENES = {
+    "a rehearsal": "openSheet(6)",
+    "a stride": "holdAFullStride(); key('c')",
+    "going over a walk": "goOverAStep()",
+    "the Key": "press('Key')",
+}
+
+
+def no_mark_fades(scene, size):
+    with Page(*size, HELPERS) as page:
+        page.run("runFor(100)")
+        page.run(SCENES[scene])
+        usual = strengths(page, None)
+        assert sum(strength >= 3 for _, strength in usual) > 20, usual
+        for theme in ["light", "dark"]:
+            for (name, before), (_, after) in zip(usual, strengths(page, theme), strict=True):
+                assert after >= min(before, 3), f"{name} fades to {after:.1f} in {scene}, in the {theme} theme"
+
+
+# The canvases keep their pale inks, which are lost on white.
+def the_plan_has_its_own_paper():
+    with Page(1280, 800, HELPERS) as page:
+        page.run("openSheet(4); press('Restart')")
+        pictures = set()
+        for theme in ["light", "dark"]:
+            set_theme(page, theme)
+            pictures.add(picture_of(page, "$('#stage')", margin=-1))
+        assert len(pictures) == 1, "the theme shows through the plan"
+
+
 def checks():
+    yield the_plan_has_its_own_paper,
+    for scene in SCENES:
+        yield no_mark_fades, scene, (1280, 800)
+    yield no_mark_fades, "a stride", (390, 800)
     for theme in ["light", "dark"]:
         yield the_chances_and_the_sounds_are_shown, theme
         yield each_control_can_be_read_and_shows_whether_it_is_on, theme
