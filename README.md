@@ -62,6 +62,7 @@ The brief left the rest open, and this is what was decided.
 - The hint for a press that takes no step goes after 3 s of the service, or at the next step.
 - The arrows, Space and Escape work your foot after any click that leaves your walk under way, paused or not, and whatever tip is showing. A control that you reach by Tab keeps its own keys. A click off the plan, but for one on Closer, first puts back a foot that's up.
 - If the browser's graphics are reset, the whole drawing comes back by itself, and the walk is as it was.
+- In a high-contrast theme, the chances, the tools that are on and the open sheet are filled with the theme's highlight color, and the scale is drawn in its text color. The plan and the Key's pictures keep their own inks, on blue.
 - A dashed line round the plan shows that the keyboard has brought the focus there.
 - Captions, tags and remarks step aside from other lettering. In a window with no room, a remark is left to the title block. The words that follow your foot, and the ✓ or ! that flashes by an ear, go where they must.
 - You have to land beside the front pew before the vows. A squeak that's still on its way then is judged all the same.
@@ -160,6 +161,8 @@ In 67 windows, down to 320 by 450 and 480 by 320, every button is on the screen,
 **What only a real browser shows.** test/real_browser.py compares screenshots of the last sheet with its canvases, before the hush and in it. It also checks that the picture is never a frame behind the clock, that a first press of any kind brings sound, and that a right click puts a foot back whenever the system opens its menus. The plan's focus mark hides nothing, but for a closer view's floor, and test/tab_stops.py checks that every stop of the Tab key has one. test/graphics_reset.py crashes Chromium's GPU process, on a software driver, and compares the plan before and after.
 
 **That the keys stay with your foot.** test/keys.py clicks each thing on sheet 4 in mid-walk, with each button and a finger, and then aims and steps. It tries Escape under every tip and at each stop of the Tab key, and scrolls the notes by wheel, bar and keys.
+
+**That a high-contrast theme hides nothing.** test/forced_colors.py reads screenshots of Chromium's light and dark forced colors. It measures the chart's block, counts the scale's marks, and checks each tool and sheet's number, on and off. In a rehearsal, a stride, a walk that's gone over and the Key, each word and mark keeps a contrast of 3, or whatever less it had. A real Windows theme hasn't been tried.
 
 **That lettering can be read,** at 1280 by 800 and 390 by 800, with Closer off. test/lettering.py compares every pair of words on each sheet, through all its captions and a walk that's all full strides. It leaves out the stride's length, the shoe's noises, ✓ and !. Tags and remarks are tried against every listener in drawing/layout.tests, with a stand-in for the fonts.
 

@@ -347,6 +347,28 @@ dl.shortcuts div { display: flex; flex-direction: row-reverse; align-items: cent
 .legend .orange { stroke: var(--orange); }
 .legend .red { stroke: var(--red); }
 
+/* A high-contrast theme takes away backgrounds, and leaves a drawing's own inks as they are. */
+
+@media (forced-colors: active) {
+  #stage, .legend svg { forced-color-adjust: none; background: var(--floor); }
+
+  .chart { forced-color-adjust: none; --line: CanvasText; --yellow: CanvasText; background-color: Canvas; color: CanvasText; }
+  .chart .chance { background: Highlight; }
+  .scale .cue { background: CanvasText; }
+  .scale .hush { border: 1px dashed; border-bottom: 0; background: none; }
+  .scale .elapsed { border: solid Highlight; border-width: 2px 2px 0 0; background: none; }
+
+  :is(.toolbar, .timing) button[aria-pressed="true"], [role="tab"][aria-selected="true"] {
+    forced-color-adjust: none;
+    border-color: Highlight;
+    outline-color: CanvasText;
+    background: Highlight;
+    color: HighlightText;
+  }
+
+  .timing .closer[aria-pressed="true"]:focus-visible { outline-color: HighlightText; }
+}
+
 /* Smaller screens */
 
 @media (max-width: 1100px) {
