@@ -72,12 +72,8 @@ def a_foot_lands_on_the_footprint_that_was_last_painted():
             assert page.run("$('#to-go').textContent") == "15.6 m", change
 
 
-# Returns the words and the dials of each frame of the draftsman's walk. Only a dial has this fill.
+# Returns the words and the dials of each frame of the draftsman's walk.
 DEMONSTRATE = """
-before('clearRect', pen => pen.canvas.dials = [])
-before('fill', pen => {
-  if (pen.fillStyle === 'rgba(255, 168, 64, 0.16)') pen.canvas.dials.push(box(pen, ...pen.circle))
-})
 window.demonstrate = async (sheet, frames) => {
   openSheet(sheet)
   press('Show me')

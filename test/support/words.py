@@ -1,4 +1,4 @@
-"""Watches where the built site letters each word on its canvases."""
+"""Watches where the built site letters each word, and draws each dial, on its canvases."""
 import re
 
 # Each canvas keeps a list of the words on it. A word takes up the box round its ink, or round the
@@ -29,6 +29,14 @@ before('fillText', (pen, text, x, y) => {
   const isTag = pen.canvas.id === 'figures' && /^[0-9]$/.test(text)
   pen.canvas.words.push({ text, font: pen.font, box: isTag ? pen.tag : pen.slip ?? ink })
   pen.slip = null
+})
+
+// Only a dial has this fill. A caption is lettered just before its own dials are drawn.
+before('clearRect', pen => pen.canvas.dials = [])
+before('fill', pen => {
+  if (pen.fillStyle !== 'rgba(255, 168, 64, 0.16)') return
+  pen.canvas.dials.push(box(pen, ...pen.circle))
+  ;(pen.canvas.words.at(-1).dials ??= []).push(pen.canvas.dials.at(-1))
 })
 """
 

@@ -1,0 +1,104 @@
+#!/usr/bin/env python3
+"""Checks on the built site that each warning's caption plainly belongs to its own dial."""
+import json
+import sys
+from concurrent.futures import ThreadPoolExecutor
+from math import dist
+
+sys.dont_write_bytecode = True
+from support.chromium import Page
+from support.words import WATCH
+
+HELPERS = """
+before('clearRect', pen => pen.canvas.lines = [])
+before('beginPath', pen => pen.corners = [])
+before('lineTo', (pen, x, y) => pen.corners.push(box(pen, x, y, x, y).slice(0, 2)))
+before('stroke', pen => {
+  if (pen.strokeStyle === '#ffa840' && pen.corners.length === 2) pen.canvas.lines.push(pen.corners)
+})
+
+// Returns the captions and the orange lines of each frame, which is a tenth of a second.
+window.watch = async (sheet, opener, isCloser, frames) => {
+  document.querySelectorAll('[role=tab]')[sheet - 1].click()
+  if ($('.closer').ariaPressed !== `${!!isCloser}`) $('.closer').click()
+  $(`button[aria-label="${opener}"]`).click()
+  const seen = []
+  while (seen.length < frames) {
+    await new Promise(requestAnimationFrame)
+    const { words, lines } = $('#figures')
+    seen.push({ captions: words.filter(word => word.dials), lines })
+  }
+  return JSON.stringify(seen)
+}
+"""
+
+LAPTOP, PHONE = (1280, 800), (390, 800)
+
+
+def watch(page, sheet, opener, is_closer, frames):
+    return json.loads(page.run(f"watch({sheet}, '{opener}', {int(is_closer)}, {frames})"))
+
+
+def middle(box):
+    return (box[0] + box[2]) / 2, (box[1] + box[3]) / 2
+
+
+def gap(point, box):
+    return dist(point, (min(max(point[0], box[0]), box[2]), min(max(point[1], box[1]), box[3])))
+
+
+def radius(dial):
+    return (dial[2] - dial[0]) / 2
+
+
+# A source at the edge may show part of its own dial too, but its stand-in comes last.
+def dial_of(caption):
+    return caption["dials"][-1]
+
+
+def is_beside(caption, frame):
+    def distance(dial):
+        return gap(middle(dial), caption["box"]) - radius(dial)
+
+    others = [dial_of(other) for other in frame["captions"] if other is not caption]
+    own = distance(dial_of(caption))
+    return own <= 20 and all(own < distance(other) for other in others)
+
+
+def is_joined(caption, frame):
+    dial = dial_of(caption)
+    return any(
+        dist(start, middle(dial)) <= radius(dial) + 1 and gap(end, caption["box"]) <= 1
+        for line in frame["lines"]
+        for start, end in [line, line[::-1]]
+    )
+
+
+def check_each_caption(frame, where):
+    for caption in frame["captions"]:
+        assert is_beside(caption, frame) or is_joined(caption, frame), f"{caption['text']} is astray {where}"
+
+
+def the_cough_and_the_baby_are_told_apart():
+    with Page(*PHONE, WATCH + HELPERS) as page:
+        frame = watch(page, 4, "Show me", True, 80)[-1]
+    dials = {caption["text"]: middle(dial_of(caption)) for caption in frame["captions"]}
+    assert dials["a tickle in the throat"][0] < 195 < dials["a lip trembles"][0], dials
+    check_each_caption(frame, "on sheet 4")
+
+
+def the_groom_has_his_caption():
+    with Page(*PHONE, WATCH + HELPERS) as page:
+        frame = watch(page, 6, "Restart", True, 460)[-1]
+    assert [caption["text"] for caption in frame["captions"]] == ["the groom skipped lunch"]
+    check_each_caption(frame, "on sheet 6")
+
+
+def checks():
+    yield the_cough_and_the_baby_are_told_apart,
+    yield the_groom_has_his_caption,
+
+
+with ThreadPoolExecutor(2) as pool:
+    for running in [pool.submit(*check) for check in checks()]:
+        running.result()
