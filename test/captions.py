@@ -94,9 +94,25 @@ def the_groom_has_his_caption():
     check_each_caption(frame, "on sheet 6")
 
 
+# By this frame, each source has given a warning, but for the groom and the baby on sheet 6.
+FRAMES = {1: 90, 2: 85, 3: 75, 4: 105, 5: 125, 6: 135}
+
+
+def no_caption_is_ever_astray(size, is_closer):
+    with Page(*size, WATCH + HELPERS) as page:
+        for sheet, frames in FRAMES.items():
+            seen = watch(page, sheet, "Show me", is_closer, frames)
+            assert sum(len(frame["captions"]) for frame in seen) >= 40
+            for count, frame in enumerate(seen, 1):
+                check_each_caption(frame, f"on sheet {sheet} at {count / 10} s, with {size=} and {is_closer=}")
+
+
 def checks():
     yield the_cough_and_the_baby_are_told_apart,
     yield the_groom_has_his_caption,
+    for size in [LAPTOP, PHONE]:
+        for is_closer in [False, True]:
+            yield no_caption_is_ever_astray, size, is_closer
 
 
 with ThreadPoolExecutor(2) as pool:
