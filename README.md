@@ -75,6 +75,8 @@ The brief left the rest open, and this is what was decided.
 - Closer is off when the page loads, and then stays as you leave it. Switching it takes no step, puts no foot down, and neither pauses nor resumes.
 - With Closer on, the center is on the aisle's middle line, 1.5 m ahead of the shoe that's shown. It glides there in 0.25 s after a step, even if you pause. For a restart, another sheet or a moment that's gone over, it's there at once.
 - Closer can leave a source out of view, and rule 3 still holds. Any dial that isn't wholly in view has a stand-in at the edge, with its caption. Other lettering is left out while its place is out of view.
+- A line joins each warning's caption to its dial, or to its stand-in. It's kept off other dials and captions where there's room, and otherwise passes over them and ends in a dot at its own.
+- In a window smaller than 390 by 800, dials and captions have limits. A stand-in may be mid-plan or at the wrong end, though its arrow still points to the source. A stand-in or a caption may hide a head, the shoe or the footprint, and a caption may hide another or lie on a dial.
 - Someone who's out of a closer view hears you all the same, and the chart and the lead lines still count them.
 - An aim counts from the frame that paints it, so a move in the same frame as letting go is ignored.
 - When the plan slides or Closer is switched, a mouse that's on the plan aims at what's now under it. An aim stays as it was if the mouse has left the plan, or if the keys, a finger or a restart have set it since.
@@ -161,6 +163,8 @@ In 67 windows, down to 320 by 450 and 480 by 320, every button is on the screen,
 **What only a real browser shows.** test/real_browser.py compares screenshots of the last sheet with its canvases, before the hush and in it. It also checks that the picture is never a frame behind the clock, that a first press of any kind brings sound, and that a right click puts a foot back whenever the system opens its menus. The plan's focus mark hides nothing, but for a closer view's floor, and test/tab_stops.py checks that every stop of the Tab key has one. test/graphics_reset.py crashes Chromium's GPU process, on a software driver, and compares the plan before and after.
 
 **That the keys stay with your foot.** test/keys.py clicks each thing on sheet 4 in mid-walk, with each button and a finger, and then aims and steps. It tries Escape under every tip and at each stop of the Tab key, and scrolls the notes by wheel, bar and keys.
+
+**That a caption belongs to its dial.** test/captions.py checks each frame of the first 7 to 13 s of the draftsman's walk on every sheet, at 1280 by 800 and 390 by 800, with Closer on and off. drawing/layout.tests checks both ends of each line on canvases of many sizes, at rest or in a glide. That lines keep off other warnings isn't tested, and with Closer on, a few do cross one, mostly on sheet 4 on a phone.
 
 **That a high-contrast theme hides nothing.** test/forced_colors.py reads screenshots of Chromium's light and dark forced colors. It measures the chart's block, counts the scale's marks, and checks each tool and sheet's number, on and off. In a rehearsal, a stride, a walk that's gone over and the Key, each word and mark keeps a contrast of 3, or whatever less it had. A real Windows theme hasn't been tried.
 

@@ -15,7 +15,7 @@ pub view Legend() {
     <Entry words="A covering sound. It hides a squeak from any ear that it's on, as long as it's the louder of the two there. It dims as it fades.">
       <circle cx="22" cy="20" r="13" stroke-width="11" opacity="0.4"/>
     </Entry>
-    <Entry words="Two seconds' warning of a covering sound. The scale below the plan marks all those to come.">
+    <Entry words="Two seconds' warning of a covering sound. A line joins each dial to its caption. The scale below the plan marks all those to come.">
       <path class="orange" d="M22 6a14 14 0 1 1-14 14" stroke-width="4"/>
     </Entry>
     <Entry words="Someone that this step would reach. The halo is green while something loud enough is on them, so that's when your squeak has to arrive. A second halo is for your echo.">

@@ -3,6 +3,7 @@ import ../rules/geometry { Point, Rect }
 import ../rules/nave { Nave }
 import ../rules/noises { Cue, Noise }
 import ../rules/notes { Note }
+import ./captions { Caption, Dial, Leader }
 import ./pen { Hand }
 import ./people
 import ./plan
@@ -48,18 +49,17 @@ pub fn Layout.new(
     stand_ins[source] = place
   }
 
-  var captions = Map<(Noise, Point), Spot>()
+  var unplaced = List<Caption>()
   for (noise, source) in Set.of(nave.cues.map(cue => (cue.noise, cue.place))) {
     (omen, outburst) = (size_of(noise.omen, :script), size_of(noise.outburst, :shout))
     size = Spot(max(omen.x, outburst.x), max(omen.y, outburst.y))
     wanted = stand_ins.get(source) else caption_place(fit, nave, source)
-    captions[(noise, source)] = if fit.is_closer() {
-      take_any_room(edit taken, fit, wanted, size)
-        else squeeze_in(edit taken, dials, fit, wanted, size)
-    } else {
-      settle(edit taken, fit, wanted, size)
-    }
+    dial = dial_in_view(fit, source, stand_ins.get(source))
+    unplaced.push(Caption { source: (noise, source), dial, box: box_in_view(fit, wanted, size) })
   }
+
+  placed = captions.place(unplaced, taken, dials, whole_canvas(fit))
+  taken.extend(placed.map(caption => caption.box))
 
   // The draftsman writes outside the walls.
   half = nave.half_width()
@@ -89,7 +89,8 @@ pub fn Layout.new(
     }
   }
 
-  Layout { fit, stand_ins, captions, tags, remark }
+  middles = Map.of(placed, caption => (caption.source, middle_of(fit, caption.box)))
+  Layout { fit, stand_ins, captions: middles, tags, remark }
 }
 
 // A closer view is laid out for where its glide ends, and `view` is where it has got to. Meanwhile
@@ -105,6 +106,18 @@ pub fn Layout.stand_in_for(self, source: Point, view: Viewport) -> Spot? {
   if not is_left_out(view, source) { return none }
   place = @stand_ins.get(source) else return nudged_in(view, Spot.of(source), stand_in_size)
   view.to_plan(@fit.to_screen(place))
+}
+
+// Where on the screen a line joins a caption, which is `size` pixels across, to its dial.
+pub fn Layout.leader_of(self, cue: Cue, size: Spot, view: Viewport) -> Leader {
+  dial_in_view(view, cue.place, @stand_in_for(cue.place, view))
+    .leader_to(box_in_view(view, @caption_of(cue, view), size))
+}
+
+fn dial_in_view(view: Viewport, source: Point, stand_in: Spot?) -> Dial {
+  place = stand_in
+    else return Dial { middle: view.to_screen(Spot.of(source)), radius: dial_radius * view.scale }
+  Dial { middle: view.to_screen(place), radius: stand_in_pixels }
 }
 
 fn is_left_out(view: Viewport, source: Point) -> Bool {
@@ -154,25 +167,12 @@ fn caption_place(fit: Viewport, nave: Nave, source: Point) -> Spot {
   Spot(x, F64(source.y) + side * caption_gap)
 }
 
-// A window may be too small to have room for a caption or a tag, which is then lettered anyway.
+// A window may be too small to have room for a tag or a stand-in, which is then drawn anyway.
 fn settle(edit taken: List<Rect>, fit: Viewport, wanted: Spot, size: Spot) -> Spot {
   take_room(edit taken, fit, wanted, size) else wanted
 }
 
-// A closer view has no margins, so if there's no room nearby, it's sought all round the edge.
-fn take_any_room(edit taken: List<Rect>, fit: Viewport, wanted: Spot, size: Spot) -> Spot? {
-  edge = List.filled_by(
-    9,
-    i => fit.to_plan(Spot(fit.size.x * F64(i % 3), fit.size.y * F64(i / 3)) / 2.0),
-  )
-  for start in ([wanted] + edge).sorted_by(place => (place - wanted).length()) {
-    if take_room(edit taken, fit, start, size) is some(found) { return found }
-  }
-
-  none
-}
-
-// With no room among the heads, a warning is still in view, and keeps clear of the other dials.
+// With no room among the heads, a stand-in is still in view, and keeps clear of the other dials.
 fn squeeze_in(
   edit taken: List<Rect>,
   dials: [Rect],
@@ -187,10 +187,19 @@ fn squeeze_in(
 }
 
 fn take_room(edit taken: List<Rect>, fit: Viewport, wanted: Spot, size: Spot) -> Spot? {
-  sheet = box(fit.size / 2.0, fit.size)
-  found = try room.find(box(fit.kept_in(fit.to_screen(wanted), size), size), taken, sheet)
+  found = try room.find(box_in_view(fit, wanted, size), taken, whole_canvas(fit))
   taken.push(found)
+  middle_of(fit, found)
+}
+
+fn middle_of(fit: Viewport, found: Rect) -> Spot {
   fit.to_plan(Spot(F64(found.west + found.east), F64(found.north + found.south)) / 2.0)
+}
+
+fn whole_canvas(fit: Viewport) -> Rect { box(fit.size / 2.0, fit.size) }
+
+fn box_in_view(fit: Viewport, place: Spot, size: Spot) -> Rect {
+  box(fit.kept_in(fit.to_screen(place), size), size)
 }
 
 fn box(center: Spot, size: Spot) -> Rect { spanning(center - size / 2.0, center + size / 2.0) }

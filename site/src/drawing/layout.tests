@@ -142,6 +142,34 @@ test "in any closer view, even as it glides, every warning's dial and caption ar
   }
 }
 
+test "in any view, even as it glides, a leader joins each caption to the dial that's in view" (
+  sheet: Sheet,
+  width: Side,
+  height: Side,
+  glide: (Along, Lag)?,
+) {
+  set_time_limit(120s)
+  whole = Viewport(sheet.nave(), F64(width), F64(height))
+  (fit, view) = match glide {
+    some((x, lag)) => (whole.closer(Point(x, 0)), whole.closer(Point(x + lag, 0)))
+    none => (whole, whole)
+  }
+
+  places = closer_layout(sheet.nave(), fit)
+  for cue in sheet.nave().cues {
+    size = guess_size(view, cue.noise.omen, :script)
+    leader = places.leader_of(cue, size, view)
+    radius = if places.stand_in_for(cue.place, view) is none { 58.0 * view.scale } else { 12.0 }
+    expect ((leader.from - dial_of(cue.place, places, view).middle).length() - radius).abs() < 0.01
+    caption = Patch {
+      middle: view.kept_in(view.to_screen(places.caption_of(cue, view)), size),
+      size,
+    }
+
+    expect not are_apart(caption, Patch { middle: leader.to, size: Spot(4.0, 4.0) })
+  }
+}
+
 // The last is a 390 by 800 phone's during a walk, when the chart has taken its row.
 const roomy_canvases = canvases.list() + [(390.0, 557.0)]
 

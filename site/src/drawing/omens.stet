@@ -22,6 +22,9 @@ pub fn draw(pen: Pen, walk: Walk, places: Layout) {
       outburst(pen, cue, walk, places.caption_of(cue, pen.viewport))
     }
   }
+
+  // The leaders come last, so that none goes under another caption and seems to end there.
+  for cue in warnings { leader(pen, cue, places) }
 }
 
 fn upright(pen: Pen) -> F64 {
@@ -38,6 +41,13 @@ fn warning(pen: Pen, cue: Cue, walk: Walk, places: Layout) {
     stand_in(pen, cue, place)
     dial(pen, place, pen.pixels(stand_in_pixels), ripeness(cue, walk.now))
   }
+}
+
+fn leader(pen: Pen, cue: Cue, places: Layout) {
+  line = places.leader_of(cue, pen.size_of(cue.noise.omen, :script), pen.viewport)
+  (from, to) = (pen.viewport.to_plan(line.from), pen.viewport.to_plan(line.to))
+  pen.path([from, to]).stroke(:orange, width: 2.0)
+  pen.circle(to, pen.pixels(2.5)).fill(:orange)
 }
 
 fn dial(pen: Pen, center: Spot, radius: F64, share: F64) {

@@ -24,6 +24,25 @@ pub fn find(wanted: Rect, taken: [Rect], sheet: Rect) -> Rect? {
     .first_where(box => is_clear(box, taken, sheet))
 }
 
+// Each clear place for a box as large as `wanted`, on a grid over the whole sheet. A large sheet's
+// grid is coarser, so that it's searched within a frame.
+pub fn everywhere(wanted: Rect, taken: [Rect], sheet: Rect) -> List<Rect> {
+  claim every found in result {
+    is_same_size(found, wanted) and every other in taken { shares_no_pixel(found, other) }
+  }
+
+  spacing = max((sheet.east - sheet.west + sheet.south - sheet.north) / 170, 10)
+  var clear = List<Rect>()
+  for north in sheet.north..sheet.south by spacing {
+    for west in sheet.west..sheet.east by spacing {
+      box = moved(wanted, west - wanted.west, north - wanted.north)
+      if is_clear(box, taken, sheet) { clear.push(box) }
+    }
+  }
+
+  clear
+}
+
 spec fn is_same_size(a: Rect, b: Rect) -> Bool {
   a.east - a.west == b.east - b.west and a.south - a.north == b.south - b.north
 }
