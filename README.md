@@ -10,10 +10,6 @@ It's a web page that draws on a 2D canvas, written in Stet. Stet's pages are exp
     stet prove
     stet release        # writes the site to site/dist
 
-## An open question
-
-**Should a finger's drag have changed with Closer off?** It used to move the footprint 1 cm for each pixel, so 10 pixels made a stride of 100 cm into 110. The ticket that added Closer says that the plan is as it was with it off, but its third case has that same drag make 149 cm. The case was followed, so the footprint now keeps pace with the finger, which on a phone is about five times as fast as before. The old pace would give 110 cm, and 105 with Closer on. It's set in `move_pointer`, in site/src/stage.stet.
-
 ## How to play
 
 | | Mouse | Keys | Touch |
@@ -80,7 +76,7 @@ The brief left the rest open, and this is what was decided.
 - Someone who's out of a closer view hears you all the same, and the chart and the lead lines still count them.
 - An aim counts from the frame that paints it, so a move in the same frame as letting go is ignored.
 - When the plan slides or Closer is switched, a mouse that's on the plan aims at what's now under it. An aim stays as it was if the mouse has left the plan, or if the keys, a finger or a restart have set it since.
-- A finger drags the footprint as many pixels as it moves, which is half as far over the floor with Closer on.
+- A finger drags the footprint 1 cm for each pixel, and half that with Closer on, on every sheet and in every window. Slow drags add up.
 
 ## What's proved
 

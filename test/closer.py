@@ -20,7 +20,8 @@ window.pointAt = fromCenter => {
   $('#stage').dispatchEvent(new PointerEvent('pointermove', { ...place, bubbles: true }))
 }
 window.words = () => [...$('#plan').words, ...$('#figures').words]
-window.aim = () => parseInt(words().find(word => word.text.endsWith(' cm')).text)
+window.aim = () => parseInt(words().find(word => word.text.endsWith(' cm'))?.text) || null
+window.toGo = () => Math.round(parseFloat($('#to-go').textContent) * 100)
 window.picture = () => ['#plan', '#rings', '#figures'].map(id => $(id).toDataURL()).join()
 """
 
@@ -50,16 +51,36 @@ def a_still_mouse_aims_as_far_after_a_step():
         assert page.run("$('#to-go').textContent") == "15.1 m"
 
 
-def a_finger_and_an_arrow_aim_this_far(is_closer, by_finger):
+def an_arrow_aims_as_far_as_ever():
     with Page(*PHONE, WATCH + HELPERS) as page:
+        for change in ["", "key('c')"]:
+            page.run(f"openSheet(4); press('Restart'); {change}; waitFrames(2)")
+            assert page.run("key('ArrowUp'); waitFrames(2).then(aim)") == 110
+
+
+# Drags a finger `pixels` toward the altar, and lifts it. Returns the stride that was shown, if
+# any, and how many centimeters nearer the seat it left you.
+def drag(page, sheet, pixels, moves):
+    page.run(f"openSheet({sheet}); press('Restart'); waitFrames(2)")
+    before, is_turned = page.run("toGo()"), page.size[0] < page.size[1]
+    for move in range(moves + 1):
+        along = pixels * move / moves
+        place = {"x": 250, "y": 250 - along} if is_turned else {"x": 250 + along, "y": 250}
+        page.call("Input.dispatchTouchEvent", type="touchMove" if move else "touchStart", touchPoints=[place])
+    stride = page.run("waitFrames(8).then(aim)")
+    page.call("Input.dispatchTouchEvent", type="touchEnd", touchPoints=[])
+    return stride, before - page.run("waitFrames(1).then(toGo)")
+
+
+# The distance to go is shown in tenths of a meter.
+def a_finger_aims_this_far(size, is_closer, strides):
+    with Page(*size, WATCH + HELPERS) as page:
         page.call("Emulation.setTouchEmulationEnabled", enabled=True)
-        page.run(f"openSheet(4); press('Restart'); {int(is_closer)} && key('c'); waitFrames(2)")
-        assert page.run("key('ArrowUp'); waitFrames(2).then(aim)") == 110
-        page.run("key('ArrowDown')")
-        for kind, y in [("touchStart", 400), ("touchMove", 390)]:
-            page.call("Input.dispatchTouchEvent", type=kind, touchPoints=[{"x": 60, "y": y}])
-        stride = page.run("waitFrames(8).then(aim)")
-        assert abs(stride - by_finger) <= 1, stride
+        page.run(f"{int(is_closer)} && key('c')")
+        for sheet, moves in [(4, 1), (6, 25)]:
+            for pixels, expected in strides.items():
+                stride, gained = drag(page, sheet, pixels, moves)
+                assert stride == expected and abs(gained - (stride or 0)) < 10, (size, sheet, pixels, stride, gained)
 
 
 def a_foot_lands_on_the_footprint_that_was_last_painted():
@@ -139,8 +160,10 @@ def checks():
     yield the_floor_does_not_hide_the_focus_mark,
     yield the_plan_doubles_and_its_lettering_does_not,
     yield a_still_mouse_aims_as_far_after_a_step,
-    yield a_finger_and_an_arrow_aim_this_far, True, 124
-    yield a_finger_and_an_arrow_aim_this_far, False, 149
+    yield an_arrow_aims_as_far_as_ever,
+    for size in [PHONE, LAPTOP]:
+        yield a_finger_aims_this_far, size, False, {10: 110, -26: 74, -100: None}
+        yield a_finger_aims_this_far, size, True, {10: 105, -26: 87, -200: None}
     yield a_foot_lands_on_the_footprint_that_was_last_painted,
 
 

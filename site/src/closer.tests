@@ -238,8 +238,8 @@ test "a finger drags the footprint half as far, and an arrow key moves it as far
 
   wait(300ms)
   expect player.viewport.is_turned
-  expect is_following(player, :minster, Point(if by_finger { 274 } else { 260 }, 0))
-  expect player.reading("#to-go") == if by_finger { "14.9 m" } else { "15.0 m" }
+  expect is_following(player, :minster, Point(if by_finger { 255 } else { 260 }, 0))
+  expect player.reading("#to-go") == if by_finger { "15.1 m" } else { "15.0 m" }
 }
 
 type Hold = space_and_click | space_and_tap | two_fingers | mouse_and_key

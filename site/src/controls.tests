@@ -141,18 +141,18 @@ test "a finger drags the footprint, and neither a second finger nor a phone call
   tab.finger_up(finger: 2)
   expect player.reading("#to-go") == "11.4 m"
   tab.finger_up()
-  expect player.reading("#to-go") == "10.0 m"
+  expect player.reading("#to-go") == "10.3 m"
 }
 
-// Sheet 4 has 4.9 cm to a pixel here, so the stride is 149 cm, and 14.61 m are left.
-test "a footprint keeps pace with the finger that drags it, however slowly" {
+// The stride is 110 cm, and 15 m are left.
+test "a finger drags the footprint a centimeter for each pixel, however slowly" {
   player = slip_into(:minster, screen: :phone)
   (tab, stage, moves) = (player.tab, css("#stage"), each(1, 10))
   tab.finger_down(stage, 60.0, 300.0)
   for move in 1..=moves { tab.finger_move(stage, 60.0, 300.0 - F64(move * 10 / moves)) }
   wait(700ms)
   tab.finger_up()
-  expect player.reading("#to-go") == "14.7 m"
+  expect player.reading("#to-go") == "15.0 m"
 }
 
 test "a press on the plan takes over from the draftsman, who always has a foot in the air" {

@@ -16,6 +16,7 @@ import ./rules/notes { Note }
 import ./rules/sheets { Sheet }
 
 const arrow_key_cm = 10.0
+const drag_cm_per_pixel = 1.0
 
 // A hidden tab gets no frames, so a longer gap than this counts as this much.
 const longest_frame_ms = 100
@@ -25,7 +26,7 @@ type Grip = pointer(id: Int) | space_bar
 
 var grip: Grip? = none
 
-// Where a drag has got to. An event's own `dx` is in whole pixels, each of which is several cm.
+// Where a drag has got to. An event's own `dx` is in whole pixels, which would lose a slow drag.
 var finger = Spot(0.0, 0.0)
 
 // Where the mouse is while it's on the plan, and the view in which it last aimed.
@@ -97,7 +98,9 @@ fn move_pointer(event: PointerEvent) {
     point_at(pixel, fit)
   } else if @grip == :pointer(event.id) {
     // Rounding the two ends, and not the move, lets a slow drag add up.
-    play.nudge_aim(fit.to_plan(pixel).rounded().minus(fit.to_plan(@finger).rounded()))
+    pace = drag_cm_per_pixel / fit.zoom
+    (from, to) = (fit.direction_on_plan(@finger * pace), fit.direction_on_plan(pixel * pace))
+    play.nudge_aim(to.rounded().minus(from.rounded()))
     @finger = pixel
   }
 }
