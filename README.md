@@ -160,7 +160,7 @@ In 67 windows, down to 320 by 450 and 480 by 320, every button is on the screen,
 
 **That the keys stay with your foot.** test/keys.py clicks each thing on sheet 4 in mid-walk, with each button and a finger, and then aims and steps. It tries Escape under every tip and at each stop of the Tab key, and scrolls the notes by wheel, bar and keys.
 
-**That a caption belongs to its dial.** test/captions.py checks each frame of the first 7 to 13 s of the draftsman's walk on every sheet, at 1280 by 800 and 390 by 800, with Closer on and off. drawing/layout.tests checks both ends of each line on canvases of many sizes, at rest or in a glide. That lines keep off other warnings isn't tested, and with Closer on, a few do cross one, mostly on sheet 4 on a phone.
+**That a caption belongs to its dial.** test/captions.py checks each frame of the first 7 to 13 s of the draftsman's walk on every sheet, at 1280 by 800 and 390 by 800, with Closer on and off. drawing/layout.tests checks both ends of each line on canvases of many sizes, at rest or in a glide. That lines keep off other warnings is only tried in two examples. With Closer on, a few do cross one, mostly on sheet 4 on a phone.
 
 **That a high-contrast theme hides nothing.** test/forced_colors.py reads screenshots of Chromium's light and dark forced colors. It measures the chart's block, counts the scale's marks, and checks each tool and sheet's number, on and off. In a rehearsal, a stride, a walk that's gone over and the Key, each word and mark keeps a contrast of 3, or whatever less it had. A real Windows theme hasn't been tried.
 

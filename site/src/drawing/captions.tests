@@ -1,0 +1,49 @@
+const sheet = Rect { west: 0, north: 0, east: 600, south: 400 }
+
+fn around(x: Int, y: Int, half_width: Int, half_height: Int) -> Rect {
+  Rect {
+    west: x - half_width,
+    north: y - half_height,
+    east: x + half_width,
+    south: y + half_height,
+  }
+}
+
+fn caption_for(noise: Noise, dial: Point, wanted: Point) -> Caption {
+  Caption {
+    source: (noise, dial),
+    dial: Dial { middle: Spot.of(dial), radius: 12.0 },
+    box: around(wanted.x, wanted.y, 60, 10),
+  }
+}
+
+// This walks along each leader, and doesn't ask `touches`.
+fn crossings(placed: [Caption], dials: [Rect]) -> Int {
+  placed.count(caption => {
+    Leader { from, to } = caption.leader()
+    others = dials.filter(dial => not dial.has(caption.source.1))
+      + placed.filter(other => other != caption).map(other => other.box)
+    points = List.filled_by(201, i => (from + (to - from) * (F64(i) / 200.0)).rounded())
+    others.any(box => points.any(point => box.has(point)))
+  })
+}
+
+test "a caption stays where it's wanted, unless its leader would pass through another dial" {
+  caption = caption_for(:cough, Point(100, 200), Point(400, 200))
+  (own, between) = (around(100, 200, 21, 21), around(250, 200, 21, 21))
+  expect place([caption], [own], [own], sheet) == [caption]
+  expect crossings([caption], [own, between]) == 1
+
+  placed = place([caption], [own, between], [own, between], sheet)
+  expect crossings(placed, [own, between]) == 0 and placed[0].leader().length() < 20.0
+}
+
+test "a caption makes way for a later one, whose dial it would shut into a corner" {
+  dials = [around(21, 21, 21, 21), around(64, 21, 21, 21)]
+  wanted = [
+    caption_for(:cough, Point(64, 21), Point(60, 54)),
+    caption_for(:bell, Point(21, 21), Point(60, 54)),
+  ]
+  expect crossings(place_in_turn(wanted, dials, dials, sheet), dials) == 1
+  expect crossings(place(wanted, dials, dials, sheet), dials) == 0
+}
