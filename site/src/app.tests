@@ -24,3 +24,16 @@ test "the page survives being prodded at random" {
   tab.set_frame_rate(4)
   tab.run_random_steps(60)
 }
+
+test "the page opens on the first sheet with no record, or on sheet 1 if they all have one" {
+  (notes, opened, numbers) = each(
+    ([("chapel", 0), ("abbey", 2)].list(), "Sheet 2", "1 ★, 2, 3 ✓, 4, 5, 6"),
+    (Sheet.all.map(sheet => (sheet.name, 1)), "Sheet 1", "1 ✓, 2 ✓, 3 ✓, 4 ✓, 5 ✓, 6 ✓"),
+  )
+  scores = notes.map(((name, count)) => "\"{name}\": \{\"notes\": {count}, \"ms_to_spare\": 900}")
+  tab = open_tab("/")
+  tab.store(:local, "records", "\{\"best\": \{{scores.join(", ")}}}")
+  tab.reload()
+  expect tab.attribute(opened, "aria-selected") == "true"
+  expect tab.texts(css("[role=tab]")).join(", ").replace("Sheet ", "") == numbers
+}

@@ -245,3 +245,29 @@ test "one Escape puts the foot back while a tip is showing" {
   wait(1300ms)
   expect player.reading("[role=tooltip], .notes li, #to-go") == "16.1 m"
 }
+
+test "an aim that's behind you stops at the end of the aisle, and then there's no room for a step" {
+  set_time_limit(120s)
+  player = slip_into(:chapel)
+  for _ in 0..25 { player.tab.press("left") }
+  player.step_by_keys()
+  wait(2s)
+  expect player.reading(".banner, .notes li, #to-go") == "12.3 m"
+  player.step_by_keys()
+  expect player.reading(".banner, .notes li, #to-go")
+    == "There's no room for a step there. Aim farther, or to one side. | 12.3 m"
+}
+
+test "a click on the title puts a lifted foot back, and the next stride is taken" {
+  set_time_limit(120s)
+  player = slip_into(:minster)
+  player.tab.key_down("space")
+  wait(500ms)
+  player.tab.click(css("h1"))
+  wait(200ms)
+  player.tab.key_up("space")
+  wait(1300ms)
+  expect player.reading(".banner, .notes li, #to-go") == "16.1 m"
+  player.step_by_keys()
+  expect player.reading("#to-go") == "15.1 m"
+}

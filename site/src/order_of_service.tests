@@ -1,5 +1,5 @@
 import test_tabs { css, wait }
-import ./player { slip_into }
+import ./player { Player, slip_into }
 import ./rules/sheets { Sheet }
 
 test "the hush is marked on the scale and announced, and a squeak noticed in it is an objection"
@@ -35,5 +35,23 @@ test "the banner gives the hush's rule, and the time left, at every moment of it
     } else {
       expect not words.contains("hush")
     }
+  }
+}
+
+// Where the mark for now is on sheet 1's scale, in tenths of a second.
+fn tenths_elapsed(player: Player) -> F64 {
+  style = player.tab.attribute(css(".elapsed"), "style") else ""
+  percent = style.cut(':').1?.cut('%').0.trim().to_float() else panic("the mark has no width")
+  (percent * 6.0).round()
+}
+
+test "a rehearsal runs from 9.5 s until the vows and starts over, with no clock and no stamp"
+    with test_tabs {
+  set_time_limit(240s)
+  player = Player(:chapel)
+  player.tab.set_frame_rate(10)
+  for (pause, tenths) in [(0s, 95.0), (25s, 345.0), (25_400ms, 599.0), (100ms, 95.0), (2s, 115.0)] {
+    wait(pause)
+    expect tenths_elapsed(player) == tenths and player.reading(".stamp, #clock") == "60 s"
   }
 }

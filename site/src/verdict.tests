@@ -121,3 +121,13 @@ test "the vows come before a mistake at 60.004 s, in a walk and in its tracing" 
   wait(3s)
   expect player.reading(".stamp, .tracing") == "Revise and resubmit | Tracing"
 }
+
+test "the stamp goes in the half of the window that you aren't in" {
+  set_time_limit(120s)
+  (strides, to_go, half) = each((4, "5.4 m", 640.0), (5, "3.9 m", 0.0))
+  player = slip_into(:chapel)
+  player.full_strides([700, 1800, 2900, 4000, 5100][..strides], 8000)
+  expect player.reading(".stamp, #to-go") == "Rejected | {to_go}"
+  card = player.tab.bounding_box(css(".verdict"))
+  expect half <= card.x and card.x + card.width <= half + 640.0
+}
