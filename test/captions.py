@@ -2,11 +2,11 @@
 """Checks on the built site that each warning's caption plainly belongs to its own dial."""
 import json
 import sys
-from concurrent.futures import ThreadPoolExecutor
 from math import dist
 
 sys.dont_write_bytecode = True
 from support.chromium import Page
+from support.runner import run
 from support.words import WATCH
 
 HELPERS = """
@@ -115,6 +115,4 @@ def checks():
             yield no_caption_is_ever_astray, size, is_closer
 
 
-with ThreadPoolExecutor(2) as pool:
-    for running in [pool.submit(*check) for check in checks()]:
-        running.result()
+run(checks())

@@ -2,11 +2,11 @@
 """Checks Closer on the built site, where words can be read and two events can share a frame."""
 import json
 import sys
-from concurrent.futures import ThreadPoolExecutor
 from itertools import combinations
 
 sys.dont_write_bytecode = True
 from support.chromium import Page, picture_of, tab_key
+from support.runner import run
 from support.words import IN_PASSING, WATCH, collide
 
 HELPERS = """
@@ -167,6 +167,4 @@ def checks():
     yield a_foot_lands_on_the_footprint_that_was_last_painted,
 
 
-with ThreadPoolExecutor(2) as pool:
-    for running in [pool.submit(*check) for check in checks()]:
-        running.result()
+run(checks())

@@ -1,10 +1,10 @@
 #!/usr/bin/env python3
 """Checks screenshots of the built site in a light and a dark high-contrast theme."""
 import sys
-from concurrent.futures import ThreadPoolExecutor
 
 sys.dont_write_bytecode = True
 from support.chromium import Page, picture_of
+from support.runner import run
 
 HELPERS = """
 window.press = label => $(`button[aria-label="${label}"]`).click()
@@ -186,6 +186,4 @@ def checks():
         yield each_control_can_be_read_and_shows_whether_it_is_on, theme
 
 
-with ThreadPoolExecutor(2) as pool:
-    for running in [pool.submit(*check) for check in checks()]:
-        running.result()
+run(checks())

@@ -1,10 +1,10 @@
 #!/usr/bin/env python3
 """Checks on the built site that the whole drawing comes back after the GPU process crashes."""
 import sys
-from concurrent.futures import ThreadPoolExecutor
 
 sys.dont_write_bytecode = True
 from support.chromium import Page, picture_of
+from support.runner import run
 
 # Without these, a headless Chromium keeps its canvases out of the GPU process.
 FLAGS = [
@@ -90,6 +90,4 @@ def checks():
         yield a_paused_walk_comes_back_as_it_was, is_closer
 
 
-with ThreadPoolExecutor(2) as pool:
-    for running in [pool.submit(*check) for check in checks()]:
-        running.result()
+run(checks())

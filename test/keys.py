@@ -1,10 +1,10 @@
 #!/usr/bin/env python3
 """Checks on the built site that no click and no tip keeps the keys from the foot."""
 import sys
-from concurrent.futures import ThreadPoolExecutor
 
 sys.dont_write_bytecode = True
 from support.chromium import Page, tab_key
+from support.runner import run
 
 HELPERS = """
 window.press = label => $(`button[aria-label="${label}"]`).click()
@@ -172,6 +172,4 @@ def checks():
         yield the_notes_still_scroll, scroll
 
 
-with ThreadPoolExecutor(3) as pool:
-    failures = [running.exception() for running in [pool.submit(*check) for check in checks()]]
-    sys.exit("\n".join(repr(failure) for failure in failures if failure) or 0)
+run(checks(), at_once=3)

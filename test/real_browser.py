@@ -1,10 +1,10 @@
 #!/usr/bin/env python3
 """Checks on the built site what a page test can't see."""
 import sys
-from concurrent.futures import ThreadPoolExecutor
 
 sys.dont_write_bytecode = True
 from support.chromium import Page, picture_of, tab_key
+from support.runner import run
 
 HELPERS = """
 window.press = label => $(`button[aria-label="${label}"]`).click()
@@ -173,6 +173,4 @@ def checks():
         yield the_plan_is_marked_while_it_has_the_focus, *size
 
 
-with ThreadPoolExecutor(2) as pool:
-    for running in [pool.submit(*check) for check in checks()]:
-        running.result()
+run(checks())

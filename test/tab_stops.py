@@ -4,6 +4,7 @@ import sys
 
 sys.dont_write_bytecode = True
 from support.chromium import Page, picture_of, tab_key
+from support.runner import run
 
 HELPERS = """
 window.press = label => $(`button[aria-label="${label}"]`).click()
@@ -35,5 +36,9 @@ def every_stop_of_the_tab_key_is_marked(opener):
         assert page.run("stops.includes($('#stage'))")
 
 
-for opener in ["$('[role=tab]').click()", "press('Restart')", "goOverAStep()"]:
-    every_stop_of_the_tab_key_is_marked(opener)
+def checks():
+    for opener in ["$('[role=tab]').click()", "press('Restart')", "goOverAStep()"]:
+        yield every_stop_of_the_tab_key_is_marked, opener
+
+
+run(checks())
