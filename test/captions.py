@@ -1,11 +1,10 @@
 #!/usr/bin/env python3
 """Checks on the built site that each warning's caption plainly belongs to its own dial."""
-import json
 import sys
 from math import dist
 
 sys.dont_write_bytecode = True
-from support.chromium import Page
+from support.chromium import LAPTOP, PHONE, Page
 from support.runner import run
 from support.words import WATCH
 
@@ -17,26 +16,13 @@ before('stroke', pen => {
   if (pen.strokeStyle === '#ffa840' && pen.corners.length === 2) pen.canvas.lines.push(pen.corners)
 })
 
-// Returns the captions and the orange lines of each frame, which is a tenth of a second.
-window.watch = async (sheet, opener, isCloser, frames) => {
-  document.querySelectorAll('[role=tab]')[sheet - 1].click()
-  if ($('.closer').ariaPressed !== `${!!isCloser}`) $('.closer').click()
-  $(`button[aria-label="${opener}"]`).click()
-  const seen = []
-  while (seen.length < frames) {
-    await new Promise(requestAnimationFrame)
-    const { words, lines } = $('#figures')
-    seen.push({ captions: words.filter(word => word.dials), lines })
-  }
-  return JSON.stringify(seen)
-}
+window.warnings = () => ({ captions: words().filter(word => word.dials), lines: $('#figures').lines })
 """
 
-LAPTOP, PHONE = (1280, 800), (390, 800)
 
-
-def watch(page, sheet, opener, is_closer, frames):
-    return json.loads(page.run(f"watch({sheet}, '{opener}', {int(is_closer)}, {frames})"))
+# Returns the captions and the orange lines of each frame.
+def warnings(page, sheet, opener, is_closer, ms):
+    return page.watch(f"openSheet({sheet}); setCloser({int(is_closer)}); press('{opener}')", ms, "warnings")
 
 
 def middle(box):
@@ -81,7 +67,7 @@ def check_each_caption(frame, where):
 
 def the_cough_and_the_baby_are_told_apart():
     with Page(*PHONE, WATCH + HELPERS) as page:
-        frame = watch(page, 4, "Show me", True, 80)[-1]
+        frame = warnings(page, 4, "Show me", True, 8000)[-1]
     dials = {caption["text"]: middle(dial_of(caption)) for caption in frame["captions"]}
     assert dials["a tickle in the throat"][0] < 195 < dials["a lip trembles"][0], dials
     check_each_caption(frame, "on sheet 4")
@@ -89,19 +75,19 @@ def the_cough_and_the_baby_are_told_apart():
 
 def the_groom_has_his_caption():
     with Page(*PHONE, WATCH + HELPERS) as page:
-        frame = watch(page, 6, "Restart", True, 460)[-1]
+        frame = warnings(page, 6, "Restart", True, 46_000)[-1]
     assert [caption["text"] for caption in frame["captions"]] == ["the groom skipped lunch"]
     check_each_caption(frame, "on sheet 6")
 
 
-# By this frame, each source has given a warning, but for the groom and the baby on sheet 6.
-FRAMES = {1: 90, 2: 85, 3: 75, 4: 105, 5: 125, 6: 135}
+# By this time, each source has given a warning, but for the groom and the baby on sheet 6.
+WARNED_BY = {1: 9000, 2: 8500, 3: 7500, 4: 10_500, 5: 12_500, 6: 13_500}
 
 
 def no_caption_is_ever_astray(size, is_closer):
     with Page(*size, WATCH + HELPERS) as page:
-        for sheet, frames in FRAMES.items():
-            seen = watch(page, sheet, "Show me", is_closer, frames)
+        for sheet, ms in WARNED_BY.items():
+            seen = warnings(page, sheet, "Show me", is_closer, ms)
             assert sum(len(frame["captions"]) for frame in seen) >= 40
             for count, frame in enumerate(seen, 1):
                 check_each_caption(frame, f"on sheet {sheet} at {count / 10} s, with {size=} and {is_closer=}")

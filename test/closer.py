@@ -1,73 +1,67 @@
 #!/usr/bin/env python3
 """Checks Closer on the built site, where words can be read and two events can share a frame."""
-import json
 import sys
 from itertools import combinations
 
 sys.dont_write_bytecode = True
-from support.chromium import Page, picture_of, tab_key
+from support.chromium import LAPTOP, PHONE, Page, picture_of, tab_key
 from support.runner import run
 from support.words import IN_PASSING, WATCH, collide
 
 HELPERS = """
-window.press = label => $(`button[aria-label="${label}"]`).click()
-window.openSheet = number => document.querySelectorAll('[role=tab]')[number - 1].click()
-window.key = (key, kind = 'keydown') =>
-  $('#stage').dispatchEvent(new KeyboardEvent(kind, { key, bubbles: true }))
 window.pointAt = fromCenter => {
   const { x, y, width, height } = $('#stage').getBoundingClientRect()
   const place = { clientX: x + width / 2 + fromCenter, clientY: y + height / 2 }
   $('#stage').dispatchEvent(new PointerEvent('pointermove', { ...place, bubbles: true }))
 }
-window.words = () => [...$('#plan').words, ...$('#figures').words]
-window.aim = () => parseInt(words().find(word => word.text.endsWith(' cm'))?.text) || null
-window.toGo = () => Math.round(parseFloat($('#to-go').textContent) * 100)
-window.picture = () => ['#plan', '#rings', '#figures'].map(id => $(id).toDataURL()).join()
+window.picture = () => painting('#plan', '#rings', '#figures')
+window.lettering = () => {
+  const { dials, width, height } = $('#figures')
+  return { words: words(), fixed: $('#plan').words, dials, width, height }
+}
 """
-
-LAPTOP, PHONE = (1280, 800), (390, 800)
 
 
 def the_plan_doubles_and_its_lettering_does_not():
     with Page(*LAPTOP, WATCH + HELPERS) as page:
-        page.run("openSheet(4); press('Restart'); press('Pause'); waitFrames(3)")
+        page.run("restartOn(4); press('Pause'); waitFrames(3)")
         before, fonts = page.run("picture()"), []
         for apart in [88, 175]:
             words = {word["text"]: word for word in page.run("words()")}
             assert abs(words["3"]["box"][0] - words["1"]["box"][0] - apart) <= 2, words
             assert ("16" in words) == ("YOUR SEAT" in words) == (apart == 88), words
             fonts.append([words[text]["font"] for text in ["1", "PUDDLE", "YOU", "100 cm"]])
-            page.run("key('c'); waitFrames(3)")
+            page.run("keyDown('c'); waitFrames(3)")
         assert fonts[0] == fonts[1], fonts
         assert page.run("picture()") == before, "the plan isn't as it was"
 
 
 def a_still_mouse_aims_as_far_after_a_step():
     with Page(*LAPTOP, WATCH + HELPERS) as page:
-        page.run("openSheet(4); press('Restart'); key('c'); waitFrames(2)")
-        page.run("pointAt(-46); key(' '); waitFrames(8)")
+        page.run("restartOn(4); keyDown('c'); waitFrames(2)")
+        page.run("pointAt(-46); keyDown(' '); runFor(800)")
         assert page.run("aim()") == 100
-        assert page.run("key(' ', 'keyup'); waitFrames(4).then(aim)") == 100
-        assert page.run("$('#to-go').textContent") == "15.1 m"
+        assert page.run("keyUp(' '); runFor(400).then(aim)") == 100
+        assert page.run("toGo()") == 1510
 
 
 def an_arrow_aims_as_far_as_ever():
     with Page(*PHONE, WATCH + HELPERS) as page:
-        for change in ["", "key('c')"]:
-            page.run(f"openSheet(4); press('Restart'); {change}; waitFrames(2)")
-            assert page.run("key('ArrowUp'); waitFrames(2).then(aim)") == 110
+        for change in ["", "keyDown('c')"]:
+            page.run(f"restartOn(4); {change}; waitFrames(2)")
+            assert page.run("keyDown('ArrowUp'); waitFrames(2).then(aim)") == 110
 
 
 # Drags a finger `pixels` toward the altar, and lifts it. Returns the stride that was shown, if
 # any, and how many centimeters nearer the seat it left you.
 def drag(page, sheet, pixels, moves):
-    page.run(f"openSheet({sheet}); press('Restart'); waitFrames(2)")
+    page.run(f"restartOn({sheet}); waitFrames(2)")
     before, is_turned = page.run("toGo()"), page.size[0] < page.size[1]
     for move in range(moves + 1):
         along = pixels * move / moves
         place = {"x": 250, "y": 250 - along} if is_turned else {"x": 250 + along, "y": 250}
         page.call("Input.dispatchTouchEvent", type="touchMove" if move else "touchStart", touchPoints=[place])
-    stride = page.run("waitFrames(8).then(aim)")
+    stride = page.run("runFor(800).then(aim)")
     page.call("Input.dispatchTouchEvent", type="touchEnd", touchPoints=[])
     return stride, before - page.run("waitFrames(1).then(toGo)")
 
@@ -76,7 +70,7 @@ def drag(page, sheet, pixels, moves):
 def a_finger_aims_this_far(size, is_closer, strides):
     with Page(*size, WATCH + HELPERS) as page:
         page.call("Emulation.setTouchEmulationEnabled", enabled=True)
-        page.run(f"{int(is_closer)} && key('c')")
+        page.run(f"setCloser({int(is_closer)})")
         for sheet, moves in [(4, 1), (6, 25)]:
             for pixels, expected in strides.items():
                 stride, gained = drag(page, sheet, pixels, moves)
@@ -85,28 +79,12 @@ def a_finger_aims_this_far(size, is_closer, strides):
 
 def a_foot_lands_on_the_footprint_that_was_last_painted():
     with Page(*LAPTOP, WATCH + HELPERS) as page:
-        for change in ["key('c')", "pointAt(200)", "key('ArrowRight')", "key('c'); pointAt(-90)"]:
-            page.run("openSheet(4); press('Restart')")
-            page.run("$('.closer').ariaPressed === 'true' || key('c'); waitFrames(2)")
-            assert page.run("pointAt(-92); key(' '); waitFrames(8).then(aim)") == 50
-            page.run(f"{change}; key(' ', 'keyup'); waitFrames(2)")
-            assert page.run("$('#to-go').textContent") == "15.6 m", change
-
-
-# Returns the words and the dials of each frame of the draftsman's walk.
-DEMONSTRATE = """
-window.demonstrate = async (sheet, frames) => {
-  openSheet(sheet)
-  press('Show me')
-  const seen = []
-  while (seen.length < frames) {
-    await new Promise(requestAnimationFrame)
-    const { dials, width, height } = $('#figures')
-    seen.push({ words: words(), fixed: $('#plan').words, dials, width, height })
-  }
-  return JSON.stringify(seen)
-}
-"""
+        for change in ["keyDown('c')", "pointAt(200)", "keyDown('ArrowRight')", "keyDown('c'); pointAt(-90)"]:
+            page.run("restartOn(4)")
+            page.run("setCloser(true); waitFrames(2)")
+            assert page.run("pointAt(-92); keyDown(' '); runFor(800).then(aim)") == 50
+            page.run(f"{change}; keyUp(' '); waitFrames(2)")
+            assert page.run("toGo()") == 1560, change
 
 
 def margin_round(box, frame):
@@ -130,10 +108,12 @@ def no_two_words_collide(frames):
         assert not collisions, collisions
 
 
-def every_frame_has_the_same_warnings(size, sheet, frames):
-    with Page(*size, WATCH + HELPERS + DEMONSTRATE) as page:
-        whole = json.loads(page.run(f"demonstrate({sheet}, {frames})"))
-        closer = json.loads(page.run(f"key('c'); demonstrate({sheet}, {frames})"))
+def every_frame_has_the_same_warnings(size, sheet, ms):
+    with Page(*size, WATCH + HELPERS) as page:
+        whole, closer = [
+            page.watch(f"setCloser({is_closer}); openSheet({sheet}); press('Show me')", ms, "lettering")
+            for is_closer in ["false", "true"]
+        ]
 
     assert max(warnings_in(frame)[1] for frame in whole) >= 2, "no two warnings came together"
     for count, (far, near) in enumerate(zip(whole, closer)):
@@ -144,8 +124,8 @@ def every_frame_has_the_same_warnings(size, sheet, frames):
 
 def the_floor_does_not_hide_the_focus_mark():
     with Page(*LAPTOP, WATCH + HELPERS) as page:
-        page.run("openSheet(6); press('Show me'); key('c')")
-        page.run("until(() => parseInt($('#to-go').textContent) < 12).then(() => press('Pause'))")
+        page.run("openSheet(6); press('Show me'); keyDown('c')")
+        page.run("until(() => toGo() < 1200).then(() => press('Pause'))")
         page.run("waitFrames(4).then(() => $('.toolbar > :last-child').focus())")
         unmarked = picture_of(page, "$('#stage')")
         tab_key(page)
@@ -153,10 +133,10 @@ def the_floor_does_not_hide_the_focus_mark():
 
 
 def checks():
-    yield every_frame_has_the_same_warnings, LAPTOP, 5, 130
-    yield every_frame_has_the_same_warnings, PHONE, 6, 150
-    yield every_frame_has_the_same_warnings, (320, 568), 4, 110
-    yield every_frame_has_the_same_warnings, (740, 340), 3, 80
+    yield every_frame_has_the_same_warnings, LAPTOP, 5, 13_000
+    yield every_frame_has_the_same_warnings, PHONE, 6, 15_000
+    yield every_frame_has_the_same_warnings, (320, 568), 4, 11_000
+    yield every_frame_has_the_same_warnings, (740, 340), 3, 8000
     yield the_floor_does_not_hide_the_focus_mark,
     yield the_plan_doubles_and_its_lettering_does_not,
     yield a_still_mouse_aims_as_far_after_a_step,

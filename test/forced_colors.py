@@ -7,32 +7,12 @@ from support.chromium import Page, picture_of
 from support.runner import run
 
 HELPERS = """
-window.press = label => $(`button[aria-label="${label}"]`).click()
-window.openSheet = number => document.querySelectorAll('[role=tab]')[number - 1].click()
-window.key = (key, kind = 'keydown') =>
-  $('#stage').dispatchEvent(new KeyboardEvent(kind, { key, bubbles: true }))
-window.all = selector => [...document.querySelectorAll(selector)]
-
-// The game's clock stops after each run, so that a leg can be seen in mid-stretch.
-const movingFrame = requestAnimationFrame
-let now = 0, stopAt = 0, latest
-window.requestAnimationFrame = run => movingFrame(frame => {
-  if (frame !== latest) now = Math.min(now + 100, stopAt)
-  latest = frame
-  run(now)
-})
-window.runFor = ms => { stopAt += ms; return until(() => now === stopAt) }
+// The clock keeps still between runs, so that a leg can be seen in mid-stretch.
+stopTheClock()
 window.holdAFullStride = () => {
   press('Restart')
-  for (let i = 0; i < 5; i++) key(innerWidth > innerHeight ? 'ArrowRight' : 'ArrowUp')
-  key(' ')
-}
-window.goOverAStep = async () => {
-  holdAFullStride()
-  await runFor(700)
-  key(' ', 'keyup')
-  await runFor(1300)
-  key('g')
+  aimFromTheStart(150)
+  keyDown(' ')
 }
 
 // Gives a screenshot's brightness at each pixel, as contrast is worked out from it.
@@ -148,7 +128,7 @@ def strengths(page, theme):
 
 SCENES = {
     "a rehearsal": "openSheet(6)",
-    "a stride": "holdAFullStride(); key('c')",
+    "a stride": "holdAFullStride(); keyDown('c')",
     "going over a walk": "goOverAStep()",
     "the Key": "press('Key')",
 }
@@ -168,7 +148,7 @@ def no_mark_fades(scene, size):
 # The canvases keep their pale inks, which are lost on white.
 def the_plan_has_its_own_paper():
     with Page(1280, 800, HELPERS) as page:
-        page.run("openSheet(4); press('Restart')")
+        page.run("restartOn(4)")
         pictures = set()
         for theme in ["light", "dark"]:
             set_theme(page, theme)

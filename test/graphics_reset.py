@@ -13,18 +13,10 @@ FLAGS = [
 ]
 
 HELPERS = """
-window.press = label => $(`button[aria-label="${label}"]`).click()
-window.openSheet = number => document.querySelectorAll('[role=tab]')[number - 1].click()
-window.key = (key, kind = 'keydown') =>
-  $('#stage').dispatchEvent(new KeyboardEvent(kind, { key, bubbles: true }))
-window.runFor = async count => { while (count--) await new Promise(requestAnimationFrame) }
 window.pauseAfterAStep = async () => {
-  openSheet(4)
-  press('Restart')
-  key(' ')
-  await runFor(7)
-  key(' ', 'keyup')
-  await runFor(23)
+  restartOn(4)
+  await step(700)
+  await runFor(2300)
   press('Pause')
 }
 window.restored = 0
@@ -56,12 +48,12 @@ def looks_like(page, picture, words):
 def reset_the_graphics(page):
     page.run("restored = 0")
     page.call("Browser.crashGpuProcess")
-    page.run("until(() => restored === document.querySelectorAll('canvas').length)")
+    page.run("until(() => restored === all('canvas').length)")
 
 
 def a_paused_walk_comes_back_as_it_was(is_closer):
     with Page(1280, 800, HELPERS, FLAGS) as page:
-        page.run(f"{int(is_closer)} && key('c'); pauseAfterAStep()")
+        page.run(f"setCloser({int(is_closer)}); pauseAfterAStep()")
         picture, words = picture_and_words(page)
         assert "Paused" in words and "15.1 m" in words and words.count("Row 1:") == 1, words
         reset_the_graphics(page)
@@ -72,7 +64,7 @@ def a_paused_walk_comes_back_as_it_was(is_closer):
 # is painted on nothing.
 def a_reset_leaves_no_trace(scene, size, is_closer):
     with Page(*size, HELPERS, FLAGS) as page:
-        page.run(f"{int(is_closer)} && key('c'); {scene}")
+        page.run(f"setCloser({int(is_closer)}); {scene}")
         expected = picture_and_words(page)
         reset_the_graphics(page)
         assert looks_like(page, *expected), f"a reset changed {scene}"
@@ -84,7 +76,7 @@ def a_reset_leaves_no_trace(scene, size, is_closer):
 
 def checks():
     yield a_reset_leaves_no_trace, "openSheet(6); press('Pause')", (800, 600), False
-    yield a_reset_leaves_no_trace, "openSheet(5); press('Restart'); press('Pause')", (390, 800), False
+    yield a_reset_leaves_no_trace, "restartOn(5); press('Pause')", (390, 800), False
     yield a_reset_leaves_no_trace, "openSheet(3); press('Show me'); press('Pause')", (390, 800), True
     for is_closer in [False, True]:
         yield a_paused_walk_comes_back_as_it_was, is_closer

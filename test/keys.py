@@ -7,13 +7,7 @@ from support.chromium import Page, tab_key
 from support.runner import run
 
 HELPERS = """
-window.press = label => $(`button[aria-label="${label}"]`).click()
-window.toGo = () => Math.round(parseFloat($('#to-go').textContent) * 10)
 window.isUnderWay = () => !$('.invitation, .going-over, .verdict')
-window.restart = () => {
-  document.querySelectorAll('[role=tab]')[3].click()
-  press('Restart')
-}
 
 // One place on each thing that a pointer can get at, whatever the page has on it.
 window.places = () => {
@@ -28,7 +22,7 @@ window.places = () => {
   }
   return [...found.values()].filter(([name]) => !name.startsWith('<canvas'))
 }
-window.middlesOf = selector => [...document.querySelectorAll(selector)].map(element => {
+window.middlesOf = selector => all(selector).map(element => {
   const { x, y, width, height } = element.getBoundingClientRect()
   return { x: x + width / 2, y: y + height / 2 }
 })
@@ -60,26 +54,26 @@ def click(page, how, place):
     page.run("waitFrames(1)")
 
 
-# Returns how many tenths of a meter it gained.
-def stride(page, frames=9, meanwhile=lambda: None):
+# Returns how many centimeters it gained.
+def stride(page, hold=900, meanwhile=lambda: None):
     before = page.run("toGo()")
     key(page, " ", ["keyDown"])
-    page.run(f"waitFrames({frames})")
+    page.run(f"runFor({hold})")
     meanwhile()
     key(page, " ", ["keyUp"])
     return before - page.run("waitFrames(1).then(toGo)")
 
 
 def begin(page):
-    page.run("restart()")
-    assert stride(page, frames=4) == 10
+    page.run("restartOn(4)")
+    assert stride(page, hold=400) == 100
 
 
 def the_keys_work_the_foot(page, where):
     if page.run("$('.banner')?.textContent.startsWith('Paused')"):
         key(page, " ")
     key(page, "ArrowLeft")
-    assert stride(page) == 9, f"an arrow or Space did nothing after {where}"
+    assert stride(page) == 90, f"an arrow or Space did nothing after {where}"
 
 
 def any_click_leaves_the_keys_with_the_foot(how):
@@ -102,7 +96,7 @@ def any_click_leaves_the_keys_with_the_foot(how):
 def escape_works_under_any_tip():
     with Page(1280, 800, HELPERS) as page:
         for place in page.run("middlesOf('[data-tip]')"):
-            page.run("restart()")
+            page.run("restartOn(4)")
 
             def escape_under_the_tip():
                 mouse(page, "mouseMoved", place)
@@ -116,15 +110,15 @@ def escape_works_under_any_tip():
 def escape_works_wherever_the_focus_is():
     with Page(1280, 800, HELPERS) as page:
         page.call("Emulation.setTouchEmulationEnabled", enabled=True)
-        page.run("restart(); waitFrames(1)")
+        page.run("restartOn(4); waitFrames(1)")
         for _ in range(10):
             tab_key(page)
             touch(page, "touchStart", {"x": 400, "y": 300})
-            page.run("waitFrames(6)")
+            page.run("runFor(600)")
             key(page, "Escape")
             touch(page, "touchMove", {"x": 420, "y": 300})
             touch(page, "touchEnd")
-            assert page.run("waitFrames(1).then(toGo)") == 161, page.run("document.activeElement.outerHTML")
+            assert page.run("waitFrames(1).then(toGo)") == 1610, page.run("document.activeElement.outerHTML")
 
 
 def turn_the_wheel(page, bar):

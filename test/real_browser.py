@@ -7,8 +7,6 @@ from support.chromium import Page, picture_of, tab_key
 from support.runner import run
 
 HELPERS = """
-window.press = label => $(`button[aria-label="${label}"]`).click()
-window.openSheet = number => document.querySelectorAll('[role=tab]')[number - 1].click()
 window.pixels = (images, x = 0, y = 0) => {
   const { width, height } = $('#plan')
   const pen = new OffscreenCanvas(width, height).getContext('2d')
@@ -38,9 +36,9 @@ window.compare = async png => {
 
 def the_screen_shows_what_the_canvases_hold(width, height):
     with Page(width, height, HELPERS) as page:
-        page.run("openSheet(6); press('Restart'); waitFrames(2)")
+        page.run("restartOn(6); waitFrames(2)")
         for moment in ["hasRings()", "$('.hushed') && hasRings()"]:
-            page.run(f"until(() => {moment}).then(() => waitFrames(20)).then(() => press('Pause'))")
+            page.run(f"until(() => {moment}).then(() => runFor(2000)).then(() => press('Pause'))")
             page.run("waitFrames(3)")
             png = page.call("Page.captureScreenshot")["data"]
             found = page.run(f"compare('{png}')")
@@ -95,11 +93,10 @@ IS_UP_TO_DATE = """
 window.isUpToDate = async () => {
   await waitFrames(3)
   await until(hasRings)
-  const picture = () => $('#rings').toDataURL() + $('#figures').toDataURL()
-  const before = picture()
+  const before = painting('#rings', '#figures')
   press('Pause')
   await waitFrames(3)
-  return picture() === before
+  return painting('#rings', '#figures') === before
 }
 """
 
@@ -129,14 +126,13 @@ def a_right_click_puts_the_foot_back(menu_on_up, first_up, last_up):
             held ^= bit
             kind = "mousePressed" if held & bit else "mouseReleased"
             page.call("Input.dispatchMouseEvent", type=kind, button=button, buttons=held, **place)
-            page.run("waitFrames(4)")
-        to_go = page.run("$('#to-go').textContent")
-        assert to_go == "11.4 m", f"a step was taken, with {menu_on_up=} and {first_up=}"
+            page.run("runFor(400)")
+        assert page.run("toGo()") == 1140, f"a step was taken, with {menu_on_up=} and {first_up=}"
 
 
 def the_plan_is_marked_while_it_has_the_focus(width, height):
     with Page(width, height, HELPERS) as page:
-        page.run("openSheet(6); press('Restart'); waitFrames(10).then(() => press('Pause'))")
+        page.run("restartOn(6); runFor(1000).then(() => press('Pause'))")
         page.run("waitFrames(2).then(() => $('.toolbar > :last-child').focus())")
         unmarked = picture_of(page, "$('#stage')")
         tab_key(page)

@@ -6,23 +6,9 @@ sys.dont_write_bytecode = True
 from support.chromium import Page, picture_of, tab_key
 from support.runner import run
 
-HELPERS = """
-window.press = label => $(`button[aria-label="${label}"]`).click()
-window.goOverAStep = async () => {
-  const space = kind => $('#stage').dispatchEvent(new KeyboardEvent(kind, { key: ' ' }))
-  press('Restart')
-  space('keydown')
-  await waitFrames(8)
-  space('keyup')
-  await until(() => $('.go-over'))
-  $('.go-over').click()
-  await until(() => $('.going-over'))
-}
-"""
-
 
 def every_stop_of_the_tab_key_is_marked(opener):
-    with Page(800, 600, HELPERS) as page:
+    with Page(800, 600) as page:
         page.run(opener)
         page.run("press('Pause'); window.stops = []")
         while True:
@@ -37,7 +23,7 @@ def every_stop_of_the_tab_key_is_marked(opener):
 
 
 def checks():
-    for opener in ["$('[role=tab]').click()", "press('Restart')", "goOverAStep()"]:
+    for opener in ["openSheet(1)", "press('Restart')", "goOverAStep()"]:
         yield every_stop_of_the_tab_key_is_marked, opener
 
 

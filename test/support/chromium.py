@@ -7,27 +7,11 @@ import shutil
 import subprocess
 import tempfile
 import threading
+from pathlib import Path
 
-# Each frame counts as 100 ms, so a service goes by quickly, and at the same pace on any machine.
-# The browser still decides what order a frame's callbacks run in.
-PRELUDE = """
-const realFrame = requestAnimationFrame.bind(window)
-let lastStamp, frameCount = 0
-window.requestAnimationFrame = run => realFrame(stamp => {
-  if (stamp !== lastStamp) { lastStamp = stamp; frameCount++ }
-  run(frameCount * 100)
-})
-window.$ = selector => document.querySelector(selector)
-window.waitFrames = async count => {
-  while (count--) await new Promise(done => realFrame(() => setTimeout(done)))
-}
-window.until = async condition => {
-  for (let left = 2000; !condition(); left--) {
-    if (!left) throw Error(`this never came true: ${condition}`)
-    await waitFrames(1)
-  }
-}
-"""
+LAPTOP, PHONE = (1280, 800), (390, 800)
+
+PRELUDE = Path(__file__).with_name("page.js").read_text()
 
 
 class QuietHandler(http.server.SimpleHTTPRequestHandler):
@@ -96,6 +80,10 @@ class Page:
         reply = self.call("Runtime.evaluate", expression=code, returnByValue=True, awaitPromise=True)
         assert "exceptionDetails" not in reply, (code, reply["exceptionDetails"])
         return reply["result"].get("value")
+
+    def watch(self, start, ms, look):
+        """Runs the code `start`, and returns what the function `look` saw in each frame after it."""
+        return json.loads(self.run(f"{start}; runFor({ms}, {look}).then(JSON.stringify)"))
 
 
 def tab_key(page):

@@ -30,6 +30,10 @@ before('fillText', (pen, text, x, y) => {
   pen.canvas.words.push({ text, font: pen.font, box: isTag ? pen.tag : pen.slip ?? ink })
   pen.slip = null
 })
+window.words = () => [...$('#plan').words, ...$('#figures').words]
+
+// The length of the stride, as it's lettered by the footprint.
+window.aim = () => parseInt(words().find(word => word.text.endsWith(' cm'))?.text) || null
 
 // Only a dial has this fill. A caption is lettered just before its own dials are drawn.
 before('clearRect', pen => pen.canvas.dials = [])
