@@ -4,7 +4,7 @@ import sys
 from math import dist
 
 sys.dont_write_bytecode = True
-from support.chromium import LAPTOP, PHONE, Page
+from support.page import LAPTOP, PHONE, Page
 from support.runner import run
 from support.words import WATCH
 

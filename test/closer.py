@@ -4,14 +4,14 @@ import sys
 from itertools import combinations
 
 sys.dont_write_bytecode = True
-from support.chromium import LAPTOP, PHONE, Page, picture_of, tab_key
+from support.page import LAPTOP, PHONE, Page
 from support.runner import run
 from support.words import IN_PASSING, WATCH, collide
 
 HELPERS = """
 window.pointAt = fromCenter => {
-  const { x, y, width, height } = $('#stage').getBoundingClientRect()
-  const place = { clientX: x + width / 2 + fromCenter, clientY: y + height / 2 }
+  const { x, y } = middleOf($('#stage'))
+  const place = { clientX: x + fromCenter, clientY: y }
   $('#stage').dispatchEvent(new PointerEvent('pointermove', { ...place, bubbles: true }))
 }
 window.picture = () => painting('#plan', '#rings', '#figures')
@@ -60,16 +60,16 @@ def drag(page, sheet, pixels, moves):
     for move in range(moves + 1):
         along = pixels * move / moves
         place = {"x": 250, "y": 250 - along} if is_turned else {"x": 250 + along, "y": 250}
-        page.call("Input.dispatchTouchEvent", type="touchMove" if move else "touchStart", touchPoints=[place])
+        page.touch("touchMove" if move else "touchStart", place)
     stride = page.run("runFor(800).then(aim)")
-    page.call("Input.dispatchTouchEvent", type="touchEnd", touchPoints=[])
+    page.touch("touchEnd")
     return stride, before - page.run("waitFrames(1).then(toGo)")
 
 
 # The distance to go is shown in tenths of a meter.
 def a_finger_aims_this_far(size, is_closer, strides):
     with Page(*size, WATCH + HELPERS) as page:
-        page.call("Emulation.setTouchEmulationEnabled", enabled=True)
+        page.add_touch_screen()
         page.run(f"setCloser({int(is_closer)})")
         for sheet, moves in [(4, 1), (6, 25)]:
             for pixels, expected in strides.items():
@@ -127,9 +127,9 @@ def the_floor_does_not_hide_the_focus_mark():
         page.run("openSheet(6); press('Show me'); keyDown('c')")
         page.run("until(() => toGo() < 1200).then(() => press('Pause'))")
         page.run("waitFrames(4).then(() => $('.toolbar > :last-child').focus())")
-        unmarked = picture_of(page, "$('#stage')")
-        tab_key(page)
-        assert picture_of(page, "$('#stage')") != unmarked, "the plan has no focus mark"
+        unmarked = page.screenshot("$('#stage')")
+        page.type("Tab")
+        assert page.screenshot("$('#stage')") != unmarked, "the plan has no focus mark"
 
 
 def checks():

@@ -3,7 +3,7 @@
 import sys
 
 sys.dont_write_bytecode = True
-from support.chromium import Page, picture_of
+from support.page import LAPTOP, PHONE, Page
 from support.runner import run
 
 HELPERS = """
@@ -17,10 +17,7 @@ window.holdAFullStride = () => {
 
 // Gives a screenshot's brightness at each pixel, as contrast is worked out from it.
 window.brightnessOf = async png => {
-  const bytes = Uint8Array.from(atob(png), letter => letter.charCodeAt(0))
-  const pen = new OffscreenCanvas(innerWidth, innerHeight).getContext('2d')
-  pen.drawImage(await createImageBitmap(new Blob([bytes])), 0, 0)
-  const { data } = pen.getImageData(0, 0, innerWidth, innerHeight)
+  const data = await pixelsOfScreenshot(png)
   const linear = at => ((data[at] / 255 + 0.055) / 1.055) ** 2.4
   return (x, y) => {
     const at = 4 * (Math.floor(y) * innerWidth + Math.floor(x))
@@ -82,9 +79,7 @@ def set_theme(page, theme):
 
 
 def look(page, name="seen"):
-    page.run("waitFrames(2).then(() => until(() => !document.getAnimations().length))")
-    png = page.call("Page.captureScreenshot")["data"]
-    page.run(f"brightnessOf('{png}').then(found => {{ window.{name} = found }})")
+    page.run(f"brightnessOf('{page.screenshot()}').then(found => {{ window.{name} = found }})")
 
 
 def the_chart_has_a_block(page, start, end):
@@ -94,7 +89,7 @@ def the_chart_has_a_block(page, start, end):
 
 
 def the_chances_and_the_sounds_are_shown(theme):
-    with Page(1280, 800, HELPERS) as page:
+    with Page(*LAPTOP, HELPERS) as page:
         set_theme(page, theme)
         page.run("runFor(100).then(holdAFullStride).then(() => runFor(1000))")
         the_chart_has_a_block(page, 2944 - 1000, 3792 - 1000)
@@ -106,7 +101,7 @@ def the_chances_and_the_sounds_are_shown(theme):
 
 
 def each_control_can_be_read_and_shows_whether_it_is_on(theme):
-    with Page(1280, 800, HELPERS) as page:
+    with Page(*LAPTOP, HELPERS) as page:
         set_theme(page, theme)
         page.run("press('Restart')")
         for change in ["", "openSheet(4); for (const tool of all('[aria-pressed]')) tool.click()"]:
@@ -147,20 +142,20 @@ def no_mark_fades(scene, size):
 
 # The canvases keep their pale inks, which are lost on white.
 def the_plan_has_its_own_paper():
-    with Page(1280, 800, HELPERS) as page:
+    with Page(*LAPTOP, HELPERS) as page:
         page.run("restartOn(4)")
         pictures = set()
         for theme in ["light", "dark"]:
             set_theme(page, theme)
-            pictures.add(picture_of(page, "$('#stage')", margin=-1))
+            pictures.add(page.screenshot("$('#stage')", margin=-1))
         assert len(pictures) == 1, "the theme shows through the plan"
 
 
 def checks():
     yield the_plan_has_its_own_paper,
     for scene in SCENES:
-        yield no_mark_fades, scene, (1280, 800)
-    yield no_mark_fades, "a stride", (390, 800)
+        yield no_mark_fades, scene, LAPTOP
+    yield no_mark_fades, "a stride", PHONE
     for theme in ["light", "dark"]:
         yield the_chances_and_the_sounds_are_shown, theme
         yield each_control_can_be_read_and_shows_whether_it_is_on, theme

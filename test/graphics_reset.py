@@ -3,7 +3,7 @@
 import sys
 
 sys.dont_write_bytecode = True
-from support.chromium import Page, picture_of
+from support.page import LAPTOP, PHONE, Page
 from support.runner import run
 
 # Without these, a headless Chromium keeps its canvases out of the GPU process.
@@ -22,20 +22,14 @@ window.pauseAfterAStep = async () => {
 window.restored = 0
 addEventListener('contextrestored', () => restored++, true)
 window.difference = async (...pngs) => {
-  const [one, other] = await Promise.all(pngs.map(async png => {
-    const bytes = Uint8Array.from(atob(png), letter => letter.charCodeAt(0))
-    const image = await createImageBitmap(new Blob([bytes]))
-    const pen = new OffscreenCanvas(image.width, image.height).getContext('2d', { willReadFrequently: true })
-    pen.drawImage(image, 0, 0)
-    return pen.getImageData(0, 0, image.width, image.height).data
-  }))
+  const [one, other] = await Promise.all(pngs.map(png => pixelsOfScreenshot(png)))
   return one.reduce((most, level, at) => Math.max(most, Math.abs(level - other[at])), 0)
 }
 """
 
 
 def picture_and_words(page):
-    return picture_of(page, "$('#stage')"), page.run("document.body.innerText")
+    return page.screenshot("$('#stage')"), page.run("document.body.innerText")
 
 
 # Chromium paints a long drawing in batches, and where one ends can shade a thin line by up to 14
@@ -52,7 +46,7 @@ def reset_the_graphics(page):
 
 
 def a_paused_walk_comes_back_as_it_was(is_closer):
-    with Page(1280, 800, HELPERS, FLAGS) as page:
+    with Page(*LAPTOP, HELPERS, FLAGS) as page:
         page.run(f"setCloser({int(is_closer)}); pauseAfterAStep()")
         picture, words = picture_and_words(page)
         assert "Paused" in words and "15.1 m" in words and words.count("Row 1:") == 1, words
@@ -76,8 +70,8 @@ def a_reset_leaves_no_trace(scene, size, is_closer):
 
 def checks():
     yield a_reset_leaves_no_trace, "openSheet(6); press('Pause')", (800, 600), False
-    yield a_reset_leaves_no_trace, "restartOn(5); press('Pause')", (390, 800), False
-    yield a_reset_leaves_no_trace, "openSheet(3); press('Show me'); press('Pause')", (390, 800), True
+    yield a_reset_leaves_no_trace, "restartOn(5); press('Pause')", PHONE, False
+    yield a_reset_leaves_no_trace, "openSheet(3); press('Show me'); press('Pause')", PHONE, True
     for is_closer in [False, True]:
         yield a_paused_walk_comes_back_as_it_was, is_closer
 

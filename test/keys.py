@@ -3,7 +3,7 @@
 import sys
 
 sys.dont_write_bytecode = True
-from support.chromium import Page, tab_key
+from support.page import LAPTOP, Page
 from support.runner import run
 
 HELPERS = """
@@ -22,45 +22,16 @@ window.places = () => {
   }
   return [...found.values()].filter(([name]) => !name.startsWith('<canvas'))
 }
-window.middlesOf = selector => all(selector).map(element => {
-  const { x, y, width, height } = element.getBoundingClientRect()
-  return { x: x + width / 2, y: y + height / 2 }
-})
 """
-
-KEY_CODES = {" ": 32, "Escape": 27, "ArrowLeft": 37, "ArrowUp": 38, "ArrowDown": 40}
-
-
-def key(page, name, kinds=("keyDown", "keyUp")):
-    for kind in kinds:
-        page.call("Input.dispatchKeyEvent", type=kind, key=name, windowsVirtualKeyCode=KEY_CODES[name])
-
-
-def mouse(page, kind, place, button="none"):
-    page.call("Input.dispatchMouseEvent", type=kind, button=button, clickCount=1, **place)
-
-
-def touch(page, kind, *places):
-    page.call("Input.dispatchTouchEvent", type=kind, touchPoints=places)
-
-
-def click(page, how, place):
-    if how == "finger":
-        touch(page, "touchStart", place)
-        touch(page, "touchEnd")
-    else:
-        mouse(page, "mousePressed", place, how)
-        mouse(page, "mouseReleased", place, how)
-    page.run("waitFrames(1)")
 
 
 # Returns how many centimeters it gained.
 def stride(page, hold=900, meanwhile=lambda: None):
     before = page.run("toGo()")
-    key(page, " ", ["keyDown"])
+    page.key_down(" ")
     page.run(f"runFor({hold})")
     meanwhile()
-    key(page, " ", ["keyUp"])
+    page.key_up(" ")
     return before - page.run("waitFrames(1).then(toGo)")
 
 
@@ -71,22 +42,27 @@ def begin(page):
 
 def the_keys_work_the_foot(page, where):
     if page.run("$('.banner')?.textContent.startsWith('Paused')"):
-        key(page, " ")
-    key(page, "ArrowLeft")
+        page.type(" ")
+    page.type("ArrowLeft")
     assert stride(page) == 90, f"an arrow or Space did nothing after {where}"
 
 
 def any_click_leaves_the_keys_with_the_foot(how):
     with Page(800, 600, HELPERS) as page:
-        page.call("Emulation.setTouchEmulationEnabled", enabled=how == "finger")
+        if how == "finger":
+            page.add_touch_screen()
         begin(page)
         page.run("until(() => $('.notes li'))")
         tried = 0
         for name, place in page.run("places()"):
             begin(page)
-            click(page, how, place)
-            if page.run("!!$('dialog')"):
-                click(page, "left", {"x": 2, "y": 2})
+            if how == "finger":
+                page.tap(place)
+            else:
+                page.click(place, button=how)
+            if page.run("waitFrames(1).then(() => !!$('dialog'))"):
+                page.click({"x": 2, "y": 2})
+                page.run("waitFrames(1)")
             if page.run("isUnderWay()"):
                 the_keys_work_the_foot(page, f"a {how} click on {name}")
                 tried += 1
@@ -94,54 +70,54 @@ def any_click_leaves_the_keys_with_the_foot(how):
 
 
 def escape_works_under_any_tip():
-    with Page(1280, 800, HELPERS) as page:
-        for place in page.run("middlesOf('[data-tip]')"):
+    with Page(*LAPTOP, HELPERS) as page:
+        for place in page.run("all('[data-tip]').map(middleOf)"):
             page.run("restartOn(4)")
 
             def escape_under_the_tip():
-                mouse(page, "mouseMoved", place)
+                page.mouse("mouseMoved", place)
                 page.run("until(() => $('[role=tooltip]')?.checkVisibility())")
-                key(page, "Escape")
+                page.type("Escape")
 
             assert stride(page, meanwhile=escape_under_the_tip) == 0, f"a step was taken under the tip at {place}"
 
 
 # A finger holds a foot up without taking the focus.
 def escape_works_wherever_the_focus_is():
-    with Page(1280, 800, HELPERS) as page:
-        page.call("Emulation.setTouchEmulationEnabled", enabled=True)
+    with Page(*LAPTOP, HELPERS) as page:
+        page.add_touch_screen()
         page.run("restartOn(4); waitFrames(1)")
         for _ in range(10):
-            tab_key(page)
-            touch(page, "touchStart", {"x": 400, "y": 300})
+            page.type("Tab")
+            page.touch("touchStart", {"x": 400, "y": 300})
             page.run("runFor(600)")
-            key(page, "Escape")
-            touch(page, "touchMove", {"x": 420, "y": 300})
-            touch(page, "touchEnd")
+            page.type("Escape")
+            page.touch("touchMove", {"x": 420, "y": 300})
+            page.touch("touchEnd")
             assert page.run("waitFrames(1).then(toGo)") == 1610, page.run("document.activeElement.outerHTML")
 
 
 def turn_the_wheel(page, bar):
-    page.call("Input.dispatchMouseEvent", type="mouseWheel", deltaX=0, deltaY=-40, **bar)
+    page.mouse("mouseWheel", bar, deltaX=0, deltaY=-40)
 
 
 def drag_the_bar(page, bar):
-    mouse(page, "mouseMoved", bar)
+    page.mouse("mouseMoved", bar)
     for kind, up in [("mousePressed", 0), ("mouseMoved", 20), ("mouseMoved", 40), ("mouseReleased", 40)]:
         wait_for_the_screen(page)
-        mouse(page, kind, bar | {"y": bar["y"] - up}, "left")
+        page.mouse(kind, bar | {"y": bar["y"] - up}, button="left", clickCount=1)
 
 
 def tab_there_and_press_up(page, _):
     for _ in range(3):
-        tab_key(page)
-    key(page, "ArrowUp")
+        page.type("Tab")
+    page.type("ArrowUp")
 
 
 # Chromium scrolls on another thread, which only knows of what has been put on the screen.
 def wait_for_the_screen(page):
-    page.run("waitFrames(3)")
-    page.call("Page.captureScreenshot")
+    page.run("waitFrames(1)")
+    page.screenshot()
 
 
 def the_notes_still_scroll(scroll):

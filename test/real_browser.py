@@ -3,24 +3,17 @@
 import sys
 
 sys.dont_write_bytecode = True
-from support.chromium import Page, picture_of, tab_key
+from support.page import LAPTOP, PHONE, Page
 from support.runner import run
 
 HELPERS = """
-window.pixels = (images, x = 0, y = 0) => {
-  const { width, height } = $('#plan')
-  const pen = new OffscreenCanvas(width, height).getContext('2d')
-  for (const image of images) pen.drawImage(image, -x, -y)
-  return pen.getImageData(0, 0, width, height).data
-}
-window.hasRings = () => pixels([$('#rings')]).some(level => level > 0)
+window.hasRings = () => pixelsOf([$('#rings')]).some(level => level > 0)
 
 // Compares a screenshot with the three canvases, wherever they add up to an opaque color.
 window.compare = async png => {
-  const bytes = Uint8Array.from(atob(png), letter => letter.charCodeAt(0))
-  const { x, y } = $('#stage').getBoundingClientRect()
-  const seen = pixels([await createImageBitmap(new Blob([bytes]))], Math.round(x), Math.round(y))
-  const painted = pixels([$('#plan'), $('#rings'), $('#figures')])
+  const { x, y } = $('#stage').getBoundingClientRect(), { width, height } = $('#plan')
+  const seen = await pixelsOfScreenshot(png, { x: Math.round(x), y: Math.round(y), width, height })
+  const painted = pixelsOf([$('#plan'), $('#rings'), $('#figures')])
   let opaque = 0, wrong = 0
   for (let i = 0; i < painted.length; i += 4) {
     if (painted[i + 3] < 255) continue
@@ -39,9 +32,7 @@ def the_screen_shows_what_the_canvases_hold(width, height):
         page.run("restartOn(6); waitFrames(2)")
         for moment in ["hasRings()", "$('.hushed') && hasRings()"]:
             page.run(f"until(() => {moment}).then(() => runFor(2000)).then(() => press('Pause'))")
-            page.run("waitFrames(3)")
-            png = page.call("Page.captureScreenshot")["data"]
-            found = page.run(f"compare('{png}')")
+            found = page.run(f"compare('{page.screenshot()}')")
             assert found["opaque"] > 50_000 and found["wrong"] == 0, (width, moment, found)
             page.run("press('Pause')")
 
@@ -56,35 +47,22 @@ OscillatorNode.prototype.start = function (when) {
 """
 
 
-def middle_of(page, selector):
-    box = page.run(f"$('{selector}').getBoundingClientRect().toJSON()")
-    return {"x": box["x"] + box["width"] / 2, "y": box["y"] + box["height"] / 2}
+def press_by(hand, page, selector):
+    if hand == "finger":
+        page.add_touch_screen()
+        page.tap(page.middle_of(selector), hold=200)
+    elif hand == "mouse":
+        page.click(page.middle_of(selector))
+    else:
+        page.run(f"$('{selector}').focus()")
+        page.type(" ")
 
 
-def tap(page, selector):
-    page.call("Emulation.setTouchEmulationEnabled", enabled=True)
-    page.call("Input.dispatchTouchEvent", type="touchStart", touchPoints=[middle_of(page, selector)])
-    page.run("waitFrames(2)")
-    page.call("Input.dispatchTouchEvent", type="touchEnd", touchPoints=[])
-
-
-def click(page, selector):
-    place = middle_of(page, selector)
-    for kind in ["mousePressed", "mouseReleased"]:
-        page.call("Input.dispatchMouseEvent", type=kind, button="left", clickCount=1, **place)
-
-
-def space_bar(page, selector):
-    page.run(f"$('{selector}').focus()")
-    for kind in ["keyDown", "keyUp"]:
-        page.call("Input.dispatchKeyEvent", type=kind, key=" ", text=" ", windowsVirtualKeyCode=32)
-
-
-def the_first_walk_can_be_heard(press, selector):
-    with Page(390, 800, COUNT_TONES) as page:
-        press(page, selector)
+def the_first_walk_can_be_heard(hand, selector):
+    with Page(*PHONE, COUNT_TONES) as page:
+        press_by(hand, page, selector)
         page.run("until(() => tones > 0 || $('.stamp'))")
-        assert page.run("tones") > 0, f"there was no sound after {press.__name__} on {selector}"
+        assert page.run("tones") > 0, f"there was no sound after a press by {hand} on {selector}"
 
 
 # A pause stops the clock at the moment by which a step would have been judged. So if the canvases
@@ -110,7 +88,7 @@ HISTORIES = {
 
 
 def a_step_is_judged_by_the_moment_that_is_shown(history):
-    with Page(390, 800, HELPERS + IS_UP_TO_DATE) as page:
+    with Page(*PHONE, HELPERS + IS_UP_TO_DATE) as page:
         page.run("press('Restart'); waitFrames(3)")
         page.run(f"(async () => {{ {HISTORIES[history]} }})()")
         assert page.run("isUpToDate()"), f"the picture is behind the clock after {history}"
@@ -119,13 +97,13 @@ def a_step_is_judged_by_the_moment_that_is_shown(history):
 # Windows opens a context menu as the button comes up, and other systems as it goes down.
 def a_right_click_puts_the_foot_back(menu_on_up, first_up, last_up):
     with Page(800, 600, flags=[f"--blink-settings=showContextMenuOnMouseUp={menu_on_up}"]) as page:
-        click(page, "#stage")
-        place, held = middle_of(page, "#stage"), 0
+        page.click(page.middle_of("#stage"))
+        place, held = page.middle_of("#stage"), 0
         for button in ["left", "right", first_up, last_up]:
             bit = 1 if button == "left" else 2
             held ^= bit
             kind = "mousePressed" if held & bit else "mouseReleased"
-            page.call("Input.dispatchMouseEvent", type=kind, button=button, buttons=held, **place)
+            page.mouse(kind, place, button=button, buttons=held)
             page.run("runFor(400)")
         assert page.run("toGo()") == 1140, f"a step was taken, with {menu_on_up=} and {first_up=}"
 
@@ -134,38 +112,38 @@ def the_plan_is_marked_while_it_has_the_focus(width, height):
     with Page(width, height, HELPERS) as page:
         page.run("restartOn(6); runFor(1000).then(() => press('Pause'))")
         page.run("waitFrames(2).then(() => $('.toolbar > :last-child').focus())")
-        unmarked = picture_of(page, "$('#stage')")
-        tab_key(page)
+        unmarked = page.screenshot("$('#stage')")
+        page.type("Tab")
         assert page.run("document.activeElement.id") == "stage", "Tab stops short of the plan"
-        assert picture_of(page, "$('#stage')") != unmarked, "the plan has no focus mark"
+        assert page.screenshot("$('#stage')") != unmarked, "the plan has no focus mark"
 
-        png = page.call("Page.captureScreenshot")["data"]
+        png = page.screenshot()
         assert page.run(f"compare('{png}')")["wrong"] == 0, "the mark hides some of the drawing"
-        tab_key(page)
-        assert picture_of(page, "$('#stage')") == unmarked, "the mark outlasts the focus"
+        page.type("Tab")
+        assert page.screenshot("$('#stage')") == unmarked, "the mark outlasts the focus"
 
 
-def only_the_keyboard_brings_the_mark(press, selector):
-    with Page(390, 800) as page:
-        press(page, selector)
+def only_the_keyboard_brings_the_mark(hand, selector):
+    with Page(*PHONE) as page:
+        press_by(hand, page, selector)
         page.run("waitFrames(2)")
         is_marked = page.run("getComputedStyle($('#stage'), '::before').content !== 'none'")
-        assert is_marked == (press is space_bar), f"{is_marked=} after {press.__name__} on {selector}"
+        assert is_marked == (hand == "key"), f"{is_marked=} after a press by {hand} on {selector}"
 
 
 def checks():
-    yield the_screen_shows_what_the_canvases_hold, 1280, 800
-    yield the_screen_shows_what_the_canvases_hold, 390, 800
+    yield the_screen_shows_what_the_canvases_hold, *LAPTOP
+    yield the_screen_shows_what_the_canvases_hold, *PHONE
     for history in HISTORIES:
         yield a_step_is_judged_by_the_moment_that_is_shown, history
-    for press in [tap, click, space_bar]:
+    for hand in ["finger", "mouse", "key"]:
         for selector in ["#stage", ".invitation button"]:
-            yield the_first_walk_can_be_heard, press, selector
-            yield only_the_keyboard_brings_the_mark, press, selector
+            yield the_first_walk_can_be_heard, hand, selector
+            yield only_the_keyboard_brings_the_mark, hand, selector
     for menu_on_up in ["false", "true"]:
         yield a_right_click_puts_the_foot_back, menu_on_up, "right", "left"
         yield a_right_click_puts_the_foot_back, menu_on_up, "left", "right"
-    for size in [(1280, 800), (390, 800), (480, 320)]:
+    for size in [LAPTOP, PHONE, (480, 320)]:
         yield the_plan_is_marked_while_it_has_the_focus, *size
 
 

@@ -3,7 +3,7 @@
 import sys
 
 sys.dont_write_bytecode = True
-from support.chromium import Page, picture_of, tab_key
+from support.page import Page
 from support.runner import run
 
 
@@ -12,13 +12,13 @@ def every_stop_of_the_tab_key_is_marked(opener):
         page.run(opener)
         page.run("press('Pause'); window.stops = []")
         while True:
-            tab_key(page)
+            page.type("Tab")
             if page.run("stops.includes(document.activeElement)"):
                 break
             if page.run("stops.unshift(document.activeElement); stops[0] !== document.body"):
-                focused = picture_of(page, "stops[0]", 4)
+                focused = page.screenshot("stops[0]", 4)
                 name = page.run("stops[0].blur(); stops[0].id || stops[0].textContent")
-                assert picture_of(page, "stops[0]", 4) != focused, f"{name} has no focus mark"
+                assert page.screenshot("stops[0]", 4) != focused, f"{name} has no focus mark"
         assert page.run("stops.includes($('#stage'))")
 
 

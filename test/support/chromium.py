@@ -7,11 +7,6 @@ import shutil
 import subprocess
 import tempfile
 import threading
-from pathlib import Path
-
-LAPTOP, PHONE = (1280, 800), (390, 800)
-
-PRELUDE = Path(__file__).with_name("page.js").read_text()
 
 
 class QuietHandler(http.server.SimpleHTTPRequestHandler):
@@ -19,10 +14,10 @@ class QuietHandler(http.server.SimpleHTTPRequestHandler):
         pass
 
 
-class Page:
-    """A first visit, in a browser of its own. `script` runs before the page's code does."""
+class Chromium:
+    """Opens the site with a fresh profile, and runs `script` ahead of its code."""
 
-    def __init__(self, width, height, script="", flags=()):
+    def __init__(self, width, height, script, flags):
         self.size, self.script, self.flags = (width, height), script, flags
 
     def __enter__(self):
@@ -47,13 +42,12 @@ class Page:
         self.session = self.call("Target.attachToTarget", flatten=True, **target)
 
         self.call("Page.enable")
-        self.call("Page.addScriptToEvaluateOnNewDocument", source=f"{{{PRELUDE}{self.script}}}")
+        self.call("Page.addScriptToEvaluateOnNewDocument", source=f"{{{self.script}}}")
         self.call(
             "Emulation.setDeviceMetricsOverride",
             width=self.size[0], height=self.size[1], deviceScaleFactor=1, mobile=False,
         )
         self.call("Page.navigate", url=f"http://127.0.0.1:{self.server.server_port}/")
-        self.run("until(() => $('#stage'))")
         return self
 
     def __exit__(self, *_):
@@ -80,20 +74,3 @@ class Page:
         reply = self.call("Runtime.evaluate", expression=code, returnByValue=True, awaitPromise=True)
         assert "exceptionDetails" not in reply, (code, reply["exceptionDetails"])
         return reply["result"].get("value")
-
-    def watch(self, start, ms, look):
-        """Runs the code `start`, and returns what the function `look` saw in each frame after it."""
-        return json.loads(self.run(f"{start}; runFor({ms}, {look}).then(JSON.stringify)"))
-
-
-def tab_key(page):
-    for kind in ["keyDown", "keyUp"]:
-        page.call("Input.dispatchKeyEvent", type=kind, key="Tab", windowsVirtualKeyCode=9)
-
-
-def picture_of(page, element, margin=0):
-    page.run("waitFrames(2).then(() => until(() => !document.getAnimations().length))")
-    box = page.run(f"{element}.getBoundingClientRect().toJSON()")
-    clip = {side: box[side] - margin for side in ["x", "y"]}
-    clip |= {side: box[side] + 2 * margin for side in ["width", "height"]}
-    return page.call("Page.captureScreenshot", clip={**clip, "scale": 1})["data"]

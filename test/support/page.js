@@ -75,3 +75,18 @@ window.goOverAStep = async () => {
 // What the page shows.
 window.toGo = () => Math.round(parseFloat($('#to-go').textContent) * 100)
 window.painting = (...canvases) => canvases.map(id => $(id).toDataURL()).join()
+window.middleOf = element => {
+  const { x, y, width, height } = element.getBoundingClientRect()
+  return { x: x + width / 2, y: y + height / 2 }
+}
+
+// The red, green, blue and alpha of each pixel of `area`, when these images are laid one on another.
+window.pixelsOf = (images, area = images[0]) => {
+  const pen = new OffscreenCanvas(area.width, area.height).getContext('2d', { willReadFrequently: true })
+  for (const image of images) pen.drawImage(image, -(area.x ?? 0), -(area.y ?? 0))
+  return pen.getImageData(0, 0, area.width, area.height).data
+}
+window.pixelsOfScreenshot = async (png, area) => {
+  const bytes = Uint8Array.from(atob(png), letter => letter.charCodeAt(0))
+  return pixelsOf([await createImageBitmap(new Blob([bytes]))], area)
+}
