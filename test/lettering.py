@@ -1,5 +1,5 @@
 #!/usr/bin/env python3
-"""Checks that the plan's lettering can be read, by watching where the built site puts each word."""
+"""Checks what the plan's lettering says and that it can be read, by watching where the built site puts each word."""
 import sys
 from itertools import combinations
 
@@ -47,7 +47,38 @@ def no_two_words_collide(size):
             assert not collisions, f"on sheet {sheet}, these collide: {sorted(collisions)}"
 
 
+def lettered_after(page, ms):
+    return page.run(f"runFor({ms}).then(() => $('#figures').words.map(word => word.text))")
+
+
+def the_shoe_has_a_word_for_each_stride():
+    noises = {50: "eep", 60: "squik", 90: "squik", 100: "squeeak", 130: "squeeak", 140: "SKWEEERK"}
+    with Page(*LAPTOP, WATCH + "stopTheClock()") as page:
+        for stride, noise in noises.items():
+            page.run(f"restartOn(1); aimFromTheStart({stride}); step(700)")
+            assert [it for it in lettered_after(page, 300) if it in noises.values()] == [noise], stride
+            assert [it for it in lettered_after(page, 500) if it in noises.values()] == [], stride
+
+
+def a_remark_leaves_the_plan_and_its_tag_stays():
+    remark = "Shoes not to specification."
+    with Page(*LAPTOP, WATCH + "stopTheClock()") as page:
+        page.run("restartOn(1); aimFromTheStart(150); step(700)")
+        assert remark in lettered_after(page, 5800)
+        later = lettered_after(page, 100)
+        assert remark not in later and "1" in later, later
+        assert page.run("$('.notes em').textContent") == remark
+
+
+def an_aim_behind_you_stops_at_the_end_of_the_aisle():
+    with Page(*LAPTOP, WATCH) as page:
+        assert page.run("restartOn(1); aimFromTheStart(-150); runFor(100).then(aim)") == 90
+
+
 def checks():
+    yield the_shoe_has_a_word_for_each_stride,
+    yield a_remark_leaves_the_plan_and_its_tag_stays,
+    yield an_aim_behind_you_stops_at_the_end_of_the_aisle,
     for size in [LAPTOP, PHONE]:
         yield no_two_words_collide, size
         yield these_can_be_read, size, [(5, [], 7500, ["HESTER", "ah… ah…"]), (3, [700, 1800], 4000, ["1", "2"])]

@@ -131,7 +131,17 @@ def only_the_keyboard_brings_the_mark(hand, selector):
         assert is_marked == (hand == "key"), f"{is_marked=} after a press by {hand} on {selector}"
 
 
+def the_clock_turns_red_with_ten_seconds_left():
+    read = "waitFrames(1).then(() => [$('#clock').textContent, getComputedStyle($('#clock')).color])"
+    with Page(*LAPTOP, "stopTheClock()") as page:
+        page.run("restartOn(1); runFor(49_900)")
+        assert page.run(read) == ["11 s", "rgb(255, 255, 255)"], page.run(read)
+        page.run("runFor(100)")
+        assert page.run(read) == ["10 s", "rgb(255, 138, 122)"], page.run(read)
+
+
 def checks():
+    yield the_clock_turns_red_with_ten_seconds_left,
     yield the_screen_shows_what_the_canvases_hold, *LAPTOP
     yield the_screen_shows_what_the_canvases_hold, *PHONE
     for history in HISTORIES:

@@ -23,7 +23,9 @@ class Page(Chromium):
 
     def __enter__(self):
         super().__enter__()
-        self.run("until(() => $('#stage'))")
+
+        # The game's first frame only starts its clock.
+        self.run("until(() => $('#stage')).then(() => waitFrames(2))")
         return self
 
     def watch(self, start, ms, look):
