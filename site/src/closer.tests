@@ -1,13 +1,11 @@
 import test_tabs { TestColor, css, wait }
 import ./drawing/viewport { Spot }
-import ./player { Player, Screen, slip_into }
+import ./player { Player, Screen, paused, slip_into }
 import ./rules/geometry { Point }
 import ./rules/sheets { Sheet }
 import ./rules/solutions
 
 with test_tabs
-
-const paused = "Paused. Press the plan to go on."
 
 fn is_on(player: Player) -> Bool { player.tab.attribute("Closer", "aria-pressed") == "true" }
 

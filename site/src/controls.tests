@@ -1,6 +1,6 @@
 import test_tabs { TestColor, css, wait }
 import ./play { Fumble }
-import ./player { Player, slip_into }
+import ./player { Player, paused, slip_into }
 import ./rules/geometry { Point }
 
 with test_tabs
@@ -106,18 +106,14 @@ test "the arrows aim, Space steps, and Escape puts the foot back" {
   tab.key_up("space")
   expect player.reading("#to-go") == "11.4 m"
 
-  tab.key_down("space")
-  wait(700ms)
-  tab.key_up("space")
+  player.step_by_keys()
   expect player.reading("#to-go") == "10.2 m"
 }
 
 test "a step onto your own foot is explained, and a right click puts a foot back" {
   player = slip_into(:chapel)
   player.point_at(Point(160, 0))
-  player.tab.key_down("space")
-  wait(700ms)
-  player.tab.key_up("space")
+  player.step_by_keys()
   expect player.reading(".banner").starts_with("There's no room for a step there.")
 
   player.point_at(Point(900, 0))
@@ -182,7 +178,7 @@ test "whatever is going on, any press ends a pause, and then makes the walk your
   before = player.reading(".banner, .invitation, #clock, #to-go")
 
   player.tab.click("Pause")
-  expect player.reading(".banner") == "Paused. Press the plan to go on."
+  expect player.reading(".banner") == paused
   press_the_plan(player, press)
   expect player.reading(".banner, .invitation, #clock, #to-go") == before
 

@@ -1,5 +1,5 @@
 import test_tabs { TestColor, css, wait }
-import ./player { Player, slip_into }
+import ./player { Player, paused, slip_into }
 import ./rules/geometry { Point }
 
 with test_tabs
@@ -124,11 +124,9 @@ test "looking puts a foot back and changes nothing else, whatever is pressed, an
   if each(true, false) { tab.click("Close") } else { tab.press("escape") }
   wait(1s)
   expect player.reading(".banner, .notes li span, #clock, #to-go")
-    == "Paused. Press the plan to go on. | Row 2: no cover at all. | 57 s | 9.9 m"
+    == "{paused} | Row 2: no cover at all. | 57 s | 9.9 m"
   tab.press("space")
-  tab.key_down("space")
-  wait(700ms)
-  tab.key_up("space")
+  player.step_by_keys()
   expect player.reading("#to-go") == "8.4 m"
 }
 

@@ -12,6 +12,8 @@ pub table Screen    | width: Int | height: Int | pixel_ratio: F64 {
   phone_on_its_side | 740        | 340         | 3.0
 }
 
+pub const paused = "Paused. Press the plan to go on."
+
 pub data Player { tab: BrowserTab, viewport: Viewport }
 
 pub fn Player.new(sheet: Sheet, screen: Screen = :laptop) -> Player {
@@ -38,6 +40,11 @@ pub fn Player.color_at(self, canvas: Str, place: Point) -> TestColor {
 }
 
 pub fn Player.sees_ring_at(self, x: Int, y: Int) -> Bool { @color_at("#rings", Point(x, y)).a > 0 }
+
+// A halo or a lead line is green where a squeak would be covered.
+pub fn Player.sees_green_at(self, x: Int, y: Int) -> Bool {
+  @color_at("#figures", Point(x, y)) is TestColor { r: 120..=150, g: 230..=255, .. }
+}
 
 pub fn slip_into(sheet: Sheet, screen: Screen = :laptop) -> Player {
   tab = Player(sheet, screen: screen).tab

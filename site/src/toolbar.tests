@@ -1,12 +1,8 @@
-import test_tabs { TestColor, css, wait }
+import test_tabs { css, wait }
 import ./player { Player, slip_into }
 import ./rules/geometry { Point }
 
 with test_tabs
-
-fn is_green(player: Player, x: Int, y: Int) -> Bool {
-  player.color_at("#figures", Point(x, y)) is TestColor { r: 120..=150, g: 230..=255, .. }
-}
 
 test "a lead line turns green ahead of the cough, and the halo once it's there" {
   player = slip_into(:chapel)
@@ -16,7 +12,7 @@ test "a lead line turns green ahead of the cough, and the halo once it's there" 
   var seen = List<(Bool, Bool)>()
   for pause in [2800ms, 250ms, 900ms, 300ms, 900ms] {
     wait(pause)
-    seen.push((is_green(player, 415, -90), is_green(player, 475, -99)))
+    seen.push((player.sees_green_at(415, -90), player.sees_green_at(475, -99)))
   }
 
   expect seen == [(false, false), (true, false), (true, true), (false, true), (false, false)]
@@ -28,7 +24,7 @@ test "lead lines are on for the first sheet only, until the player chooses" {
   wait(3050ms)
   player.tab.press("l")
   wait(100ms)
-  expect not is_green(player, 415, -90)
+  expect not player.sees_green_at(415, -90)
   player.tab.click("Lead lines")
   player.tab.click("Sheet 2")
   expect player.tab.attribute("Lead lines", "aria-pressed") == "true"

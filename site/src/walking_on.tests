@@ -1,9 +1,7 @@
 import test_tabs { css, wait }
-import ./player { Player, Screen, slip_into }
+import ./player { Player, Screen, paused, slip_into }
 
 with test_tabs
-
-const paused = "Paused. Press the plan to go on."
 
 test "walking on keeps a squeak that's on its way, and can be gone over again from before it" {
   set_time_limit(5m)
@@ -102,9 +100,7 @@ fn stride_by(hands: Hands, player: Player, hold: Duration, aims: Bool = false) {
       tab.press(if is_turned { "up" } else { "right" })
     }
 
-    tab.key_down("space")
-    wait(hold)
-    return tab.key_up("space")
+    return player.step_by_keys(hold: hold)
   }
 
   tab.finger_down(stage, 100.0, 100.0)

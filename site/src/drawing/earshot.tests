@@ -1,10 +1,6 @@
-import test_tabs { TestColor, wait }
+import test_tabs { wait }
 import ../player { Player }
 import ../rules/geometry { Point }
-
-fn is_green(player: Player, x: Int, y: Int) -> Bool {
-  player.color_at("#figures", Point(x, y)) is TestColor { r: 120..=150, g: 230..=255, .. }
-}
 
 test "an echo has a halo of its own, and a lead line that goes by way of the marble"
     with test_tabs {
@@ -22,5 +18,5 @@ test "an echo has a halo of its own, and a lead line that goes by way of the mar
   // The step to (500, 55) at 12.072 s is covered. Its echo leaves the wall at (552, -320).
   wait(11s)
   expect player.color_at("#figures", outer_halo).a > 128
-  expect is_green(player, 546, -273) and is_green(player, 559, -273)
+  expect player.sees_green_at(546, -273) and player.sees_green_at(559, -273)
 }

@@ -12,6 +12,10 @@ fn guess_size(fit: Viewport, text: Str, hand: Hand) -> Spot {
   Spot(F64(text.char_count()) * shape.x * height + 8.0, shape.y * height)
 }
 
+fn layout_of(nave: Nave, fit: Viewport, notes: [Note] = []) -> Layout {
+  Layout(fit, nave, notes, (text, hand) => guess_size(fit, text, hand))
+}
+
 fn note_against(listener: Listener, number: Int) -> Note {
   wave = squeak(listener.ear, 100, 0)
   mistake = Arrival { listener, wave, at: 0, loudness: 610, is_noticed: true }
@@ -28,10 +32,10 @@ fn are_apart(a: Patch, b: Patch) -> Bool {
 
 fn expect_room_for(nave: Nave, fit: Viewport, witnesses: [Listener]) {
   notes = List.filled_by(witnesses.size, i => note_against(witnesses[i], i + 1))
-  places = Layout(fit, nave, notes, (text, hand) => guess_size(fit, text, hand))
+  places = layout_of(nave, fit, notes: notes)
 
   // The latest note moves nothing.
-  before = Layout(fit, nave, notes[..notes.size - 1], (text, hand) => guess_size(fit, text, hand))
+  before = layout_of(nave, fit, notes: notes[..notes.size - 1])
   expect before.captions == places.captions and before.tags == places.tags[..notes.size - 1]
 
   var fixed = (plan.labels(fit, nave) + people.names(fit, nave)).map(label => {
@@ -97,12 +101,8 @@ test "on a canvas of any size, every warning has its caption and every note its 
   nave = sheet.nave()
   fit = Viewport(nave, F64(width), F64(height))
   notes = List.filled_by(5, i => note_against(nave.seating.listeners[0], i + 1))
-  places = Layout(fit, nave, notes, (text, hand) => guess_size(fit, text, hand))
+  places = layout_of(nave, fit, notes: notes)
   expect places.tags.size == 5 and nave.cues.all(cue => places.captions.has((cue.noise, cue.place)))
-}
-
-fn closer_layout(nave: Nave, fit: Viewport, notes: [Note] = []) -> Layout {
-  Layout(fit, nave, notes, (text, hand) => guess_size(fit, text, hand))
 }
 
 fn patch_at(view: Viewport, place: Spot, across: F64) -> Patch {
@@ -135,7 +135,7 @@ test "in any closer view, even as it glides, every warning's dial and caption ar
   set_time_limit(120s)
   whole = Viewport(sheet.nave(), F64(width), F64(height))
   (places, view) =
-    (closer_layout(sheet.nave(), whole.closer(Point(x, 0))), whole.closer(Point(x + lag, 0)))
+    (layout_of(sheet.nave(), whole.closer(Point(x, 0))), whole.closer(Point(x + lag, 0)))
   for cue in sheet.nave().cues {
     expect is_in_view(view, dial_of(cue.place, places, view))
     expect not view.leaves_out(places.caption_of(cue, view))
@@ -155,7 +155,7 @@ test "in any view, even as it glides, a leader joins each caption to the dial th
     none => (whole, whole)
   }
 
-  places = closer_layout(sheet.nave(), fit)
+  places = layout_of(sheet.nave(), fit)
   for cue in sheet.nave().cues {
     size = guess_size(view, cue.noise.omen, :script)
     leader = places.leader_of(cue, size, view)
@@ -183,7 +183,7 @@ test "all the way up each aisle, no dial hides another, and none hides a head if
   (nave, canvas) = (each(Sheet.all).nave(), each(roomy_canvases + small_canvases))
   for x in 210..=nave.aisle().east + 150 by 25 {
     fit = Viewport(nave, canvas.0, canvas.1).closer(Point(x, 0))
-    places = closer_layout(nave, fit)
+    places = layout_of(nave, fit)
     var dials = List<Patch>()
     for source in Set.of(nave.cues.map(cue => cue.place)) {
       dial = dial_of(source, places, fit)
