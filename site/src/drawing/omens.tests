@@ -36,20 +36,28 @@ fn expect_dial(player: Player, cues: [Cue], source: Point, now: Int) {
 
 test "every sound in every service has its dial for two seconds, and no dial is a false alarm" {
   set_time_limit(10m)
-  (sheet, screen) = each(
-    (Sheet.chapel, Screen.phone_on_its_side),
-    (:parish, :small_phone),
-    (:abbey, :phone),
-    (:minster, :phone),
-    (:basilica, :phone),
-    (:cathedral, :phone),
+
+  // The last figure is how much of the service is watched.
+  (sheet, screen, until) = each(
+    (Sheet.chapel, Screen.phone_on_its_side, 60_000),
+    (:parish, :small_phone, 80_000),
+    (:abbey, :phone, 85_000),
+    (:minster, :phone, 85_000),
+    (:basilica, :phone, 85_000),
+    (:cathedral, :phone, 120_000),
+    (:parish, :laptop, 13_000),
+    (:basilica, :laptop, 13_000),
   )
   player = slip_into(sheet, screen: screen)
   player.tab.set_frame_rate(10)
 
-  // Every source is looked at as any warning begins, and again as it ends.
+  // Every source is looked at as any warning begins, and again as it ends. It's also looked at just
+  // before and just after each source's first.
   cues = sheet.nave().cues
-  moments = cues.flat_map(cue => [cue.at - 1900, cue.at - 100])
+  firsts = cues.filter(cue => cues.first_where(other => other.place == cue.place) == cue)
+  inside = cues.flat_map(cue => [cue.at - 1900, cue.at - 100])
+  moments =
+    (inside + firsts.flat_map(cue => [cue.at - 2100, cue.at + 100])).filter(it => it <= until)
   at_each(moments, now => {
     for source in Set.of(cues.map(cue => cue.place)) { expect_dial(player, cues, source, now) }
   })
