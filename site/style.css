@@ -158,7 +158,7 @@ h2, dt {
 
 /* The stamp */
 
-.verdict {
+.stamp-card {
   --stamp: var(--green);
   position: relative;
   z-index: 1;
@@ -175,14 +175,14 @@ h2, dt {
 }
 
 @media (min-width: 1000px) {
-  .verdict { justify-self: end; margin-inline: 32px; }
-  .verdict.west { justify-self: start; }
+  .stamp-card { justify-self: end; margin-inline: 32px; }
+  .stamp-card.west { justify-self: start; }
 }
 
-.verdict.failed { --stamp: var(--red); }
-.verdict p { margin: 0; font: italic 18px/1.35 var(--script); }
-.verdict .tally, .verdict .witness, .verdict .disclaimer { color: var(--line); font: 13px var(--stencil); }
-.verdict .row { justify-content: center; }
+.stamp-card.failed { --stamp: var(--red); }
+.stamp-card p { margin: 0; font: italic 18px/1.35 var(--script); }
+.stamp-card .tally, .stamp-card .witness, .stamp-card .disclaimer { color: var(--line); font: 13px var(--stencil); }
+.stamp-card .row { justify-content: center; }
 
 .stamp {
   margin-bottom: 8px;
@@ -386,8 +386,8 @@ dl.shortcuts div { display: flex; flex-direction: row-reverse; align-items: cent
   h1 { font-size: 18px; }
   .timing { padding: 2px 10px 3px; }
   .banner { font-size: 13px; }
-  .verdict { gap: 8px; padding: 18px 12px 12px; }
-  .verdict p { font-size: 15px; }
+  .stamp-card { gap: 8px; padding: 18px 12px 12px; }
+  .stamp-card p { font-size: 15px; }
   .readings dd { font-size: 15px; }
 
   /* There's only room for the latest note. */
@@ -452,9 +452,9 @@ dl.shortcuts div { display: flex; flex-direction: row-reverse; align-items: cent
 
 /* The longest stamp has to keep clear of the tools. */
 @media (max-height: 560px) {
-  .verdict { gap: 3px; padding: 9px 12px 6px; }
-  .verdict p { font-size: 15px; }
-  .verdict button { height: 32px; min-height: 0; }
+  .stamp-card { gap: 3px; padding: 9px 12px 6px; }
+  .stamp-card p { font-size: 15px; }
+  .stamp-card button { height: 32px; min-height: 0; }
   .stamp { margin-bottom: 6px; font-size: 17px; }
 }
 

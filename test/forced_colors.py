@@ -141,7 +141,7 @@ def no_mark_fades(scene, size):
 
 
 # The canvases keep their pale inks, which are lost on white.
-def the_plan_has_its_own_paper():
+def the_plan_has_its_own_floor():
     with Page(*LAPTOP, HELPERS) as page:
         page.run("restartOn(4)")
         pictures = set()
@@ -152,7 +152,7 @@ def the_plan_has_its_own_paper():
 
 
 def checks():
-    yield the_plan_has_its_own_paper,
+    yield the_plan_has_its_own_floor,
     for scene in SCENES:
         yield no_mark_fades, scene, LAPTOP
     yield no_mark_fades, "a stride", PHONE

@@ -7,7 +7,7 @@ from support.page import LAPTOP, Page
 from support.runner import run
 
 HELPERS = """
-window.isUnderWay = () => !$('.invitation, .going-over, .verdict')
+window.isUnderWay = () => !$('.invitation, .going-over, .stamp-card')
 
 // One place on each thing that a pointer can get at, whatever the page has on it.
 window.places = () => {

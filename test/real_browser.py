@@ -82,7 +82,7 @@ HISTORIES = {
     "slipping in": "",
     "a demonstration": "press('Show me'); await waitFrames(3); press('Restart')",
     "a change of sheet": "openSheet(4); await waitFrames(3); press('Restart')",
-    "a stamp": "await until(() => $('.stamp')); $('.verdict button').click()",
+    "a stamp": "await until(() => $('.stamp')); $('.stamp-card button').click()",
     "a pause": "press('Pause'); await waitFrames(3); press('Pause')",
 }
 

@@ -7,9 +7,9 @@ import ./order_of_service { OrderOfService, vicars_words }
 import ./play
 import ./rules/sheets { Sheet }
 import ./stage { Stage }
+import ./stamp { StampCard }
 import ./title_block { TitleBlock }
 import ./toolbar { CloserButton, Toolbar }
-import ./verdict { Verdict }
 
 with Speaker = WebAudio {}
 
@@ -20,7 +20,7 @@ fn banner() -> Text? {
     return "The draftsman is walking it. Press the plan to try for yourself."
   }
 
-  if play.verdict is not none { return none }
+  if play.stamp is not none { return none }
   if vicars_words(play.walk.nave, play.walk.now) is some(words) { return words }
   match try play.fumble {
     :too_soon => "Hold while the leg stretches, and then release."
@@ -38,7 +38,7 @@ view Timing() {
     }
     if play.walk.is_tracing { <strong class="tracing">"Tracing"</strong> }
     <OrderOfService/>
-    if play.can_go_over and play.verdict is none { <GoOverIt/> }
+    if play.can_go_over and play.stamp is none { <GoOverIt/> }
     <CloserButton/>
   </div>
 }
@@ -77,7 +77,7 @@ view Page() {
       <div class="board" class.hushed={play.walk.nave.is_hushed(play.shown.now)}>
         <Stage/>
         if banner() is some(words) { <p class="banner" role="status">{words}</p> }
-        if play.verdict is some(outcome) { <Verdict outcome={outcome}/> }
+        if play.stamp is some(outcome) { <StampCard outcome={outcome}/> }
       </div>
       <Timing/>
       <TitleBlock/>

@@ -203,7 +203,7 @@ test "in any window, a tracing's stamp is on the screen, and covers no control" 
   player.walk_the_route(sheet)
   expect player.reading(".stamp, .disclaimer") == "Approved | A tracing, so it sets no record."
   in_each_window(tab, window => {
-    stamp = tab.bounding_box(css(".verdict"))
+    stamp = tab.bounding_box(css(".stamp-card"))
     expect is_inside(stamp, window)
     expect tab.bounding_boxes(css("header button, .tracing, .closer"))
         .filter(box => box.overlaps(stamp))

@@ -51,14 +51,14 @@ var wants_lead_lines: Bool? = none
 // What's on the sheet, which is an earlier moment while the walk is being gone over.
 pub live shown = if @review is some(looking) { looking.shown() } else { @walk }
 
-pub live revisions = notes_on(@shown)
+pub live notes = notes_on(@shown)
 
 pub live fumble = match @last_fumble {
   some((why, at)) if @walk.now < at + hint_ms => some(why)
   else => none
 }
 
-pub live verdict = if @mode == :playing and @review is none and @since_ending >= stamp_delay_ms {
+pub live stamp = if @mode == :playing and @review is none and @since_ending >= stamp_delay_ms {
   @walk.outcome
 } else {
   none
@@ -114,7 +114,7 @@ pub fn center_after_glide() -> Point { gaze.center(@shown, glide_ms) }
 pub fn set_paused(paused: Bool) {
   if @review is not none { return }
   think_better_of_it()
-  @is_paused = paused and @verdict is none
+  @is_paused = paused and @stamp is none
 }
 
 pub fn go_over() {
@@ -135,7 +135,7 @@ pub fn choose_step(index: Int) {
 // A stamp takes the focus for itself.
 pub fn close_review() {
   @review = none
-  if @verdict is none { Window.focus("stage") }
+  if @stamp is none { Window.focus("stage") }
 }
 
 // Takes the walk up again, paused, from a moment that was gone over.
@@ -149,7 +149,7 @@ pub fn walk_on(take tracing: Walk) {
 
 pub fn tick(elapsed: Int) {
   @since_step = min(@since_step + elapsed, glide_ms)
-  if @is_paused or @review is not none or @verdict is not none { return }
+  if @is_paused or @review is not none or @stamp is not none { return }
   if @walk.outcome is not none { @since_ending += elapsed }
   now = @walk.now + elapsed
   match @mode {

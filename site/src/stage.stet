@@ -3,7 +3,7 @@ import browser
 import ./drawing/earshot
 import ./drawing/layout { Layout }
 import ./drawing/markup
-import ./drawing/omens
+import ./drawing/warnings
 import ./drawing/pen { Pen }
 import ./drawing/people
 import ./drawing/plan
@@ -207,9 +207,9 @@ var laid_out: ((Sheet, Viewport, List<Note>), Layout)? = none
 
 fn layout_for(pen: Pen) -> Layout {
   fit = viewport_in(pen.viewport.size.x, pen.viewport.size.y, play.center_after_glide())
-  wanted = (play.sheet, fit, play.revisions)
+  wanted = (play.sheet, fit, play.notes)
   if @laid_out is some((made_for, kept)) and made_for == wanted { return kept }
-  places = Layout(fit, play.walk.nave, play.revisions, (text, hand) => pen.size_of(text, hand))
+  places = Layout(fit, play.walk.nave, play.notes, (text, hand) => pen.size_of(text, hand))
   @laid_out = (wanted, places)
   places
 }
@@ -219,7 +219,7 @@ fn draw_figures(pen: Pen) {
   aimed = play.aimed_step()
   if aimed is some(step) { earshot.draw(pen, play.walk, step, play.has_lead_lines) }
   people.draw(pen, play.shown)
-  markup.draw(pen, play.shown, play.revisions, places)
+  markup.draw(pen, play.shown, play.notes, places)
   for name in people.names(pen.viewport, play.walk.nave) { pen.label(name) }
   shoes.draw(pen, play.shown)
   if aimed is some(step) {
@@ -227,5 +227,5 @@ fn draw_figures(pen: Pen) {
   }
 
   // Warnings come last, so that nothing is drawn over one.
-  omens.draw(pen, play.shown, places)
+  warnings.draw(pen, play.shown, places)
 }

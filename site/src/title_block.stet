@@ -38,11 +38,11 @@ view Notes() {
   <section class="notes">
     <div>
       <h2>"Draftsman's notes"</h2>
-      if play.revisions.is_empty() {
+      if play.notes.is_empty() {
         <p>"Nothing to report. After {notes_allowed} notes, the next gets you shown out."</p>
       }
       <ol aria-live="polite">
-        for note in play.revisions {
+        for note in play.notes {
           <li><span>{note.finding}</span>" "<em>{note.remark}</em></li>
         }
       </ol>

@@ -49,7 +49,7 @@ fn run(chosen: Action) {
 
 // Leaning closer mustn't take the keys away from the slider or the stamp.
 fn leaves_the_focus(chosen: Action) -> Bool {
-  if chosen == :closer { return play.review is not none or play.verdict is not none }
+  if chosen == :closer { return play.review is not none or play.stamp is not none }
   chosen is :help | :go_over
 }
 

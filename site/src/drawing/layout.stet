@@ -51,8 +51,8 @@ pub fn Layout.new(
 
   var unplaced = List<Caption>()
   for (noise, source) in Set.of(nave.cues.map(cue => (cue.noise, cue.place))) {
-    (omen, outburst) = (size_of(noise.omen, :script), size_of(noise.outburst, :shout))
-    size = Spot(max(omen.x, outburst.x), max(omen.y, outburst.y))
+    (warning, outburst) = (size_of(noise.warning, :script), size_of(noise.outburst, :shout))
+    size = Spot(max(warning.x, outburst.x), max(warning.y, outburst.y))
     wanted = stand_ins.get(source) else caption_place(fit, nave, source)
     dial = dial_in_view(fit, source, stand_ins.get(source))
     unplaced.push(Caption { source: (noise, source), dial, box: box_in_view(fit, wanted, size) })

@@ -52,7 +52,7 @@ fn expect_room_for(nave: Nave, fit: Viewport, witnesses: [Listener]) {
   }
 
   var placed =
-    places.captions.map((source, place) => (place, guess_size(fit, source.0.omen, :script)))
+    places.captions.map((source, place) => (place, guess_size(fit, source.0.warning, :script)))
   for tag in places.tags { placed.push((tag, Spot(18.0, 18.0))) }
   expect (places.remark is none) == fit.is_turned
   if places.remark is some(place) {
@@ -157,7 +157,7 @@ test "in any view, even as it glides, a leader joins each caption to the dial th
 
   places = layout_of(sheet.nave(), fit)
   for cue in sheet.nave().cues {
-    size = guess_size(view, cue.noise.omen, :script)
+    size = guess_size(view, cue.noise.warning, :script)
     leader = places.leader_of(cue, size, view)
     radius = if places.stand_in_for(cue.place, view) is none { 58.0 * view.scale } else { 12.0 }
     expect ((leader.from - dial_of(cue.place, places, view).middle).length() - radius).abs() < 0.01
@@ -196,7 +196,7 @@ test "all the way up each aisle, no dial hides another, and none hides a head if
     for source, place in places.captions {
       placed.push(Patch {
         middle: fit.to_screen(place),
-        size: guess_size(fit, source.0.omen, :script),
+        size: guess_size(fit, source.0.warning, :script),
       })
     }
 

@@ -18,7 +18,7 @@ const remark_ms = 5000
 pub fn draw(pen: Pen, walk: Walk, notes: [Note], places: Layout) {
   // The leaders go first, so that none crosses a tag.
   for i, note in notes {
-    revision(pen, walk.nave, note, places.tags[i], is_fresh(note, notes, walk.now))
+    cloud_and_leader(pen, walk.nave, note, places.tags[i], is_fresh(note, notes, walk.now))
   }
 
   for i, note in notes {
@@ -60,7 +60,7 @@ fn strength(fresh: Bool) -> F64 {
   if fresh { 1.0 } else { 0.5 }
 }
 
-fn revision(pen: Pen, nave: Nave, note: Note, tag: Spot, fresh: Bool) {
+fn cloud_and_leader(pen: Pen, nave: Nave, note: Note, tag: Spot, fresh: Bool) {
   ear = note.mistake.listener.ear
   heads = round_the_pew(nave, note.mistake.listener)
   cloud(pen, heads).stroke(:red, opacity: strength(fresh), width: 1.4)

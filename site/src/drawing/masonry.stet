@@ -115,7 +115,7 @@ fn outbuilding(pen: Pen, annex: Annex) {
 }
 
 fn west_door(pen: Pen) {
-  pen.box(-wall_thickness - 4, -85, wall_thickness + 8, 170).fill(:paper)
+  pen.box(-wall_thickness - 4, -85, wall_thickness + 8, 170).fill(:floor)
   for side in [-1.0, 1.0] {
     hinge = Spot(-F64(wall_thickness), side * 85.0)
     pen.path([Spot(0.0, hinge.y), hinge - Spot(85.0, 0.0)]).stroke(:white, opacity: 0.9, width: 1.5)

@@ -5,11 +5,12 @@ import math { tau }
 import ../rules/geometry { Rect }
 import ./viewport { Spot, Viewport }
 
+// style.css has some of these colors too, under the same names.
 pub table Ink | rgb: Str {
   white       | "255 255 255"
   line        | "176 212 255"
   mist        | "196 228 255"
-  paper       | "14 52 112"
+  floor       | "14 52 112"
   yellow      | "255 217 102"
   orange      | "255 168 64"
   red         | "255 138 122"
@@ -91,7 +92,7 @@ pub fn Pen.fill(self, ink: Ink, opacity: F64 = 1.0) {
 
 // Outlines the path, and hides whatever was behind it.
 pub fn Pen.solid(self, ink: Ink, opacity: F64 = 1.0, width: F64 = 1.2) {
-  @fill(:paper)
+  @fill(:floor)
   @stroke(ink, opacity: opacity, width: width)
 }
 
@@ -156,13 +157,13 @@ pub fn Pen.letter(
 
     // Handwriting comes and goes, so it's on a slip that hides any lines beneath it.
     if hand == :script {
-      @context.fill_style = Ink.paper.color(0.92)
+      @context.fill_style = Ink.floor.color(0.92)
       @context.fill_rect(x - size.x / 2.0, y - size.y / 2.0, size.x, size.y)
     }
 
     @context.set_line_dash(List<F64>())
     @context.line_width = 3
-    @context.stroke_style = Ink.paper.color(opacity * 0.85)
+    @context.stroke_style = Ink.floor.color(opacity * 0.85)
     @context.stroke_text(text, x, y)
     @context.fill_style = ink.color(opacity)
     @context.fill_text(text, x, y)

@@ -78,7 +78,7 @@ fn squeak(pen: Pen, ring: Ring, line: Line) {
   circle = pen.circle(Spot.of(ring.center), F64(ring.outer))
   if line == :solid {
     width = 1.6 + F64(loudness - faint) / 160.0
-    circle.stroke(:paper, opacity: 0.7, width: width + 3.0)
+    circle.stroke(:floor, opacity: 0.7, width: width + 3.0)
     circle.stroke(:white, width: width)
   } else {
     opacity = 0.45 + 0.55 * F64(loudness) / F64(faint)

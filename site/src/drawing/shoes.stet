@@ -22,7 +22,7 @@ pub fn draw(pen: Pen, walk: Walk) {
   }
 
   planted = shoe(pen, place, heading, walk.steps.size)
-  planted.stroke(:paper, width: 4.0)
+  planted.stroke(:floor, width: 4.0)
   planted.fill(:yellow)
   if walk.steps.last() is some(step) {
     complain(pen, step, walk.now)

@@ -4,7 +4,7 @@ import ./sound { Ms, Wave }
 
 pub const warning_ms = 2000
 
-pub table Noise | label: Str        | omen: Str                 | outburst: Str | length: Int | reach: Int {
+pub table Noise | label: Str        | warning: Str              | outburst: Str | length: Int | reach: Int {
   cough         | "cough"           | "a tickle in the throat"  | "A-HEM"       | 1200        | 1500
   sneeze        | "sneeze"          | "ah… ah…"                 | "TCHOO"       | 1000        | 1900
   hymnbook      | "hymnbook"        | "a hymnbook slides"       | "THUD"        | 900         | 2100

@@ -128,6 +128,6 @@ test "the stamp goes in the half of the window that you aren't in" {
   player = slip_into(:chapel)
   player.full_strides([700, 1800, 2900, 4000, 5100][..strides], 8000)
   expect player.reading(".stamp, #to-go") == "Rejected | {to_go}"
-  card = player.tab.bounding_box(css(".verdict"))
+  card = player.tab.bounding_box(css(".stamp-card"))
   expect half <= card.x and card.x + card.width <= half + 640.0
 }

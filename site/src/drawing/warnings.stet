@@ -8,15 +8,15 @@ import ./pen { Pen }
 import ./viewport { Spot }
 
 pub fn draw(pen: Pen, walk: Walk, places: Layout) {
-  warnings = warnings_at(walk.nave.cues, walk.now)
+  warned = warnings_at(walk.nave.cues, walk.now)
   for (noise, place) in Set.of(walk.nave.cues.map(cue => (cue.noise, cue.place))) {
     unrest =
-      warnings.first_where(cue => cue.place == place).map(cue => ripeness(cue, walk.now)) else 0.0
+      warned.first_where(cue => cue.place == place).map(cue => ripeness(cue, walk.now)) else 0.0
     wobble = (F64(walk.now) / 55.0).sin() * unrest * 0.25
     pen.at(Spot.of(place), upright(pen) + wobble, () => emblem(pen, noise))
   }
 
-  for cue in warnings { warning(pen, cue, walk, places) }
+  for cue in warned { warning(pen, cue, walk, places) }
   for cue in walk.nave.cues {
     if cue.at <= walk.now < cue.at + cue.noise.length {
       outburst(pen, cue, walk, places.caption_of(cue, pen.viewport))
@@ -24,7 +24,7 @@ pub fn draw(pen: Pen, walk: Walk, places: Layout) {
   }
 
   // The leaders come last, so that none goes under another caption and seems to end there.
-  for cue in warnings { leader(pen, cue, places) }
+  for cue in warned { leader(pen, cue, places) }
 }
 
 fn upright(pen: Pen) -> F64 {
@@ -35,7 +35,7 @@ fn upright(pen: Pen) -> F64 {
 fn ripeness(cue: Cue, now: Int) -> F64 { 1.0 - F64(cue.at - now) / F64(warning_ms) }
 
 fn warning(pen: Pen, cue: Cue, walk: Walk, places: Layout) {
-  pen.letter(cue.noise.omen, places.caption_of(cue, pen.viewport), :orange, hand: :script)
+  pen.letter(cue.noise.warning, places.caption_of(cue, pen.viewport), :orange, hand: :script)
   dial(pen, Spot.of(cue.place), dial_radius, ripeness(cue, walk.now))
   if places.stand_in_for(cue.place, pen.viewport) is some(place) {
     stand_in(pen, cue, place)
@@ -44,7 +44,7 @@ fn warning(pen: Pen, cue: Cue, walk: Walk, places: Layout) {
 }
 
 fn leader(pen: Pen, cue: Cue, places: Layout) {
-  line = places.leader_of(cue, pen.size_of(cue.noise.omen, :script), pen.viewport)
+  line = places.leader_of(cue, pen.size_of(cue.noise.warning, :script), pen.viewport)
   (from, to) = (pen.viewport.to_plan(line.from), pen.viewport.to_plan(line.to))
   pen.path([from, to]).stroke(:orange, width: 2.0)
   pen.circle(to, pen.pixels(2.5)).fill(:orange)

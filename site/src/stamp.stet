@@ -1,11 +1,11 @@
-// The stamp that a sheet gets when the walk is over.
+// The stamp that a sheet gets when the walk is over, on a card with what to do next.
 import ./going_over { GoOverIt }
 import ./play
 import ./rules/notes { witness }
 import ./rules/units { seconds }
 import ./rules/walk { Outcome }
 
-pub table stamp(outcome: Outcome) -> Str {
+table wording(outcome: Outcome) -> Str {
   :silent    => "Approved"
   :noted     => "Approved as noted"
   :too_late  => "Revise and resubmit"
@@ -21,24 +21,24 @@ table epilogue(outcome: Outcome) -> Str {
   :objected  => "The vicar has closed his book, and asks your left shoe to go on."
 }
 
-pub view Verdict(outcome: Outcome) {
+pub view StampCard(outcome: Outcome) {
   live next = if outcome.is_success() { play.sheet.next() } else { none }
 
   // The stamp goes at the other end of the nave from you, so that the scene can be seen.
   <section
-    class="verdict"
+    class="stamp-card"
     class.west={play.walk.foot().x > play.walk.nave.chancel_x() / 2}
     class.failed={not outcome.is_success()}
     aria-label="Verdict"
   >
-    <h2 class="stamp">{stamp(outcome)}</h2>
+    <h2 class="stamp">{wording(outcome)}</h2>
     if play.walk.objection() is some(heard) {
       <p class="witness" role="status">"{witness(heard.listener)} heard it in the hush."</p>
     }
     <p role="status">{epilogue(outcome)}</p>
     if outcome.is_success() {
       <p class="tally">
-        "{play.walk.steps.size.with_noun("step", "steps")}, {play.revisions.size.with_noun("note", "notes")}, "
+        "{play.walk.steps.size.with_noun("step", "steps")}, {play.notes.size.with_noun("note", "notes")}, "
         "{seconds(play.walk.time_to_spare())} to spare"
       </p>
       if @next is none {
