@@ -1,7 +1,7 @@
 // Places each warning's caption where a line, its leader, can plainly join it to its dial.
 // Everything here is in pixels on the screen.
-import ../rules/geometry { Point, Rect }
-import ../rules/noises { Noise }
+import ../rules/geometry { Rect }
+import ../rules/noises { Source }
 import ./room
 import ./viewport { Spot }
 
@@ -17,7 +17,7 @@ pub data Dial { middle: Spot, radius: F64 }
 
 pub data Leader { from: Spot, to: Spot }
 
-pub data Caption { source: (Noise, Point), dial: Dial, box: Rect }
+pub data Caption { source: Source, dial: Dial, box: Rect }
 
 // It runs from the dial's rim to the nearest edge of the box.
 pub fn Dial.leader_to(self, box: Rect) -> Leader {

@@ -1,3 +1,6 @@
+import ../rules/geometry { Point }
+import ../rules/noises { Noise }
+
 const sheet = Rect { west: 0, north: 0, east: 600, south: 400 }
 
 fn around(x: Int, y: Int, half_width: Int, half_height: Int) -> Rect {
@@ -11,7 +14,7 @@ fn around(x: Int, y: Int, half_width: Int, half_height: Int) -> Rect {
 
 fn caption_for(noise: Noise, dial: Point, wanted: Point) -> Caption {
   Caption {
-    source: (noise, dial),
+    source: Source { noise, place: dial },
     dial: Dial { middle: Spot.of(dial), radius: 12.0 },
     box: around(wanted.x, wanted.y, 60, 10),
   }
@@ -21,7 +24,7 @@ fn caption_for(noise: Noise, dial: Point, wanted: Point) -> Caption {
 fn crossings(placed: [Caption], dials: [Rect]) -> Int {
   placed.count(caption => {
     Leader { from, to } = caption.leader()
-    others = dials.filter(dial => not dial.has(caption.source.1))
+    others = dials.filter(dial => not dial.has(caption.source.place))
       + placed.filter(other => other != caption).map(other => other.box)
     points = List.filled_by(201, i => (from + (to - from) * (F64(i) / 200.0)).rounded())
     others.any(box => points.any(point => box.has(point)))

@@ -1,7 +1,7 @@
 // Where the lettering that comes and goes is put, so that it hides no other, and no head or dial.
 import ../rules/geometry { Point, Rect }
 import ../rules/nave { Nave }
-import ../rules/noises { Cue, Noise }
+import ../rules/noises { Source }
 import ../rules/notes { Note }
 import ./captions { Caption, Dial, Leader }
 import ./pen { Hand }
@@ -25,8 +25,8 @@ const margin_y = 750.0
 // whose dial a closer view leaves out also has a stand-in, at the edge.
 pub data Layout {
   fit: Viewport,
-  stand_ins: Map<Point, Spot>,
-  captions: Map<(Noise, Point), Spot>,
+  stand_ins: Map<Source, Spot>,
+  captions: Map<Source, Spot>,
   tags: List<Spot>,
   remark: Spot?,
 }
@@ -40,22 +40,23 @@ pub fn Layout.new(
   size_of: fn(Str, Hand) -> Spot,
 ) -> Layout {
   var taken = fixtures(fit, nave, size_of)
-  var dials = dial_boxes(fit, nave), stand_ins = Map<Point, Spot>()
-  for source in Set.of(nave.cues.map(cue => cue.place)) {
+  var dials = dial_boxes(fit, nave), stand_ins = Map<Source, Spot>()
+  for source in nave.sources() {
     if not is_left_out(fit, source) { continue }
-    place = take_room(edit taken, fit, Spot.of(source), stand_in_size)
-      else squeeze_in(edit taken, dials, fit, Spot.of(source), stand_in_size)
+    place = take_room(edit taken, fit, Spot.of(source.place), stand_in_size)
+      else squeeze_in(edit taken, dials, fit, Spot.of(source.place), stand_in_size)
     dials.push(box(fit.to_screen(place), stand_in_size))
     stand_ins[source] = place
   }
 
   var unplaced = List<Caption>()
-  for (noise, source) in Set.of(nave.cues.map(cue => (cue.noise, cue.place))) {
-    (warning, outburst) = (size_of(noise.warning, :script), size_of(noise.outburst, :shout))
+  for source in nave.sources() {
+    (warning, outburst) =
+      (size_of(source.noise.warning, :script), size_of(source.noise.outburst, :shout))
     size = Spot(max(warning.x, outburst.x), max(warning.y, outburst.y))
-    wanted = stand_ins.get(source) else caption_place(fit, nave, source)
+    wanted = stand_ins.get(source) else caption_place(fit, nave, source.place)
     dial = dial_in_view(fit, source, stand_ins.get(source))
-    unplaced.push(Caption { source: (noise, source), dial, box: box_in_view(fit, wanted, size) })
+    unplaced.push(Caption { source, dial, box: box_in_view(fit, wanted, size) })
   }
 
   placed = captions.place(unplaced, taken, dials, whole_canvas(fit))
@@ -95,33 +96,36 @@ pub fn Layout.new(
 
 // A closer view is laid out for where its glide ends, and `view` is where it has got to. Meanwhile
 // a stand-in and its caption keep still on the screen.
-pub fn Layout.caption_of(self, cue: Cue, view: Viewport) -> Spot {
-  place = @captions.get((cue.noise, cue.place)) else panic("that cue is from another nave")
-  if @stand_ins.has(cue.place) { return view.to_plan(@fit.to_screen(place)) }
+pub fn Layout.caption_of(self, source: Source, view: Viewport) -> Spot {
+  place = @captions.get(source) else panic("that source is from another nave")
+  if @stand_ins.has(source) { return view.to_plan(@fit.to_screen(place)) }
   if view.leaves_out(place) { nudged_in(view, place, Spot(2.0, 2.0)) } else { place }
 }
 
 // A source that's still gliding into view has a stand-in too, though no room was kept for it.
-pub fn Layout.stand_in_for(self, source: Point, view: Viewport) -> Spot? {
+pub fn Layout.stand_in_for(self, source: Source, view: Viewport) -> Spot? {
   if not is_left_out(view, source) { return none }
-  place = @stand_ins.get(source) else return nudged_in(view, Spot.of(source), stand_in_size)
+  place = @stand_ins.get(source) else return nudged_in(view, Spot.of(source.place), stand_in_size)
   view.to_plan(@fit.to_screen(place))
 }
 
 // Where on the screen a line joins a caption, which is `size` pixels across, to its dial.
-pub fn Layout.leader_of(self, cue: Cue, size: Spot, view: Viewport) -> Leader {
-  dial_in_view(view, cue.place, @stand_in_for(cue.place, view))
-    .leader_to(box_in_view(view, @caption_of(cue, view), size))
+pub fn Layout.leader_of(self, source: Source, size: Spot, view: Viewport) -> Leader {
+  dial_in_view(view, source, @stand_in_for(source, view))
+    .leader_to(box_in_view(view, @caption_of(source, view), size))
 }
 
-fn dial_in_view(view: Viewport, source: Point, stand_in: Spot?) -> Dial {
-  place = stand_in
-    else return Dial { middle: view.to_screen(Spot.of(source)), radius: dial_radius * view.scale }
+fn dial_in_view(view: Viewport, source: Source, stand_in: Spot?) -> Dial {
+  place = stand_in else return Dial {
+    middle: view.to_screen(Spot.of(source.place)),
+    radius: dial_radius * view.scale,
+  }
+
   Dial { middle: view.to_screen(place), radius: stand_in_pixels }
 }
 
-fn is_left_out(view: Viewport, source: Point) -> Bool {
-  view.leaves_out(Spot.of(source), radius: dial_radius + 2.0 / view.scale)
+fn is_left_out(view: Viewport, source: Source) -> Bool {
+  view.leaves_out(Spot.of(source.place), radius: dial_radius + 2.0 / view.scale)
 }
 
 fn nudged_in(view: Viewport, place: Spot, size: Spot) -> Spot {
@@ -152,8 +156,8 @@ fn fixtures(fit: Viewport, nave: Nave, size_of: fn(Str, Hand) -> Spot) -> List<R
 
 fn dial_boxes(fit: Viewport, nave: Nave) -> List<Rect> {
   var boxes = List<Rect>()
-  for source in Set.of(nave.cues.map(cue => cue.place)) {
-    boxes.push(round(fit, source, dial_radius + 2.0 / fit.scale))
+  for source in nave.sources() {
+    boxes.push(round(fit, source.place, dial_radius + 2.0 / fit.scale))
   }
 
   boxes

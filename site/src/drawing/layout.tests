@@ -52,7 +52,7 @@ fn expect_room_for(nave: Nave, fit: Viewport, witnesses: [Listener]) {
   }
 
   var placed =
-    places.captions.map((source, place) => (place, guess_size(fit, source.0.warning, :script)))
+    places.captions.map((source, place) => (place, guess_size(fit, source.noise.warning, :script)))
   for tag in places.tags { placed.push((tag, Spot(18.0, 18.0))) }
   expect (places.remark is none) == fit.is_turned
   if places.remark is some(place) {
@@ -102,7 +102,7 @@ test "on a canvas of any size, every warning has its caption and every note its 
   fit = Viewport(nave, F64(width), F64(height))
   notes = List.filled_by(5, i => note_against(nave.seating.listeners[0], i + 1))
   places = layout_of(nave, fit, notes: notes)
-  expect places.tags.size == 5 and nave.cues.all(cue => places.captions.has((cue.noise, cue.place)))
+  expect places.tags.size == 5 and nave.cues.all(cue => places.captions.has(cue.source()))
 }
 
 fn patch_at(view: Viewport, place: Spot, across: F64) -> Patch {
@@ -115,9 +115,9 @@ fn is_in_view(view: Viewport, patch: Patch) -> Bool {
 }
 
 // The dial that a player would see, be it the source's own or its stand-in's.
-fn dial_of(source: Point, places: Layout, view: Viewport) -> Patch {
+fn dial_of(source: Source, places: Layout, view: Viewport) -> Patch {
   place = places.stand_in_for(source, view)
-    else return patch_at(view, Spot.of(source), 116.0 * view.scale)
+    else return patch_at(view, Spot.of(source.place), 116.0 * view.scale)
   patch_at(view, place, 40.0)
 }
 
@@ -137,8 +137,8 @@ test "in any closer view, even as it glides, every warning's dial and caption ar
   (places, view) =
     (layout_of(sheet.nave(), whole.closer(Point(x, 0))), whole.closer(Point(x + lag, 0)))
   for cue in sheet.nave().cues {
-    expect is_in_view(view, dial_of(cue.place, places, view))
-    expect not view.leaves_out(places.caption_of(cue, view))
+    expect is_in_view(view, dial_of(cue.source(), places, view))
+    expect not view.leaves_out(places.caption_of(cue.source(), view))
   }
 }
 
@@ -158,11 +158,12 @@ test "in any view, even as it glides, a leader joins each caption to the dial th
   places = layout_of(sheet.nave(), fit)
   for cue in sheet.nave().cues {
     size = guess_size(view, cue.noise.warning, :script)
-    leader = places.leader_of(cue, size, view)
-    radius = if places.stand_in_for(cue.place, view) is none { 58.0 * view.scale } else { 12.0 }
-    expect ((leader.from - dial_of(cue.place, places, view).middle).length() - radius).abs() < 0.01
+    leader = places.leader_of(cue.source(), size, view)
+    radius = if places.stand_in_for(cue.source(), view) is none { 58.0 * view.scale } else { 12.0 }
+    expect ((leader.from - dial_of(cue.source(), places, view).middle).length() - radius).abs()
+      < 0.01
     caption = Patch {
-      middle: view.kept_in(view.to_screen(places.caption_of(cue, view)), size),
+      middle: view.kept_in(view.to_screen(places.caption_of(cue.source(), view)), size),
       size,
     }
 
@@ -185,7 +186,7 @@ test "all the way up each aisle, no dial hides another, and none hides a head if
     fit = Viewport(nave, canvas.0, canvas.1).closer(Point(x, 0))
     places = layout_of(nave, fit)
     var dials = List<Patch>()
-    for source in Set.of(nave.cues.map(cue => cue.place)) {
+    for source in nave.sources() {
       dial = dial_of(source, places, fit)
       expect is_in_view(fit, dial) and dials.all(other => are_apart(dial, other))
       dials.push(dial)
@@ -196,7 +197,7 @@ test "all the way up each aisle, no dial hides another, and none hides a head if
     for source, place in places.captions {
       placed.push(Patch {
         middle: fit.to_screen(place),
-        size: guess_size(fit, source.0.warning, :script),
+        size: guess_size(fit, source.noise.warning, :script),
       })
     }
 

@@ -9,17 +9,17 @@ import ./viewport { Spot }
 
 pub fn draw(pen: Pen, walk: Walk, places: Layout) {
   warned = warnings_at(walk.nave.cues, walk.now)
-  for (noise, place) in Set.of(walk.nave.cues.map(cue => (cue.noise, cue.place))) {
+  for source in walk.nave.sources() {
     unrest =
-      warned.first_where(cue => cue.place == place).map(cue => ripeness(cue, walk.now)) else 0.0
+      warned.first_where(cue => cue.source() == source).map(cue => ripeness(cue, walk.now)) else 0.0
     wobble = (F64(walk.now) / 55.0).sin() * unrest * 0.25
-    pen.at(Spot.of(place), upright(pen) + wobble, () => emblem(pen, noise))
+    pen.at(Spot.of(source.place), upright(pen) + wobble, () => emblem(pen, source.noise))
   }
 
   for cue in warned { warning(pen, cue, walk, places) }
   for cue in walk.nave.cues {
     if cue.at <= walk.now < cue.at + cue.noise.length {
-      outburst(pen, cue, walk, places.caption_of(cue, pen.viewport))
+      outburst(pen, cue, walk, places.caption_of(cue.source(), pen.viewport))
     }
   }
 
@@ -35,16 +35,16 @@ fn upright(pen: Pen) -> F64 {
 fn ripeness(cue: Cue, now: Int) -> F64 { 1.0 - F64(cue.at - now) / F64(warning_ms) }
 
 fn warning(pen: Pen, cue: Cue, walk: Walk, places: Layout) {
-  pen.letter(cue.noise.warning, places.caption_of(cue, pen.viewport), :orange, hand: :script)
+  pen.letter(cue.noise.warning, places.caption_of(cue.source(), pen.viewport), :orange, hand: :script)
   dial(pen, Spot.of(cue.place), dial_radius, ripeness(cue, walk.now))
-  if places.stand_in_for(cue.place, pen.viewport) is some(place) {
+  if places.stand_in_for(cue.source(), pen.viewport) is some(place) {
     stand_in(pen, cue, place)
     dial(pen, place, pen.pixels(stand_in_pixels), ripeness(cue, walk.now))
   }
 }
 
 fn leader(pen: Pen, cue: Cue, places: Layout) {
-  line = places.leader_of(cue, pen.size_of(cue.noise.warning, :script), pen.viewport)
+  line = places.leader_of(cue.source(), pen.size_of(cue.noise.warning, :script), pen.viewport)
   (from, to) = (pen.viewport.to_plan(line.from), pen.viewport.to_plan(line.to))
   pen.path([from, to]).stroke(:orange, width: 2.0)
   pen.circle(to, pen.pixels(2.5)).fill(:orange)

@@ -1,6 +1,6 @@
 // One level: a floor plan, its congregation and its order of service.
 import ./geometry { Point, Rect, Wall }
-import ./noises { Cue }
+import ./noises { Cue, Source }
 import ./seating { Seating, aisle_half_width, row_x }
 import ./sound { Ms }
 
@@ -66,6 +66,9 @@ pub fn Nave.can_stand_on(self, place: Point) -> Bool {
 
   @aisle().has(place) and not @obstacles.any(obstacle => obstacle.floor.has(place))
 }
+
+// They're in the order of the timetable.
+pub fn Nave.sources(self) -> Set<Source> { Set.of(@cues.map(cue => cue.source())) }
 
 pub fn Nave.is_hushed(self, now: Ms) -> Bool {
   @hush is some(hush) and hush.from <= now < hush.until

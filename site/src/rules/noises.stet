@@ -18,6 +18,11 @@ pub table Noise | label: Str        | warning: Str              | outburst: Str 
 // No sound is due so early in the service that its warning would be cut short.
 pub data Cue { noise: Noise, place: Point, at: Ms } where at >= warning_ms
 
+// Something that makes a noise, such as the bell. The timetable has a cue for each time it does.
+pub data Source { noise: Noise, place: Point }
+
+pub fn Cue.source(self) -> Source { Source { noise: @noise, place: @place } }
+
 // A cue's sound, or one of its echoes.
 pub data Cover { cue: Cue, wave: Wave }
 

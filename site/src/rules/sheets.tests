@@ -28,3 +28,9 @@ test "nothing but the groom's stomach is in the air during the hush" {
     }
   }
 }
+
+test "each source has a place to itself, so that no two share a dial" {
+  nave = each(Sheet.all).nave()
+  expect nave.cues.all(cue => nave.sources().has(cue.source()))
+  expect nave.sources().size == Set.of(nave.cues.map(cue => cue.place)).size
+}
