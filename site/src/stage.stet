@@ -6,10 +6,11 @@ import ./drawing/markup
 import ./drawing/warnings
 import ./drawing/pen { Pen }
 import ./drawing/people
+import ./drawing/pixels { Pixels }
 import ./drawing/plan
 import ./drawing/rings
 import ./drawing/shoes
-import ./drawing/viewport { Spot, Viewport }
+import ./drawing/viewport { Viewport }
 import ./play
 import ./rules/geometry { Point }
 import ./rules/notes { Note }
@@ -27,10 +28,10 @@ type Grip = pointer(id: Int) | space_bar
 var grip: Grip? = none
 
 // Where a drag has got to. An event's own `dx` is in whole pixels, which would lose a slow drag.
-var finger = Spot(0.0, 0.0)
+var finger = Pixels(0.0, 0.0)
 
 // Where the mouse is while it's on the plan, and the view in which it last aimed.
-var mouse: Spot? = none
+var mouse: Pixels? = none
 var aimed_in: Viewport? = none
 
 pub view Stage() {
@@ -87,13 +88,13 @@ fn press_pointer(event: PointerEvent) {
   if event.button != 0 { return }
   if not event.touch { move_pointer(event) }
   take_hold(:pointer(event.id))
-  if @grip == :pointer(event.id) { @finger = Spot(event.x, event.y) }
+  if @grip == :pointer(event.id) { @finger = Pixels(event.x, event.y) }
 }
 
 // A finger would hide what it pointed at, so it drags the footprint from anywhere on the plan.
 fn move_pointer(event: PointerEvent) {
   fit = viewport_in(event.width, event.height, play.center_of_view())
-  pixel = Spot(event.x, event.y)
+  pixel = Pixels(event.x, event.y)
   if not event.touch {
     point_at(pixel, fit)
   } else if @grip == :pointer(event.id) {
@@ -105,7 +106,7 @@ fn move_pointer(event: PointerEvent) {
   }
 }
 
-fn point_at(pixel: Spot, fit: Viewport) {
+fn point_at(pixel: Pixels, fit: Viewport) {
   @mouse = pixel
   if play.review is not none { return }
   @aimed_in = fit
@@ -119,11 +120,11 @@ fn keep_pointing(fit: Viewport) {
   if has_slid and play.is_pointing { point_at(pixel, fit) }
 }
 
-table arrow(key: Str) -> Spot? {
-  "ArrowLeft"  => Spot(-1.0, 0.0)
-  "ArrowRight" => Spot(1.0, 0.0)
-  "ArrowUp"    => Spot(0.0, -1.0)
-  "ArrowDown"  => Spot(0.0, 1.0)
+table arrow(key: Str) -> Pixels? {
+  "ArrowLeft"  => Pixels(-1.0, 0.0)
+  "ArrowRight" => Pixels(1.0, 0.0)
+  "ArrowUp"    => Pixels(0.0, -1.0)
+  "ArrowDown"  => Pixels(0.0, 1.0)
   else         => none
 }
 

@@ -6,6 +6,7 @@ import ../rules/notes { Note }
 import ./captions { Caption, Dial, Leader }
 import ./pen { Hand }
 import ./people
+import ./pixels { Patch, Pixels }
 import ./plan
 import ./room
 import ./viewport { Spot, Viewport }
@@ -15,7 +16,7 @@ pub const tag_pixels = 18.0
 
 // A source's stand-in has a dial of this radius, and needs this much room with its arrow.
 pub const stand_in_pixels = 12.0
-const stand_in_size = Spot(42.0, 42.0)
+const stand_in_size = Pixels.square(42.0)
 
 const head_radius = 30.0
 const caption_gap = 92.0
@@ -37,15 +38,15 @@ pub fn Layout.new(
   fit: Viewport,
   nave: Nave,
   notes: [Note],
-  size_of: fn(Str, Hand) -> Spot,
+  size_of: fn(Str, Hand) -> Pixels,
 ) -> Layout {
   var taken = fixtures(fit, nave, size_of)
-  var dials = dial_boxes(fit, nave), stand_ins = Map<Source, Spot>()
+  var dials = dial_patches(fit, nave), stand_ins = Map<Source, Spot>()
   for source in nave.sources() {
     if not is_left_out(fit, source) { continue }
     place = take_room(edit taken, fit, Spot.of(source.place), stand_in_size)
       else squeeze_in(edit taken, dials, fit, Spot.of(source.place), stand_in_size)
-    dials.push(box(fit.to_screen(place), stand_in_size))
+    dials.push(Patch.around(fit.to_screen(place), stand_in_size))
     stand_ins[source] = place
   }
 
@@ -53,18 +54,18 @@ pub fn Layout.new(
   for source in nave.sources() {
     (warning, outburst) =
       (size_of(source.noise.warning, :script), size_of(source.noise.outburst, :shout))
-    size = Spot(max(warning.x, outburst.x), max(warning.y, outburst.y))
+    size = Pixels(max(warning.x, outburst.x), max(warning.y, outburst.y))
     wanted = stand_ins.get(source) else caption_place(fit, nave, source.place)
     dial = dial_in_view(fit, source, stand_ins.get(source))
-    unplaced.push(Caption { source, dial, box: box_in_view(fit, wanted, size) })
+    unplaced.push(Caption { source, dial, patch: fit.patch_in_view(wanted, size) })
   }
 
-  placed = captions.place(unplaced, taken, dials, whole_canvas(fit))
-  taken.extend(placed.map(caption => caption.box))
+  placed = captions.place(unplaced, taken, dials, fit.canvas())
+  taken.extend(placed.map(caption => caption.patch))
 
   // The draftsman writes outside the walls.
   half = nave.half_width()
-  taken.push(on_screen(fit, Rect {
+  taken.push(fit.patch_of(Rect {
     west: 0,
     north: -half,
     east: nave.chancel_x() + half,
@@ -81,7 +82,7 @@ pub fn Layout.new(
       continue
     }
 
-    tag = settle(edit taken, fit, wanted, Spot(tag_pixels + 2.0, tag_pixels + 2.0))
+    tag = settle(edit taken, fit, wanted, Pixels.square(tag_pixels + 2.0))
     tags.push(tag)
 
     // A turned plan has no margin to write in, and the title block has the remark anyway.
@@ -90,7 +91,7 @@ pub fn Layout.new(
     }
   }
 
-  middles = Map.of(placed, caption => (caption.source, middle_of(fit, caption.box)))
+  middles = Map.of(placed, caption => (caption.source, fit.to_plan(caption.patch.middle())))
   Layout { fit, stand_ins, captions: middles, tags, remark }
 }
 
@@ -99,20 +100,20 @@ pub fn Layout.new(
 pub fn Layout.caption_of(self, source: Source, view: Viewport) -> Spot {
   place = @captions.get(source) else panic("that source is from another nave")
   if @stand_ins.has(source) { return view.to_plan(@fit.to_screen(place)) }
-  if view.leaves_out(place) { nudged_in(view, place, Spot(2.0, 2.0)) } else { place }
+  if view.leaves_out(place) { view.nudged_in(place, Pixels.square(2.0)) } else { place }
 }
 
 // A source that's still gliding into view has a stand-in too, though no room was kept for it.
 pub fn Layout.stand_in_for(self, source: Source, view: Viewport) -> Spot? {
   if not is_left_out(view, source) { return none }
-  place = @stand_ins.get(source) else return nudged_in(view, Spot.of(source.place), stand_in_size)
+  place = @stand_ins.get(source) else return view.nudged_in(Spot.of(source.place), stand_in_size)
   view.to_plan(@fit.to_screen(place))
 }
 
 // Where on the screen a line joins a caption, which is `size` pixels across, to its dial.
-pub fn Layout.leader_of(self, source: Source, size: Spot, view: Viewport) -> Leader {
+pub fn Layout.leader_of(self, source: Source, size: Pixels, view: Viewport) -> Leader {
   dial_in_view(view, source, @stand_in_for(source, view))
-    .leader_to(box_in_view(view, @caption_of(source, view), size))
+    .leader_to(view.patch_in_view(@caption_of(source, view), size))
 }
 
 fn dial_in_view(view: Viewport, source: Source, stand_in: Spot?) -> Dial {
@@ -128,39 +129,37 @@ fn is_left_out(view: Viewport, source: Source) -> Bool {
   view.leaves_out(Spot.of(source.place), radius: dial_radius + 2.0 / view.scale)
 }
 
-fn nudged_in(view: Viewport, place: Spot, size: Spot) -> Spot {
-  view.to_plan(view.kept_in(view.to_screen(place), size))
-}
-
 // What has to stay in sight.
-fn fixtures(fit: Viewport, nave: Nave, size_of: fn(Str, Hand) -> Spot) -> List<Rect> {
-  var taken = List<Rect>()
+fn fixtures(fit: Viewport, nave: Nave, size_of: fn(Str, Hand) -> Pixels) -> List<Patch> {
+  var taken = List<Patch>()
   for label in plan.labels(fit, nave) + people.names(fit, nave) {
     if fit.leaves_out(label.place) { continue }
     size = size_of(label.text, :stencil)
-    taken.push(box(fit.kept_in(fit.to_screen(label.place) + Spot(0.0, label.drop), size), size))
+    taken.push(
+      Patch.around(fit.kept_in(fit.to_screen(label.place) + Pixels(0.0, label.drop), size), size)
+    )
   }
 
-  taken.append(dial_boxes(fit, nave))
+  taken.append(dial_patches(fit, nave))
   for listener in nave.seating.listeners { taken.push(round(fit, listener.ear, head_radius)) }
-  taken.push(on_screen(fit, nave.aisle()))
+  taken.push(fit.patch_of(nave.aisle()))
 
   // A caption may touch the marble, but not cut a gap in it.
   for wall in nave.walls {
     y = wall.from.y + 15 * wall.from.y.sign()
-    taken.push(on_screen(fit, Rect { west: wall.from.x, north: y, east: wall.to.x, south: y }))
+    taken.push(fit.patch_of(Rect { west: wall.from.x, north: y, east: wall.to.x, south: y }))
   }
 
   taken
 }
 
-fn dial_boxes(fit: Viewport, nave: Nave) -> List<Rect> {
-  var boxes = List<Rect>()
+fn dial_patches(fit: Viewport, nave: Nave) -> List<Patch> {
+  var patches = List<Patch>()
   for source in nave.sources() {
-    boxes.push(round(fit, source.place, dial_radius + 2.0 / fit.scale))
+    patches.push(round(fit, source.place, dial_radius + 2.0 / fit.scale))
   }
 
-  boxes
+  patches
 }
 
 // A caption mustn't hide anyone, so it goes in the side aisle, or in the margin of a turned plan.
@@ -172,54 +171,30 @@ fn caption_place(fit: Viewport, nave: Nave, source: Point) -> Spot {
 }
 
 // A window may be too small to have room for a tag or a stand-in, which is then drawn anyway.
-fn settle(edit taken: List<Rect>, fit: Viewport, wanted: Spot, size: Spot) -> Spot {
+fn settle(edit taken: List<Patch>, fit: Viewport, wanted: Spot, size: Pixels) -> Spot {
   take_room(edit taken, fit, wanted, size) else wanted
 }
 
 // With no room among the heads, a stand-in is still in view, and keeps clear of the other dials.
 fn squeeze_in(
-  edit taken: List<Rect>,
-  dials: [Rect],
+  edit taken: List<Patch>,
+  dials: [Patch],
   fit: Viewport,
   wanted: Spot,
-  size: Spot,
+  size: Pixels,
 ) -> Spot {
   var avoided = dials.list()
-  place = settle(edit avoided, fit, nudged_in(fit, wanted, size), size)
-  taken.push(box(fit.to_screen(place), size))
+  place = settle(edit avoided, fit, fit.nudged_in(wanted, size), size)
+  taken.push(Patch.around(fit.to_screen(place), size))
   place
 }
 
-fn take_room(edit taken: List<Rect>, fit: Viewport, wanted: Spot, size: Spot) -> Spot? {
-  found = try room.find(box_in_view(fit, wanted, size), taken, whole_canvas(fit))
+fn take_room(edit taken: List<Patch>, fit: Viewport, wanted: Spot, size: Pixels) -> Spot? {
+  found = try room.find(fit.patch_in_view(wanted, size), taken, fit.canvas())
   taken.push(found)
-  middle_of(fit, found)
+  fit.to_plan(found.middle())
 }
 
-fn middle_of(fit: Viewport, found: Rect) -> Spot {
-  fit.to_plan(Spot(F64(found.west + found.east), F64(found.north + found.south)) / 2.0)
-}
-
-fn whole_canvas(fit: Viewport) -> Rect { box(fit.size / 2.0, fit.size) }
-
-fn box_in_view(fit: Viewport, place: Spot, size: Spot) -> Rect {
-  box(fit.kept_in(fit.to_screen(place), size), size)
-}
-
-fn box(center: Spot, size: Spot) -> Rect { spanning(center - size / 2.0, center + size / 2.0) }
-
-fn round(fit: Viewport, center: Point, radius: F64) -> Rect {
-  box(fit.to_screen(Spot.of(center)), Spot(radius, radius) * (2.0 * fit.scale))
-}
-
-fn on_screen(fit: Viewport, floor: Rect) -> Rect {
-  spanning(
-    fit.to_screen(Spot(F64(floor.west), F64(floor.north))),
-    fit.to_screen(Spot(F64(floor.east), F64(floor.south))),
-  )
-}
-
-fn spanning(corner: Spot, opposite: Spot) -> Rect {
-  (a, b) = (corner.rounded(), opposite.rounded())
-  Rect { west: min(a.x, b.x), north: min(a.y, b.y), east: max(a.x, b.x), south: max(a.y, b.y) }
+fn round(fit: Viewport, center: Point, radius: F64) -> Patch {
+  Patch.around(fit.to_screen(Spot.of(center)), fit.across(radius))
 }

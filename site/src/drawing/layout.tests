@@ -6,10 +6,10 @@ import ../rules/sheets { Sheet }
 const canvases = [(1252.0, 538.0), (390.0, 584.0)]
 
 // This stands in for the fonts, which test/lettering.py has. It's a little wider than they are.
-fn guess_size(fit: Viewport, text: Str, hand: Hand) -> Spot {
+fn guess_size(fit: Viewport, text: Str, hand: Hand) -> Pixels {
   height = hand.size * (fit.scale / fit.zoom / 0.4).clamp(0.8, 1.3)
-  shape = if hand == :script { Spot(0.55, 1.4) } else { Spot(0.62, 1.1) }
-  Spot(F64(text.char_count()) * shape.x * height + 8.0, shape.y * height)
+  shape = if hand == :script { Pixels(0.55, 1.4) } else { Pixels(0.62, 1.1) }
+  Pixels(F64(text.char_count()) * shape.x * height + 8.0, shape.y * height)
 }
 
 fn layout_of(nave: Nave, fit: Viewport, notes: [Note] = []) -> Layout {
@@ -22,10 +22,11 @@ fn note_against(listener: Listener, number: Int) -> Note {
   Note { number, mistake, finding: "", remark: "Angle of incidence equals angle of disgrace." }
 }
 
-data Patch { middle: Spot, size: Spot }
+// Unlike a Patch, this isn't rounded, and shares no code with the layout.
+data Outline { middle: Pixels, size: Pixels }
 
 // Room is found in whole pixels, so two edges may share one.
-fn are_apart(a: Patch, b: Patch) -> Bool {
+fn are_apart(a: Outline, b: Outline) -> Bool {
   (gap, needed) = (a.middle - b.middle, (a.size + b.size) / 2.0)
   gap.x.abs() > needed.x - 1.0 or gap.y.abs() > needed.y - 1.0
 }
@@ -40,30 +41,33 @@ fn expect_room_for(nave: Nave, fit: Viewport, witnesses: [Listener]) {
 
   var fixed = (plan.labels(fit, nave) + people.names(fit, nave)).map(label => {
     size = guess_size(fit, label.text, :stencil)
-    Patch { middle: fit.kept_in(fit.to_screen(label.place) + Spot(0.0, label.drop), size), size }
+    Outline {
+      middle: fit.kept_in(fit.to_screen(label.place) + Pixels(0.0, label.drop), size),
+      size,
+    }
   })
 
   heads = nave.seating.listeners.map(listener => (listener.ear, 56.0))
   for (place, across) in heads + nave.cues.map(cue => (cue.place, 116.0)) {
-    fixed.push(Patch {
+    fixed.push(Outline {
       middle: fit.to_screen(Spot.of(place)),
-      size: Spot(across, across) * fit.scale,
+      size: Pixels(across, across) * fit.scale,
     })
   }
 
   var placed =
     places.captions.map((source, place) => (place, guess_size(fit, source.noise.warning, :script)))
-  for tag in places.tags { placed.push((tag, Spot(18.0, 18.0))) }
+  for tag in places.tags { placed.push((tag, Pixels(18.0, 18.0))) }
   expect (places.remark is none) == fit.is_turned
   if places.remark is some(place) {
     placed.push((place, guess_size(fit, notes[0].remark, :script)))
   }
 
   for (place, size) in placed {
-    patch = Patch { middle: fit.to_screen(place), size }
-    expect (fit.kept_in(patch.middle, size) - patch.middle).length() < 1.0
-    expect fixed.filter(other => not are_apart(patch, other)) == []
-    fixed.push(patch)
+    outline = Outline { middle: fit.to_screen(place), size }
+    expect (fit.kept_in(outline.middle, size) - outline.middle).length() < 1.0
+    expect fixed.filter(other => not are_apart(outline, other)) == []
+    fixed.push(outline)
   }
 }
 
@@ -90,12 +94,12 @@ test "there's room for notes against any four people" (sheet: Sheet, picks: [u8;
   }
 }
 
-type Pixels = Int where 0 <= it <= 3000
+type AnySide = Int where 0 <= it <= 3000
 
 test "on a canvas of any size, every warning has its caption and every note its tag" (
   sheet: Sheet,
-  width: Pixels,
-  height: Pixels,
+  width: AnySide,
+  height: AnySide,
 ) {
   set_time_limit(120s)
   nave = sheet.nave()
@@ -105,20 +109,20 @@ test "on a canvas of any size, every warning has its caption and every note its 
   expect places.tags.size == 5 and nave.cues.all(cue => places.captions.has(cue.source()))
 }
 
-fn patch_at(view: Viewport, place: Spot, across: F64) -> Patch {
-  Patch { middle: view.to_screen(place), size: Spot(across, across) }
+fn outline_at(view: Viewport, place: Spot, across: F64) -> Outline {
+  Outline { middle: view.to_screen(place), size: Pixels(across, across) }
 }
 
 // Room is found in whole pixels.
-fn is_in_view(view: Viewport, patch: Patch) -> Bool {
-  (view.kept_in(patch.middle, patch.size) - patch.middle).length() < 1.0
+fn is_in_view(view: Viewport, outline: Outline) -> Bool {
+  (view.kept_in(outline.middle, outline.size) - outline.middle).length() < 1.0
 }
 
 // The dial that a player would see, be it the source's own or its stand-in's.
-fn dial_of(source: Source, places: Layout, view: Viewport) -> Patch {
+fn dial_of(source: Source, places: Layout, view: Viewport) -> Outline {
   place = places.stand_in_for(source, view)
-    else return patch_at(view, Spot.of(source.place), 116.0 * view.scale)
-  patch_at(view, place, 40.0)
+    else return outline_at(view, Spot.of(source.place), 116.0 * view.scale)
+  outline_at(view, place, 40.0)
 }
 
 type Side = Int where 100 <= it <= 3000
@@ -162,12 +166,12 @@ test "in any view, even as it glides, a leader joins each caption to the dial th
     radius = if places.stand_in_for(cue.source(), view) is none { 58.0 * view.scale } else { 12.0 }
     expect ((leader.from - dial_of(cue.source(), places, view).middle).length() - radius).abs()
       < 0.01
-    caption = Patch {
+    caption = Outline {
       middle: view.kept_in(view.to_screen(places.caption_of(cue.source(), view)), size),
       size,
     }
 
-    expect not are_apart(caption, Patch { middle: leader.to, size: Spot(4.0, 4.0) })
+    expect not are_apart(caption, Outline { middle: leader.to, size: Pixels(4.0, 4.0) })
   }
 }
 
@@ -185,7 +189,7 @@ test "all the way up each aisle, no dial hides another, and none hides a head if
   for x in 210..=nave.aisle().east + 150 by 25 {
     fit = Viewport(nave, canvas.0, canvas.1).closer(Point(x, 0))
     places = layout_of(nave, fit)
-    var dials = List<Patch>()
+    var dials = List<Outline>()
     for source in nave.sources() {
       dial = dial_of(source, places, fit)
       expect is_in_view(fit, dial) and dials.all(other => are_apart(dial, other))
@@ -193,18 +197,18 @@ test "all the way up each aisle, no dial hides another, and none hides a head if
     }
 
     if not roomy_canvases.has(canvas) { continue }
-    var placed = places.stand_ins.map((_, place) => patch_at(fit, place, 40.0))
+    var placed = places.stand_ins.map((_, place) => outline_at(fit, place, 40.0))
     for source, place in places.captions {
-      placed.push(Patch {
+      placed.push(Outline {
         middle: fit.to_screen(place),
         size: guess_size(fit, source.noise.warning, :script),
       })
     }
 
-    var fixed = nave.seating.listeners.map(it => patch_at(fit, Spot.of(it.ear), 56.0 * fit.scale))
-    for patch in placed {
-      expect is_in_view(fit, patch) and fixed.all(other => are_apart(patch, other))
-      fixed.push(patch)
+    var fixed = nave.seating.listeners.map(it => outline_at(fit, Spot.of(it.ear), 56.0 * fit.scale))
+    for outline in placed {
+      expect is_in_view(fit, outline) and fixed.all(other => are_apart(outline, other))
+      fixed.push(outline)
     }
   }
 }

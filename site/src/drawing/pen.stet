@@ -3,6 +3,7 @@
 import browser
 import math { tau }
 import ../rules/geometry { Rect }
+import ./pixels { Pixels }
 import ./viewport { Spot, Viewport }
 
 // style.css has some of these colors too, under the same names.
@@ -25,9 +26,9 @@ pub data Pen { context: CanvasRenderingContext2D, viewport: Viewport }
 // Wipes the canvas, and gives it as many pixels as it has on the screen.
 pub fn Pen.on_clean(canvas: HTMLCanvasElement, viewport: Viewport) -> Pen? {
   ratio = min(window.device_pixel_ratio, 2.0)
-  pixels = (viewport.size * ratio).rounded()
-  if canvas.width != pixels.x { canvas.width = pixels.x }
-  if canvas.height != pixels.y { canvas.height = pixels.y }
+  (width, height) = (viewport.size * ratio).rounded()
+  if canvas.width != width { canvas.width = width }
+  if canvas.height != height { canvas.height = height }
 
   context = try canvas.get_context("2d")
   context.reset_transform()
@@ -127,13 +128,13 @@ pub fn Pen.label(self, label: Label) {
 }
 
 // How many pixels this lettering takes up. Measuring it leaves the pen writing in that hand.
-pub fn Pen.size_of(self, text: Str, hand: Hand) -> Spot {
+pub fn Pen.size_of(self, text: Str, hand: Hand) -> Pixels {
   height = hand.size * (@viewport.scale / @viewport.zoom / 0.4).clamp(0.8, 1.3)
   @context.font = "{hand.style} {height.to_fixed(1)}px {hand.family}"
-  Spot(@context.measure_text(text).width + 8.0, height * if hand == :script { 1.4 } else { 1.1 })
+  Pixels(@context.measure_text(text).width + 8.0, height * if hand == :script { 1.4 } else { 1.1 })
 }
 
-// Lettering is upright however the plan is turned, and is nudged to stay on the sheet. It's
+// Lettering is upright however the plan is turned, and is nudged to stay on the canvas. It's
 // centered on `place`, or `drop` pixels below it. What a closer view leaves out isn't lettered, or
 // it would pile up along the edge.
 pub fn Pen.letter(
@@ -153,7 +154,7 @@ pub fn Pen.letter(
     @context.text_baseline = :middle
 
     pixel = @viewport.to_screen(place)
-    Spot { x, y } = @viewport.kept_in(pixel + Spot(0.0, drop), size) - pixel
+    Pixels { x, y } = @viewport.kept_in(pixel + Pixels(0.0, drop), size) - pixel
 
     // Handwriting comes and goes, so it's on a slip that hides any lines beneath it.
     if hand == :script {

@@ -1,88 +1,100 @@
-// Finds room on the sheet for one more box. Everything here is in pixels on the screen.
-import ../rules/geometry { Rect }
+// Finds room on the canvas for one more patch.
+import ./pixels { Patch }
 
-// The nearest clear place that `wanted` gets to by stepping aside from a few boxes in turn.
-pub fn find(wanted: Rect, taken: [Rect], sheet: Rect) -> Rect? {
+// The nearest clear place that `wanted` gets to by stepping aside from a few patches in turn.
+pub fn find(wanted: Patch, taken: [Patch], canvas: Patch) -> Patch? {
   claim if result is some(found) {
     is_same_size(found, wanted) and every other in taken { shares_no_pixel(found, other) }
   }
 
-  claim if is_clear(wanted, taken, sheet) { result == wanted }
+  claim if is_clear(wanted, taken, canvas) { result == wanted }
 
-  if is_clear(wanted, taken, sheet) { return wanted }
-  var latest: List<Rect> = [wanted], tried = List<Rect>()
+  if is_clear(wanted, taken, canvas) { return wanted }
+  var latest: List<Patch> = [wanted], tried = List<Patch>()
   for _ in 0..4 {
-    invariant every box in latest { is_same_size(box, wanted) }
-    invariant every box in tried { is_same_size(box, wanted) }
+    invariant every patch in latest { is_same_size(patch, wanted) }
+    invariant every patch in tried { is_same_size(patch, wanted) }
 
     latest = steps_aside(latest, taken)
     tried.extend(latest)
   }
 
   tried
-    .sorted_by(box => (box.west - wanted.west).abs() + (box.north - wanted.north).abs())
-    .first_where(box => is_clear(box, taken, sheet))
+    .sorted_by(patch => (patch.left - wanted.left).abs() + (patch.top - wanted.top).abs())
+    .first_where(patch => is_clear(patch, taken, canvas))
 }
 
-// Each clear place for a box as large as `wanted`, on a grid over the whole sheet. A large sheet's
-// grid is coarser, so that it's searched within a frame.
-pub fn everywhere(wanted: Rect, taken: [Rect], sheet: Rect) -> List<Rect> {
+// Each clear place for a patch as large as `wanted`, on a grid over the whole canvas. A large
+// canvas's grid is coarser, so that it's searched within a frame.
+pub fn everywhere(wanted: Patch, taken: [Patch], canvas: Patch) -> List<Patch> {
   claim every found in result {
     is_same_size(found, wanted) and every other in taken { shares_no_pixel(found, other) }
   }
 
-  spacing = max((sheet.east - sheet.west + sheet.south - sheet.north) / 170, 10)
-  var clear = List<Rect>()
-  for north in sheet.north..sheet.south by spacing {
-    for west in sheet.west..sheet.east by spacing {
-      box = moved(wanted, west - wanted.west, north - wanted.north)
-      if is_clear(box, taken, sheet) { clear.push(box) }
+  spacing = max((canvas.right - canvas.left + canvas.bottom - canvas.top) / 170, 10)
+  var clear = List<Patch>()
+  for top in canvas.top..canvas.bottom by spacing {
+    for left in canvas.left..canvas.right by spacing {
+      patch = moved(wanted, left - wanted.left, top - wanted.top)
+      if is_clear(patch, taken, canvas) { clear.push(patch) }
     }
   }
 
   clear
 }
 
-spec fn is_same_size(a: Rect, b: Rect) -> Bool {
-  a.east - a.west == b.east - b.west and a.south - a.north == b.south - b.north
+spec fn is_same_size(a: Patch, b: Patch) -> Bool {
+  a.right - a.left == b.right - b.left and a.bottom - a.top == b.bottom - b.top
 }
 
-spec fn shares_no_pixel(a: Rect, b: Rect) -> Bool {
-  every pixel: geometry.Point { not (a.has(pixel) and b.has(pixel)) }
+spec fn shares_no_pixel(a: Patch, b: Patch) -> Bool {
+  every x: Int {
+    every y: Int { not (has_pixel(a, x, y) and has_pixel(b, x, y)) }
+  }
 }
 
-fn is_clear(box: Rect, taken: [Rect], sheet: Rect) -> Bool {
-  is_on_sheet = sheet.west <= box.west
-    and box.east <= sheet.east
-    and sheet.north <= box.north
-    and box.south <= sheet.south
-  is_on_sheet and not taken.any(other => overlap(box, other))
+spec fn has_pixel(patch: Patch, x: Int, y: Int) -> Bool {
+  patch.left <= x <= patch.right and patch.top <= y <= patch.bottom
 }
 
-fn overlap(a: Rect, b: Rect) -> Bool {
-  a.west <= b.east and b.west <= a.east and a.north <= b.south and b.north <= a.south
+fn is_clear(patch: Patch, taken: [Patch], canvas: Patch) -> Bool {
+  is_on_canvas = canvas.left <= patch.left
+    and patch.right <= canvas.right
+    and canvas.top <= patch.top
+    and patch.bottom <= canvas.bottom
+  is_on_canvas and not taken.any(other => overlap(patch, other))
 }
 
-// A box steps aside from the first thing in its way, so a crowded sheet takes no longer to search.
-fn steps_aside(boxes: [Rect], taken: [Rect]) -> List<Rect> {
-  var found = List<Rect>()
-  for box in boxes {
-    other = taken.first_where(it => overlap(box, it)) else continue
-    found.append(beside(box, other))
+fn overlap(a: Patch, b: Patch) -> Bool {
+  a.left <= b.right and b.left <= a.right and a.top <= b.bottom and b.top <= a.bottom
+}
+
+// A patch steps aside from the first thing in its way, so a crowded canvas takes no longer to
+// search.
+fn steps_aside(patches: [Patch], taken: [Patch]) -> List<Patch> {
+  var found = List<Patch>()
+  for patch in patches {
+    other = taken.first_where(it => overlap(patch, it)) else continue
+    found.append(beside(patch, other))
   }
 
   found
 }
 
-fn beside(box: Rect, other: Rect) -> List<Rect> {
+fn beside(patch: Patch, other: Patch) -> List<Patch> {
   [
-    moved(box, other.east + 1 - box.west, 0),
-    moved(box, other.west - 1 - box.east, 0),
-    moved(box, 0, other.north - 1 - box.south),
-    moved(box, 0, other.south + 1 - box.north),
+    moved(patch, other.right + 1 - patch.left, 0),
+    moved(patch, other.left - 1 - patch.right, 0),
+    moved(patch, 0, other.top - 1 - patch.bottom),
+    moved(patch, 0, other.bottom + 1 - patch.top),
   ]
 }
 
-fn moved(box: Rect, x: Int, y: Int) -> Rect {
-  Rect { west: box.west + x, north: box.north + y, east: box.east + x, south: box.south + y }
+fn moved(patch: Patch, x: Int, y: Int) -> Patch {
+  Patch {
+    left: patch.left + x,
+    top: patch.top + y,
+    right: patch.right + x,
+    bottom: patch.bottom + y,
+  }
 }

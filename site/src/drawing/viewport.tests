@@ -1,11 +1,11 @@
 import ../rules/sheets { Sheet }
 
-type Pixels = Int where 200 <= it <= 3000
+type Side = Int where 200 <= it <= 3000
 
 test "on any screen, every noise is in view, and pointing at it finds it" (
   sheet: Sheet,
-  width: Pixels,
-  height: Pixels,
+  width: Side,
+  height: Side,
 ) {
   viewport = Viewport(sheet.nave(), F64(width), F64(height))
   for cue in sheet.nave().cues {
@@ -17,8 +17,8 @@ test "on any screen, every noise is in view, and pointing at it finds it" (
 
 test "on any screen, the whole of every dial and every head is in view" (
   sheet: Sheet,
-  width: Pixels,
-  height: Pixels,
+  width: Side,
+  height: Side,
 ) {
   nave = sheet.nave()
   viewport = Viewport(nave, F64(width), F64(height))
@@ -34,8 +34,8 @@ type Along = Int where 60 <= it <= 2040
 
 test "on any screen, a closer view is twice as large, and has every footprint in it" (
   sheet: Sheet,
-  width: Pixels,
-  height: Pixels,
+  width: Side,
+  height: Side,
   foot_x: Along,
 ) {
   whole = Viewport(sheet.nave(), F64(width), F64(height))

@@ -35,7 +35,12 @@ fn upright(pen: Pen) -> F64 {
 fn ripeness(cue: Cue, now: Int) -> F64 { 1.0 - F64(cue.at - now) / F64(warning_ms) }
 
 fn warning(pen: Pen, cue: Cue, walk: Walk, places: Layout) {
-  pen.letter(cue.noise.warning, places.caption_of(cue.source(), pen.viewport), :orange, hand: :script)
+  pen.letter(
+    cue.noise.warning,
+    places.caption_of(cue.source(), pen.viewport),
+    :orange,
+    hand: :script,
+  )
   dial(pen, Spot.of(cue.place), dial_radius, ripeness(cue, walk.now))
   if places.stand_in_for(cue.source(), pen.viewport) is some(place) {
     stand_in(pen, cue, place)

@@ -2,6 +2,7 @@ import test_tabs { TestColor, css, wait }
 import ../player { Player, Screen, at_each, slip_into }
 import ../rules/geometry { Point }
 import ../rules/sheets { Sheet }
+import ./pixels { Pixels }
 
 with test_tabs
 
@@ -96,10 +97,11 @@ test "a source that's out of view has a dial at the edge for its two seconds, an
   player = slip_into(:minster)
   player.tab.set_frame_rate(10)
   player.tab.press("c")
-  center = Spot(player.viewport.size.x - 21.0, player.viewport.size.y / 2.0 + 180.0)
+  center = Pixels(player.viewport.size.x - 21.0, player.viewport.size.y / 2.0 + 180.0)
   var seen = List<List<Mark>>()
   at_each([6900, 7100, 8000, 8900, 9100], _ => {
-    parts = [Spot.polar(0.5, 12.0), Spot(-12.0, 0.0), Spot(17.0, 0.0)].map(part => center + part)
+    parts =
+      [Pixels.polar(0.5, 12.0), Pixels(-12.0, 0.0), Pixels(17.0, 0.0)].map(part => center + part)
     seen.push(parts.map(it => mark_of(player.tab.color_at(css("#figures"), it.x, it.y))))
   })
 
