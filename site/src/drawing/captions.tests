@@ -1,5 +1,6 @@
 import ../rules/geometry { Point }
 import ../rules/noises { Noise }
+import ./pixels { Pixels }
 
 const canvas = Patch { left: 0, top: 0, right: 600, bottom: 400 }
 
@@ -12,19 +13,21 @@ fn around(x: Int, y: Int, half_width: Int, half_height: Int) -> Patch {
   }
 }
 
-fn caption_for(noise: Noise, dial: Point, wanted: Point) -> Caption {
-  Caption {
-    source: Source { noise, place: dial },
-    dial: Dial { middle: Pixels(F64(dial.x), F64(dial.y)), radius: 12.0 },
-    patch: around(wanted.x, wanted.y, 60, 10),
-  }
+fn caption_for(noise: Noise, dial: Dial, x: Int, y: Int) -> Caption {
+  Caption { source: Source { noise, place: Point(0, 0) }, dial, patch: around(x, y, 60, 10) }
+}
+
+fn space_with(dials: [Dial]) -> Space {
+  var space = Space(canvas)
+  for dial in dials { space.add_dial(dial) }
+  space
 }
 
 // This walks along each leader, and doesn't ask `touches`.
-fn crossings(placed: [Caption], dials: [Patch]) -> Int {
+fn crossings(placed: [Caption], dials: [Dial]) -> Int {
   placed.count(caption => {
     Leader { from, to } = caption.leader()
-    others = dials.filter(dial => not dial.has(caption.dial.middle))
+    others = dials.filter(dial => dial != caption.dial).map(dial => dial.patch)
       + placed.filter(other => other != caption).map(other => other.patch)
     points = List.filled_by(201, i => from + (to - from) * (F64(i) / 200.0))
     others.any(patch => points.any(point => patch.has(point)))
@@ -32,21 +35,24 @@ fn crossings(placed: [Caption], dials: [Patch]) -> Int {
 }
 
 test "a caption stays where it's wanted, unless its leader would pass through another dial" {
-  caption = caption_for(:cough, Point(100, 200), Point(400, 200))
-  (own, between) = (around(100, 200, 21, 21), around(250, 200, 21, 21))
-  expect place([caption], [own], [own], canvas) == [caption]
+  (own, between) = (Dial.stand_in(Pixels(100.0, 200.0)), Dial.stand_in(Pixels(250.0, 200.0)))
+  caption = caption_for(:cough, own, 400, 200)
+  expect place([caption], space_with([own])) == [caption]
   expect crossings([caption], [own, between]) == 1
 
-  placed = place([caption], [own, between], [own, between], canvas)
+  placed = place([caption], space_with([own, between]))
   expect crossings(placed, [own, between]) == 0 and placed[0].leader().length() < 20.0
 }
 
 test "a caption makes way for a later one, whose dial it would shut into a corner" {
-  dials = [around(21, 21, 21, 21), around(64, 21, 21, 21)]
-  wanted = [
-    caption_for(:cough, Point(64, 21), Point(60, 54)),
-    caption_for(:bell, Point(21, 21), Point(60, 54)),
-  ]
-  expect crossings(place_in_turn(wanted, dials, dials, canvas), dials) == 1
-  expect crossings(place(wanted, dials, dials, canvas), dials) == 0
+  dials = [21.0, 64.0].map(x => Dial.stand_in(Pixels(x, 21.0)))
+  wanted = [caption_for(:cough, dials[1], 60, 54), caption_for(:bell, dials[0], 60, 54)]
+  expect crossings(place_in_turn(wanted, space_with(dials)), dials) == 1
+  expect crossings(place(wanted, space_with(dials)), dials) == 0
+}
+
+test "a caption isn't moved for a dial that's piled on its own" {
+  dials = [100.0, 110.0].map(x => Dial.stand_in(Pixels(x, 200.0)))
+  caption = caption_for(:cough, dials[0], 400, 200)
+  expect place([caption], space_with(dials)) == [caption]
 }

@@ -1,3 +1,4 @@
+import ../rules/geometry { Point }
 import ../rules/hearing { Arrival, squeak }
 import ../rules/seating { Listener }
 import ../rules/sheets { Sheet }

@@ -7,7 +7,7 @@ import ../rules/seating { row_spacing, row_x }
 import ./pen { Label, Pen }
 import ./viewport { Spot }
 
-const wall_thickness = 30
+pub const wall_thickness = 30
 const bay = 3 * row_spacing
 
 // Traces the edge of the floor, or a line that's `margin` outside it.
