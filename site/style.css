@@ -132,7 +132,7 @@ h2, dt {
 }
 
 /* The focus mark is a draftsman's trim line. It's under the canvases, so it can't hide anything. */
-#stage:focus-visible:not(.unmarked)::before {
+#stage:focus-visible:not(.focused-on-load)::before {
   content: "";
   position: absolute;
   inset: 1px;
@@ -140,8 +140,8 @@ h2, dt {
 }
 
 /* A closer view's floor would hide the mark, which then goes over it, but under all that moves. */
-#stage.filled { isolation: isolate; }
-#stage.filled #plan { z-index: -1; }
+#stage.closer-view { isolation: isolate; }
+#stage.closer-view #plan { z-index: -1; }
 
 #stage canvas { position: absolute; inset: 0; width: 100%; height: 100%; }
 

@@ -1,4 +1,5 @@
 // The controls for going over a walk, but for the slider, which is on the order of service.
+import ./focus
 import ./play
 import ./rules/review { Review }
 
@@ -20,7 +21,7 @@ pub fn press(event: KeyEvent) {
   if nudge(event.key) is some(ms) {
     event.prevent_default()
     play.show_moment(review.moment + ms)
-    Window.focus("moment")
+    focus.after(:nudging_the_slider)
   } else if event.key == "Escape" {
     play.close_review()
   }

@@ -2,6 +2,7 @@
 import storage
 import ./audio/soundtrack
 import ./audio/speaker { Speaker }
+import ./focus
 import ./rules/aim
 import ./rules/chart { Chart }
 import ./rules/gaze { glide_ms }
@@ -95,12 +96,12 @@ fn rehearsal(of: Sheet) -> Walk {
 pub fn begin(as_mode: Mode = :playing) {
   open(@sheet, as_mode: as_mode)
   Speaker.wake()
-  Window.focus("stage")
+  focus.after(:starting_afresh)
 }
 
 pub fn move_on(next: Sheet) {
   open(next)
-  Window.focus("stage")
+  focus.after(:starting_afresh)
 }
 
 pub fn toggle_lead_lines() { @wants_lead_lines = not @has_lead_lines }
@@ -132,10 +133,9 @@ pub fn choose_step(index: Int) {
   if edit @review is some(looking) { looking.choose(index) }
 }
 
-// A stamp takes the focus for itself.
 pub fn close_review() {
   @review = none
-  if @stamp is none { Window.focus("stage") }
+  focus.after(:closing_a_review)
 }
 
 // Takes the walk up again, paused, from a moment that was gone over.

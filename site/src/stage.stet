@@ -11,6 +11,7 @@ import ./drawing/plan
 import ./drawing/rings
 import ./drawing/shoes
 import ./drawing/viewport { Viewport }
+import ./focus
 import ./play
 import ./rules/geometry { Point }
 import ./rules/notes { Note }
@@ -35,19 +36,21 @@ var mouse: Pixels? = none
 var aimed_in: Viewport? = none
 
 pub view Stage() {
-  // A browser takes the focus that a page opens with for the keyboard's, even on a phone.
-  var has_opening_focus = true
+  // A browser takes the focus that a page opens with for the keyboard's, even on a phone, and would
+  // mark it.
+  var is_focused_on_load = true
 
   <div
     id="stage"
-    class.unmarked={@has_opening_focus}
-    class.filled={play.is_closer}
+    class.focused-on-load={@is_focused_on_load}
+    class.closer-view={play.is_closer}
     tabindex="0"
     role="application"
     aria-label="The aisle. Aim with the arrow keys, hold Space, and release it to step."
     autofocus
     on.mount={
-      keep_the_keys()
+      focus.follow_clicks()
+      listen_for_escape()
       await animate()
     }
     on.pointerdown={press_pointer(event)}
@@ -59,11 +62,11 @@ pub view Stage() {
     on.mousedown={if event.button == 2 { play.think_better_of_it() }}
     on.contextmenu={event.prevent_default()}
     on.blur={
-      @has_opening_focus = false
+      @is_focused_on_load = false
       play.think_better_of_it()
     }
     on.keydown={
-      @has_opening_focus = false
+      @is_focused_on_load = false
       press_key(event)
     }
     on.keyup={if event.key == " " { let_go(:space_bar) }}
@@ -138,22 +141,9 @@ fn press_key(event: KeyEvent) {
   }
 }
 
-// A click anywhere takes the focus from the plan, and a tip would swallow Escape. A scroll bar
-// sends no `click`, and a context menu may swallow the `mouseup`.
-fn keep_the_keys() {
-  window.on_mouseup(event => if not opens_another_sheet(event) { take_the_focus() })
-  window.on_contextmenu(_ => take_the_focus())
+// A tip would swallow Escape, so it's heard on its way down, wherever the focus is.
+fn listen_for_escape() {
   window.on_keydown(event => if event.key == "Escape" { play.think_better_of_it() }, capture: true)
-}
-
-// That click is about to end the walk, so the sheet's number keeps the focus.
-fn opens_another_sheet(event: MouseEvent) -> Bool {
-  number = event.target?.as<Element>()?.closest("[role=tab][aria-selected=false]:focus")
-  event.button == 0 and number is not none
-}
-
-fn take_the_focus() {
-  if play.can_walk { Window.focus("stage") }
 }
 
 fn viewport_in(width: F64, height: F64, center: Point) -> Viewport {

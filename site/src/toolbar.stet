@@ -5,10 +5,11 @@ import widgets/dialog
 import widgets/shortcuts { Command }
 import widgets/tooltips
 import ./audio/soundtrack
+import ./focus
 import ./legend { Legend }
 import ./play
 
-type Action = lead_lines | closer | show_me | pause | go_over | restart | sound | help
+pub type Action = lead_lines | closer | show_me | pause | go_over | restart | sound | help
 
 const commands = [
   Command { id: Action.lead_lines, label: "Lead lines", keys: "l" },
@@ -28,9 +29,8 @@ pub fn press(event: KeyEvent) {
   if not event.repeat and @listener.press(event, commands) is some(chosen) { run(chosen) }
 }
 
-// The focus goes back to the aisle, or the next Space would press the button again.
 fn run(chosen: Action) {
-  if not leaves_the_focus(chosen) { Window.focus("stage") }
+  focus.after(:using(chosen))
   match chosen {
     :lead_lines => play.toggle_lead_lines()
     :closer => play.toggle_closer()
@@ -47,15 +47,9 @@ fn run(chosen: Action) {
   }
 }
 
-// Leaning closer mustn't take the keys away from the slider or the stamp.
-fn leaves_the_focus(chosen: Action) -> Bool {
-  if chosen == :closer { return play.review is not none or play.stamp is not none }
-  chosen is :help | :go_over
-}
-
 fn close_key() {
   @shows_key = false
-  Window.focus("stage")
+  focus.after(:closing_the_key)
 }
 
 pub view Toolbar() {
