@@ -26,6 +26,10 @@ const hint_ms = 3000
 // also watch the draftsman walk it.
 pub type Mode = rehearsing | watching | playing
 
+// The clock only moves while it's running, and only the player's own walk is stamped or gone over.
+// Closing a review goes back to the stamp if there was one, and otherwise to a pause.
+type State = running(Mode) | paused(Mode) | stamped(Outcome) | going_over(Review)
+
 // Why the last release didn't take a step.
 pub type Fumble = too_soon | nowhere_to_go
 
@@ -37,20 +41,37 @@ const straight_ahead = Aim.from_foot(Point(100, 0))
 live saved = storage.slot("records", Records {})
 
 pub var sheet = @saved.value.first_unfinished()
+
+// `take_up` sets these four afresh for each walk.
 pub var walk = rehearsal(@sheet)
-pub var mode = Mode.rehearsing
-pub var is_paused = false
-pub var is_closer = false
-pub var review: Review? = none
+var state = State.running(:rehearsing)
+var since_ending = 0
 var last_fumble: (Fumble, Int)? = none
+
 var aiming = straight_ahead
 var shown_aim = straight_ahead
-var since_ending = 0
 var since_step: gaze.Age = glide_ms
+pub var is_closer = false
 var wants_lead_lines: Bool? = none
 
+pub live mode = match @state {
+  :running(current) | :paused(current) => current
+  :stamped(_) | :going_over(_) => Mode.playing
+}
+
+// Going over a walk pauses it, unless its stamp had already stopped the clock.
+pub live is_paused = match @state {
+  :running(_) | :stamped(_) => false
+  :paused(_) => true
+  :going_over(_) => @earned_stamp is none
+}
+
+live earned_stamp = if @since_ending >= stamp_delay_ms { @walk.outcome } else { none }
+pub live stamp = if @state is :stamped(outcome) { some(outcome) } else { none }
+pub live review = if @state is :going_over(looking) { some(looking) } else { none }
+
 // What's on the sheet, which is an earlier moment while the walk is being gone over.
-pub live shown = if @review is some(looking) { looking.shown() } else { @walk }
+pub live shown = if @state is :going_over(looking) { looking.shown() } else { @walk }
 
 pub live notes = notes_on(@shown)
 
@@ -59,31 +80,30 @@ pub live fumble = match @last_fumble {
   else => none
 }
 
-pub live stamp = if @mode == :playing and @review is none and @since_ending >= stamp_delay_ms {
-  @walk.outcome
-} else {
-  none
-}
-
 pub live is_pointing = @aiming is :at(_)
 pub live has_lead_lines = @wants_lead_lines else (@sheet == :chapel)
-pub live can_walk = @mode == :playing and @review is none and @walk.is_under_way()
-pub live can_go_over = @mode == :playing and @review is none and not @walk.steps.is_empty()
+
+live is_in_play = @state is :running(:playing) | :paused(:playing)
+pub live can_walk = @is_in_play and @walk.is_under_way()
+pub live can_go_over = (@is_in_play or @state is :stamped(_)) and not @walk.steps.is_empty()
 
 // The walk may be the draftsman's, or over, and then its lifted foot isn't the player's to put
 // down.
 pub live is_holding = @can_walk and @walk.is_lifted()
 
+fn take_up(take next: Walk, take as_state: State) {
+  @walk = next
+  @state = as_state
+  @since_ending = 0
+  @last_fumble = none
+}
+
 pub fn open(chosen: Sheet, as_mode: Mode = :rehearsing) {
   @sheet = chosen
-  @walk = if as_mode == :rehearsing { rehearsal(chosen) } else { Walk(chosen.nave()) }
-  @mode = as_mode
+  fresh = if as_mode == :rehearsing { rehearsal(chosen) } else { Walk(chosen.nave()) }
+  take_up(fresh, :running(as_mode))
   @aiming = straight_ahead
   show_aim()
-  @since_ending = 0
-  @is_paused = false
-  @review = none
-  @last_fumble = none
 }
 
 // A rehearsal is joined partway through, so that there are rings to see at once.
@@ -113,50 +133,52 @@ pub fn center_of_view() -> Point { gaze.center(@shown, @since_step) }
 pub fn center_after_glide() -> Point { gaze.center(@shown, glide_ms) }
 
 pub fn set_paused(paused: Bool) {
-  if @review is not none { return }
+  if @state is :stamped(_) | :going_over(_) { return }
   think_better_of_it()
-  @is_paused = paused and @stamp is none
+  @state = if paused { :paused(@mode) } else { :running(@mode) }
 }
 
 pub fn go_over() {
   if not @can_go_over { return }
-  set_paused(true)
+  think_better_of_it()
   @since_step = glide_ms
-  @review = review.open(@walk)
+  @state = :going_over(review.open(@walk) else panic("it has no step to go over"))
 }
 
 pub fn show_moment(moment: Int) {
-  if edit @review is some(looking) { looking.go_to(moment) }
+  if edit @state is :going_over(looking) { looking.go_to(moment) }
 }
 
 pub fn choose_step(index: Int) {
-  if edit @review is some(looking) { looking.choose(index) }
+  if edit @state is :going_over(looking) { looking.choose(index) }
 }
 
 pub fn close_review() {
-  @review = none
+  if @state is not :going_over(_) { return }
+  @state = if @earned_stamp is some(outcome) { :stamped(outcome) } else { :paused(:playing) }
   focus.after(:closing_a_review)
 }
 
-// Takes the walk up again, paused, from a moment that was gone over.
+// Takes the walk up again from a moment that was gone over.
 pub fn walk_on(take tracing: Walk) {
-  @walk = tracing
-  @since_ending = 0
-  @is_paused = true
-  @last_fumble = none
-  close_review()
+  take_up(tracing, :paused(:playing))
+  focus.after(:closing_a_review)
 }
 
 pub fn tick(elapsed: Int) {
   @since_step = min(@since_step + elapsed, glide_ms)
-  if @is_paused or @review is not none or @stamp is not none { return }
+  if @state is not :running(_) { return }
   if @walk.outcome is not none { @since_ending += elapsed }
   now = @walk.now + elapsed
   match @mode {
     :rehearsing if now >= @walk.nave.vows_at => open(@sheet)
     :rehearsing => @walk.advance_to(now)
     :watching if @since_ending >= 2 * stamp_delay_ms => open(@sheet)
-    :watching | :playing => advance_aloud(now)
+    :watching => advance_aloud(now)
+    :playing => {
+      advance_aloud(now)
+      if @earned_stamp is some(outcome) { @state = :stamped(outcome) }
+    }
   }
 }
 
@@ -198,13 +220,15 @@ fn offset_of(aimed: Aim) -> Point {
   }
 }
 
-pub fn aim_at(place: Point) {
-  if @review is none { @aiming = :at(place) }
+// Going over a walk changes nothing, not even the aim.
+fn set_aim(aimed: Aim) {
+  if @state is not :going_over(_) { @aiming = aimed }
 }
 
+pub fn aim_at(place: Point) { set_aim(:at(place)) }
+
 pub fn nudge_aim(change: Point) {
-  if @review is not none { return }
-  @aiming = :from_foot(aim.within_stride(aim.within_stride(offset_of(@aiming)).plus(change)))
+  set_aim(:from_foot(aim.within_stride(aim.within_stride(offset_of(@aiming)).plus(change))))
 }
 
 // An aim only counts once it's painted, so a foot never lands where no footprint was shown.
@@ -234,11 +258,11 @@ pub fn aimed_step() -> Step? {
 }
 
 pub fn hold() {
-  match @mode {
-    _ if @review is not none => {}
-    _ if @is_paused => @is_paused = false
-    :rehearsing | :watching => begin()
-    :playing => @walk.lift()
+  match @state {
+    :running(:playing) => @walk.lift()
+    :running(:rehearsing | :watching) => begin()
+    :paused(_) => @state = :running(@mode)
+    :stamped(_) | :going_over(_) => {}
   }
 }
 
