@@ -17,7 +17,10 @@ import ./rules/sheets { Sheet }
 
 pub fn paint(fit: Viewport) {
   keep_plan_drawn(fit)
-  if Pen.on_clean(document.element("canvas#rings"), fit) is some(pen) { rings.draw(pen, play.shown) }
+  if Pen.on_clean(document.element("canvas#rings"), fit) is some(pen) {
+    rings.draw(pen, play.shown)
+  }
+
   if Pen.on_clean(document.element("canvas#figures"), fit) is some(pen) { draw_figures(pen) }
 }
 

@@ -70,4 +70,3 @@ fn animate() {
 }
 
 fn frame_time() -> Int { (await Window.next_frame()).round().to_int_clamped() }
-
