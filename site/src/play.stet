@@ -5,6 +5,7 @@ import ./audio/speaker { Speaker }
 import ./focus
 import ./rules/aim
 import ./rules/chart { Chart }
+import ./rules/ending { Outcome }
 import ./rules/gaze { glide_ms }
 import ./rules/geometry { Point }
 import ./rules/hearing { max_stride }
@@ -14,7 +15,8 @@ import ./rules/review { Review }
 import ./rules/route
 import ./rules/sheets { Sheet }
 import ./rules/solutions { route_for }
-import ./rules/walk { Outcome, Step, Walk }
+import ./rules/step { Step }
+import ./rules/walk { Walk }
 
 // Heads have this long to turn before the drawing is frozen and stamped.
 const stamp_delay_ms = 900

@@ -1,9 +1,9 @@
 // The stamp that a sheet gets when the walk is over, on a card with what to do next.
 import ./going_over { GoOverIt }
 import ./play
+import ./rules/ending { Outcome }
 import ./rules/notes { witness }
 import ./rules/units { seconds }
-import ./rules/walk { Outcome }
 
 table wording(outcome: Outcome) -> Str {
   :silent    => "Approved"

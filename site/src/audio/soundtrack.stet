@@ -1,7 +1,8 @@
 // Gives a voice to whatever happens in a walk.
 import storage
+import ../rules/ending { Outcome }
 import ../rules/geometry { distance }
-import ../rules/walk { Outcome, Walk }
+import ../rules/walk { Walk }
 import ./speaker { Speaker }
 import ./voices { Tone }
 

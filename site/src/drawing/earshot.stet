@@ -1,7 +1,8 @@
 // Marks each listener whom the step that's being aimed would reach.
 import ../rules/geometry { Wall }
 import ../rules/hearing { Arrival, is_drowned }
-import ../rules/walk { Step, Walk }
+import ../rules/step { Step }
+import ../rules/walk { Walk }
 import ./pen { Pen }
 import ./viewport { Spot }
 

@@ -3,7 +3,8 @@ import browser
 import ../rules/geometry { Point, distance }
 import ../rules/hearing { faint }
 import ../rules/nave { entrance }
-import ../rules/walk { Step, Walk }
+import ../rules/step { Step }
+import ../rules/walk { Walk }
 import ./masonry
 import ./pen { Pen }
 import ./viewport { Spot }

@@ -5,7 +5,8 @@ import ./nave { Nave }
 import ./noises { Cover }
 import ./seating { Listener }
 import ./sound { Wave }
-import ./walk { Step, Walk, is_judged_fairly, squeaks_and_echoes, stretch_ms_per_cm }
+import ./step { Step, is_judged_fairly, squeaks_and_echoes, stretch_ms_per_cm }
+import ./walk { Walk }
 
 // `until` is the first moment that isn't in it.
 pub data Span { from: Int, until: Int }

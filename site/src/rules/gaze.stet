@@ -1,5 +1,6 @@
 // Where the view is centered while Closer is on.
 import ./geometry { Point }
+import ./step { recovery_ms }
 import ./walk { Walk }
 
 const lead_cm = 150
@@ -29,4 +30,4 @@ pub fn center(walk: Walk, since_step: Age) -> Point {
 }
 
 // The view is still by the time that the next leg starts to stretch.
-claim glide_ms <= 300 and glide_ms < walk.recovery_ms
+claim glide_ms <= 300 and glide_ms < recovery_ms

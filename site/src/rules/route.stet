@@ -6,7 +6,8 @@ import ./hearing { Stride }
 import ./nave { Nave, entrance }
 import ./noises { Cover }
 import ./sound { Ms }
-import ./walk { Walk, recovery_ms, stretch_ms_per_cm }
+import ./step { recovery_ms, stretch_ms_per_cm }
+import ./walk { Walk }
 
 // A route is for people, so each of its steps would still be silent this much sooner or later.
 pub const leeway_ms = 200
