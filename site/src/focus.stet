@@ -1,5 +1,5 @@
-// Who has the focus, and so gets the keys. The plan does, but a stamp's button, the slider and the
-// Key each take it as they appear, and Tab takes it anywhere. Nothing else moves it but this file.
+// Who has the focus, and so gets the keys. It's the plan, until Tab moves on, or until a stamp's
+// button, the slider or the Key takes it by appearing. Code only moves it from here.
 import browser
 import ./play
 import ./toolbar { Action }

@@ -3,7 +3,7 @@ import browser
 import math { pi, tau }
 import ../rules/noises { Cue, Noise, warning_ms, warnings_at }
 import ../rules/walk { Walk }
-import ./dial { radius_cm, stand_in_radius_pixels }
+import ./dial
 import ./layout { Layout }
 import ./pen { Pen }
 import ./viewport { Spot }
@@ -42,10 +42,10 @@ fn warning(pen: Pen, cue: Cue, walk: Walk, places: Layout) {
     :orange,
     hand: :script,
   )
-  dial_face(pen, Spot.of(cue.place), radius_cm, ripeness(cue, walk.now))
+  dial_face(pen, Spot.of(cue.place), dial.radius_cm, ripeness(cue, walk.now))
   if places.stand_in_for(cue.source(), pen.viewport) is some(place) {
     stand_in(pen, cue, place)
-    dial_face(pen, place, pen.pixels(stand_in_radius_pixels), ripeness(cue, walk.now))
+    dial_face(pen, place, pen.pixels(dial.stand_in_radius_pixels), ripeness(cue, walk.now))
   }
 }
 
@@ -65,14 +65,14 @@ fn dial_face(pen: Pen, center: Spot, radius: F64, share: F64) {
 
 // An arrow toward the source shows that the sound won't start from here.
 fn stand_in(pen: Pen, cue: Cue, place: Spot) {
-  radius = pen.pixels(stand_in_radius_pixels)
+  radius = pen.pixels(dial.stand_in_radius_pixels)
   pen.at(place, (Spot.of(cue.place) - place).angle(), () => {
     pen.path([Spot(1.25, -0.5), Spot(1.75, 0.0), Spot(1.25, 0.5)].map(it => it * radius))
       .fill(:orange)
   })
 
   pen.at(place, upright(pen), () => {
-    pen.context.scale(radius / radius_cm, radius / radius_cm)
+    pen.context.scale(radius / dial.radius_cm, radius / dial.radius_cm)
     emblem(pen, cue.noise)
   })
 }
