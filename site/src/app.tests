@@ -1,4 +1,6 @@
-import test_tabs { css, open_tab }
+import test_tabs { css, open_tab, wait }
+import ./player { Player }
+import ./rules/sheets { Sheet }
 
 with test_tabs
 
@@ -36,4 +38,18 @@ test "the page opens on the first sheet with no record, or on sheet 1 if they al
   tab.reload()
   expect tab.attribute(opened, "aria-selected") == "true"
   expect tab.texts(css("[role=tab]")).join(", ").replace("Sheet ", "") == numbers
+}
+
+test "README.md's example takes a silent first step, if it's let go as it says" {
+  set_time_limit(120s)
+  player = Player(:chapel)
+  player.tab.press("r")
+  for _ in 0..5 { player.tab.press("right") }
+  player.tab.key_down("space")
+  wait(each(3s, 3750ms))
+  expect player.reading("#clock, #to-go") == "57 s | 11.4 m" and player.sees_green_at(415, -89)
+  player.tab.key_up("space")
+  wait(3s)
+  expect player.reading(".notes li, #to-go") == "9.9 m"
+  expect player.reading(".notes p").starts_with("Nothing to report.")
 }
